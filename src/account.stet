@@ -2,6 +2,7 @@
 import calls
 import server/backend { Password, Session, User }
 import ../share/joining { anyone_may_join }
+import ./access
 import ./account_mail
 import ./roles { Role }
 import ./state { database, State }
@@ -15,7 +16,7 @@ pub data Me { name: Text, may_teach: Bool, is_admin: Bool }
 export query me(user: User, db: State) -> Me {
   Me {
     name: name_of(db, user.id),
-    may_teach: user.role >= Role.instructor.rank(),
+    may_teach: access.may_teach(user),
     is_admin: user.role >= Role.admin.rank(),
   }
 }

@@ -1,5 +1,5 @@
 // An instructor's classes.
-import server/backend { Staff, Tx }
+import server/backend { Tx, User }
 import ./access
 import ./state { Class, State }
 
@@ -7,12 +7,13 @@ pub type Title = state.Title
 
 pub data ClassSummary { key id: Text, name: Text }
 
-export query list(staff: Staff, db: State) -> List<ClassSummary> {
-  access.taught_classes(db, staff).map(((id, class)) => ClassSummary { id, name: class.name })
+export query list(user: User, db: State) -> List<ClassSummary> {
+  access.taught_classes(db, user).map(((id, class)) => ClassSummary { id, name: class.name })
 }
 
-export mutation add(staff: Staff, edit db: State, edit tx: Tx, name: Title) -> Text {
+export mutation add(user: User, edit db: State, edit tx: Tx, name: Title) -> Text {
+  access.check_may_teach(user)
   id = tx.new_id()
-  db.classes.insert(id, Class { name, instructor_id: staff.id })
+  db.classes.insert(id, Class { name, instructor_id: user.id })
   id
 }
