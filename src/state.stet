@@ -3,6 +3,7 @@
 import server/members
 import server/saved_state
 import server/store
+import ../share/marking
 import ./roles { Role }
 
 // A form shows the message that follows each `where`.

@@ -1,0 +1,63 @@
+// Marks an answer, which is the ids of the steps that an apprentice chose, in their order.
+import ./procedure { FalseStep, Procedure, Requirement }
+
+// All that an apprentice is told about an answer that doesn't pass. The missing steps are only
+// counted, since naming them would give away which steps are real.
+pub data Faults { missing_count: Size, false_steps: List<FalseStep>, broken: List<Requirement> }
+
+pub fn Faults.count(self) -> Int { @missing_count + @false_steps.size + @broken.size }
+
+pub fn breaks(answer: [Text], requirement: Requirement) -> Bool {
+  claim result == is_reversed(answer, requirement)
+
+  answer.find(requirement.later) is some(later)
+    and answer.find_last(requirement.earlier) is some(earlier)
+    and later < earlier
+}
+
+spec fn is_reversed(answer: [Text], requirement: Requirement) -> Bool {
+  any j in 0..answer.size {
+    any i in 0..j {
+      answer[i] == requirement.later and answer[j] == requirement.earlier
+    }
+  }
+}
+
+pub fn faults(procedure: Procedure, answer: [Text]) -> Faults {
+  // No reason is given unless this answer broke it.
+  claim every shown in result.broken { is_reversed(answer, shown) }
+  claim every shown in result.false_steps { answer.has(shown.id) }
+
+  // Every reason that it broke is given.
+  claim every it in procedure.requirements { result.broken.has(it) == is_reversed(answer, it) }
+  claim every it in procedure.false_steps { result.false_steps.has(it) == answer.has(it.id) }
+  claim result.missing_count == procedure.steps.count(step => not answer.has(step.id))
+
+  Faults {
+    missing_count: procedure.steps.count(step => not answer.has(step.id)),
+    false_steps: procedure.false_steps.filter(step => answer.has(step.id)),
+    broken: procedure.requirements.filter(requirement => breaks(answer, requirement)),
+  }
+}
+
+pub fn passes(procedure: Procedure, answer: [Text]) -> Bool {
+  spec has_every_real_step = every step in procedure.steps { answer.has(step.id) }
+  spec has_no_false_step = every step in procedure.false_steps { not answer.has(step.id) }
+  spec has_no_broken_ordering = every it in procedure.requirements { not is_reversed(answer, it) }
+  claim result == (has_every_real_step and has_no_false_step and has_no_broken_ordering)
+
+  faults(procedure, answer).count() == 0
+}
+
+// Nobody is ever set a job that can't be passed.
+pub proof fn can_always_be_passed(procedure: Procedure) {
+  claim passes(procedure, procedure.steps.map(step => step.id))
+}
+
+// Nobody passes by doing a step before one that has to come first, or without that one.
+pub proof fn a_pass_is_safe(procedure: Procedure, answer: [Text], at: Int) {
+  require passes(procedure, answer) and 0 <= at < answer.size
+  claim every it in procedure.requirements {
+    if it.later == answer[at] { answer[..at].has(it.earlier) }
+  }
+}

@@ -1,0 +1,36 @@
+import ./procedure { Step }
+
+// The stop switch and the barricade can go in either order, and both come before the pit.
+fn pit_job() -> Procedure {
+  Procedure {
+    steps: ["stop", "barricade", "pit"].map(id => Step { id, text: "{id}" }),
+    false_steps: [FalseStep { id: "jumper", text: "Jumper the lock", reason: "The car can move." }],
+    requirements: [
+      Requirement { earlier: "stop", later: "pit", reason: "The car could come down." },
+      Requirement { earlier: "barricade", later: "pit", reason: "Someone could walk in." },
+    ],
+  }
+}
+
+fn answer(words: Str) -> List<Text> { words.words().list().map(word => Text(word)) }
+
+test "either safe order passes" {
+  expect passes(pit_job(), answer(each("stop barricade pit", "barricade stop pit")))
+}
+
+test "a missing step, a false one or a broken ordering each fail an answer" {
+  wrong = each("", "stop pit", "stop barricade pit jumper", "stop pit barricade")
+  expect not passes(pit_job(), answer(wrong))
+}
+
+test "an answer is shown just the reasons that it broke" {
+  found = faults(pit_job(), answer("stop jumper pit barricade"))
+  expect found.broken.map(it => it.reason) == ["Someone could walk in."]
+  expect found.false_steps.map(it => it.reason) == ["The car can move."]
+  expect found.missing_count == 0
+}
+
+test "leaving a step out doesn't show the reasons for it" {
+  expect faults(pit_job(), answer("pit"))
+    == Faults { missing_count: 2, false_steps: [], broken: [] }
+}
