@@ -1,0 +1,75 @@
+type StepNumber = Int where 0 <= it <= 5
+
+fn with_steps(count: Int) -> Procedure {
+  var draft = Procedure {}
+  for number in 0..count {
+    draft = add_step(draft, Step { id: "{number}", text: "Step {number}" })
+  }
+
+  draft
+}
+
+fn before(earlier: Int, later: Int) -> Requirement {
+  Requirement { earlier: "{earlier}", later: "{later}", reason: "Because." }
+}
+
+fn order(draft: Procedure) -> Text { draft.steps.map(step => step.id).join(" ") }
+
+test "a step moves up to meet a requirement, and brings along what comes before it" {
+  draft = add_requirement(with_steps(5), before(2, 4))
+  expect order(draft) == "0 1 2 3 4"
+  expect order(add_requirement(draft, before(4, 1))) == "0 2 4 1 3"
+}
+
+test "a circle is refused, and the refusal names the steps in it" {
+  draft = add_requirement(add_requirement(with_steps(4), before(0, 2)), before(2, 3))
+  expect add_requirement(draft, before(3, 0)) fails e
+    and e.message.ends_with("“Step 0” → “Step 2” → “Step 3”.")
+}
+
+// The model is a table of which steps have to come before which, directly or through others.
+test "a requirement is refused only if it's a repeat or would close a circle" (
+  pairs: List<(StepNumber, StepNumber)>,
+) {
+  var draft = with_steps(6), added = List<(Int, Int)>()
+  var precedes = List.filled_by(6, a => List.filled_by(6, b => a == b))
+  for (earlier, later) in pairs {
+    if precedes[later][earlier] or added.has((earlier, later)) {
+      expect add_requirement(draft, before(earlier, later)) fails _
+      continue
+    }
+
+    draft = add_requirement(draft, before(earlier, later))
+    expect draft.steps.sorted_by(step => step.id) == with_steps(6).steps
+    added.push((earlier, later))
+    for a in 0..6 {
+      for b in 0..6 {
+        if precedes[a][earlier] and precedes[later][b] { precedes[a][b] = true }
+      }
+    }
+  }
+}
+
+test "removing a step removes its requirements, and no others" {
+  var draft = with_steps(3)
+  for (a, b) in [(0, 1), (1, 2), (0, 2)] { draft = add_requirement(draft, before(a, b)) }
+  expect remove_step(draft, "1").requirements == [before(0, 2)]
+}
+
+test "a false step can't be in a requirement" {
+  draft = add_false_step(with_steps(1), FalseStep { id: "1", text: "Bad", reason: "Because." })
+  expect add_requirement(draft, each(before(0, 1), before(1, 0))) fails _
+}
+
+test "no two steps read the same, though a step can be respelled" {
+  draft = with_steps(2)
+  expect add_step(draft, Step { id: "new", text: "STEP 1" }) fails _
+  expect add_false_step(draft, FalseStep { id: "new", text: "Step 1", reason: "No." }) fails _
+  expect reword_step(draft, Step { id: "0", text: "Step 1" }) fails _
+  expect reword_step(draft, Step { id: "1", text: "STEP 1" }).steps[1].text == "STEP 1"
+}
+
+test "a job has up to 60 steps" {
+  expect add_step(with_steps(60), Step { id: "new", text: "One more" }) fails e
+    and e.message.contains("up to 60 steps")
+}
