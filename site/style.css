@@ -23,6 +23,16 @@
   display: grid; grid-template-columns: repeat(auto-fill, minmax(min(19rem, 100%), 1fr)); gap: 1rem;
   padding: 0; list-style: none;
 }
+.tiles > li { display: grid }
+.tile { display: grid; align-content: start; gap: .6rem; color: inherit; text-decoration: none }
+.tile:hover { border-color: var(--primary) }
+.back { display: inline-flex; align-items: center; gap: .35rem; color: var(--muted-foreground); text-decoration: none }
+.back:hover { color: var(--foreground) }
+.flow > .back + header { margin-top: .5rem }
+.class-code {
+  padding: .3rem .8rem; border-radius: var(--radius); background: var(--steel); color: var(--signal);
+  font: 600 1.5rem ui-monospace, monospace; letter-spacing: .08em; white-space: nowrap;
+}
 .small-form { max-width: 28rem }
 .form-dialog { width: 36rem }
 

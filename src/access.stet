@@ -5,6 +5,8 @@ import server/backend { User }
 import ./roles { Role }
 import ./state { Class, State }
 
+// ## Instructors
+
 pub fn may_teach(user: User) -> Bool { user.role >= Role.instructor.rank() }
 
 pub fn check_may_teach(user: User) {
@@ -14,4 +16,31 @@ pub fn check_may_teach(user: User) {
 pub fn taught_classes(db: State, user: User) -> List<(Text, Class)> {
   check_may_teach(user)
   db.classes.all_with_key(it => it.instructor, user.id).to_list()
+}
+
+// Anyone else is told that there's no such class.
+pub fn taught_class(db: State, user: User, id: Str) -> Class {
+  check_may_teach(user)
+  if db.classes.get(id) is some(class) and class.instructor_id == user.id { return class }
+  fail calls.not_found("You have no such class. It may have been deleted.")
+}
+
+// The ids of a class's apprentices.
+pub fn roster(db: State, user: User, class_id: Str) -> List<Text> {
+  _ = taught_class(db, user, class_id)
+  db.enrollments.all().under(class_id).keys().map(key => key.1)
+}
+
+// ## Apprentices
+
+pub fn class_to_join(db: State, user: User, code: Str) -> (Text, Class) {
+  (id, class) = db.classes.find(it => it.code, code)
+    else fail calls.invalid("No class has that code. Check it with your instructor.", field: "code")
+  if class.instructor_id == user.id { fail calls.invalid("You teach that class.", field: "code") }
+  (id, class)
+}
+
+pub fn joined_classes(db: State, user: User) -> List<(Text, Class)> {
+  keys = db.enrollments.all_with_key(it => it.apprentice, user.id).keys()
+  db.classes.get_all(keys.map(key => key.0))
 }

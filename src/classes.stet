@@ -1,19 +1,61 @@
-// An instructor's classes.
+// An instructor's classes, and who is in them.
+import calls { Edit }
 import server/backend { Tx, User }
 import ./access
+import ./account
+import ./codes
 import ./state { Class, State }
 
 pub type Title = state.Title
 
-pub data ClassSummary { key id: Text, name: Text }
+pub data ClassSummary { key id: Text, name: Text, apprentice_count: Int }
+pub data Apprentice { key id: Text, name: Text }
+pub data ClassDetail { id: Text, name: Title, code: Text, apprentices: List<Apprentice> }
 
 export query list(user: User, db: State) -> List<ClassSummary> {
-  access.taught_classes(db, user).map(((id, class)) => ClassSummary { id, name: class.name })
+  access.taught_classes(db, user).map(((id, class)) => ClassSummary {
+    id,
+    name: class.name,
+    apprentice_count: db.enrollments.count_under(id),
+  })
+}
+
+export query detail(user: User, db: State, id: Text) -> ClassDetail {
+  class = access.taught_class(db, user, id)
+  apprentices = access.roster(db, user, id).map(apprentice_id => Apprentice {
+    id: apprentice_id,
+    name: account.name_of(db, apprentice_id),
+  })
+
+  ClassDetail { id, name: class.name, code: codes.as_shown(class.code), apprentices }
 }
 
 export mutation add(user: User, edit db: State, edit tx: Tx, name: Title) -> Text {
   access.check_may_teach(user)
   id = tx.new_id()
-  db.classes.insert(id, Class { name, instructor_id: user.id })
+  db.classes.insert(id, Class { name, instructor_id: user.id, code: codes.new_class_code(edit tx) })
   id
+}
+
+export mutation rename(user: User, edit db: State, id: Text, name: Edit<Title>) -> Title {
+  var class = access.taught_class(db, user, id)
+  class.name = name.over(class.name)
+  db.classes.put(id, class)
+  class.name
+}
+
+// The old code stops working, and those who have joined stay.
+export mutation change_code(user: User, edit db: State, edit tx: Tx, id: Text) {
+  class = access.taught_class(db, user, id)
+  db.classes.put(id, Class { ..class, code: codes.new_class_code(edit tx) })
+}
+
+export mutation remove_apprentice(user: User, edit db: State, id: Text, apprentice_id: Text) {
+  _ = access.taught_class(db, user, id)
+  db.enrollments.remove((id, apprentice_id))
+}
+
+export mutation delete(user: User, edit db: State, id: Text) {
+  for apprentice_id in access.roster(db, user, id) { db.enrollments.remove((id, apprentice_id)) }
+  db.classes.remove(id)
 }

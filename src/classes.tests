@@ -1,6 +1,7 @@
 import test_tabs { css }
-import server/scenarios { TestClient }
+import server/scenarios { TestClient, becomes_true }
 import ./account { joined }
+import ./enrollment
 import ./main { play }
 import ./people { invited }
 
@@ -8,20 +9,73 @@ with scenarios
 
 pub fn instructor(name: Str) -> TestClient { invited(name, :instructor).0 }
 
-test "an instructor adds a class, which no other instructor sees" with test_tabs {
+pub fn enroll(apprentice: TestClient, teacher: TestClient, class_id: Str) {
+  _ = apprentice.send(Server.enrollment.join(teacher.send(Server.classes.detail(class_id)).code))
+}
+
+test "an instructor adds a class, and watches an apprentice join with its code" with test_tabs {
   play(() => {
-    (ines, olga) = (instructor("ines"), instructor("olga"))
-    tab = ines.open_tab("/")
-    tab.click("New class")
-    tab.type("Class name", "Year 1")
-    tab.click("Create class")
-    expect tab.texts(css(".tiles h2")) == ["Year 1"]
-    expect olga.send(Server.classes.list()).is_empty()
+    (desk, phone) = (instructor("ines").open_tab("/"), joined("ann").open_tab("/"))
+    desk.click("New class")
+    desk.type("Class name", "Year 1")
+    desk.click("Create class")
+    expect desk.is_visible("Nobody has joined yet.")
+
+    phone.type("Class code", "ABCD-2345")
+    phone.click("Join class")
+    expect phone.is_visible("No class has that code. Check it with your instructor.")
+    phone.type("Class code", desk.texts(css(".class-code"))[0].lower_ascii())
+    phone.click("Join class")
+    expect phone.is_visible("Taught by ines")
+
+    expect becomes_true(15s, () => desk.is_visible("Remove ann"))
+    desk.visit("/")
+    expect desk.texts(css(".tile h2")) == ["Year 1"] and desk.has_text(css(".tile"), "1 apprentice")
   })
 }
 
-test "an apprentice can't add a class" {
+test "an instructor renames a class, removes an apprentice and deletes it" with test_tabs {
   play(() => {
+    (ines, ann) = (instructor("ines"), joined("ann"))
+    id = ines.send(Server.classes.add("Year 1"))
+    enroll(ann, ines, id)
+    tab = ines.open_tab("/classes/{id}")
+    tab.click("Class options")
+    tab.click("Rename…")
+    tab.type("Class name", "Year 2")
+    tab.click("Save")
+    expect ann.send(Server.enrollment.classes()).map(it => it.name) == ["Year 2"]
+
+    tab.click("Remove ann")
+    tab.click("Remove")
+    expect ann.send(Server.enrollment.classes()).is_empty()
+
+    tab.click("Class options")
+    tab.click("Delete…")
+    tab.click("Delete class")
+    expect tab.is_visible("You have no classes yet")
+  })
+}
+
+test "a changed code stops working, and those who have joined stay" {
+  play(() => {
+    (ines, ann) = (instructor("ines"), joined("ann"))
+    id = ines.send(Server.classes.add("Year 1"))
+    joining = Server.enrollment.join(ines.send(Server.classes.detail(id)).code)
+    for _ in 0..2 { _ = ann.send(joining) }
+    expect ines.send(joining) fails e and e.message == "You teach that class."
+    ines.send(Server.classes.change_code(id))
+    expect joined("bo").send(joining) fails e and e.message.contains("No class has that code")
+    expect ines.send(Server.classes.detail(id)).apprentices.map(it => it.name) == ["ann"]
+  })
+}
+
+test "an apprentice can't add a class, and no other instructor sees one" {
+  play(() => {
+    (ines, olga) = (instructor("ines"), instructor("olga"))
+    id = ines.send(Server.classes.add("Year 1"))
     expect joined("ann").send(Server.classes.add("Mine")) fails e and e.kind is :forbidden
+    expect olga.send(Server.classes.list()).is_empty()
+    expect olga.send(Server.classes.detail(id)) fails e and e.kind is :not_found
   })
 }

@@ -4,13 +4,14 @@ import server/http
 import ./account
 import ./account_mail
 import ./classes
+import ./enrollment
 import ./people
 import ./reset
 import ./state { database }
 
-// To keep one user from filling the server, add `calls_per_tenant` (`stet doc OVERLOAD`).
 pub fn config() -> http.Config {
   http.Config {
+    calls_per_tenant: 64,   // So that one account can't keep the server busy.
     logged_params: ["id"],  // The log shows each mutation's id, so it mustn't be a secret.
   }
 }
@@ -19,6 +20,7 @@ pub fn config() -> http.Config {
 pub fn add(edit router: backend.Router) {
   account.add_routes(edit router)
   classes.add_routes(edit router)
+  enrollment.add_routes(edit router)
   people.add_routes(edit router)
   reset.add_routes(edit router)
   backend.add_sign_out(edit router, database)

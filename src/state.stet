@@ -13,17 +13,31 @@ pub type UserName = Text
 pub type Title = Text
   where not it.is_blank() and it.char_count() <= 100, "Enter a name of up to 100 characters."
 
-pub data Class { name: Title, instructor_id: Text }
-pub data ClassIndexes { instructor: store.Index<Text> }
+pub data Class { name: Title, instructor_id: Text, code: Text }
+pub data ClassIndexes { instructor: store.Index<Text>, code: store.Index<Text> }
 
 pub ClassIndexes is store.Indexes<Text, Class> {
-  fn add_keys(edit self, _id: Text, class: Class) { @instructor.add(class.instructor_id) }
+  fn add_keys(edit self, _id: Text, class: Class) {
+    @instructor.add(class.instructor_id)
+    @code.add_unique(class.code)
+  }
+}
+
+pub data Enrollment { joined: Moment }
+pub data EnrollmentIndexes { apprentice: store.Index<Text> }
+
+pub EnrollmentIndexes is store.Indexes<(Text, Text), Enrollment> {
+  fn add_keys(edit self, key: (Text, Text), _enrollment: Enrollment) { @apprentice.add(key.1) }
 }
 
 pub type State {
   // By user id. Show these to others, and not email addresses.
   pub names: store.Table<Text, UserName> = store.Table(),
   pub classes: store.Table<Text, Class, store.InMemory, ClassIndexes> = store.Table(),  // by id
+
+  // By class and apprentice.
+  pub enrollments: store.Table<(Text, Text), Enrollment, store.InMemory, EnrollmentIndexes> =
+    store.Table(),
 }
 
 pub State is store.Tables
@@ -49,7 +63,7 @@ pub State is saved_state.Stored {
   // This runs after every change, whichever mutation, job or sign-up made it. If a rule is broken,
   // nothing is saved.
   fn rules(before: State, after: State, edit tx: saved_state.Tx) {
-    State { names, classes } = after
+    State { names, classes, enrollments } = after
     is_instructor = tx.role >= Role.instructor.rank()
 
     only_own_name = names.all_changes(before.names, (member_id, _, _) => member_id == tx.user_id)
@@ -63,5 +77,20 @@ pub State is saved_state.Stored {
 
     kept_classes = tx.keeps_rule("only its instructor can make or change a class", only_own_classes)
     proved require kept_classes
+
+    only_own_enrollment = enrollments.all_changes(before.enrollments, (key, _, enrollment) => {
+      (class_id, apprentice_id) = key
+      if enrollment is none { before.teaches(tx, class_id) } else { apprentice_id == tx.user_id }
+    })
+
+    kept_enrollments = tx.keeps_rule(
+      "apprentices join a class themselves, and only its instructor removes them",
+      only_own_enrollment,
+    )
+    proved require kept_enrollments
   }
+}
+
+fn State.teaches(self, tx: saved_state.Tx, class_id: Str) -> Bool {
+  tx.role >= Role.instructor.rank() and @classes.get(class_id)?.instructor_id == tx.user_id
 }

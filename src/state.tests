@@ -1,14 +1,19 @@
 // These tests break each rule in `State.rules` on purpose. The mutations never do, so nothing else
 // would notice if a rule were weakened or removed.
 
-// Ines teaches a class, and Olga is another instructor. Everyone else is an apprentice.
+// Ines teaches a class that Ann is in. Olga is another instructor, and Bo another apprentice.
 fn sample_state() -> State {
   var sample = State {}
   sample.classes.insert("class", class_of("ines"))
+  sample.enrollments.insert(("class", "ann"), enrollment)
   sample
 }
 
-fn class_of(instructor_id: Str) -> Class { Class { name: "Year 1", instructor_id } }
+const enrollment = Enrollment { joined: Moment.epoch() }
+
+fn class_of(instructor_id: Str) -> Class {
+  Class { name: "Year 1", instructor_id, code: instructor_id }
+}
 
 fn is_allowed(user_id: Str, make_edit: fn(edit State)) -> Bool {
   role: Role = if user_id is "ines" | "olga" { :instructor } else { :apprentice }
@@ -27,7 +32,14 @@ test "only staff can set someone else's name" {
 test "only its instructor can make or change a class" {
   expect is_allowed("olga", db => db.classes.put("new", class_of("olga")))
   expect not is_allowed("ann", db => db.classes.put("new", class_of("ann")))
-  expect not is_allowed("olga", db => db.classes.put("new", class_of("ines")))
+  expect not is_allowed("olga", db => db.classes.put("new", class_of("ann")))
   expect not is_allowed("olga", db => db.classes.put("class", class_of("olga")))
   expect not is_allowed("olga", db => db.classes.remove("class"))
+}
+
+test "apprentices join a class themselves, and only its instructor removes them" {
+  expect is_allowed("bo", db => db.enrollments.put(("class", "bo"), enrollment))
+  expect not is_allowed(each("ann", "ines"), db => db.enrollments.put(("class", "bo"), enrollment))
+  expect is_allowed("ines", db => db.enrollments.remove(("class", "ann")))
+  expect not is_allowed(each("bo", "olga"), db => db.enrollments.remove(("class", "ann")))
 }

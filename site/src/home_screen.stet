@@ -1,13 +1,19 @@
-// The first screen, which has a person's classes.
+// The first screen has the classes that a person teaches, and those that they've joined.
 import icons { Icon }
+import router
+import widgets/toasts
 import ../../src/account
-import ../../src/classes
-import ./layout { Field, FormButtons, FormDialog, Shell }
+import ../../src/classes { ClassSummary }
+import ../../src/enrollment { JoinedClass }
+import ./layout { Empty, Field, FormButtons, FormDialog, Shell }
 
 view HomeScreen() at "/" in Shell {
   live me = await Server.account.me()
+  live joined = await Server.enrollment.classes()
 
-  if @me.may_teach { <TaughtClasses/> }
+  if @me.may_teach { <TaughtClasses/> } else { <h1>"Your jobs"</h1> }
+  for class in @joined { <JoinedClassSection joined={class}/> }
+  if not @me.may_teach { <JoinClassForm is_first={@joined.is_empty()}/> }
 }
 
 view TaughtClasses() {
@@ -21,18 +27,32 @@ view TaughtClasses() {
       "New class"
     </button>
   </header>
+  if @taught?.size == 0 {
+    <Empty title="You have no classes yet">
+      "A class holds your jobs, and has a code that your apprentices join with."
+    </Empty>
+  }
   <ul class="tiles">
-    for class in @taught else [] { <li class="card"><h2>{class.name}</h2></li> }
+    for summary in @taught else [] { <ClassTile summary={summary}/> }
   </ul>
   if @is_adding { <NewClassDialog on.close={@is_adding = false}/> }
+}
+
+view ClassTile(summary: ClassSummary) {
+  <li>
+    <a class="card tile" href="/classes/{summary.id}" aria-label={summary.name}>
+      <h2>{summary.name}</h2>
+      <p class="muted">{summary.apprentice_count.with_noun("apprentice", "apprentices")}</p>
+    </a>
+  </li>
 }
 
 view NewClassDialog(on.close) {
   <FormDialog title="New class" on.close={on.close()}>
     <form
       on.submit={
-        _ = await Server.classes.add(form)
-        on.close()
+        id = await Server.classes.add(form)
+        router.push("/classes/{id}")
       }
     >
       <Field
@@ -45,4 +65,40 @@ view NewClassDialog(on.close) {
       <FormButtons accept="Create class" on.cancel={on.close()}/>
     </form>
   </FormDialog>
+}
+
+view JoinedClassSection(joined: JoinedClass) {
+  <section>
+    <hgroup><h2>{joined.name}</h2> <p>"Taught by {joined.instructor}"</p></hgroup>
+  </section>
+}
+
+view JoinClassForm(is_first: Bool) {
+  <section>
+    <hgroup>
+      <h2>
+        if is_first { "Join your class" } else { "Join another class" }
+      </h2>
+      <p>"Your instructor has the code."</p>
+    </hgroup>
+    <form
+      class="row small-form"
+      on.submit={
+        name = await Server.enrollment.join(form)
+        form.reset()
+        toasts.show("You've joined {name}.", kind: :success)
+      }
+    >
+      <div>
+        <input
+          name="code"
+          aria-label="Class code"
+          placeholder="ABCD-2345"
+          autocomplete="off"
+          required
+        />
+      </div>
+      <button class.primary={is_first}>"Join class"</button>
+    </form>
+  </section>
 }

@@ -87,3 +87,12 @@ pub view FormButtons(accept: Str, on.cancel) {
     <button class="primary">{accept}</button>
   </footer>
 }
+
+pub view BackLink(href: Href, children: view()) {
+  <a class="back" href={href}><Icon name={icons.arrow_left}/> children()</a>
+}
+
+// What a list says when there's nothing in it.
+pub view Empty(title: Str, children: view()) {
+  <div class="empty"><strong>{title}</strong> <p>children()</p></div>
+}
