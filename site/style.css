@@ -33,6 +33,7 @@
   padding: .3rem .8rem; border-radius: var(--radius); background: var(--steel); color: var(--signal);
   font: 600 1.5rem ui-monospace, monospace; letter-spacing: .08em; white-space: nowrap;
 }
+.briefing { max-width: 46rem; white-space: pre-line }
 .small-form { max-width: 28rem }
 .form-dialog { width: 36rem }
 

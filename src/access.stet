@@ -2,8 +2,21 @@
 // test the user themselves.
 import calls
 import server/backend { User }
+import server/private_rows { Private }
+import ../share/procedure { Procedure }
 import ./roles { Role }
-import ./state { Class, State }
+import ./state { Class, Job, State }
+
+const no_such_job = "You have no such job. It may have been deleted."
+
+// Returns none if the row is someone else's.
+pub fn own<T>(user: User, stored: Private<T>) -> read T? {
+  from stored
+
+  claim if result is not none { stored.owner == user.id }
+
+  stored.read(private_rows.read_as(user.id))
+}
 
 // ## Instructors
 
@@ -29,6 +42,26 @@ pub fn taught_class(db: State, user: User, id: Str) -> Class {
 pub fn roster(db: State, user: User, class_id: Str) -> List<Text> {
   _ = taught_class(db, user, class_id)
   db.enrollments.all().under(class_id).keys().map(key => key.1)
+}
+
+pub fn class_jobs(db: State, user: User, class_id: Str) -> List<(Text, Job)> {
+  _ = taught_class(db, user, class_id)
+  db.jobs.all_with_key(it => it.class, class_id).to_list()
+}
+
+pub fn taught_job(db: State, user: User, id: Str) -> Job {
+  check_may_teach(user)
+  if db.jobs.get(id) is some(job) and db.classes.get(job.class_id)?.instructor_id == user.id {
+    return job
+  }
+
+  fail calls.not_found(no_such_job)
+}
+
+pub fn draft(db: State, user: User, job_id: Str) -> Procedure {
+  _ = taught_job(db, user, job_id)
+  stored = db.drafts.get(job_id) else panic("a job is made with a draft")
+  own(user, stored) else panic("a draft belongs to its job's instructor")
 }
 
 // ## Apprentices

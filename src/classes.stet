@@ -56,6 +56,10 @@ export mutation remove_apprentice(user: User, edit db: State, id: Text, apprenti
 }
 
 export mutation delete(user: User, edit db: State, id: Text) {
+  if not access.class_jobs(db, user, id).is_empty() {
+    fail calls.invalid("This class still has jobs. Delete those first.")
+  }
+
   for apprentice_id in access.roster(db, user, id) { db.enrollments.remove((id, apprentice_id)) }
   db.classes.remove(id)
 }

@@ -73,6 +73,7 @@ pub fn add_requirement(draft: Procedure, requirement: Requirement) -> Procedure 
     fail calls.invalid("That would be circular, since these already have to go in order: {chain}.")
   }
 
+  // allow(slow-guard): It checks a list of one node.
   goes_first = leads_to.reversed().reached([earlier])
   var front = List<Step>(), back = List<Step>()
   for at, step in draft.steps {

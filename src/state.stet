@@ -1,9 +1,11 @@
 // What the server saves, and the rules that it follows. Rows are held in memory, and each change is
 // synced to a log on disk before the reply is sent.
 import server/members
+import server/private_rows { Private }
 import server/saved_state
 import server/store
 import ../share/marking
+import ../share/procedure { Procedure }
 import ./roles { Role }
 
 // A form shows the message that follows each `where`.
@@ -30,6 +32,15 @@ pub EnrollmentIndexes is store.Indexes<(Text, Text), Enrollment> {
   fn add_keys(edit self, key: (Text, Text), _enrollment: Enrollment) { @apprentice.add(key.1) }
 }
 
+pub type Briefing = Text where it.char_count() <= 2_000, "Keep the briefing to 2,000 characters."
+
+pub data Job { class_id: Text, title: Title, briefing: Briefing }
+pub data JobIndexes { class: store.Index<Text> }
+
+pub JobIndexes is store.Indexes<Text, Job> {
+  fn add_keys(edit self, _id: Text, job: Job) { @class.add(job.class_id) }
+}
+
 pub type State {
   // By user id. Show these to others, and not email addresses.
   pub names: store.Table<Text, UserName> = store.Table(),
@@ -38,6 +49,11 @@ pub type State {
   // By class and apprentice.
   pub enrollments: store.Table<(Text, Text), Enrollment, store.InMemory, EnrollmentIndexes> =
     store.Table(),
+
+  pub jobs: store.Table<Text, Job, store.InMemory, JobIndexes> = store.Table(),  // by id
+
+  // Each job's working copy, by the job's id. It belongs to the instructor.
+  pub drafts: store.Table<Text, Private<Procedure>> = store.Table(),
 }
 
 pub State is store.Tables
@@ -63,7 +79,7 @@ pub State is saved_state.Stored {
   // This runs after every change, whichever mutation, job or sign-up made it. If a rule is broken,
   // nothing is saved.
   fn rules(before: State, after: State, edit tx: saved_state.Tx) {
-    State { names, classes, enrollments } = after
+    State { names, classes, enrollments, jobs, drafts } = after
     is_instructor = tx.role >= Role.instructor.rank()
 
     only_own_name = names.all_changes(before.names, (member_id, _, _) => member_id == tx.user_id)
@@ -88,9 +104,29 @@ pub State is saved_state.Stored {
       only_own_enrollment,
     )
     proved require kept_enrollments
+
+    only_own_jobs = jobs.all_changes(before.jobs, (_, old_job, new_job) => {
+      if old_job is some(job) and not before.teaches(tx, job.class_id) { return false }
+      if new_job is some(job) and not before.teaches(tx, job.class_id) { return false }
+      true
+    })
+
+    only_own_drafts = drafts.all_changes(before.drafts, (job_id, _, _) => {
+      before.teaches_job(tx, job_id) or after.teaches_job(tx, job_id)
+    })
+
+    kept_jobs = tx.keeps_rule(
+      "only a class's instructor can make or change its jobs",
+      only_own_jobs and only_own_drafts,
+    )
+    proved require kept_jobs
   }
 }
 
 fn State.teaches(self, tx: saved_state.Tx, class_id: Str) -> Bool {
   tx.role >= Role.instructor.rank() and @classes.get(class_id)?.instructor_id == tx.user_id
+}
+
+fn State.teaches_job(self, tx: saved_state.Tx, job_id: Str) -> Bool {
+  @jobs.get(job_id) is some(job) and @teaches(tx, job.class_id)
 }

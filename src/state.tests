@@ -6,9 +6,12 @@ fn sample_state() -> State {
   var sample = State {}
   sample.classes.insert("class", class_of("ines"))
   sample.enrollments.insert(("class", "ann"), enrollment)
+  sample.jobs.insert("job", job)
+  sample.drafts.insert("job", Private("ines", Procedure {}))
   sample
 }
 
+const job = Job { class_id: "class", title: "Pit check", briefing: "" }
 const enrollment = Enrollment { joined: Moment.epoch() }
 
 fn class_of(instructor_id: Str) -> Class {
@@ -42,4 +45,11 @@ test "apprentices join a class themselves, and only its instructor removes them"
   expect not is_allowed(each("ann", "ines"), db => db.enrollments.put(("class", "bo"), enrollment))
   expect is_allowed("ines", db => db.enrollments.remove(("class", "ann")))
   expect not is_allowed(each("bo", "olga"), db => db.enrollments.remove(("class", "ann")))
+}
+
+test "only a class's instructor can make or change its jobs" {
+  user = each("ines", "olga", "ann")
+  expect is_allowed(user, db => db.jobs.put("new", job)) == (user == "ines")
+  expect is_allowed(user, db => db.jobs.remove("job")) == (user == "ines")
+  expect is_allowed(user, db => db.drafts.remove("job")) == (user == "ines")
 }

@@ -5,19 +5,45 @@ import router
 import widgets/dialog
 import widgets/menus
 import ../../src/classes { ClassDetail }
-import ./layout { BackLink, Field, FormButtons, FormDialog, Shell }
+import ../../src/jobs { JobSummary }
+import ./job_dialogs { NewJobDialog }
+import ./layout { BackLink, Empty, Field, FormButtons, FormDialog, Shell }
 import ./roster { Roster }
 
 view ClassScreen(id: Text) at "/classes/{id}" in Shell {
   live detail = await Server.classes.detail(id)
+  live class_jobs = await Server.jobs.list(id)
+  var is_adding = false
 
   <title>{@detail.name}</title>
   <BackLink href="/">"Classes"</BackLink>
   <header>
     <h1>{@detail.name}</h1>
+    <button class="primary" on.click={@is_adding = true}>
+      <Icon name={icons.plus}/> "New job"
+    </button>
     <ClassMenu detail={@detail}/>
   </header>
+  if @class_jobs.is_empty() {
+    <Empty title="This class has no jobs yet">
+      "Enter a job's steps, and say which must come before which. Nobody sees it until you publish it."
+    </Empty>
+  }
+  <ul class="tiles">
+    for job in @class_jobs { <JobTile job={job}/> }
+  </ul>
+  if @is_adding {
+    <NewJobDialog class_id={id} on.close={@is_adding = false}/>
+  }
   <Roster detail={@detail}/>
+}
+
+view JobTile(job: JobSummary) {
+  <li>
+    <a class="card tile" href="/jobs/{job.id}" aria-label={job.title}>
+      <h2>{job.title}</h2>
+    </a>
+  </li>
 }
 
 view ClassMenu(detail: ClassDetail) {

@@ -74,6 +74,16 @@ view AccountMenu(name: Str) {
 // the div.
 pub view Field(label: Str, ...input) {<div><label>{label} <input .../></label></div>}
 
+pub view TextArea(label: Str, hint: Str = "", ...textarea) {
+  <div>
+    <label>
+      {label}
+      <textarea aria-label={label} ...></textarea>
+      if not hint.is_empty() { <small>{hint}</small> }
+    </label>
+  </div>
+}
+
 pub view FormDialog(title: Str, on.close, children: view()) {
   <dialog.Dialog class="form-dialog" aria-label={title} on.close={on.close()}>
     <h2>{title}</h2>

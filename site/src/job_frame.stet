@@ -1,0 +1,50 @@
+// What goes around an instructor's screens for one job.
+import icons { Icon }
+import router
+import widgets/dialog
+import widgets/menus
+import ../../src/jobs { JobHeading }
+import ./job_dialogs { CopyJobDialog, DescribeJobDialog }
+import ./layout { BackLink, Shell }
+
+view JobScreen(id: Text) at "/jobs/{id}" in Shell {
+  live job = await Server.jobs.heading(id)
+
+  <JobHeader job={@job}/>
+}
+
+pub view JobHeader(job: JobHeading) {
+  <title>{job.details.title}</title>
+  <BackLink href="/classes/{job.class_id}">{job.class_name}</BackLink>
+  <header>
+    <h1>{job.details.title}</h1>
+    <JobMenu job={job}/>
+  </header>
+}
+
+type OpenDialog = describe | duplicate
+
+view JobMenu(job: JobHeading) {
+  var open: OpenDialog? = none
+
+  fn delete() {
+    if await dialog.confirm(
+      "Delete {job.details.title}?",
+      detail: "Its steps and every attempt at it will go too. This can't be undone.",
+      accept: "Delete job",
+      is_destructive: true,
+    ) {
+      await Server.jobs.delete(job.id)
+      router.replace("/classes/{job.class_id}")
+    }
+  }
+
+  <menus.Menu class="icon" aria-label="Job options">
+    view label() { <Icon name={icons.ellipsis}/> }
+    <menus.MenuItem on.click={@open = :describe}>"Edit name and briefing…"</menus.MenuItem>
+    <menus.MenuItem on.click={@open = :duplicate}>"Copy to a class…"</menus.MenuItem>
+    <menus.MenuItem on.click={await delete()}>"Delete…"</menus.MenuItem>
+  </menus.Menu>
+  if @open == :describe { <DescribeJobDialog job={job} on.close={@open = none}/> }
+  if @open == :duplicate { <CopyJobDialog job={job} on.close={@open = none}/> }
+}

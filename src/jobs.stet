@@ -1,0 +1,69 @@
+// An instructor's jobs. drafts.stet edits their steps.
+import calls { Edit }
+import server/backend { Tx, User }
+import server/private_rows { Private }
+import ../share/procedure { Procedure }
+import ./access
+import ./state { Briefing, Job, State, Title }
+
+pub data Details { title: Title, briefing: Briefing }
+
+pub data JobSummary { key id: Text, title: Text }
+
+pub data JobHeading { id: Text, class_id: Text, class_name: Text, details: Details }
+
+fn Details.new(job: Job) -> Details { Details { title: job.title, briefing: job.briefing } }
+
+export query list(user: User, db: State, class_id: Text) -> List<JobSummary> {
+  access.class_jobs(db, user, class_id).map(((id, job)) => JobSummary { id, title: job.title })
+}
+
+export query heading(user: User, db: State, id: Text) -> JobHeading {
+  job = access.taught_job(db, user, id)
+  class_name = access.taught_class(db, user, job.class_id).name
+  JobHeading { id, class_id: job.class_id, class_name, details: Details(job) }
+}
+
+export mutation add(
+  user: User,
+  edit db: State,
+  edit tx: Tx,
+  class_id: Text,
+  details: Details,
+) -> Text {
+  add_job(user, edit db, edit tx, class_id, details, Procedure {})
+}
+
+// The copy is of the job's draft. It isn't published, and has no attempts.
+export mutation copy_to(user: User, edit db: State, edit tx: Tx, id: Text, class_id: Text) -> Text {
+  (details, draft) = (Details(access.taught_job(db, user, id)), access.draft(db, user, id))
+  add_job(user, edit db, edit tx, class_id, details, draft)
+}
+
+fn add_job(
+  user: User,
+  edit db: State,
+  edit tx: Tx,
+  class_id: Str,
+  details: Details,
+  draft: Procedure,
+) -> Text {
+  _ = access.taught_class(db, user, class_id)
+  id = tx.new_id()
+  db.jobs.insert(id, Job { class_id, title: details.title, briefing: details.briefing })
+  db.drafts.insert(id, Private(user.id, draft))
+  id
+}
+
+export mutation describe(user: User, edit db: State, id: Text, change: Edit<Details>) -> Details {
+  job = access.taught_job(db, user, id)
+  details = change.over(Details(job))
+  db.jobs.put(id, Job { ..job, title: details.title, briefing: details.briefing })
+  details
+}
+
+export mutation delete(user: User, edit db: State, id: Text) {
+  _ = access.taught_job(db, user, id)
+  db.drafts.remove(id)
+  db.jobs.remove(id)
+}
