@@ -1,5 +1,6 @@
 // A procedure is what an instructor writes for a job: the answer key. Anyone can read this file,
 // but the procedures themselves are private rows on the server.
+import json { Json }
 
 // A form shows the message that follows each `where`.
 pub type StepText = Text
@@ -23,6 +24,9 @@ pub data Procedure {
   false_steps: List<FalseStep> = [],
   requirements: List<Requirement> = [],
 } where has_distinct_ids(steps, false_steps) and is_in_order(steps, requirements)
+
+// All of it goes to its instructor, and to an apprentice who has passed.
+pub Procedure is Json
 
 fn has_distinct_ids(steps: [Step], false_steps: [FalseStep]) -> Bool {
   for at, step in steps {

@@ -3,7 +3,7 @@ import server/scenarios { anonymous }
 import server/two_worlds
 import ./account { joined, signed_in }
 import ./classes { enroll }
-import ./jobs
+import ./drafts { pit_job }
 import ./main { play }
 import ./people { invited }
 
@@ -46,15 +46,15 @@ fn set_up_users(name: Str) -> Customer {
   expect signed_out.post("/_calls/sign_out", "").status() == 204
   ((clerk, _), (leaver, leaver_id)) =
     (invited("clerk-{name}", :instructor), invited("left-{name}", :instructor))
-  class_id = clerk.send(Server.classes.add("{name}'s class"))
-  enroll(user, clerk, class_id)
-  _ = clerk.send(Server.jobs.add(class_id, jobs.Details { title: "{name}'s job", briefing: "" }))
+  job = pit_job(clerk, "{name}'s class")
+  clerk.send(job.requiring("Stop", "Sweep", "{name}'s reason"))
+  enroll(user, clerk, job.class_id)
   _ = clerk.send(Server.classes.add("{name}'s empty class"))
   _ = leaver.send(Server.classes.add("{name}'s old class"))
   Customer {
     people: [user],
     staff: [copy clerk, copy admin],
-    staff_only: ["/_calls/people/*", "/_calls/classes/*", "/_calls/jobs/*"],
+    staff_only: ["/_calls/people/*", "/_calls/classes/*", "/_calls/jobs/*", "/_calls/drafts/*"],
     refused: [(signed_out, "/_calls/account/me"), (clerk, only_for_admins)],
     leavers: [(leaver, admin.new_call(Server.people.set_disabled(leaver_id, true)))],
   }

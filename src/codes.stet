@@ -10,6 +10,9 @@ fn random_letters(edit tx: Tx, count: Int) -> Text {
   bytes[..count].map(byte => "{Char(alphabet[byte % 32])}").join("")
 }
 
+// Apprentices are sent these, so one mustn't show when its step was added, or whether it's real.
+pub fn new_step_id(edit tx: Tx) -> Text { random_letters(edit tx, 16) }
+
 pub fn new_class_code(edit tx: Tx) -> Text { random_letters(edit tx, 8) }
 
 // A code is shown in two halves, and can be typed in either case, with or without the hyphen.

@@ -4,6 +4,7 @@ import server/http
 import ./account
 import ./account_mail
 import ./classes
+import ./drafts
 import ./enrollment
 import ./jobs
 import ./people
@@ -21,6 +22,7 @@ pub fn config() -> http.Config {
 pub fn add(edit router: backend.Router) {
   account.add_routes(edit router)
   classes.add_routes(edit router)
+  drafts.add_routes(edit router)
   enrollment.add_routes(edit router)
   jobs.add_routes(edit router)
   people.add_routes(edit router)

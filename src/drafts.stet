@@ -1,0 +1,129 @@
+// Editing a job's draft. Apprentices see none of this until it's published.
+import calls { Edit, Seen }
+import unicode
+import server/backend { Tx, User }
+import server/private_rows { Private }
+import ../share/procedure { FalseStep, Procedure, Reason, Requirement, Step, StepText }
+import ./access
+import ./codes
+import ./drafting
+import ./state { State }
+
+pub data FalseStepWords { text: StepText, reason: Reason }
+
+export query get(user: User, db: State, id: Text) -> Procedure { access.draft(db, user, id) }
+
+fn save(edit db: State, user: User, id: Str, take draft: Procedure) {
+  db.drafts.put(id, Private(user.id, draft))
+}
+
+fn removed() -> calls.CallError { calls.invalid("That has been removed from the job.") }
+
+// ## Steps
+
+// Each line is a step, so that a whole procedure can be pasted.
+export mutation add_steps(user: User, edit db: State, edit tx: Tx, id: Text, lines: Text) {
+  var draft = access.draft(db, user, id)
+  texts = lines.lines().map(step_in).filter(text => not text.is_empty())
+  if texts.is_empty() { fail calls.invalid("Enter a step.", field: "lines") }
+  for line in texts {
+    text =
+      StepText.of(line) else fail calls.invalid("Keep each step to 200 characters.", field: "lines")
+    draft = drafting.add_step(draft, Step { id: codes.new_step_id(edit tx), text })
+  }
+
+  save(edit db, user, id, draft)
+}
+
+// Drops a pasted line's number or bullet, which would give the order away.
+fn step_in(line: Str) -> Text {
+  text = unicode.trim(line)
+  (marker, some(rest)) = text.replace("\t", " ").cut(' ') else return text
+  number = marker.strip_suffix(".") else marker.strip_suffix(")")
+  is_marker = marker is "-" | "*" | "•" or number?.parse_digits(10) is not none
+  if is_marker { unicode.trim(rest) } else { text }
+}
+
+expect step_in(each(" 12. Lock out", "3)\tLock out", "• Lock out", "Lock out ")) == "Lock out"
+expect step_in("480 V must be off") == "480 V must be off"
+
+export mutation reword_step(
+  user: User,
+  edit db: State,
+  id: Text,
+  step_id: Text,
+  change: Edit<StepText>,
+) -> StepText {
+  draft = access.draft(db, user, id)
+  step = draft.steps.first_where(it => it.id == step_id) else fail removed()
+  text = change.over(step.text)
+  save(edit db, user, id, drafting.reword_step(draft, Step { id: step_id, text }))
+  text
+}
+
+// The step may be real or false.
+export mutation remove_step(user: User, edit db: State, id: Text, seen: Seen<Step>) {
+  draft = access.draft(db, user, id)
+  step = copy (draft.all_steps().first_where(it => it.id == seen.value.id) else return)
+  seen.check_unchanged(step)
+  save(edit db, user, id, drafting.remove_step(draft, step.id))
+}
+
+export mutation add_false_step(
+  user: User,
+  edit db: State,
+  edit tx: Tx,
+  id: Text,
+  words: FalseStepWords,
+) {
+  draft = access.draft(db, user, id)
+  step = FalseStep { id: codes.new_step_id(edit tx), text: words.text, reason: words.reason }
+  save(edit db, user, id, drafting.add_false_step(draft, step))
+}
+
+export mutation reword_false_step(
+  user: User,
+  edit db: State,
+  id: Text,
+  step_id: Text,
+  change: Edit<FalseStepWords>,
+) -> FalseStepWords {
+  draft = access.draft(db, user, id)
+  step = draft.false_steps.first_where(it => it.id == step_id) else fail removed()
+  words = change.over(FalseStepWords { text: step.text, reason: step.reason })
+  reworded = FalseStep { id: step_id, text: words.text, reason: words.reason }
+  save(edit db, user, id, drafting.reword_false_step(draft, reworded))
+  words
+}
+
+// ## Requirements
+
+export mutation add_requirement(user: User, edit db: State, id: Text, requirement: Requirement) {
+  save(edit db, user, id, drafting.add_requirement(access.draft(db, user, id), requirement))
+}
+
+export mutation reword_requirement(
+  user: User,
+  edit db: State,
+  id: Text,
+  earlier: Text,
+  later: Text,
+  change: Edit<Reason>,
+) -> Reason {
+  draft = access.draft(db, user, id)
+  saved = draft.requirements.first_where(it => it.pair() == (earlier, later)) else fail removed()
+  reason = change.over(saved.reason)
+  save(edit db, user, id, drafting.reword_requirement(draft, Requirement {
+    earlier,
+    later,
+    reason,
+  }))
+
+  reason
+}
+
+export mutation remove_requirement(user: User, edit db: State, id: Text, seen: Seen<Requirement>) {
+  (draft, pair) = (access.draft(db, user, id), seen.value.pair())
+  seen.check_unchanged(draft.requirements.first_where(it => it.pair() == pair) else return)
+  save(edit db, user, id, drafting.remove_requirement(draft, pair))
+}

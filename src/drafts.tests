@@ -1,0 +1,91 @@
+import tasks
+import server/scenarios { TestClient, kill, start }
+import ./classes { instructor }
+import ./jobs { Details }
+import ./main { play }
+
+with scenarios
+
+// A job as its instructor has it.
+pub data Lesson { teacher: TestClient, class_id: Text, id: Text }
+
+pub fn empty_job(teacher: TestClient, class_name: Str = "Year 1") -> Lesson {
+  class_id = teacher.send(Server.classes.add(class_name))
+  id = teacher.send(Server.jobs.add(class_id, Details { title: "Pit check", briefing: "" }))
+  Lesson { teacher, class_id, id }
+}
+
+// Stop and Barricade can go in either order. Both come before Enter, and Enter before Sweep.
+pub fn pit_job(teacher: TestClient, class_name: Str = "Year 1") -> Lesson {
+  job = empty_job(teacher, class_name)
+  teacher.send(Server.drafts.add_steps(job.id, "Stop\nBarricade\nEnter\nSweep"))
+  teacher.send(job.requiring("Stop", "Enter", "The car could come down."))
+  teacher.send(job.requiring("Barricade", "Enter", "Someone could walk in."))
+  teacher.send(job.requiring("Enter", "Sweep", "You can't reach from the landing."))
+  jumper = FalseStepWords { text: "Jumper", reason: "It lets the car move." }
+  teacher.send(Server.drafts.add_false_step(job.id, jumper))
+  job
+}
+
+pub fn Lesson.draft(self) -> Procedure { @teacher.send(Server.drafts.get(@id)) }
+
+pub fn Lesson.step(self, text: Str) -> Step {
+  copy (@draft().all_steps().first_where(step => step.text == text) else panic("no such step"))
+}
+
+pub fn Lesson.requiring(
+  self,
+  earlier: Str,
+  later: Str,
+  reason: Str = "Because.",
+) -> calls.ExportCall<()> {
+  requirement = Requirement { earlier: @step(earlier).id, later: @step(later).id, reason }
+  Server.drafts.add_requirement(@id, requirement)
+}
+
+test "pasted steps are all added, or none are" {
+  play(() => {
+    job = empty_job(instructor("ines"))
+    job.teacher.send(Server.drafts.add_steps(job.id, "1. Stop\r\n\r\n2. Enter\r\n"))
+    refused = each("Sweep\nstop", "Sweep\n{"x".repeat(201)}", " \n")
+    expect job.teacher.send(Server.drafts.add_steps(job.id, refused)) fails e and e.kind is :invalid
+    expect job.draft().steps.map(step => step.text) == ["Stop", "Enter"]
+  })
+}
+
+test "of two requirements that are sent at once and would make a circle, one is saved" {
+  play(() => {
+    job = pit_job(instructor("ines"))
+    both = [job.requiring("Stop", "Barricade"), job.requiring("Barricade", "Stop")]
+    simulate(only: [], () => {
+      replies = tasks.map_index(2, i => job.teacher.post_call(both[i]))
+      expect replies.count(reply => reply.contains("That would be circular")) == 1
+      expect job.draft().requirements.size == 4
+    })
+  })
+}
+
+test "a screen that's out of date can't use a removed step, or remove a reworded one" {
+  play(() => {
+    job = pit_job(instructor("ines"))
+    (ines, stop, sweep) = (job.teacher, job.step("Stop"), job.step("Sweep"))
+    late = job.requiring("Stop", "Sweep")
+    ines.send(Server.drafts.remove_step(job.id, Seen.of(sweep)))
+    expect ines.send(late) fails e and e.message.contains("no longer in the job")
+
+    _ = ines.send(Server.drafts.reword_step(job.id, stop.id, Edit.of("Stop", "Stop the car")))
+    expect ines.send(Server.drafts.remove_step(job.id, Seen.of(stop))) fails e
+      and e.code == "changed_elsewhere"
+  })
+}
+
+test "a draft outlasts a restart, and a copy of the job has all of it" {
+  play(() => {
+    job = pit_job(instructor("ines"))
+    saved = job.draft()
+    kill()
+    start([])
+    copy_id = job.teacher.send(Server.jobs.copy_to(job.id, job.class_id))
+    expect job.teacher.send(Server.drafts.get(copy_id)) == saved
+  })
+}
