@@ -57,6 +57,15 @@ pub fn Procedure.all_steps(self) -> List<Step> {
   @steps + @false_steps.map(step => Step { id: step.id, text: step.text })
 }
 
+pub fn Procedure.text_of(self, id: Str) -> Text {
+  at = position(@steps, id) else panic("a requirement's steps are in its procedure")
+  @steps[at].text
+}
+
+pub fn Procedure.describe(self, requirement: Requirement) -> Text {
+  "“{@text_of(requirement.earlier)}” before “{@text_of(requirement.later)}”"
+}
+
 // A chain is some of a procedure's requirements, each of which starts where the last one ended.
 spec fn is_chain(procedure: Procedure, chain: [Requirement]) -> Bool {
   chain.size > 0

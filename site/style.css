@@ -37,6 +37,46 @@
 .small-form { max-width: 28rem }
 .form-dialog { width: 36rem }
 
+/* A main column, with a narrower one beside it */
+.workbench { display: grid; grid-template-columns: minmax(0, 2fr) minmax(0, 1fr); gap: 1.25rem; align-items: start }
+@media (max-width: 60rem) { .workbench { grid-template-columns: minmax(0, 1fr) } }
+
+/* Steps in order */
+.floor {
+  display: grid; flex: none; place-items: center; width: 2rem; height: 2rem; border-radius: 50%;
+  border: 2px solid var(--signal); background: var(--steel); color: var(--signal);
+  font-weight: 650; font-variant-numeric: tabular-nums;
+}
+.step-text { font-weight: 550; overflow-wrap: anywhere }
+.because { color: var(--muted-foreground); overflow-wrap: anywhere }
+.because b { color: var(--primary-text); font-weight: 600 }
+.sequence { display: grid }
+.sequence > ol { display: contents }
+.sequence > ol > li { display: flex; grid-column: 2; gap: .75rem; margin: 0; padding-bottom: .9rem }
+.sequence > ol > li > div { flex: 1; min-width: 0; padding-top: .3rem }
+
+/* A bracket covers the rows down to its last, and is moved to run from one number to the other. */
+.bracket {
+  position: relative; grid-column: 1; justify-self: end; margin: calc(1rem + 2px) 0 calc(-1rem + 2px);
+  border: 1.5px solid; border-right: 0; border-radius: 9px 0 0 9px; color: var(--primary-text);
+}
+.bracket::after {
+  content: ""; position: absolute; right: -1px; bottom: -4.5px;
+  border: 4px solid transparent; border-right: 0; border-left: 6px solid;
+}
+.bracket.reversed { color: var(--destructive) }
+.bracket.reversed::after { top: -4.5px; bottom: auto }
+
+/* The editor. A row's buttons stay faint until it's pointed at. */
+.editable { display: flex; align-items: start }
+.editable > p { flex: 1; min-width: 0; padding-right: .5rem }
+.editable > button { flex: none; margin-block: -.2rem; opacity: .4 }
+.editable:is(:hover, :focus-within) > button { opacity: 1 }
+.editable + .editable { margin-top: .3rem }
+.false-steps { display: grid; gap: .9rem; padding: 0; list-style: none }
+.false-steps:empty { display: none }
+.false-steps > li { margin: 0; padding-left: .9rem; background: var(--hazard-stripe) left / 4px 100% no-repeat }
+
 /* Signing in */
 .welcome { display: grid; grid-template-columns: 1fr 1fr; align-items: center; min-height: 100dvh; padding: 0 }
 .pitch {

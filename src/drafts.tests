@@ -1,4 +1,5 @@
 import tasks
+import test_tabs { BrowserTab, css }
 import server/scenarios { TestClient, kill, start }
 import ./classes { instructor }
 import ./jobs { Details }
@@ -87,5 +88,77 @@ test "a draft outlasts a restart, and a copy of the job has all of it" {
     start([])
     copy_id = job.teacher.send(Server.jobs.copy_to(job.id, job.class_id))
     expect job.teacher.send(Server.drafts.get(copy_id)) == saved
+  })
+}
+
+// ## Through the page
+
+fn require_by_form(tab: BrowserTab, earlier: Str, later: Str, reason: Str) {
+  tab.click("Add requirement")
+  tab.type("This step", earlier)
+  tab.type("must come before", later)
+  tab.type("because", reason)
+  tab.click("Save requirement")
+}
+
+test "an instructor enters steps and requirements, and is told why a circle can't be saved"
+    with test_tabs {
+  play(() => {
+    job = empty_job(instructor("ines"))
+    tab = job.teacher.open_tab("/jobs/{job.id}")
+    tab.type("New steps", "Enter\nSweep\nStop")
+    tab.click("Add steps")
+    require_by_form(tab, "1. Enter", "2. Sweep", "It's out of reach.")
+    require_by_form(tab, "3. Stop", "1. Enter", "The car could move.")
+    expect tab.texts(css(".sequence .step-text")) == ["Stop", "Enter", "Sweep"]
+    expect tab.texts(css(".because"))
+      == ["After step 1: The car could move.", "After step 2: It's out of reach."]
+    expect tab.count(css(".bracket")) == 2
+
+    require_by_form(tab, "3. Sweep", "1. Stop", "Why not?")
+    expect tab.is_visible(
+      "That would be circular, since these already have to go in order: “Stop” → “Enter” → “Sweep”."
+    )
+    expect tab.value("because") == "Why not?" and job.draft().requirements.size == 2
+  })
+}
+
+test "an instructor rewords and removes steps and requirements" with test_tabs {
+  play(() => {
+    job = pit_job(instructor("ines"))
+    tab = job.teacher.open_tab("/jobs/{job.id}")
+    tab.click("Edit Stop")
+    tab.type("Step", "Stop the car")
+    tab.click("Save")
+    tab.click("Edit “Stop the car” before “Enter”")
+    tab.type("because", "It could move.")
+    tab.click("Save")
+    tab.click("Remove “Barricade” before “Enter”")
+    tab.click("Remove")
+    tab.click("Remove Sweep")
+    expect tab.is_visible("This also removes 1 requirement.")
+    tab.click("Remove")
+    expect tab.texts(css(".sequence .step-text")) == ["Stop the car", "Barricade", "Enter"]
+    expect tab.texts(css(".sequence .because")) == ["After step 1: It could move."]
+
+    tab.click("Require a step before Barricade")
+    expect tab.value("must come before") == job.step("Barricade").id
+  })
+}
+
+test "an instructor adds, rewords and removes tempting steps" with test_tabs {
+  play(() => {
+    job = pit_job(instructor("ines"))
+    tab = job.teacher.open_tab("/jobs/{job.id}")
+    tab.click("Add tempting step")
+    tab.type("Step", "Jump down")
+    tab.type("Why it doesn't belong", "Ouch.")
+    tab.click("Save")
+    tab.click("Edit Jump down")
+    tab.type("Why it doesn't belong", "Use the ladder.")
+    tab.click("Save")
+    tab.click("Remove Jumper")
+    tab.click("Remove")
+    expect tab.texts(css(".false-steps p")) == ["Jump down", "Use the ladder."]
   })
 }

@@ -4,8 +4,8 @@ import site
 import ./layout { Layout }
 import ./account_screen
 import ./class_screen
+import ./editor_screen
 import ./home_screen
-import ./job_frame
 import ./people_screen
 import ./reset_screens
 import ./welcome { Welcome }

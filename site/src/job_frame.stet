@@ -5,13 +5,7 @@ import widgets/dialog
 import widgets/menus
 import ../../src/jobs { JobHeading }
 import ./job_dialogs { CopyJobDialog, DescribeJobDialog }
-import ./layout { BackLink, Shell }
-
-view JobScreen(id: Text) at "/jobs/{id}" in Shell {
-  live job = await Server.jobs.heading(id)
-
-  <JobHeader job={@job}/>
-}
+import ./layout { BackLink }
 
 pub view JobHeader(job: JobHeading) {
   <title>{job.details.title}</title>

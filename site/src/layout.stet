@@ -84,6 +84,12 @@ pub view TextArea(label: Str, hint: Str = "", ...textarea) {
   </div>
 }
 
+pub view IconButton(icon: icons.Drawing, label: Str, ...button) {
+  <button type="button" class="ghost icon small" aria-label={label} title={label} ...>
+    <Icon name={icon}/>
+  </button>
+}
+
 pub view FormDialog(title: Str, on.close, children: view()) {
   <dialog.Dialog class="form-dialog" aria-label={title} on.close={on.close()}>
     <h2>{title}</h2>

@@ -1,0 +1,39 @@
+// Steps in order, numbered like a car's floor buttons, with an arrow for each requirement.
+import ../../share/procedure { Procedure, Requirement, Step, position }
+import ./brackets
+
+pub view Sequence(steps: List<Step>, requirements: List<Requirement>, label: Str, row: view(Step)) {
+  live arrows = brackets.lay_out(steps, requirements)
+  live lane_count = (@arrows.map(arrow => arrow.lane + 1).max()) else 0
+
+  <div class="sequence" style.grid-template-columns="{min(@lane_count, 8) * 11}px minmax(0, 1fr)">
+    for i, arrow in @arrows key i {
+      <span
+        class="bracket"
+        class.reversed={arrow.is_reversed}
+        aria-hidden="true"
+        style.grid-row-start="{arrow.top + 1}"
+        style.grid-row-end="{arrow.bottom + 1}"
+        style.width="{(arrow.lane + 1) * 100 / max(@lane_count, 1)}%"
+      ></span>
+    }
+    <ol aria-label={label}>
+      for at, step in steps {
+        <li style.grid-row-start="{at + 1}">
+          <span class="floor">"{at + 1}"</span>
+          <div>row(step)</div>
+        </li>
+      }
+    </ol>
+  </div>
+}
+
+// Says which step has to come before the one that this is drawn under, and why.
+pub view Because(procedure: Procedure, requirement: Requirement) {
+  at = position(procedure.steps, requirement.earlier) else return
+
+  <p class="because">
+    <b title={procedure.steps[at].text}>"After step {at + 1}: "</b>
+    {requirement.reason}
+  </p>
+}

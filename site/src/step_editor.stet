@@ -1,0 +1,120 @@
+// A draft's real steps, each with the requirements that lead to it.
+import calls
+import editing { Draft }
+import icons { Icon }
+import widgets/dialog
+import ../../share/procedure { Procedure, Step }
+import ../../src/drafts
+import ./layout { Field, FormButtons, FormDialog, IconButton, TextArea }
+import ./requirement_editor { NewRequirementDialog, RequirementRow }
+import ./sequence { Sequence }
+
+pub view StepEditor(job_id: Text, draft: Procedure) {
+  // This is the id of the step that a requirement is being added to, or "" to leave that open.
+  var adding_to: Text? = none
+
+  <section class="card stack">
+    <header class="row">
+      <h2>"Steps"</h2>
+      <button class="end" disabled={draft.steps.size < 2} on.click={@adding_to = ""}>
+        <Icon name={icons.arrow_down_up}/>
+        "Add requirement"
+      </button>
+    </header>
+    <p class="muted">
+      "Only your requirements are marked, and not the order of this list. It rearranges itself to meet them."
+    </p>
+    <Sequence steps={draft.steps} requirements={draft.requirements} label="Steps">
+      view row(step) {
+        <StepRow job_id={job_id} draft={draft} step={step} on.require={@adding_to = step.id}/>
+        for requirement in draft.requirements.filter(it => it.later == step.id)
+            key requirement.earlier {
+          <RequirementRow job_id={job_id} draft={draft} requirement={requirement}/>
+        }
+      }
+    </Sequence>
+    <NewStepsForm job_id={job_id}/>
+  </section>
+  if @adding_to is some(later) {
+    <NewRequirementDialog
+      job_id={job_id}
+      steps={draft.steps}
+      later={later}
+      on.close={@adding_to = none}
+    />
+  }
+}
+
+view StepRow(job_id: Text, draft: Procedure, step: Step, on.require) {
+  live decision = calls.deciding_on(step)
+  var is_editing = false
+
+  fn remove() {
+    count = draft.requirements.count(requirement => requirement.involves(step.id))
+    detail = if count == 0 {
+      ""
+    } else {
+      "This also removes {count.with_noun("requirement", "requirements")}."
+    }
+
+    if await dialog.confirm(
+      "Remove “{step.text}”?",
+      detail: detail,
+      accept: "Remove",
+      is_destructive: true,
+    ) {
+      await Server.drafts.remove_step(job_id, @decision.seen)
+    }
+  }
+
+  <div class="editable">
+    <p class="step-text">{step.text}</p>
+    if draft.steps.size > 1 {
+      <IconButton
+        icon={icons.arrow_down_up}
+        label="Require a step before {step.text}"
+        on.click={on.require()}
+      />
+    }
+    <IconButton icon={icons.pencil} label="Edit {step.text}" on.click={@is_editing = true}/>
+    <IconButton icon={icons.trash_2} label="Remove {step.text}" on.click={await remove()}/>
+  </div>
+  if @is_editing {
+    <RewordDialog job_id={job_id} step={step} on.close={@is_editing = false}/>
+  }
+}
+
+view RewordDialog(job_id: Text, step: Step, on.close) {
+  var text = Draft.of(step.text)
+
+  <FormDialog title="Edit the step" on.close={on.close()}>
+    <form
+      edits={edit @text}
+      key={step.id}
+      on.submit={
+        await Server.drafts.reword_step(job_id, step.id, form)
+        on.close()
+      }
+    >
+      <Field label="Step" value={edit @text} required autofocus/>
+      <FormButtons accept="Save" on.cancel={on.close()}/>
+    </form>
+  </FormDialog>
+}
+
+view NewStepsForm(job_id: Text) {
+  <form
+    on.submit={
+      await Server.drafts.add_steps(job_id, form)
+      form.reset()
+    }
+  >
+    <TextArea
+      label="New steps"
+      hint="One on each line. You can paste a whole procedure."
+      name="lines"
+      required
+    />
+    <footer><button><Icon name={icons.plus}/> "Add steps"</button></footer>
+  </form>
+}
