@@ -4,6 +4,7 @@ import server/backend { Tx, User }
 import server/private_rows { Private }
 import ../share/procedure { Procedure }
 import ./access
+import ./sample
 import ./state { Briefing, Job, State, Title }
 
 pub data Details { title: Title, briefing: Briefing }
@@ -32,6 +33,12 @@ export mutation add(
   details: Details,
 ) -> Text {
   add_job(user, edit db, edit tx, class_id, details, Procedure {})
+}
+
+export mutation add_sample(user: User, edit db: State, edit tx: Tx, class_id: Text) -> Text {
+  details = Details { title: sample.title, briefing: sample.briefing }
+  draft = sample.new_draft(edit tx)
+  add_job(user, edit db, edit tx, class_id, details, draft)
 }
 
 // The copy is of the job's draft. It isn't published, and has no attempts.

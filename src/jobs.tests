@@ -46,3 +46,12 @@ test "a job can't be copied to or from another instructor's class, or lose its o
     expect ines.send(Server.classes.delete(hers)) fails e and e.message.contains("still has jobs")
   })
 }
+
+test "an instructor starts from the sample job" with test_tabs {
+  play(() => {
+    ines = instructor("ines")
+    tab = ines.open_tab("/classes/{ines.send(Server.classes.add("Year 1"))}")
+    tab.click("Start from a sample job")
+    expect tab.count(css(".sequence li")) == 11 and tab.count(css(".false-steps li")) == 3
+  })
+}

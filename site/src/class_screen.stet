@@ -15,6 +15,11 @@ view ClassScreen(id: Text) at "/classes/{id}" in Shell {
   live class_jobs = await Server.jobs.list(id)
   var is_adding = false
 
+  fn add_sample() {
+    job_id = await Server.jobs.add_sample(id)
+    router.push("/jobs/{job_id}")
+  }
+
   <title>{@detail.name}</title>
   <BackLink href="/">"Classes"</BackLink>
   <header>
@@ -27,6 +32,7 @@ view ClassScreen(id: Text) at "/classes/{id}" in Shell {
   if @class_jobs.is_empty() {
     <Empty title="This class has no jobs yet">
       "Enter a job's steps, and say which must come before which. Nobody sees it until you publish it."
+      <button on.click={await add_sample()}>"Start from a sample job"</button>
     </Empty>
   }
   <ul class="tiles">

@@ -110,5 +110,5 @@ pub view BackLink(href: Href, children: view()) {
 
 // What a list says when there's nothing in it.
 pub view Empty(title: Str, children: view()) {
-  <div class="empty"><strong>{title}</strong> <p>children()</p></div>
+  <div class="empty"><strong>{title}</strong> children()</div>
 }
