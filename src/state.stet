@@ -1,5 +1,7 @@
-// What the server saves, and the rules that it follows. Rows are held in memory, and each change is
-// synced to a log on disk before the reply is sent.
+// What the server saves. Rows are held in memory, and each change is synced to a log on disk before
+// the reply is sent. rules.stet has the rules that every change has to follow.
+part rules
+
 import server/members
 import server/private_rows { Private }
 import server/saved_state
@@ -69,64 +71,4 @@ pub const store_options: saved_state.Options = saved_state.Options {
     // the rest, so say that in your README.
     top_role: Role.admin.rank(),
   },
-}
-
-pub State is saved_state.Stored {
-  keeps_members = true
-  keeps_jobs = true
-  staff_role = Role.instructor.rank()  // The lowest rank for an export that takes `Staff`.
-
-  // This runs after every change, whichever mutation, job or sign-up made it. If a rule is broken,
-  // nothing is saved.
-  fn rules(before: State, after: State, edit tx: saved_state.Tx) {
-    State { names, classes, enrollments, jobs, drafts } = after
-    is_instructor = tx.role >= Role.instructor.rank()
-
-    only_own_name = names.all_changes(before.names, (member_id, _, _) => member_id == tx.user_id)
-    tx.guard_rule("only staff can set someone else's name", only_own_name or is_instructor)
-
-    only_own_classes = classes.all_changes(before.classes, (_, old_class, new_class) => {
-      is_instructor
-        and (old_class?.instructor_id else tx.user_id) == tx.user_id
-        and (new_class?.instructor_id else tx.user_id) == tx.user_id
-    })
-
-    kept_classes = tx.keeps_rule("only its instructor can make or change a class", only_own_classes)
-    proved require kept_classes
-
-    only_own_enrollment = enrollments.all_changes(before.enrollments, (key, _, enrollment) => {
-      (class_id, apprentice_id) = key
-      if enrollment is none { before.teaches(tx, class_id) } else { apprentice_id == tx.user_id }
-    })
-
-    kept_enrollments = tx.keeps_rule(
-      "apprentices join a class themselves, and only its instructor removes them",
-      only_own_enrollment,
-    )
-    proved require kept_enrollments
-
-    only_own_jobs = jobs.all_changes(before.jobs, (_, old_job, new_job) => {
-      if old_job is some(job) and not before.teaches(tx, job.class_id) { return false }
-      if new_job is some(job) and not before.teaches(tx, job.class_id) { return false }
-      true
-    })
-
-    only_own_drafts = drafts.all_changes(before.drafts, (job_id, _, _) => {
-      before.teaches_job(tx, job_id) or after.teaches_job(tx, job_id)
-    })
-
-    kept_jobs = tx.keeps_rule(
-      "only a class's instructor can make or change its jobs",
-      only_own_jobs and only_own_drafts,
-    )
-    proved require kept_jobs
-  }
-}
-
-fn State.teaches(self, tx: saved_state.Tx, class_id: Str) -> Bool {
-  tx.role >= Role.instructor.rank() and @classes.get(class_id)?.instructor_id == tx.user_id
-}
-
-fn State.teaches_job(self, tx: saved_state.Tx, job_id: Str) -> Bool {
-  @jobs.get(job_id) is some(job) and @teaches(tx, job.class_id)
 }

@@ -1,0 +1,74 @@
+// The rules that every change to the saved data has to follow, whichever mutation, job or sign-up
+// made it. Each is tested as the change is saved, and those that say `proved` are proved too.
+part of state
+
+pub State is saved_state.Stored {
+  keeps_members = true
+  keeps_jobs = true
+  staff_role = Role.instructor.rank()  // The lowest rank for an export that takes `Staff`.
+
+  fn rules(before: State, after: State, edit tx: saved_state.Tx) {
+    // A new table won't compile until it's listed here, as a reminder to give it a rule.
+    State { names, classes: _, enrollments: _, jobs: _, drafts: _ } = after
+
+    only_own_name = names.all_changes(before.names, (member_id, _, _) => member_id == tx.user_id)
+    tx.guard_rule("only staff can set someone else's name", only_own_name or is_instructor(tx))
+
+    kept_classes = tx.keeps_rule(
+      "only its instructor can make or change a class",
+      changes_own_classes(before, after, tx),
+    )
+    proved require kept_classes
+
+    kept_enrollments = tx.keeps_rule(
+      "apprentices join a class themselves, and only its instructor removes them",
+      changes_own_enrollments(before, after, tx),
+    )
+    proved require kept_enrollments
+
+    kept_jobs = tx.keeps_rule(
+      "only a class's instructor can make or change its jobs",
+      changes_own_jobs(before, after, tx),
+    )
+    proved require kept_jobs
+  }
+}
+
+fn changes_own_classes(before: State, after: State, tx: saved_state.Tx) -> Bool {
+  after.classes.all_changes(before.classes, (_, old_class, new_class) => {
+    is_instructor(tx)
+      and (old_class?.instructor_id else tx.user_id) == tx.user_id
+      and (new_class?.instructor_id else tx.user_id) == tx.user_id
+  })
+}
+
+fn changes_own_enrollments(before: State, after: State, tx: saved_state.Tx) -> Bool {
+  after.enrollments.all_changes(before.enrollments, (key, _, enrollment) => {
+    (class_id, apprentice_id) = key
+    if enrollment is none { before.teaches(tx, class_id) } else { apprentice_id == tx.user_id }
+  })
+}
+
+fn changes_own_jobs(before: State, after: State, tx: saved_state.Tx) -> Bool {
+  are_own_jobs = after.jobs.all_changes(before.jobs, (_, old_job, new_job) => {
+    if old_job is some(job) and not before.teaches(tx, job.class_id) { return false }
+    if new_job is some(job) and not before.teaches(tx, job.class_id) { return false }
+    true
+  })
+
+  are_own_drafts = after.drafts.all_changes(before.drafts, (job_id, _, _) => {
+    before.teaches_job(tx, job_id) or after.teaches_job(tx, job_id)
+  })
+
+  are_own_jobs and are_own_drafts
+}
+
+fn is_instructor(tx: saved_state.Tx) -> Bool { tx.role >= Role.instructor.rank() }
+
+fn State.teaches(self, tx: saved_state.Tx, class_id: Str) -> Bool {
+  is_instructor(tx) and @classes.get(class_id)?.instructor_id == tx.user_id
+}
+
+fn State.teaches_job(self, tx: saved_state.Tx, job_id: Str) -> Bool {
+  @jobs.get(job_id) is some(job) and @teaches(tx, job.class_id)
+}
