@@ -61,3 +61,18 @@ pub proof fn a_pass_is_safe(procedure: Procedure, answer: [Text], at: Int) {
     if it.later == answer[at] { answer[..at].has(it.earlier) }
   }
 }
+
+// Whether two procedures differ only in their wording, or in the order that they list things in.
+pub fn mark_alike(a: Procedure, b: Procedure) -> Bool { is_within(a, b) and is_within(b, a) }
+
+fn is_within(part: Procedure, whole: Procedure) -> Bool {
+  part.steps.all(step => whole.steps.any(it => it.id == step.id))
+    and part.false_steps.all(step => whole.false_steps.any(it => it.id == step.id))
+    and part.requirements.all(needed => whole.requirements.any(it => it.pair() == needed.pair()))
+}
+
+// Correcting a version's wording never changes anyone's mark.
+pub proof fn rewording_keeps_marks(a: Procedure, b: Procedure, answer: [Text]) {
+  require mark_alike(a, b)
+  claim passes(a, answer) == passes(b, answer)
+}

@@ -68,6 +68,9 @@
 .bracket.reversed::after { top: -4.5px; bottom: auto }
 
 /* The editor. A row's buttons stay faint until it's pointed at. */
+.publish-bar { min-height: 3.5rem; padding: .6rem 1rem; border-radius: var(--radius); background: var(--muted) }
+.publish-bar.pending { background: color-mix(in srgb, var(--signal) 20%, var(--card)) }
+.publish-bar > p { flex: 1 1 18rem }
 .editable { display: flex; align-items: start }
 .editable > p { flex: 1; min-width: 0; padding-right: .5rem }
 .editable > button { flex: none; margin-block: -.2rem; opacity: .4 }

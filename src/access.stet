@@ -64,6 +64,13 @@ pub fn draft(db: State, user: User, job_id: Str) -> Procedure {
   own(user, stored) else panic("a draft belongs to its job's instructor")
 }
 
+pub fn version(db: State, user: User, job_id: Str, number: Int) -> Procedure {
+  _ = taught_job(db, user, job_id)
+  stored =
+    db.versions.get((job_id, number)) else fail calls.not_found("That hasn't been published.")
+  own(user, stored) else panic("a version belongs to its job's instructor")
+}
+
 // ## Apprentices
 
 pub fn class_to_join(db: State, user: User, code: Str) -> (Text, Class) {

@@ -6,6 +6,7 @@ import ./classes { enroll }
 import ./drafts { pit_job }
 import ./main { play }
 import ./people { invited }
+import ./publishing { publish_draft }
 
 // This fails if a user can see or change what's another's, or use what's only for staff. It finds
 // each export by itself.
@@ -48,13 +49,17 @@ fn set_up_users(name: Str) -> Customer {
     (invited("clerk-{name}", :instructor), invited("left-{name}", :instructor))
   job = pit_job(clerk, "{name}'s class")
   clerk.send(job.requiring("Stop", "Sweep", "{name}'s reason"))
+  publish_draft(job)
   enroll(user, clerk, job.class_id)
   _ = clerk.send(Server.classes.add("{name}'s empty class"))
   _ = leaver.send(Server.classes.add("{name}'s old class"))
   Customer {
     people: [user],
     staff: [copy clerk, copy admin],
-    staff_only: ["/_calls/people/*", "/_calls/classes/*", "/_calls/jobs/*", "/_calls/drafts/*"],
+    staff_only: [
+      "/_calls/people/*", "/_calls/classes/*", "/_calls/jobs/*", "/_calls/drafts/*",
+      "/_calls/publishing/*",
+    ],
     refused: [(signed_out, "/_calls/account/me"), (clerk, only_for_admins)],
     leavers: [(leaver, admin.new_call(Server.people.set_disabled(leaver_id, true)))],
   }

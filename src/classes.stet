@@ -60,6 +60,6 @@ export mutation delete(user: User, edit db: State, id: Text) {
     fail calls.invalid("This class still has jobs. Delete those first.")
   }
 
-  for apprentice_id in access.roster(db, user, id) { db.enrollments.remove((id, apprentice_id)) }
+  _ = db.enrollments.remove_range(:under(id))
   db.classes.remove(id)
 }

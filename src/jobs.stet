@@ -9,20 +9,41 @@ import ./state { Briefing, Job, State, Title }
 
 pub data Details { title: Title, briefing: Briefing }
 
-pub data JobSummary { key id: Text, title: Text }
+pub type Status = draft | open | closed
 
-pub data JobHeading { id: Text, class_id: Text, class_name: Text, details: Details }
+pub data JobSummary { key id: Text, title: Text, status: Status }
+
+pub data JobHeading {
+  id: Text,
+  class_id: Text,
+  class_name: Text,
+  details: Details,
+  status: Status,
+  version: Int,
+}
 
 fn Details.new(job: Job) -> Details { Details { title: job.title, briefing: job.briefing } }
 
+fn status(job: Job) -> Status {
+  if job.version == 0 { :draft } else if job.is_open { :open } else { :closed }
+}
+
 export query list(user: User, db: State, class_id: Text) -> List<JobSummary> {
-  access.class_jobs(db, user, class_id).map(((id, job)) => JobSummary { id, title: job.title })
+  access.class_jobs(db, user, class_id)
+    .map(((id, job)) => JobSummary { id, title: job.title, status: status(job) })
 }
 
 export query heading(user: User, db: State, id: Text) -> JobHeading {
   job = access.taught_job(db, user, id)
   class_name = access.taught_class(db, user, job.class_id).name
-  JobHeading { id, class_id: job.class_id, class_name, details: Details(job) }
+  JobHeading {
+    id,
+    class_id: job.class_id,
+    class_name,
+    details: Details(job),
+    status: status(job),
+    version: job.version,
+  }
 }
 
 export mutation add(
@@ -71,6 +92,7 @@ export mutation describe(user: User, edit db: State, id: Text, change: Edit<Deta
 
 export mutation delete(user: User, edit db: State, id: Text) {
   _ = access.taught_job(db, user, id)
+  _ = db.versions.remove_range(:under(id))
   db.drafts.remove(id)
   db.jobs.remove(id)
 }

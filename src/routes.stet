@@ -8,6 +8,7 @@ import ./drafts
 import ./enrollment
 import ./jobs
 import ./people
+import ./publishing
 import ./reset
 import ./state { database }
 
@@ -26,6 +27,7 @@ pub fn add(edit router: backend.Router) {
   enrollment.add_routes(edit router)
   jobs.add_routes(edit router)
   people.add_routes(edit router)
+  publishing.add_routes(edit router)
   reset.add_routes(edit router)
   backend.add_sign_out(edit router, database)
   router.background(() => account_mail.send_codes(database))

@@ -9,7 +9,7 @@ pub State is saved_state.Stored {
 
   fn rules(before: State, after: State, edit tx: saved_state.Tx) {
     // A new table won't compile until it's listed here, as a reminder to give it a rule.
-    State { names, classes: _, enrollments: _, jobs: _, drafts: _ } = after
+    State { names, classes: _, enrollments: _, jobs: _, drafts: _, versions: _ } = after
 
     only_own_name = names.all_changes(before.names, (member_id, _, _) => member_id == tx.user_id)
     tx.guard_rule("only staff can set someone else's name", only_own_name or is_instructor(tx))
@@ -31,6 +31,12 @@ pub State is saved_state.Stored {
       changes_own_jobs(before, after, tx),
     )
     proved require kept_jobs
+
+    kept_versions = tx.keeps_rule(
+      "once a version is published, only its wording can change",
+      only_rewords_versions(before, after),
+    )
+    proved require kept_versions
   }
 }
 
@@ -60,7 +66,25 @@ fn changes_own_jobs(before: State, after: State, tx: saved_state.Tx) -> Bool {
     before.teaches_job(tx, job_id) or after.teaches_job(tx, job_id)
   })
 
-  are_own_jobs and are_own_drafts
+  are_own_versions =
+    after.versions.all_changes(before.versions, (key, _, _) => { before.teaches_job(tx, key.0) })
+
+  are_own_jobs and are_own_drafts and are_own_versions
+}
+
+fn only_rewords_versions(before: State, after: State) -> Bool {
+  after.versions.all_changes(before.versions, (key, old_row, new_row) => {
+    published = old_row else return true
+    reworded = new_row else return not after.jobs.has(key.0)
+    marking.mark_alike(contents(published), contents(reworded))
+  })
+}
+
+// The rules read everyone's rows. main.stet keeps any other code from calling this.
+fn contents<T>(stored: Private<T>) -> read T {
+  from stored
+
+  stored.read(private_rows.read_as(stored.owner)) else never
 }
 
 fn is_instructor(tx: saved_state.Tx) -> Bool { tx.role >= Role.instructor.rank() }

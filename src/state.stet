@@ -36,7 +36,15 @@ pub EnrollmentIndexes is store.Indexes<(Text, Text), Enrollment> {
 
 pub type Briefing = Text where it.char_count() <= 2_000, "Keep the briefing to 2,000 characters."
 
-pub data Job { class_id: Text, title: Title, briefing: Briefing }
+// `version` is the one that the class has, or 0 until the job is published.
+pub data Job {
+  class_id: Text,
+  title: Title,
+  briefing: Briefing,
+  version: Int = 0,
+  is_open: Bool = false,
+}
+
 pub data JobIndexes { class: store.Index<Text> }
 
 pub JobIndexes is store.Indexes<Text, Job> {
@@ -56,6 +64,9 @@ pub type State {
 
   // Each job's working copy, by the job's id. It belongs to the instructor.
   pub drafts: store.Table<Text, Private<Procedure>> = store.Table(),
+
+  // What has been published, by job and version. These belong to the instructor too.
+  pub versions: store.Table<(Text, Int), Private<Procedure>> = store.Table(),
 }
 
 pub State is store.Tables

@@ -1,5 +1,6 @@
 // These tests break each rule in `State.rules` on purpose. The mutations never do, so nothing else
 // would notice if a rule were weakened or removed.
+import ../share/procedure { Requirement, Step }
 
 // Ines teaches a class that Ann is in. Olga is another instructor, and Bo another apprentice.
 fn sample_state() -> State {
@@ -8,10 +9,18 @@ fn sample_state() -> State {
   sample.enrollments.insert(("class", "ann"), enrollment)
   sample.jobs.insert("job", job)
   sample.drafts.insert("job", Private("ines", Procedure {}))
+  sample.versions.insert(("job", 1), Private("ines", two_steps("a", "b")))
   sample
 }
 
-const job = Job { class_id: "class", title: "Pit check", briefing: "" }
+fn two_steps(earlier: Str, later: Str, reason: Str = "Because.") -> Procedure {
+  Procedure {
+    steps: [Step { id: earlier, text: "One" }, Step { id: later, text: "Two" }],
+    requirements: [Requirement { earlier, later, reason }],
+  }
+}
+
+const job = Job { class_id: "class", title: "Pit check", briefing: "", version: 1, is_open: true }
 const enrollment = Enrollment { joined: Moment.epoch() }
 
 fn class_of(instructor_id: Str) -> Class {
@@ -52,4 +61,15 @@ test "only a class's instructor can make or change its jobs" {
   expect is_allowed(user, db => db.jobs.put("new", job)) == (user == "ines")
   expect is_allowed(user, db => db.jobs.remove("job")) == (user == "ines")
   expect is_allowed(user, db => db.drafts.remove("job")) == (user == "ines")
+  expect is_allowed(user, db => put_version(edit db, 2, two_steps("b", "a"))) == (user == "ines")
+}
+
+fn put_version(edit db: State, number: Int, take published: Procedure) {
+  db.versions.put(("job", number), Private("ines", published))
+}
+
+test "once a version is published, only its wording can change" {
+  expect is_allowed("ines", db => put_version(edit db, 1, two_steps("a", "b", reason: "Why not?")))
+  expect not is_allowed("ines", db => put_version(edit db, 1, two_steps("b", "a")))
+  expect not is_allowed("ines", db => db.versions.remove(("job", 1)))
 }

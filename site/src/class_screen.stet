@@ -7,6 +7,7 @@ import widgets/menus
 import ../../src/classes { ClassDetail }
 import ../../src/jobs { JobSummary }
 import ./job_dialogs { NewJobDialog }
+import ./job_frame { StatusBadge }
 import ./layout { BackLink, Empty, Field, FormButtons, FormDialog, Shell }
 import ./roster { Roster }
 
@@ -48,6 +49,7 @@ view JobTile(job: JobSummary) {
   <li>
     <a class="card tile" href="/jobs/{job.id}" aria-label={job.title}>
       <h2>{job.title}</h2>
+      <div class="row"><StatusBadge status={job.status}/></div>
     </a>
   </li>
 }

@@ -1,16 +1,20 @@
 // Where an instructor writes a job's steps, its requirements and its tempting steps.
 import ../../src/drafts
 import ../../src/jobs
+import ../../src/publishing
 import ./false_step_editor { FalseStepEditor }
 import ./job_frame { JobHeader }
 import ./layout { Shell }
+import ./publish_bar { PublishBar }
 import ./step_editor { StepEditor }
 
 view EditorScreen(id: Text) at "/jobs/{id}" in Shell {
   live job = await Server.jobs.heading(id)
   live draft = await Server.drafts.get(id)
+  live difference = await Server.publishing.difference(id)
 
   <JobHeader job={@job}/>
+  <PublishBar job={@job} draft={@draft} difference={@difference}/>
   <div class="workbench">
     <StepEditor job_id={id} draft={@draft}/>
     <aside class="stack">

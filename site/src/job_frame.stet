@@ -3,7 +3,8 @@ import icons { Icon }
 import router
 import widgets/dialog
 import widgets/menus
-import ../../src/jobs { JobHeading }
+import ../../src/jobs { JobHeading, Status }
+import ../../src/publishing
 import ./job_dialogs { CopyJobDialog, DescribeJobDialog }
 import ./layout { BackLink }
 
@@ -11,9 +12,26 @@ pub view JobHeader(job: JobHeading) {
   <title>{job.details.title}</title>
   <BackLink href="/classes/{job.class_id}">{job.class_name}</BackLink>
   <header>
-    <h1>{job.details.title}</h1>
+    <div class="row">
+      <h1>{job.details.title}</h1>
+      <StatusBadge status={job.status}/>
+      if job.version > 1 { <span class="badge">"Version {job.version}"</span> }
+    </div>
+    if job.status != :draft {
+      <button on.click={await Server.publishing.set_open(job.id, job.status == :closed)}>
+        if job.status == :closed { "Reopen job" } else { "Close job" }
+      </button>
+    }
     <JobMenu job={job}/>
   </header>
+}
+
+pub view StatusBadge(status: Status) {
+  match status {
+    :draft => <span class="badge warning">"Draft"</span>
+    :open => <span class="badge success">"Open"</span>
+    :closed => <span class="badge">"Closed"</span>
+  }
 }
 
 type OpenDialog = describe | duplicate

@@ -13,6 +13,7 @@ const reason_hint =
 
 pub view NewRequirementDialog(job_id: Text, steps: List<Step>, later: Text, on.close) {
   <FormDialog title="Add a requirement" on.close={on.close()}>
+    // allow(unchecked-edit): It only suggests a step, and replaces nothing.
     <form
       on.submit={
         await Server.drafts.add_requirement(job_id, form)

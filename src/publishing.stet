@@ -1,0 +1,65 @@
+// Publishing a draft gives the class a version of the job to answer. A version is kept for as long
+// as its job, so an attempt can always be shown against the steps that it was marked by.
+import calls { Seen }
+import server/backend { User }
+import server/private_rows { Private }
+import ../share/marking
+import ../share/procedure { Procedure }
+import ./access
+import ./state { Job, State }
+
+// How a draft differs from what the class has.
+pub type Difference = unpublished | nothing | wording | marking
+
+export query difference(user: User, db: State, id: Text) -> Difference {
+  job = access.taught_job(db, user, id)
+  if job.version == 0 { return :unpublished }
+  (draft, current) = (access.draft(db, user, id), access.version(db, user, id, job.version))
+  if draft == current {
+    :nothing
+  } else if marking.mark_alike(draft, current) {
+    :wording
+  } else {
+    :marking
+  }
+}
+
+// Everyone starts a new version afresh. The first one opens the job.
+// allow(mass-assignment): `seen` is only compared with the saved draft.
+export mutation publish(user: User, edit db: State, id: Text, seen: Seen<Procedure>) {
+  (job, draft) = (access.taught_job(db, user, id), access.draft(db, user, id))
+  seen.check_unchanged(draft)
+  if draft.requirements.is_empty() {
+    fail calls.invalid("Add a requirement first. Without one, every order would pass.")
+  }
+
+  if job.version > 0 and draft == access.version(db, user, id, job.version) { return }
+  version = job.version + 1
+  db.versions.insert((id, version), Private(user.id, draft))
+  db.jobs.put(id, Job { ..job, version, is_open: job.is_open or version == 1 })
+}
+
+// Corrects the current version's wording, which keeps everyone's marks.
+// allow(mass-assignment): `seen` is only compared with the saved draft.
+export mutation correct(user: User, edit db: State, id: Text, seen: Seen<Procedure>) {
+  (job, draft) = (access.taught_job(db, user, id), access.draft(db, user, id))
+  seen.check_unchanged(draft)
+  if not marking.mark_alike(access.version(db, user, id, job.version), draft) {
+    fail calls.invalid("More than the wording has changed, so this has to be a new version.")
+  }
+
+  db.versions.put((id, job.version), Private(user.id, draft))
+}
+
+// allow(mass-assignment): `seen` is only compared with the saved draft.
+export mutation discard_changes(user: User, edit db: State, id: Text, seen: Seen<Procedure>) {
+  job = access.taught_job(db, user, id)
+  seen.check_unchanged(access.draft(db, user, id))
+  db.drafts.put(id, Private(user.id, access.version(db, user, id, job.version)))
+}
+
+export mutation set_open(user: User, edit db: State, id: Text, is_open: Bool) {
+  job = access.taught_job(db, user, id)
+  if job.version == 0 { fail calls.invalid("This job hasn't been published yet.") }
+  db.jobs.put(id, Job { ..job, is_open })
+}
