@@ -3,9 +3,11 @@
 import calls
 import server/backend { User }
 import server/private_rows { Private }
-import ../share/procedure { Procedure }
+import ../share/marking
+import ../share/procedure { Procedure, Step }
+import ../share/review { Review }
 import ./roles { Role }
-import ./state { Class, Job, State }
+import ./state { AttemptKey, Class, Job, State }
 
 const no_such_job = "You have no such job. It may have been deleted."
 
@@ -83,4 +85,49 @@ pub fn class_to_join(db: State, user: User, code: Str) -> (Text, Class) {
 pub fn joined_classes(db: State, user: User) -> List<(Text, Class)> {
   keys = db.enrollments.all_with_key(it => it.apprentice, user.id).keys()
   db.classes.get_all(keys.map(key => key.0))
+}
+
+// A published job in one of the user's classes. Anyone else is told that there's no such job.
+pub fn assigned_job(db: State, user: User, id: Str) -> Job {
+  claim if succeeds { is_assigned(db, user, id) }
+
+  job = db.jobs.get(id) else fail calls.not_found(no_such_job)
+  if job.version > 0 and db.enrollments.has((job.class_id, user.id)) { return job }
+  fail calls.not_found(no_such_job)
+}
+
+spec fn is_assigned(db: State, user: User, job_id: Str) -> Bool {
+  db.jobs.row(job_id) is some(job)
+    and job.version > 0
+    and db.enrollments.row((job.class_id, user.id)) is not none
+}
+
+// ## What an apprentice gets from the answer key
+// These three read a published version for an apprentice, and return only a part of it.
+
+pub fn choices(db: State, user: User, job_id: Str) -> List<Step> {
+  claim if succeeds { is_assigned(db, user, job_id) }
+
+  job = assigned_job(db, user, job_id)
+  review.shuffled(answer_key(db, job_id, job.version), user.id)
+}
+
+pub fn passes(db: State, user: User, job_id: Str, answer: [Text]) -> Bool {
+  job = assigned_job(db, user, job_id)
+  marking.passes(answer_key(db, job_id, job.version), answer)
+}
+
+// Returns when the attempt was made, and how it did. This is the only way that an apprentice gets a
+// reason.
+pub fn own_review(db: State, user: User, key: AttemptKey) -> (Moment, Review) {
+  claim if succeeds { db.attempts.row(key)?.owner == user.id }
+
+  stored = db.attempts.get(key) else fail calls.not_found()
+  attempt = own(user, stored) else fail calls.not_found()
+  (attempt.made, review.review(answer_key(db, key.0, key.2), attempt.answer))
+}
+
+fn answer_key(db: State, job_id: Str, number: Int) -> Procedure {
+  stored = db.versions.get((job_id, number)) else panic("a version lasts as long as its job")
+  stored.read(private_rows.read_as(stored.owner)) else never
 }

@@ -1,11 +1,13 @@
+import calls { Edit }
 import server/access_test { Customer }
 import server/scenarios { anonymous }
 import server/two_worlds
 import ./account { joined, signed_in }
 import ./classes { enroll }
-import ./drafts { pit_job }
+import ./drafts { FalseStepWords, pit_job }
 import ./main { play }
 import ./people { invited }
+import ./practice { answering }
 import ./publishing { publish_draft }
 
 // This fails if a user can see or change what's another's, or use what's only for staff. It finds
@@ -49,8 +51,12 @@ fn set_up_users(name: Str) -> Customer {
     (invited("clerk-{name}", :instructor), invited("left-{name}", :instructor))
   job = pit_job(clerk, "{name}'s class")
   clerk.send(job.requiring("Stop", "Sweep", "{name}'s reason"))
+  was = FalseStepWords { text: "Jumper", reason: "It lets the car move." }
+  change = Edit.of(was, FalseStepWords { ..was, reason: "{name}'s warning" })
+  _ = clerk.send(Server.drafts.reword_false_step(job.id, job.step("Jumper").id, change))
   publish_draft(job)
   enroll(user, clerk, job.class_id)
+  user.send(answering(job, "Sweep Stop"))
   _ = clerk.send(Server.classes.add("{name}'s empty class"))
   _ = leaver.send(Server.classes.add("{name}'s old class"))
   Customer {

@@ -92,6 +92,7 @@ export mutation describe(user: User, edit db: State, id: Text, change: Edit<Deta
 
 export mutation delete(user: User, edit db: State, id: Text) {
   _ = access.taught_job(db, user, id)
+  _ = db.attempts.remove_range(:under(id))
   _ = db.versions.remove_range(:under(id))
   db.drafts.remove(id)
   db.jobs.remove(id)

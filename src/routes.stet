@@ -8,6 +8,7 @@ import ./drafts
 import ./enrollment
 import ./jobs
 import ./people
+import ./practice
 import ./publishing
 import ./reset
 import ./state { database }
@@ -27,6 +28,7 @@ pub fn add(edit router: backend.Router) {
   enrollment.add_routes(edit router)
   jobs.add_routes(edit router)
   people.add_routes(edit router)
+  practice.add_routes(edit router)
   publishing.add_routes(edit router)
   reset.add_routes(edit router)
   backend.add_sign_out(edit router, database)

@@ -9,7 +9,8 @@ pub State is saved_state.Stored {
 
   fn rules(before: State, after: State, edit tx: saved_state.Tx) {
     // A new table won't compile until it's listed here, as a reminder to give it a rule.
-    State { names, classes: _, enrollments: _, jobs: _, drafts: _, versions: _ } = after
+    State { names, classes: _, enrollments: _, jobs: _, drafts: _, versions: _, attempts: _ } =
+      after
 
     only_own_name = names.all_changes(before.names, (member_id, _, _) => member_id == tx.user_id)
     tx.guard_rule("only staff can set someone else's name", only_own_name or is_instructor(tx))
@@ -37,6 +38,24 @@ pub State is saved_state.Stored {
       only_rewords_versions(before, after),
     )
     proved require kept_versions
+
+    kept_attempts = tx.keeps_rule(
+      "an attempt never changes, and goes only when its job does",
+      keeps_attempts(before, after),
+    )
+    proved require kept_attempts
+
+    kept_answering = tx.keeps_rule(
+      "apprentices answer in their own name, and only their class's open jobs",
+      adds_own_attempts(before, after, tx),
+    )
+    proved require kept_answering
+
+    kept_marks = tx.keeps_rule(
+      "an attempt is marked as passed exactly when it passes",
+      marks_rightly(before, after),
+    )
+    proved require kept_marks
   }
 }
 
@@ -77,6 +96,33 @@ fn only_rewords_versions(before: State, after: State) -> Bool {
     published = old_row else return true
     reworded = new_row else return not after.jobs.has(key.0)
     marking.mark_alike(contents(published), contents(reworded))
+  })
+}
+
+fn keeps_attempts(before: State, after: State) -> Bool {
+  after.attempts.all_changes(before.attempts, (key, old_row, new_row) => {
+    old_row is none or (new_row is none and not after.jobs.has(key.0))
+  })
+}
+
+fn adds_own_attempts(before: State, after: State, tx: saved_state.Tx) -> Bool {
+  after.attempts.all_changes(before.attempts, (key, _, new_row) => {
+    stored = new_row else return true
+    (job_id, apprentice_id, version, _) = key
+    job = before.jobs.get(job_id) else return false
+    apprentice_id == tx.user_id
+      and stored.owner == tx.user_id
+      and before.enrollments.has((job.class_id, apprentice_id))
+      and job.is_open
+      and job.version == version
+  })
+}
+
+fn marks_rightly(before: State, after: State) -> Bool {
+  after.attempts.all_changes(before.attempts, (key, _, new_row) => {
+    stored = new_row else return true
+    published = before.versions.get((key.0, key.2)) else return false
+    contents(stored).is_passed == marking.passes(contents(published), contents(stored).answer)
   })
 }
 

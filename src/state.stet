@@ -51,6 +51,12 @@ pub JobIndexes is store.Indexes<Text, Job> {
   fn add_keys(edit self, _id: Text, job: Job) { @class.add(job.class_id) }
 }
 
+// `answer` has the ids of the chosen steps, in the apprentice's order.
+pub data Attempt { answer: List<Text>, is_passed: Bool, made: Moment }
+
+// The job, the apprentice, the version, and the attempt's number in that version.
+pub type AttemptKey = (Text, Text, Int, Int)
+
 pub type State {
   // By user id. Show these to others, and not email addresses.
   pub names: store.Table<Text, UserName> = store.Table(),
@@ -67,6 +73,9 @@ pub type State {
 
   // What has been published, by job and version. These belong to the instructor too.
   pub versions: store.Table<(Text, Int), Private<Procedure>> = store.Table(),
+
+  // Each belongs to the apprentice who made it.
+  pub attempts: store.Table<AttemptKey, Private<Attempt>> = store.Table(),
 }
 
 pub State is store.Tables

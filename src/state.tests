@@ -10,6 +10,7 @@ fn sample_state() -> State {
   sample.jobs.insert("job", job)
   sample.drafts.insert("job", Private("ines", Procedure {}))
   sample.versions.insert(("job", 1), Private("ines", two_steps("a", "b")))
+  put_attempt(edit sample, "ann", 1, ["b", "a"], false)
   sample
 }
 
@@ -27,9 +28,8 @@ fn class_of(instructor_id: Str) -> Class {
   Class { name: "Year 1", instructor_id, code: instructor_id }
 }
 
-fn is_allowed(user_id: Str, make_edit: fn(edit State)) -> Bool {
+fn is_allowed(user_id: Str, before: State = sample_state(), make_edit: fn(edit State)) -> Bool {
   role: Role = if user_id is "ines" | "olga" { :instructor } else { :apprentice }
-  before = sample_state()
   var after = copy before, tx = saved_state.fake_tx(user_id, Moment.epoch(), role.rank())
   make_edit(edit after)
   saved_state.run_rules(before, after, edit tx)
@@ -72,4 +72,34 @@ test "once a version is published, only its wording can change" {
   expect is_allowed("ines", db => put_version(edit db, 1, two_steps("a", "b", reason: "Why not?")))
   expect not is_allowed("ines", db => put_version(edit db, 1, two_steps("b", "a")))
   expect not is_allowed("ines", db => db.versions.remove(("job", 1)))
+}
+
+fn put_attempt(edit db: State, by: Str, number: Int, answer: List<Text>, is_passed: Bool) {
+  db.attempts.put(("job", by, 1, number), Private(by, Attempt {
+    answer,
+    is_passed,
+    made: Moment.epoch(),
+  }))
+}
+
+test "an attempt never changes, and goes only when its job does" {
+  user = each("ann", "ines")
+  expect not is_allowed(user, db => put_attempt(edit db, "ann", 1, ["a", "b"], true))
+  expect not is_allowed(user, db => db.attempts.remove(("job", "ann", 1, 1)))
+}
+
+test "apprentices answer in their own name, and only their class's open jobs" {
+  expect is_allowed("ann", db => put_attempt(edit db, "ann", 2, ["a"], false))
+  expect not is_allowed(each("bo", "ines"), db => put_attempt(edit db, "ann", 2, ["a"], false))
+  expect not is_allowed("bo", db => put_attempt(edit db, "bo", 1, ["a"], false))
+
+  var before = sample_state()
+  before.jobs.put("job", each(Job { ..job, is_open: false }, Job { ..job, version: 2 }))
+  expect not is_allowed("ann", before: before, db => put_attempt(edit db, "ann", 2, ["a"], false))
+}
+
+test "an attempt is marked as passed exactly when it passes" {
+  mark = each(true, false)
+  expect is_allowed("ann", db => put_attempt(edit db, "ann", 2, ["a", "b"], mark)) == mark
+  expect is_allowed("ann", db => put_attempt(edit db, "ann", 2, ["b", "a"], mark)) != mark
 }

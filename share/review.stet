@@ -1,0 +1,35 @@
+// What an apprentice is shown of a job: the steps to choose from, and how each answer did.
+import sha256
+import ./marking { Faults }
+import ./procedure { Procedure, Step }
+
+// A pass earns the whole procedure, with all of its reasons.
+pub type Outcome = passed(Procedure) | failed(Faults)
+
+// `steps` is the answer, in the apprentice's order.
+pub data Review { steps: List<Step>, outcome: Outcome }
+
+pub fn review(procedure: Procedure, answer: [Text]) -> Review {
+  claim match result.outcome {
+    :passed(shown) => marking.passes(procedure, answer) and identical(shown, procedure)
+    :failed(shown) =>
+      not marking.passes(procedure, answer) and identical(shown, marking.faults(procedure, answer))
+  }
+
+  steps = in_order(procedure.all_steps(), answer)
+  if marking.passes(procedure, answer) { return Review { steps, outcome: :passed(procedure) } }
+  Review { steps, outcome: :failed(marking.faults(procedure, answer)) }
+}
+
+// The steps that have these ids, in the ids' order.
+pub fn in_order(steps: [Step], ids: [Text]) -> List<Step> {
+  ids.filter_map(id => steps.first_where(step => step.id == id))
+}
+
+// Each seed gives an order of its own, which depends on nothing but the steps' random ids. It may
+// happen to be a safe one, since avoiding those would be a hint.
+pub fn shuffled(procedure: Procedure, seed: Str) -> List<Step> {
+  claim is_permutation(result, procedure.all_steps())
+
+  procedure.all_steps().sorted_by(step => sha256.sha256("{seed}/{step.id}").list())
+}

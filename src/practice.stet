@@ -1,0 +1,67 @@
+// An apprentice's side of a job: the steps to choose from, answering, and their own attempts.
+import calls { Seen }
+import server/backend { Tx, User }
+import server/private_rows { Private }
+import ../share/procedure { Step }
+import ../share/review { Review }
+import ./access
+import ./state { Attempt, State }
+
+// Attempts are numbered from 1 in each version.
+pub data ReviewedAttempt { version: Int, number: Int, made: Moment, review: Review }
+
+// `choices` is empty while the job is closed, and `attempts` has the newest first.
+pub data Worksheet {
+  title: Text,
+  briefing: Text,
+  version: Int,
+  is_open: Bool,
+  choices: List<Step>,
+  attempts: List<ReviewedAttempt>,
+}
+
+export query worksheet(user: User, db: State, id: Text) -> Worksheet {
+  job = access.assigned_job(db, user, id)
+  attempts = db.attempts.all().under((id, user.id)).reversed().keys().map(key => {
+    (made, reviewed) = access.own_review(db, user, key)
+    ReviewedAttempt { version: key.2, number: key.3, made, review: reviewed }
+  })
+
+  Worksheet {
+    title: job.title,
+    briefing: job.briefing,
+    version: job.version,
+    is_open: job.is_open,
+    choices: if job.is_open { access.choices(db, user, id) } else { [] },
+    attempts,
+  }
+}
+
+// The page reads the mark from `worksheet`, so nobody learns one without an attempt being saved.
+export mutation submit(
+  user: User,
+  edit db: State,
+  edit tx: Tx,
+  id: Text,
+  version: Seen<Int>,
+  answer: List<Text>,
+) {
+  job = access.assigned_job(db, user, id)
+  if not job.is_open { fail calls.forbidden("Your instructor has closed this job.") }
+  version.check_unchanged(
+    job.version,
+    message: "Your instructor has changed this job. Look over the steps, and try again.",
+  )
+  check_is_an_answer(access.choices(db, user, id), answer)
+
+  number = db.attempts.count_under((id, user.id, job.version)) + 1
+  attempt = Attempt { answer, is_passed: access.passes(db, user, id, answer), made: tx.now }
+  db.attempts.insert((id, user.id, job.version, number), Private(user.id, attempt))
+}
+
+fn check_is_an_answer(choices: [Step], answer: [Text]) {
+  if answer.is_empty() { fail calls.invalid("Choose at least one step.") }
+  if choices.count(step => answer.has(step.id)) != answer.size {
+    fail calls.invalid("An answer can have only this job's steps, and each of them only once.")
+  }
+}
