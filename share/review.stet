@@ -9,6 +9,10 @@ pub type Outcome = passed(Procedure) | failed(Faults)
 // `steps` is the answer, in the apprentice's order.
 pub data Review { steps: List<Step>, outcome: Outcome }
 
+pub fn Review.faults(self) -> Faults? {
+  if @outcome is :failed(found) { found } else { none }
+}
+
 pub fn review(procedure: Procedure, answer: [Text]) -> Review {
   claim match result.outcome {
     :passed(shown) => marking.passes(procedure, answer) and identical(shown, procedure)

@@ -80,6 +80,31 @@
 .false-steps:empty { display: none }
 .false-steps > li { margin: 0; padding-left: .9rem; background: var(--hazard-stripe) left / 4px 100% no-repeat }
 
+/* Putting an answer together */
+.board { display: grid; grid-template-columns: repeat(auto-fit, minmax(min(22rem, 100%), 1fr)); gap: 1.5rem; align-items: start }
+.board ul { min-height: 7rem; padding: .6rem; border-radius: calc(var(--radius) + 4px); background: var(--muted) }
+.board .answer { outline: 2px solid var(--signal); background: color-mix(in srgb, var(--signal) 10%, var(--background)) }
+.board .answer:not(:has(li))::before {
+  content: "Press + on the step you'd do first, or drag it here.";
+  margin: auto; padding: 2rem 1rem; display: block; text-align: center; color: var(--muted-foreground);
+}
+.step-card { display: flex; flex: 1; align-items: center; gap: .6rem; min-width: 0 }
+.step-card > p { flex: 1; min-width: 0 }
+.step-card > :is(button, .badge) { flex: none }
+
+/* How an answer did */
+.verdict { --tone: var(--destructive); border-top: 4px solid var(--tone); outline: none; scroll-margin-top: 5rem }
+.verdict.passed { --tone: var(--success) }
+.lamp {
+  display: grid; place-items: center; width: 2.6rem; height: 2.6rem; border-radius: 50%;
+  background: var(--tone); color: var(--card); font-size: 1.3rem;
+}
+.faults { display: grid; align-content: start; gap: .8rem; padding: 0; list-style: none }
+.faults > li { display: flex; gap: .7rem; margin: 0; overflow-wrap: anywhere }
+.faults svg { flex: none; margin-top: .2rem; color: var(--destructive) }
+.struck { color: var(--destructive); text-decoration: line-through }
+.attempts summary > * { margin-inline-end: .75rem }
+
 /* Signing in */
 .welcome { display: grid; grid-template-columns: 1fr 1fr; align-items: center; min-height: 100dvh; padding: 0 }
 .pitch {

@@ -1,6 +1,7 @@
 import calls { ExportCall }
 import tasks
-import server/scenarios { TestClient, anonymous }
+import test_tabs { BrowserTab, css }
+import server/scenarios { TestClient, anonymous, becomes_true, wait }
 import ./account { joined }
 import ./classes { enroll, instructor }
 import ./drafts { Lesson, pit_job }
@@ -149,5 +150,102 @@ test "a job can be deleted along with its attempts" {
     ann.send(answering(job, safe_order))
     job.teacher.send(Server.jobs.delete(job.id))
     expect attempts(ann, job) fails e and e.kind is :not_found
+  })
+}
+
+// ## Through the page
+
+pub fn choose(tab: BrowserTab, steps: Str) {
+  for text in steps.words() { tab.click("Add {text}") }
+}
+
+fn order_shown(tab: BrowserTab) -> Text { tab.texts(css(".answer .step-text")).join(" ") }
+
+test "an apprentice reads what they broke, mends it, and then gets every reason" with test_tabs {
+  play(() => {
+    job = open_job()
+    tab = enrolled(job, "ann").open_tab("/practice/{job.id}")
+    expect tab.is_disabled("Check my order")
+    choose(tab, "Enter Jumper Stop")
+    tab.click("Check my order")
+    expect tab.is_visible("Not safe yet")
+    expect tab.texts(css(".faults p")) == [
+      "Stop must come before Enter",
+      "The car could come down.",
+      "Jumper doesn't belong",
+      "It lets the car move.",
+      "2 steps are missing",
+      "The job needs more of the steps that were left in the list.",
+    ]
+    expect tab.texts(css(".answer .badge")) == ["Too early", "Doesn't belong"]
+
+    for text in ["Enter", "Jumper"] { tab.click("Take out {text}") }
+    choose(tab, "Barricade Enter Sweep")
+    expect tab.count(css(".answer .badge")) == 0
+    tab.click("Check my order")
+    expect tab.is_visible("That's a safe order")
+    expect tab.texts(css(".verdict .because")) == [
+      "After step 1: The car could come down.",
+      "After step 2: Someone could walk in.",
+      "After step 3: You can't reach from the landing.",
+      "It lets the car move.",
+    ]
+    expect tab.texts(css("summary .badge")) == ["Passed", "4 faults"]
+
+    tab.click(css("summary b", text: "Attempt 1"))
+    expect tab.texts(css("details .step-text")) == ["Enter", "Jumper", "Stop"]
+    expect tab.texts(css(".struck")) == ["Jumper"] and tab.count(css(".bracket.reversed")) == 1
+
+    tab.click("Try another order")
+    choose(tab, "Barricade Stop Enter Sweep")
+    tab.click("Check my order")
+    expect tab.texts(css(".verdict .because"))[0] == "After step 2: The car could come down."
+  })
+}
+
+test "steps can be dragged in and out, and an unfinished answer lasts through a reload"
+    with test_tabs {
+  play(() => {
+    job = open_job()
+    tab = enrolled(job, "ann").open_tab("/practice/{job.id}")
+    choose(tab, "Stop Enter Sweep")
+    tab.drag(css(".answer .step-text", text: "Sweep"), css(".answer .step-text", text: "Stop"))
+    expect order_shown(tab) == "Sweep Stop Enter"
+    tab.drag(css(".answer .step-text", text: "Stop"), css(".pool .step-text", text: "Jumper"))
+    tab.reload()
+    expect order_shown(tab) == "Sweep Enter" and tab.texts(css(".answer .floor")) == ["1", "2"]
+  })
+}
+
+test "an answer is one attempt, whatever the network does" with test_tabs {
+  play(() => {
+    job = open_job()
+    ann = enrolled(job, "ann")
+    tab = ann.open_tab("/practice/{job.id}")
+    choose(tab, "Stop")
+    tab.set_network(each(:lost_request(1), :lost_reply(1), :repeat(5s)))
+    tab.click("Check my order")
+    wait(45s)
+    expect attempts(ann, job).size == 1 and tab.is_visible("3 steps are missing")
+  })
+}
+
+test "an apprentice's screen follows a new version, and the job's closing" with test_tabs {
+  play(() => {
+    job = open_job()
+    tab = enrolled(job, "ann").open_tab("/practice/{job.id}")
+    choose(tab, safe_order)
+    tab.click("Check my order")
+    job.teacher.send(Server.drafts.remove_step(job.id, Seen.of(job.step("Sweep"))))
+    publish_draft(job)
+    expect becomes_true(
+      15s,
+      () => tab.is_visible("Your instructor has changed this job since your last attempt."),
+    )
+    expect order_shown(tab) == "Stop Barricade Enter" and tab.is_visible("Attempt 1 at version 1")
+
+    job.teacher.send(Server.publishing.set_open(job.id, false))
+    expect becomes_true(15s, () => tab.is_visible("Your instructor has closed this job."))
+    expect not tab.is_visible("Check my order")
   })
 }

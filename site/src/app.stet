@@ -7,6 +7,7 @@ import ./class_screen
 import ./editor_screen
 import ./home_screen
 import ./people_screen
+import ./practice_screen
 import ./reset_screens
 import ./welcome { Welcome }
 

@@ -57,7 +57,7 @@ pub view RequirementRow(job_id: Text, draft: Procedure, requirement: Requirement
   }
 
   <div class="editable">
-    <Because procedure={draft} requirement={requirement}/>
+    <Because steps={draft.steps} requirement={requirement}/>
     <IconButton icon={icons.pencil} label="Edit {@name}" on.click={@is_editing = true}/>
     <IconButton icon={icons.trash_2} label="Remove {@name}" on.click={await remove()}/>
   </div>

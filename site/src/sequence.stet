@@ -1,5 +1,5 @@
 // Steps in order, numbered like a car's floor buttons, with an arrow for each requirement.
-import ../../share/procedure { Procedure, Requirement, Step, position }
+import ../../share/procedure { Requirement, Step, position }
 import ./brackets
 
 pub view Sequence(steps: List<Step>, requirements: List<Requirement>, label: Str, row: view(Step)) {
@@ -29,11 +29,11 @@ pub view Sequence(steps: List<Step>, requirements: List<Requirement>, label: Str
 }
 
 // Says which step has to come before the one that this is drawn under, and why.
-pub view Because(procedure: Procedure, requirement: Requirement) {
-  at = position(procedure.steps, requirement.earlier) else return
+pub view Because(steps: List<Step>, requirement: Requirement) {
+  at = position(steps, requirement.earlier) else return
 
   <p class="because">
-    <b title={procedure.steps[at].text}>"After step {at + 1}: "</b>
+    <b title={steps[at].text}>"After step {at + 1}: "</b>
     {requirement.reason}
   </p>
 }

@@ -1,0 +1,72 @@
+// Where an apprentice answers a job.
+import calls
+import storage
+import ../../share/review
+import ../../src/practice { Worksheet }
+import ./attempt_list { AttemptList }
+import ./board { Board }
+import ./layout { BackLink, Shell }
+import ./verdict { Verdict }
+
+view PracticeScreen(id: Text) at "/practice/{id}" in Shell {
+  live sheet = await Server.practice.worksheet(id)
+
+  <title>{@sheet.title}</title>
+  <BackLink href="/">"Your jobs"</BackLink>
+  <header><h1>{@sheet.title}</h1></header>
+  if not @sheet.briefing.is_blank() { <p class="briefing">{@sheet.briefing}</p> }
+  <Workspace key={id} id={id} sheet={@sheet}/>
+  if not @sheet.attempts.is_empty() {
+    <section>
+      <h2>"Your attempts"</h2>
+      <AttemptList attempts={@sheet.attempts} current_version={@sheet.version}/>
+    </section>
+  }
+}
+
+view Workspace(id: Text, sheet: Worksheet) {
+  live latest = sheet.attempts.first_where(attempt => attempt.version == sheet.version)
+  live has_just_passed = @latest?.review.outcome is some(:passed(_))
+  live decision = calls.deciding_on(sheet.version)
+  var is_trying_again = false
+
+  // An unfinished answer lasts through a reload. A new version may have dropped some of its steps.
+  live saved = storage.slot("answer-{id}", List<Text>())
+  live answer = review.in_order(sheet.choices, @saved.value).map(step => step.id)
+
+  fn submit() {
+    await Server.practice.submit(id, @decision.seen, @answer)
+    @is_trying_again = false
+    Window.focus("verdict")
+  }
+
+  fn try_again() {
+    @saved.set([])
+    @is_trying_again = true
+  }
+
+  if not sheet.is_open {
+    <p class="alert">"Your instructor has closed this job."</p>
+  } else if @latest is none and not sheet.attempts.is_empty() {
+    <p class="alert warning">"Your instructor has changed this job since your last attempt."</p>
+  }
+  if @latest is some(attempt) and not @is_trying_again {
+    <Verdict reviewed={attempt.review} caption="Attempt {attempt.number}">
+      if @has_just_passed and sheet.is_open {
+        <button class="end" on.click={try_again()}>"Try another order"</button>
+      }
+    </Verdict>
+  }
+  if sheet.is_open and (@is_trying_again or not @has_just_passed) {
+    <Board
+      choices={sheet.choices}
+      answer={@answer}
+      known={@latest?.review.faults()}
+      on.change={@saved.set(value)}
+    >
+      <button class="primary end" disabled={@answer.is_empty()} on.click={await submit()}>
+        "Check my order"
+      </button>
+    </Board>
+  }
+}

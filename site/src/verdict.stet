@@ -1,0 +1,109 @@
+// How an answer did, and the reasons that it earned.
+import icons { Icon }
+import ../../share/marking { Faults }
+import ../../share/procedure { FalseStep, Procedure, Step }
+import ../../share/review { Review }
+import ./sequence { Because, Sequence }
+
+pub view Verdict(reviewed: Review, caption: Str, children: view()) {
+  live is_passed = reviewed.outcome is :passed(_)
+
+  <section id="verdict" class="card stack verdict" class.passed={@is_passed} tabindex="-1">
+    <div class="row">
+      <span class="lamp">
+        <Icon name={if @is_passed { icons.check } else { icons.triangle_alert }}/>
+      </span>
+      <hgroup>
+        <h2>
+          if @is_passed { "That's a safe order" } else { "Not safe yet" }
+        </h2>
+        <p>{caption}</p>
+      </hgroup>
+      children()
+    </div>
+    match reviewed.outcome {
+      :passed(procedure) => <Reasons steps={reviewed.steps} procedure={procedure}/>
+      :failed(faults) => <FaultList steps={reviewed.steps} faults={faults}/>
+    }
+  </section>
+}
+
+// The answer as it was given, with all that it earned.
+pub view WholeReview(reviewed: Review) {
+  match reviewed.outcome {
+    :passed(procedure) => <Reasons steps={reviewed.steps} procedure={procedure}/>
+    :failed(faults) => {
+      <div class="columns">
+        <Sequence steps={reviewed.steps} requirements={faults.broken} label="The order given">
+          view row(step) {
+            <p class="step-text" class.struck={faults.false_steps.any(it => it.id == step.id)}>
+              {step.text}
+            </p>
+          }
+        </Sequence>
+        <FaultList steps={reviewed.steps} faults={faults}/>
+      </div>
+    }
+  }
+}
+
+view FaultList(steps: List<Step>, faults: Faults) {
+  <ul class="faults">
+    for requirement in faults.broken key requirement.pair() {
+      pair = review.in_order(steps, [requirement.earlier, requirement.later])
+      [earlier, later] = pair else continue
+      <li>
+        <Icon name={icons.arrow_down_up}/>
+        <div>
+          <p><b>{earlier.text}</b> " must come before " <b>{later.text}</b></p>
+          <p class="because">{requirement.reason}</p>
+        </div>
+      </li>
+    }
+    for step in faults.false_steps { <FalseStepItem step={step}/> }
+    if faults.missing_count > 0 {
+      <li>
+        <Icon name={icons.circle_dashed}/>
+        <div>
+          <p><b>{faults.missing_count.with_noun("step is", "steps are")} " missing"</b></p>
+          <p class="because">"The job needs more of the steps that were left in the list."</p>
+        </div>
+      </li>
+    }
+  </ul>
+}
+
+view FalseStepItem(step: FalseStep) {
+  <li>
+    <Icon name={icons.ban}/>
+    <div>
+      <p><b>{step.text}</b> " doesn't belong"</p>
+      <p class="because">{step.reason}</p>
+    </div>
+  </li>
+}
+
+// Every reason, laid out along the order that passed.
+view Reasons(steps: List<Step>, procedure: Procedure) {
+  <div class="workbench">
+    <Sequence steps={steps} requirements={procedure.requirements} label="The order given">
+      view row(step) {
+        <p class="step-text">{step.text}</p>
+        for requirement in procedure.requirements.filter(it => it.later == step.id)
+            key requirement.earlier {
+          <Because steps={steps} requirement={requirement}/>
+        }
+      }
+    </Sequence>
+    if not procedure.false_steps.is_empty() {
+      <div class="stack">
+        <h3>"Rightly left out"</h3>
+        <ul class="false-steps">
+          for step in procedure.false_steps {
+            <li><p class="step-text">{step.text}</p> <p class="because">{step.reason}</p></li>
+          }
+        </ul>
+      </div>
+    }
+  </div>
+}
