@@ -34,6 +34,8 @@
   font: 600 1.5rem ui-monospace, monospace; letter-spacing: .08em; white-space: nowrap;
 }
 .briefing { max-width: 46rem; white-space: pre-line }
+.bar { display: block; height: .5rem; border-radius: .25rem; background: var(--muted); overflow: hidden }
+.bar > span { display: block; height: 100%; background: currentColor }
 .small-form { max-width: 28rem }
 .form-dialog { width: 36rem }
 

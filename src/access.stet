@@ -7,7 +7,7 @@ import ../share/marking
 import ../share/procedure { Procedure, Step }
 import ../share/review { Review }
 import ./roles { Role }
-import ./state { AttemptKey, Class, Job, State }
+import ./state { Attempt, AttemptKey, Class, Job, State }
 
 const no_such_job = "You have no such job. It may have been deleted."
 
@@ -73,6 +73,30 @@ pub fn version(db: State, user: User, job_id: Str, number: Int) -> Procedure {
   own(user, stored) else panic("a version belongs to its job's instructor")
 }
 
+// One apprentice's attempts at one version of the user's job, oldest first.
+pub fn attempts_by(
+  db: State,
+  user: User,
+  job_id: Str,
+  apprentice_id: Str,
+  number: Int,
+) -> List<Attempt> {
+  claim if succeeds { is_taught(db, user, job_id) }
+
+  _ = taught_job(db, user, job_id)
+  reader = private_rows.read_as(apprentice_id)
+  db.attempts.all()
+    .under((job_id, apprentice_id, number))
+    .values()
+    .filter_map(it => it.read(reader))
+}
+
+spec fn is_taught(db: State, user: User, job_id: Str) -> Bool {
+  user.role >= Role.instructor.rank()
+    and db.jobs.row(job_id) is some(job)
+    and db.classes.row(job.class_id)?.instructor_id == user.id
+}
+
 // ## Apprentices
 
 pub fn class_to_join(db: State, user: User, code: Str) -> (Text, Class) {
@@ -94,6 +118,16 @@ pub fn assigned_job(db: State, user: User, id: Str) -> Job {
   job = db.jobs.get(id) else fail calls.not_found(no_such_job)
   if job.version > 0 and db.enrollments.has((job.class_id, user.id)) { return job }
   fail calls.not_found(no_such_job)
+}
+
+pub fn assigned_jobs(db: State, user: User, class_id: Str) -> List<(Text, Job)> {
+  if not db.enrollments.has((class_id, user.id)) { return [] }
+  db.jobs.all_with_key(it => it.class, class_id).to_list().filter(((_, job)) => job.version > 0)
+}
+
+// The user's attempts at one version of a job, oldest first.
+pub fn own_attempts(db: State, user: User, job_id: Str, number: Int) -> List<Attempt> {
+  db.attempts.all().under((job_id, user.id, number)).values().filter_map(it => own(user, it))
 }
 
 spec fn is_assigned(db: State, user: User, job_id: Str) -> Bool {

@@ -4,6 +4,7 @@ import server/backend { Tx, User }
 import server/private_rows { Private }
 import ../share/procedure { Procedure }
 import ./access
+import ./progress { Progress }
 import ./sample
 import ./state { Briefing, Job, State, Title }
 
@@ -11,7 +12,7 @@ pub data Details { title: Title, briefing: Briefing }
 
 pub type Status = draft | open | closed
 
-pub data JobSummary { key id: Text, title: Text, status: Status }
+pub data JobSummary { key id: Text, title: Text, status: Status, passed_count: Int }
 
 pub data JobHeading {
   id: Text,
@@ -29,8 +30,15 @@ fn status(job: Job) -> Status {
 }
 
 export query list(user: User, db: State, class_id: Text) -> List<JobSummary> {
-  access.class_jobs(db, user, class_id)
-    .map(((id, job)) => JobSummary { id, title: job.title, status: status(job) })
+  roster = access.roster(db, user, class_id)
+  access.class_jobs(db, user, class_id).map(((id, job)) => JobSummary {
+    id,
+    title: job.title,
+    status: status(job),
+    passed_count: roster.count(apprentice_id => {
+      Progress(access.attempts_by(db, user, id, apprentice_id, job.version)).has_passed()
+    }),
+  })
 }
 
 export query heading(user: User, db: State, id: Text) -> JobHeading {

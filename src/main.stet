@@ -20,6 +20,7 @@ import ./state { database }
 // Only these can look inside a private row. This doesn't cover a copy of what they return.
 claim never uses private_rows.read_as except [
   access.own,
+  access.attempts_by,
   access.choices,
   access.passes,
   access.own_review,

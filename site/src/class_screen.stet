@@ -8,7 +8,7 @@ import ../../src/classes { ClassDetail }
 import ../../src/jobs { JobSummary }
 import ./job_dialogs { NewJobDialog }
 import ./job_frame { StatusBadge }
-import ./layout { BackLink, Empty, Field, FormButtons, FormDialog, Shell }
+import ./layout { BackLink, Bar, Empty, Field, FormButtons, FormDialog, Shell }
 import ./roster { Roster }
 
 view ClassScreen(id: Text) at "/classes/{id}" in Shell {
@@ -37,7 +37,9 @@ view ClassScreen(id: Text) at "/classes/{id}" in Shell {
     </Empty>
   }
   <ul class="tiles">
-    for job in @class_jobs { <JobTile job={job}/> }
+    for job in @class_jobs {
+      <JobTile job={job} class_size={@detail.apprentices.size}/>
+    }
   </ul>
   if @is_adding {
     <NewJobDialog class_id={id} on.close={@is_adding = false}/>
@@ -45,11 +47,23 @@ view ClassScreen(id: Text) at "/classes/{id}" in Shell {
   <Roster detail={@detail}/>
 }
 
-view JobTile(job: JobSummary) {
+view JobTile(job: JobSummary, class_size: Int) {
   <li>
     <a class="card tile" href="/jobs/{job.id}" aria-label={job.title}>
       <h2>{job.title}</h2>
-      <div class="row"><StatusBadge status={job.status}/></div>
+      <div class="row">
+        <StatusBadge status={job.status}/>
+        <p class="muted">
+          if job.status == :draft {
+            "Your class can't see this yet"
+          } else {
+            "{job.passed_count} of {class_size} have passed"
+          }
+        </p>
+      </div>
+      if job.status != :draft {
+        <Bar part={job.passed_count} whole={class_size} class="success"/>
+      }
     </a>
   </li>
 }

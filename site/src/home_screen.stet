@@ -4,8 +4,9 @@ import router
 import widgets/toasts
 import ../../src/account
 import ../../src/classes { ClassSummary }
-import ../../src/enrollment { JoinedClass }
+import ../../src/enrollment { AssignedJob, JoinedClass }
 import ./layout { Empty, Field, FormButtons, FormDialog, Shell }
+import ./progress_badge { ProgressBadge }
 
 view HomeScreen() at "/" in Shell {
   live me = await Server.account.me()
@@ -42,7 +43,10 @@ view ClassTile(summary: ClassSummary) {
   <li>
     <a class="card tile" href="/classes/{summary.id}" aria-label={summary.name}>
       <h2>{summary.name}</h2>
-      <p class="muted">{summary.apprentice_count.with_noun("apprentice", "apprentices")}</p>
+      <p class="muted">
+        "{summary.apprentice_count.with_noun("apprentice", "apprentices")} · "
+        {summary.job_count.with_noun("job", "jobs")}
+      </p>
     </a>
   </li>
 }
@@ -70,7 +74,31 @@ view NewClassDialog(on.close) {
 view JoinedClassSection(joined: JoinedClass) {
   <section>
     <hgroup><h2>{joined.name}</h2> <p>"Taught by {joined.instructor}"</p></hgroup>
+    if joined.jobs.is_empty() {
+      <p class="muted">"Your instructor hasn't published any jobs yet."</p>
+    }
+    <ul class="tiles">
+      for job in joined.jobs { <AssignedJobTile job={job}/> }
+    </ul>
   </section>
+}
+
+view AssignedJobTile(job: AssignedJob) {
+  <li>
+    <a class="card tile" href="/practice/{job.id}" aria-label={job.title}>
+      <h3>{job.title}</h3>
+      <div class="row">
+        <ProgressBadge progress={job.progress}/>
+        if job.is_changed { <span class="badge primary">"New version"</span> }
+        if not job.is_open { <span class="badge">"Closed"</span> }
+        if job.progress.attempt_count > 0 {
+          <small class="muted end">
+            {job.progress.attempt_count.with_noun("attempt", "attempts")}
+          </small>
+        }
+      </div>
+    </a>
+  </li>
 }
 
 view JoinClassForm(is_first: Bool) {

@@ -112,3 +112,10 @@ pub view BackLink(href: Href, children: view()) {
 pub view Empty(title: Str, children: view()) {
   <div class="empty"><strong>{title}</strong> children()</div>
 }
+
+// Draws a figure that's written beside it, so screen readers skip this.
+pub view Bar(part: Int, whole: Int, ...span) {
+  <span class="bar" aria-hidden="true" ...>
+    <span style.width="{part * 100 / max(whole, 1)}%"></span>
+  </span>
+}

@@ -5,13 +5,24 @@ import extra/data_table
 import widgets/dialog
 import ../../src/classes { ClassDetail }
 
-data RosterRow { id: Text, name: Text }
+data RosterRow { id: Text, name: Text, passed: Int, attempts: Int }
 
 RosterRow is fields.Fields
 
 pub view Roster(detail: ClassDetail) {
-  live rows = detail.apprentices.map(it => RosterRow { id: it.id, name: it.name })
-  live columns = [data_table.column("name", "Apprentice"), data_table.actions_column("Remove")]
+  live rows = detail.apprentices.map(it => RosterRow {
+    id: it.id,
+    name: it.name,
+    passed: it.passed_count,
+    attempts: it.attempt_count,
+  })
+
+  live columns = [
+    data_table.column("name", "Apprentice"),
+    data_table.column("passed", "Jobs passed"),
+    data_table.column("attempts", "Attempts"),
+    data_table.actions_column("Remove"),
+  ]
   live table =
     data_table.table(@rows, row => row.id, @columns, default_sort: "name", is_paged: false)
 
@@ -39,6 +50,8 @@ pub view Roster(detail: ClassDetail) {
           >
             <Icon name={icons.user_minus}/>
           </button>
+        } else if field == "passed" {
+          "{row.passed} of {detail.published_count}"
         } else {
           "{@table.cell_text(row, field)}"
         }
