@@ -64,7 +64,7 @@ fn set_up_users(name: Str) -> Customer {
     staff: [copy clerk, copy admin],
     staff_only: [
       "/_calls/people/*", "/_calls/classes/*", "/_calls/jobs/*", "/_calls/drafts/*",
-      "/_calls/publishing/*",
+      "/_calls/publishing/*", "/_calls/results/*",
     ],
     refused: [(signed_out, "/_calls/account/me"), (clerk, only_for_admins)],
     leavers: [(leaver, admin.new_call(Server.people.set_disabled(leaver_id, true)))],

@@ -11,6 +11,7 @@ import ./people
 import ./practice
 import ./publishing
 import ./reset
+import ./results
 import ./state { database }
 
 pub fn config() -> http.Config {
@@ -31,6 +32,7 @@ pub fn add(edit router: backend.Router) {
   practice.add_routes(edit router)
   publishing.add_routes(edit router)
   reset.add_routes(edit router)
+  results.add_routes(edit router)
   backend.add_sign_out(edit router, database)
   router.background(() => account_mail.send_codes(database))
   router.background(() => account_mail.send_links(database))

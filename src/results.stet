@@ -1,0 +1,68 @@
+// What an instructor sees of her class's attempts at a job.
+import calls
+import server/backend { User }
+import ../share/review
+import ./access
+import ./account
+import ./practice { ReviewedAttempt }
+import ./progress { Progress }
+import ./state { State }
+import ./tally { Answers, Tally }
+
+pub data Standing { key id: Text, name: Text, progress: Progress }
+
+// `safe_order_count` is how many different answers have passed.
+pub data Results { version: Int, standings: List<Standing>, safe_order_count: Int, mistakes: Tally }
+
+// The version is the current one, unless another is asked for. This is none until the job is
+// published.
+export query overview(user: User, db: State, id: Text, version: Int?) -> Results? {
+  job = access.taught_job(db, user, id)
+  if job.version == 0 { return none }
+  number = version else job.version
+  published = access.version(db, user, id, number)
+
+  var standings = List<Standing>(), class = List<Answers>(), safe_orders = Set<List<Text>>()
+  for apprentice_id in access.roster(db, user, job.class_id) {
+    attempts = access.attempts_by(db, user, id, apprentice_id, number)
+    name = account.name_of(db, apprentice_id)
+    standings.push(Standing { id: apprentice_id, name, progress: Progress(attempts) })
+    class.push(attempts.map(attempt => attempt.answer))
+    for attempt in attempts {
+      if attempt.is_passed { _ = safe_orders.add(attempt.answer) }
+    }
+  }
+
+  Results {
+    version: number,
+    standings,
+    safe_order_count: safe_orders.size,
+    mistakes: Tally(published, class),
+  }
+}
+
+// `attempts` has the newest first.
+pub data History { name: Text, attempts: List<ReviewedAttempt> }
+
+export query history(user: User, db: State, id: Text, apprentice_id: Text) -> History {
+  job = access.taught_job(db, user, id)
+  if not access.roster(db, user, job.class_id).has(apprentice_id) {
+    fail calls.not_found("That apprentice isn't in this class.")
+  }
+
+  var attempts = List<ReviewedAttempt>()
+  for version in 1..=job.version {
+    published = access.version(db, user, id, version)
+    for at, attempt in access.attempts_by(db, user, id, apprentice_id, version) {
+      reviewed = review.review(published, attempt.answer)
+      attempts.push(ReviewedAttempt {
+        version,
+        number: at + 1,
+        made: attempt.made,
+        review: reviewed,
+      })
+    }
+  }
+
+  History { name: account.name_of(db, apprentice_id), attempts: attempts.reversed() }
+}

@@ -1,0 +1,74 @@
+import server/scenarios
+import ./classes { instructor }
+import ./drafts { Lesson }
+import ./main { play }
+import ./practice { answering, enrolled, open_job, safe_order }
+import ./publishing { publish_draft }
+
+with scenarios
+
+// Ann puts Enter before Barricade three times and then passes. Bo puts it before Stop, and passes
+// with another order. Cy makes several mistakes and hasn't passed. Di passes first time with Ann's
+// order, and Ed hasn't begun.
+fn answered_job() -> Lesson {
+  job = open_job()
+  (ann, bo, cy) = (enrolled(job, "ann"), enrolled(job, "bo"), enrolled(job, "cy"))
+  for _ in 0..3 { ann.send(answering(job, "Stop Enter Barricade Sweep")) }
+  ann.send(answering(job, safe_order))
+  bo.send(answering(job, "Barricade Enter Stop Sweep Jumper"))
+  bo.send(answering(job, "Barricade Stop Enter Sweep"))
+  cy.send(answering(job, "Enter Stop"))
+  cy.send(answering(job, "Stop Barricade Enter"))
+  enrolled(job, "di").send(answering(job, safe_order))
+  _ = enrolled(job, "ed")
+  job
+}
+
+fn results_of(job: Lesson, version: Int? = none) -> Results {
+  job.teacher.send(Server.results.overview(job.id, version)) else panic("it's published")
+}
+
+fn broken(found: Results) -> List<Text> {
+  found.mistakes.broken.map(
+    it => "{it.earlier} {it.later} {it.frequency.times} {it.frequency.apprentices}"
+  )
+}
+
+test "requirements are ranked by how often they're broken, in the version that's asked for" {
+  play(() => {
+    job = answered_job()
+    first_version: List<Text> = ["Barricade Enter 3 1", "Stop Enter 2 2", "Enter Sweep 0 0"]
+    expect broken(results_of(job)) == first_version
+
+    job.teacher.send(Server.drafts.add_steps(job.id, "Leave"))
+    publish_draft(job)
+    expect results_of(job).mistakes.broken.all(it => it.frequency.times == 0)
+    expect broken(results_of(job, version: 1)) == first_version
+    expect results_of(job, version: each(0, 3)) fails e and e.kind is :not_found
+  })
+}
+
+test "a removed apprentice's attempts are left out, and a tie goes to the wider mistake" {
+  play(() => {
+    job = answered_job()
+    ann_id = results_of(job).standings.filter(it => it.name == "ann")[0].id
+    job.teacher.send(Server.classes.remove_apprentice(job.class_id, ann_id))
+    expect job.teacher.send(Server.results.history(job.id, ann_id)) fails e and e.kind is :not_found
+
+    for name in ["flo", "gus"] { enrolled(job, name).send(answering(job, "Sweep Enter")) }
+    hal = enrolled(job, "hal")
+    for _ in 0..2 { hal.send(answering(job, "Enter Barricade")) }
+    expect broken(results_of(job)) == ["Stop Enter 2 2", "Enter Sweep 2 2", "Barricade Enter 2 1"]
+  })
+}
+
+test "neither a classmate nor another instructor can see the results" {
+  play(() => {
+    job = answered_job()
+    ann_id = results_of(job).standings[0].id
+    for outsider in [enrolled(job, "mal"), instructor("olga")] {
+      expect outsider.send(Server.results.overview(job.id, none)) fails _
+      expect outsider.send(Server.results.history(job.id, ann_id)) fails _
+    }
+  })
+}
