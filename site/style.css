@@ -107,6 +107,17 @@
 .struck { color: var(--destructive); text-decoration: line-through }
 .attempts summary > * { margin-inline-end: .75rem }
 
+/* A class's results */
+.job-panel { --gap: 1.25rem }
+.job-panel > .segmented { align-self: start; justify-self: start }
+.ranking { display: grid; gap: 1.1rem; padding: 0; list-style: none }
+.ranking:empty { display: none }
+.ranking > li { margin: 0; overflow-wrap: anywhere }
+.frequency { display: flex; align-items: center; gap: .75rem; margin-top: .3rem }
+.frequency > .bar { flex: 1; color: var(--destructive) }
+.frequency > small { flex: none; width: 11.5rem; font-variant-numeric: tabular-nums }
+aside .frequency > .bar { color: var(--signal) }
+
 /* Signing in */
 .welcome { display: grid; grid-template-columns: 1fr 1fr; align-items: center; min-height: 100dvh; padding: 0 }
 .pitch {

@@ -1,6 +1,7 @@
-import server/scenarios
+import test_tabs { BrowserTab, css }
+import server/scenarios { becomes_true }
 import ./classes { instructor }
-import ./drafts { Lesson }
+import ./drafts { Lesson, pit_job }
 import ./main { play }
 import ./practice { answering, enrolled, open_job, safe_order }
 import ./publishing { publish_draft }
@@ -70,5 +71,65 @@ test "neither a classmate nor another instructor can see the results" {
       expect outsider.send(Server.results.overview(job.id, none)) fails _
       expect outsider.send(Server.results.history(job.id, ann_id)) fails _
     }
+  })
+}
+
+// ## Through the page
+
+fn ranking(tab: BrowserTab, title: Str) -> List<Text> {
+  tab.texts(css("[aria-label='{title}'] :is(b, .step-text, small)"))
+}
+
+test "the results screen has the class's figures, mistakes and standings" with test_tabs {
+  play(() => {
+    job = answered_job()
+    tab = job.teacher.open_tab("/classes/{job.class_id}")
+    tab.click("Pit check")
+    expect tab.texts(css(".stats dd")) == ["3 of 5", "1", "9", "2"]
+    expect ranking(tab, "Requirements broken most often") == [
+      "Barricade",
+      "Enter",
+      "3 times, by 1 apprentice",
+      "Stop",
+      "Enter",
+      "2 times, by 2 apprentices",
+    ]
+    expect tab.is_visible("1 other has never been broken.")
+    second_bar = css("[aria-label^=Requirements] li:nth-child(2) .bar > span")
+    expect tab.attribute(second_bar, "style")?.contains("66%") == true
+    expect ranking(tab, "Tempting steps picked") == ["Jumper", "1 time, by 1 apprentice"]
+    expect ranking(tab, "Real steps left out")
+      == ["Sweep", "2 times, by 1 apprentice", "Barricade", "1 time, by 1 apprentice"]
+    expect tab.texts(css("tbody td")).chunks(3).list().map(cells => cells.join(", ")) == [
+      "ann, 4, Passed on attempt 4",
+      "bo, 2, Passed on attempt 2",
+      "cy, 2, Not passed yet",
+      "di, 1, Passed first time",
+      "ed, 0, Not started",
+    ]
+
+    tab.click("cy")
+    expect tab.texts(css("summary .badge")) == ["1 fault", "3 faults"]
+    tab.click(css("summary b", text: "Attempt 1"))
+    expect tab.texts(css(".sequence .step-text")) == ["Enter", "Stop"]
+  })
+}
+
+test "the results follow the class as it answers, and keep each version apart" with test_tabs {
+  play(() => {
+    job = pit_job(instructor("ines"))
+    (ann, tab) = (enrolled(job, "ann"), job.teacher.open_tab("/jobs/{job.id}"))
+    tab.click("Results")
+    expect tab.is_visible("There are no results yet")
+    publish_draft(job)
+    expect becomes_true(15s, () => tab.is_visible("Nobody has broken one."))
+    ann.send(answering(job, safe_order))
+    expect becomes_true(15s, () => tab.is_visible("1 of 1"))
+
+    job.teacher.send(job.requiring("Stop", "Barricade"))
+    publish_draft(job)
+    expect becomes_true(15s, () => tab.is_visible("0 of 1"))
+    tab.click(css("button", text: "Version 1"))
+    expect tab.texts(css(".stats dd")) == ["1 of 1", "1", "1", "1"]
   })
 }

@@ -9,6 +9,7 @@ import ./home_screen
 import ./people_screen
 import ./practice_screen
 import ./reset_screens
+import ./results_screen
 import ./welcome { Welcome }
 
 // The page's settings, which an ordinary app leaves as they are.

@@ -48,8 +48,14 @@ view ClassScreen(id: Text) at "/classes/{id}" in Shell {
 }
 
 view JobTile(job: JobSummary, class_size: Int) {
+  live address: Href = if job.status == :draft {
+    "/jobs/{job.id}"
+  } else {
+    "/jobs/{job.id}/results"
+  }
+
   <li>
-    <a class="card tile" href="/jobs/{job.id}" aria-label={job.title}>
+    <a class="card tile" href={@address} aria-label={job.title}>
       <h2>{job.title}</h2>
       <div class="row">
         <StatusBadge status={job.status}/>

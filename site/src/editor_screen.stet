@@ -3,17 +3,15 @@ import ../../src/drafts
 import ../../src/jobs
 import ../../src/publishing
 import ./false_step_editor { FalseStepEditor }
-import ./job_frame { JobHeader }
-import ./layout { Shell }
+import ./job_frame { JobFrame }
 import ./publish_bar { PublishBar }
 import ./step_editor { StepEditor }
 
-view EditorScreen(id: Text) at "/jobs/{id}" in Shell {
+view EditorScreen(id: Text) at "/jobs/{id}" in JobFrame {
   live job = await Server.jobs.heading(id)
   live draft = await Server.drafts.get(id)
   live difference = await Server.publishing.difference(id)
 
-  <JobHeader job={@job}/>
   <PublishBar job={@job} draft={@draft} difference={@difference}/>
   <div class="workbench">
     <StepEditor job_id={id} draft={@draft}/>

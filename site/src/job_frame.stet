@@ -3,12 +3,39 @@ import icons { Icon }
 import router
 import widgets/dialog
 import widgets/menus
+import widgets/tabs
 import ../../src/jobs { JobHeading, Status }
 import ../../src/publishing
 import ./job_dialogs { CopyJobDialog, DescribeJobDialog }
-import ./layout { BackLink }
+import ./layout { BackLink, Shell }
 
-pub view JobHeader(job: JobHeading) {
+table JobTab | label: Str {
+  steps      | "Steps"
+  results    | "Results"
+}
+
+pub view JobFrame(id: Text, children: view()) at "/jobs/{id}" in Shell {
+  live job = await Server.jobs.heading(id)
+  live selected = JobTab.from_name(router.segments().get(2) else "") else JobTab.steps
+
+  fn open(tab: JobTab) {
+    if tab == :steps { router.push("/jobs/{id}") } else { router.push("/jobs/{id}/{tab.name}") }
+  }
+
+  <JobHeader job={@job}/>
+  <tabs.Tabs
+    id="job"
+    aria-label="This job"
+    items={JobTab.all}
+    selected={@selected}
+    on.select={open(value)}
+  >
+    view label(tab) { {tab.label} }
+  </tabs.Tabs>
+  <tabs.Panel id="job" class="stack job-panel">children()</tabs.Panel>
+}
+
+view JobHeader(job: JobHeading) {
   <title>{job.details.title}</title>
   <BackLink href="/classes/{job.class_id}">{job.class_name}</BackLink>
   <header>
