@@ -73,6 +73,7 @@
 .publish-bar { min-height: 3.5rem; padding: .6rem 1rem; border-radius: var(--radius); background: var(--muted) }
 .publish-bar.pending { background: color-mix(in srgb, var(--signal) 20%, var(--card)) }
 .publish-bar > p { flex: 1 1 18rem }
+.order-count { font-size: 1.7rem; font-weight: 650; line-height: 1.1 }
 .editable { display: flex; align-items: start }
 .editable > p { flex: 1; min-width: 0; padding-right: .5rem }
 .editable > button { flex: none; margin-block: -.2rem; opacity: .4 }

@@ -162,3 +162,35 @@ test "an instructor adds, rewords and removes tempting steps" with test_tabs {
     expect tab.texts(css(".false-steps p")) == ["Jump down", "Use the ladder."]
   })
 }
+
+test "the editor counts the orders that pass, and points out a step that can go anywhere"
+    with test_tabs {
+  play(() => {
+    job = pit_job(instructor("ines"))
+    tab = job.teacher.open_tab("/jobs/{job.id}")
+    expect tab.texts(css(".order-count")) == ["2 orders"] and tab.count(css("aside .alert")) == 0
+    tab.click("Show me one")
+    expect tab.texts(css("dialog .step-text"))[2..] == ["Enter", "Sweep"]
+    tab.click("Close")
+
+    tab.type("New steps", "Whistle")
+    tab.click("Add steps")
+    expect tab.texts(css(".order-count")) == ["10 orders"]
+    expect tab.has_text(css("aside .alert"), "1 step, such as “Whistle”")
+  })
+}
+
+test "an instructor previews her draft" with test_tabs {
+  play(() => {
+    job = pit_job(instructor("ines"))
+    tab = job.teacher.open_tab("/jobs/{job.id}")
+    tab.click("Preview")
+    for text in ["Stop", "Barricade", "Sweep", "Enter"] { tab.click("Add {text}") }
+    tab.click("Check my order")
+    expect tab.texts(css(".faults .because")) == ["You can't reach from the landing."]
+    tab.click("Take out Sweep")
+    tab.click("Add Sweep")
+    tab.click("Check my order")
+    expect tab.is_visible("That's a safe order")
+  })
+}

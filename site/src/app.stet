@@ -8,6 +8,7 @@ import ./editor_screen
 import ./home_screen
 import ./people_screen
 import ./practice_screen
+import ./preview_screen
 import ./reset_screens
 import ./results_screen
 import ./welcome { Welcome }

@@ -6,6 +6,7 @@ import ./false_step_editor { FalseStepEditor }
 import ./job_frame { JobFrame }
 import ./publish_bar { PublishBar }
 import ./step_editor { StepEditor }
+import ./what_passes { WhatPasses }
 
 view EditorScreen(id: Text) at "/jobs/{id}" in JobFrame {
   live job = await Server.jobs.heading(id)
@@ -16,6 +17,7 @@ view EditorScreen(id: Text) at "/jobs/{id}" in JobFrame {
   <div class="workbench">
     <StepEditor job_id={id} draft={@draft}/>
     <aside class="stack">
+      if @draft.steps.size > 1 { <WhatPasses draft={@draft}/> }
       <FalseStepEditor job_id={id} steps={@draft.false_steps}/>
     </aside>
   </div>

@@ -11,6 +11,7 @@ import ./layout { BackLink, Shell }
 
 table JobTab | label: Str {
   steps      | "Steps"
+  preview    | "Preview"
   results    | "Results"
 }
 
