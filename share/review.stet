@@ -9,6 +9,8 @@ pub type Outcome = passed(Procedure) | failed(Faults)
 // `steps` is the answer, in the apprentice's order.
 pub data Review { steps: List<Step>, outcome: Outcome }
 
+pub fn Review.is_passed(self) -> Bool { @outcome is :passed(_) }
+
 pub fn Review.faults(self) -> Faults? {
   if @outcome is :failed(found) { found } else { none }
 }

@@ -4,6 +4,7 @@
 @palette { color: #23527c; gray: cool }
 
 :root {
+  --font-size: 15px;
   --steel: #14212e;
   --signal: #ffc629;
   --hazard-stripe: repeating-linear-gradient(-45deg, var(--signal) 0 10px, var(--steel) 10px 20px);
@@ -25,6 +26,7 @@
 }
 .tiles > li { display: grid }
 .tile { display: grid; align-content: start; gap: .6rem; color: inherit; text-decoration: none }
+h1, .tile { overflow-wrap: anywhere }
 .tile:hover { border-color: var(--primary) }
 .back { display: inline-flex; align-items: center; gap: .35rem; color: var(--muted-foreground); text-decoration: none }
 .back:hover { color: var(--foreground) }
@@ -49,6 +51,10 @@
   border: 2px solid var(--signal); background: var(--steel); color: var(--signal);
   font-weight: 650; font-variant-numeric: tabular-nums;
 }
+.sequence p, .step-card p, .false-steps p, .faults p, .ranking p { margin: 0 }
+.floor.lit { background: var(--signal); color: var(--steel) }
+.job-name { display: flex; align-items: center; gap: .7rem }
+.job-name > h3 { margin: 0 }
 .step-text { font-weight: 550; overflow-wrap: anywhere }
 .because { color: var(--muted-foreground); overflow-wrap: anywhere }
 .because b { color: var(--primary-text); font-weight: 600 }
@@ -74,9 +80,11 @@
 .publish-bar.pending { background: color-mix(in srgb, var(--signal) 20%, var(--card)) }
 .publish-bar > p { flex: 1 1 18rem }
 .order-count { font-size: 1.7rem; font-weight: 650; line-height: 1.1 }
+.workbench form { max-width: none }
+.card.stack > header { margin: 0 }
 .editable { display: flex; align-items: start }
 .editable > p { flex: 1; min-width: 0; padding-right: .5rem }
-.editable > button { flex: none; margin-block: -.2rem; opacity: .4 }
+.editable > button { flex: none; margin-block: -.2rem; opacity: .6 }
 .editable:is(:hover, :focus-within) > button { opacity: 1 }
 .editable + .editable { margin-top: .3rem }
 .false-steps { display: grid; gap: .9rem; padding: 0; list-style: none }
@@ -85,6 +93,7 @@
 
 /* Putting an answer together */
 .board { display: grid; grid-template-columns: repeat(auto-fit, minmax(min(22rem, 100%), 1fr)); gap: 1.5rem; align-items: start }
+.flow > .board { margin-top: 2rem }
 .board ul { min-height: 7rem; padding: .6rem; border-radius: calc(var(--radius) + 4px); background: var(--muted) }
 .board .answer { outline: 2px solid var(--signal); background: color-mix(in srgb, var(--signal) 10%, var(--background)) }
 .board .answer:not(:has(li))::before {
@@ -92,12 +101,15 @@
   margin: auto; padding: 2rem 1rem; display: block; text-align: center; color: var(--muted-foreground);
 }
 .step-card { display: flex; flex: 1; align-items: center; gap: .6rem; min-width: 0 }
-.step-card > p { flex: 1; min-width: 0 }
-.step-card > :is(button, .badge) { flex: none }
+.step-card > :is(p, .row) { flex: 1; min-width: 0; justify-content: space-between; row-gap: .2rem }
+.step-card > button { flex: none }
+.step-card .step-text { font-weight: 500 }
 
 /* How an answer did */
 .verdict { --tone: var(--destructive); border-top: 4px solid var(--tone); outline: none; scroll-margin-top: 5rem }
 .verdict.passed { --tone: var(--success) }
+.verdict > .row { gap: .85rem }
+.verdict hgroup > * { margin: 0 }
 .lamp {
   display: grid; place-items: center; width: 2.6rem; height: 2.6rem; border-radius: 50%;
   background: var(--tone); color: var(--card); font-size: 1.3rem;
@@ -106,9 +118,11 @@
 .faults > li { display: flex; gap: .7rem; margin: 0; overflow-wrap: anywhere }
 .faults svg { flex: none; margin-top: .2rem; color: var(--destructive) }
 .struck { color: var(--destructive); text-decoration: line-through }
+.attempts details > div { margin-top: .75rem }
 .attempts summary > * { margin-inline-end: .75rem }
 
 /* A class's results */
+.job-title { flex: 1 1 20rem }
 .job-panel { --gap: 1.25rem }
 .job-panel > .segmented { align-self: start; justify-self: start }
 .ranking { display: grid; gap: 1.1rem; padding: 0; list-style: none }
@@ -125,6 +139,7 @@ aside .frequency > .bar { color: var(--signal) }
   display: grid; align-content: center; gap: 1.5rem; align-self: stretch; padding: clamp(1.5rem, 6vw, 6rem);
   background: var(--hazard-stripe) bottom / 100% 14px no-repeat, var(--steel); color: var(--foreground);
 }
+.pitch > * { margin: 0 }
 .pitch h1 { font-size: clamp(1.6rem, 3.4vw, 2.8rem); line-height: 1.12 }
 .pitch p { font-size: 1.1rem; max-width: 32rem }
 @media (max-width: 50rem) {

@@ -1,13 +1,13 @@
 import calls { Edit }
 import server/access_test { Customer }
-import server/scenarios { anonymous }
+import server/scenarios { TestClient, anonymous }
 import server/two_worlds
 import ./account { joined, signed_in }
-import ./classes { enroll }
-import ./drafts { FalseStepWords, pit_job }
+import ./classes { enroll, instructor }
+import ./drafts { FalseStepWords, Lesson, pit_job }
 import ./main { play }
 import ./people { invited }
-import ./practice { answering }
+import ./practice { answering, enrolled, open_job, safe_order }
 import ./publishing { publish_draft }
 
 // This fails if a user can see or change what's another's, or use what's only for staff. It finds
@@ -21,8 +21,8 @@ test "each route keeps users apart" with scenarios {
   ])
 }
 
-// This plays a scene twice, changing only a secret, and fails if any route then sends an outsider
-// something different.
+// The next tests each play a scene twice, changing only a secret, and fail if any route then sends
+// an outsider something different.
 test "only staff can tell what a member's email address is" with scenarios {
   set_time_limit(5m)
   two_worlds.run(play, worlds => {
@@ -34,6 +34,79 @@ test "only staff can tell what a member's email address is" with scenarios {
       () => admin.post_call(Server.people.invite("Ann", "amy@example.com", :apprentice)),
     )
   })
+}
+
+test "an apprentice can't tell that a classmate has answered" with scenarios {
+  set_time_limit(5m)
+  two_worlds.run(play, worlds => {
+    job = open_job()
+    (ann, bo, answer) = (enrolled(job, "ann"), enrolled(job, "bo"), answering(job, safe_order))
+    _ = worlds.secretly(owner: ann, outsiders: [bo], () => ann.post_call(answer))
+    bo.send(answering(job, "Enter Stop"))
+  })
+}
+
+test "an apprentice can't tell what a reason says until they break it" with scenarios {
+  set_time_limit(5m)
+  two_worlds.run(play, worlds => {
+    job = pit_job(instructor("ines"))
+    ann = enrolled(job, "ann")
+    _ = worlds.secretly_either(
+      owner: job.teacher,
+      outsiders: [ann],
+      () => job.teacher.post_call(job.requiring("Stop", "Barricade", "One reason.")),
+      () => job.teacher.post_call(job.requiring("Stop", "Barricade", "Another.")),
+    )
+
+    publish_draft(job)
+    try_rewording(ann, job)
+    for steps in ["Barricade", "Sweep Enter Stop Barricade Jumper"] {
+      ann.send(answering(job, steps))
+    }
+  })
+}
+
+test "the shuffled list gives away neither the order nor which steps are false" with scenarios {
+  set_time_limit(5m)
+  is_about_order = each(true, false)
+  two_worlds.run(
+    play,
+    worlds => {
+      job = pit_job(instructor("ines"))
+      (ines, ann) = (job.teacher, enrolled(job, "ann"))
+      (one, other) = if is_about_order {
+        (job.requiring("Stop", "Barricade"), job.requiring("Barricade", "Stop"))
+      } else {
+        leave = FalseStepWords { text: "Leave", reason: "Not yet." }
+        (Server.drafts.add_steps(job.id, "Leave"), Server.drafts.add_false_step(job.id, leave))
+      }
+
+      _ = worlds.secretly_either(
+        owner: ines,
+        outsiders: [ann],
+        () => ines.post_call(one),
+        () => ines.post_call(other),
+      )
+      publish_draft(job)
+      try_rewording(ann, job)
+    },
+    except: ["POST /_calls/practice/submit"],
+  )  // Marking an answer is meant to tell.
+}
+
+// two_worlds can't make up these calls by itself.
+fn try_rewording(outsider: TestClient, job: Lesson) {
+  _ = outsider.post_call(
+    Server.drafts.reword_step(job.id, job.step("Stop").id, Edit.of("Stop", "Go"))
+  )
+  (stop, enter) = (job.step("Stop").id, job.step("Enter").id)
+  _ = outsider.post_call(
+    Server.drafts.reword_requirement(job.id, stop, enter, Edit.of("A guess.", "No."))
+  )
+  guess = FalseStepWords { text: "Jumper", reason: "A guess." }
+  _ = outsider.post_call(
+    Server.drafts.reword_false_step(job.id, job.step("Jumper").id, Edit.of(guess, guess))
+  )
 }
 
 // List what a lower role may use after `except`, so that a route that's added later is refused too.

@@ -52,6 +52,6 @@ test "an instructor starts from the sample job" with test_tabs {
     ines = instructor("ines")
     tab = ines.open_tab("/classes/{ines.send(Server.classes.add("Year 1"))}")
     tab.click("Start from a sample job")
-    expect tab.count(css(".sequence li")) == 11 and tab.count(css(".false-steps li")) == 3
+    expect tab.count(css(".sequence li")) == 12 and tab.count(css(".false-steps li")) == 3
   })
 }

@@ -199,7 +199,12 @@ test "an apprentice reads what they broke, mends it, and then gets every reason"
     tab.click("Try another order")
     choose(tab, "Barricade Stop Enter Sweep")
     tab.click("Check my order")
-    expect tab.texts(css(".verdict .because"))[0] == "After step 2: The car could come down."
+    expect tab.texts(css(".verdict .because"))[1] == "After step 2: The car could come down."
+
+    tab.click("Try another order")
+    choose(tab, "Sweep")
+    tab.click("Check my order")
+    expect tab.is_visible("Attempt 4. Your earlier pass still counts.")
   })
 }
 

@@ -13,6 +13,7 @@ pub const briefing = """
   """
 
 table SampleStep | text: Str {
+  part           | "Check the new relay's part number against the print"
   notify         | "Tell building staff that the car is going out of service"
   signs          | "Post out-of-service signs at the landings"
   park           | "Park the car, empty, with its doors closed"
@@ -38,6 +39,7 @@ const requirements: List<(SampleStep, SampleStep, Text)> = [
     "Lighting and group circuits can still be live. Touch no wire until you've tested.",
   ),
   (:label, :swap, "Once the wires are off, you can't tell which went where."),
+  (:part, :swap, "A relay with the wrong coil voltage can burn out, or fail to drop."),
   (:swap, :restore, "Your lock stays on for as long as your hands are in the controller."),
   (:restore, :trial, "The car can't run without power."),
   (:trial, :release, "Passengers mustn't be the first to try your repair."),
@@ -47,7 +49,7 @@ const false_steps: List<(Text, Text)> = [
   ("Jumper out the door lock circuit to save time", "The car could then move with its doors open."),
   (
     "Ask your helper to stand guard at the disconnect",
-    "A person can be called away. Only a lock that you hold the key to keeps the power off.",
+    "A person can be called away. Only your own lock keeps the power off.",
   ),
   (
     "Push the relay in by hand to see whether the car runs",

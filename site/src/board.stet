@@ -72,10 +72,12 @@ pub view Board(
         view row(step) {
           <div class="step-card">
             <span class="floor">"{(position(@chosen, step.id) else @chosen.size) + 1}"</span>
-            <p class="step-text">{step.text}</p>
-            if known is some(faults) and flag(faults, answer, step.id) is some(words) {
-              <span class="badge danger">{words}</span>
-            }
+            <div class="row">
+              <p class="step-text">{step.text}</p>
+              if known is some(faults) and flag(faults, answer, step.id) is some(words) {
+                <span class="badge danger">{words}</span>
+              }
+            </div>
             <IconButton
               icon={icons.x}
               label="Take out {step.text}"

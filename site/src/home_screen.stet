@@ -86,7 +86,12 @@ view JoinedClassSection(joined: JoinedClass) {
 view AssignedJobTile(job: AssignedJob) {
   <li>
     <a class="card tile" href="/practice/{job.id}" aria-label={job.title}>
-      <h3>{job.title}</h3>
+      <div class="job-name">
+        <span class="floor" class.lit={job.progress.passed_on is not none}>
+          <Icon name={if job.progress.passed_on is none { icons.wrench } else { icons.check }}/>
+        </span>
+        <h3>{job.title}</h3>
+      </div>
       <div class="row">
         <ProgressBadge progress={job.progress}/>
         if job.is_changed { <span class="badge primary">"New version"</span> }

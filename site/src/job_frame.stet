@@ -40,7 +40,7 @@ view JobHeader(job: JobHeading) {
   <title>{job.details.title}</title>
   <BackLink href="/classes/{job.class_id}">{job.class_name}</BackLink>
   <header>
-    <div class="row">
+    <div class="row job-title">
       <h1>{job.details.title}</h1>
       <StatusBadge status={job.status}/>
       if job.version > 1 { <span class="badge">"Version {job.version}"</span> }

@@ -11,7 +11,7 @@ pub view BrokenRequirements(broken: List<BrokenRequirement>) {
     <ol class="ranking" aria-label="Requirements broken most often">
       for i, it in @happened key i {
         <li>
-          <p><b>{it.earlier}</b> " before " <b>{it.later}</b></p>
+          <p><b>{it.earlier}</b> " must come before " <b>{it.later}</b></p>
           <p class="because">{it.reason}</p>
           <FrequencyBar frequency={it.frequency} most={@happened[0].frequency.times}/>
         </li>

@@ -1,5 +1,6 @@
 // Where an apprentice answers a job.
 import calls
+import json { Json }
 import storage
 import ../../share/review
 import ../../src/practice { Worksheet }
@@ -7,6 +8,11 @@ import ./attempt_list { AttemptList }
 import ./board { Board }
 import ./layout { BackLink, Shell }
 import ./verdict { Verdict }
+
+// The ids of the steps that have been chosen so far.
+data UnfinishedAnswer { ids: List<Text> = [] }
+
+UnfinishedAnswer is Json
 
 view PracticeScreen(id: Text) at "/practice/{id}" in Shell {
   live sheet = await Server.practice.worksheet(id)
@@ -26,13 +32,14 @@ view PracticeScreen(id: Text) at "/practice/{id}" in Shell {
 
 view Workspace(id: Text, sheet: Worksheet) {
   live latest = sheet.attempts.first_where(attempt => attempt.version == sheet.version)
-  live has_just_passed = @latest?.review.outcome is some(:passed(_))
+  live has_just_passed = @latest?.review.is_passed() == true
+  live has_passed = sheet.attempts.any(it => it.version == sheet.version and it.review.is_passed())
   live decision = calls.deciding_on(sheet.version)
   var is_trying_again = false
 
   // An unfinished answer lasts through a reload. A new version may have dropped some of its steps.
-  live saved = storage.slot("answer-{id}", List<Text>())
-  live answer = review.in_order(sheet.choices, @saved.value).map(step => step.id)
+  live saved = storage.slot("answer-{id}", UnfinishedAnswer {})
+  live answer = review.in_order(sheet.choices, @saved.value.ids).map(step => step.id)
 
   fn submit() {
     await Server.practice.submit(id, @decision.seen, @answer)
@@ -41,7 +48,7 @@ view Workspace(id: Text, sheet: Worksheet) {
   }
 
   fn try_again() {
-    @saved.set([])
+    @saved.set(UnfinishedAnswer {})
     @is_trying_again = true
   }
 
@@ -51,7 +58,12 @@ view Workspace(id: Text, sheet: Worksheet) {
     <p class="alert warning">"Your instructor has changed this job since your last attempt."</p>
   }
   if @latest is some(attempt) and not @is_trying_again {
-    <Verdict reviewed={attempt.review} caption="Attempt {attempt.number}">
+    reassurance = if @has_passed and not @has_just_passed {
+      ". Your earlier pass still counts."
+    } else {
+      ""
+    }
+    <Verdict reviewed={attempt.review} caption="Attempt {attempt.number}{reassurance}">
       if @has_just_passed and sheet.is_open {
         <button class="end" on.click={try_again()}>"Try another order"</button>
       }
@@ -62,7 +74,7 @@ view Workspace(id: Text, sheet: Worksheet) {
       choices={sheet.choices}
       answer={@answer}
       known={@latest?.review.faults()}
-      on.change={@saved.set(value)}
+      on.change={@saved.set(UnfinishedAnswer { ids: value })}
     >
       <button class="primary end" disabled={@answer.is_empty()} on.click={await submit()}>
         "Check my order"

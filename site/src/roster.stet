@@ -1,9 +1,10 @@
 // A class's apprentices, and the code that they join with.
 import fields
-import icons { Icon }
+import icons
 import extra/data_table
 import widgets/dialog
 import ../../src/classes { ClassDetail }
+import ./layout { IconButton }
 
 data RosterRow { id: Text, name: Text, passed: Int, attempts: Int }
 
@@ -43,13 +44,11 @@ pub view Roster(detail: ClassDetail) {
     <data_table.Table table={@table} label="Apprentices" empty="Nobody has joined yet.">
       view cell(row, field) {
         if field == "actions" {
-          <button
-            class="ghost icon small"
-            aria-label="Remove {row.name}"
+          <IconButton
+            icon={icons.user_minus}
+            label="Remove {row.name}"
             on.click={await remove(row)}
-          >
-            <Icon name={icons.user_minus}/>
-          </button>
+          />
         } else if field == "passed" {
           "{row.passed} of {detail.published_count}"
         } else {

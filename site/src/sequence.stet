@@ -28,6 +28,11 @@ pub view Sequence(steps: List<Step>, requirements: List<Requirement>, label: Str
   </div>
 }
 
+// The requirements to list under a step, in the order of the steps that they start from.
+pub fn leading_to(step: Step, steps: [Step], requirements: [Requirement]) -> List<Requirement> {
+  requirements.filter(it => it.later == step.id).sorted_by(it => position(steps, it.earlier) else 0)
+}
+
 // Says which step has to come before the one that this is drawn under, and why.
 pub view Because(steps: List<Step>, requirement: Requirement) {
   at = position(steps, requirement.earlier) else return

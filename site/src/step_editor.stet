@@ -7,7 +7,7 @@ import ../../share/procedure { Procedure, Step }
 import ../../src/drafts
 import ./layout { Field, FormButtons, FormDialog, IconButton, TextArea }
 import ./requirement_editor { NewRequirementDialog, RequirementRow }
-import ./sequence { Sequence }
+import ./sequence { Sequence, leading_to }
 
 pub view StepEditor(job_id: Text, draft: Procedure) {
   // This is the id of the step that a requirement is being added to, or "" to leave that open.
@@ -27,7 +27,7 @@ pub view StepEditor(job_id: Text, draft: Procedure) {
     <Sequence steps={draft.steps} requirements={draft.requirements} label="Steps">
       view row(step) {
         <StepRow job_id={job_id} draft={draft} step={step} on.require={@adding_to = step.id}/>
-        for requirement in draft.requirements.filter(it => it.later == step.id)
+        for requirement in leading_to(step, draft.steps, draft.requirements)
             key requirement.earlier {
           <RequirementRow job_id={job_id} draft={draft} requirement={requirement}/>
         }
@@ -115,6 +115,6 @@ view NewStepsForm(job_id: Text) {
       name="lines"
       required
     />
-    <footer><button><Icon name={icons.plus}/> "Add steps"</button></footer>
+    <div><button><Icon name={icons.plus}/> "Add steps"</button></div>
   </form>
 }

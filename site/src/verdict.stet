@@ -3,10 +3,10 @@ import icons { Icon }
 import ../../share/marking { Faults }
 import ../../share/procedure { FalseStep, Procedure, Step }
 import ../../share/review { Review }
-import ./sequence { Because, Sequence }
+import ./sequence { Because, Sequence, leading_to }
 
 pub view Verdict(reviewed: Review, caption: Str, children: view()) {
-  live is_passed = reviewed.outcome is :passed(_)
+  live is_passed = reviewed.is_passed()
 
   <section id="verdict" class="card stack verdict" class.passed={@is_passed} tabindex="-1">
     <div class="row">
@@ -89,8 +89,7 @@ view Reasons(steps: List<Step>, procedure: Procedure) {
     <Sequence steps={steps} requirements={procedure.requirements} label="The order given">
       view row(step) {
         <p class="step-text">{step.text}</p>
-        for requirement in procedure.requirements.filter(it => it.later == step.id)
-            key requirement.earlier {
+        for requirement in leading_to(step, steps, procedure.requirements) key requirement.earlier {
           <Because steps={steps} requirement={requirement}/>
         }
       }
