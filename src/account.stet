@@ -1,5 +1,5 @@
 // Joining, signing in, and a user's own account.
-import calls
+import calls { Edit }
 import server/backend { Password, Session, User }
 import ../share/joining { anyone_may_join }
 import ./access
@@ -11,14 +11,25 @@ pub type UserName = state.UserName
 
 pub fn name_of(db: State, user_id: Str) -> Text { db.names.get(user_id) else "" }
 
-pub data Me { name: Text, may_teach: Bool, is_admin: Bool }
+fn own_name(db: State, user: User) -> UserName {
+  db.names.get(user.id) else panic("an account is made with a name")
+}
+
+pub data Me { name: UserName, may_teach: Bool, is_admin: Bool }
 
 export query me(user: User, db: State) -> Me {
   Me {
-    name: name_of(db, user.id),
+    name: own_name(db, user),
     may_teach: access.may_teach(user),
     is_admin: user.role >= Role.admin.rank(),
   }
+}
+
+// The first admin starts out as "Admin", which isn't what a class should see.
+export mutation rename(user: User, edit db: State, name: Edit<UserName>) -> UserName {
+  new_name = name.over(own_name(db, user))
+  db.names.put(user.id, new_name)
+  new_name
 }
 
 // The page calls this twice: the first call mails a code, and the second brings it. Without that, a
