@@ -1,5 +1,5 @@
 // An instructor's jobs. drafts.stet edits their steps.
-import calls { Edit }
+import calls { Edit, Seen }
 import server/backend { Tx, User }
 import server/private_rows { Private }
 import ../share/procedure { Procedure }
@@ -98,8 +98,10 @@ export mutation describe(user: User, edit db: State, id: Text, change: Edit<Deta
   details
 }
 
-export mutation delete(user: User, edit db: State, id: Text) {
-  _ = access.taught_job(db, user, id)
+// A job that was a draft when she last saw it may have been published and answered since.
+export mutation delete(user: User, edit db: State, seen: Seen<JobHeading>) {
+  id = seen.value.id
+  seen.check_unchanged(heading(user, db, id))
   _ = db.attempts.remove_range(:under(id))
   _ = db.versions.remove_range(:under(id))
   db.drafts.remove(id)

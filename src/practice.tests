@@ -143,12 +143,19 @@ test "an answer is saved once, even if the server crashes or its disk fails" {
   })
 }
 
-test "a job can be deleted along with its attempts" {
+fn deleting(job: Lesson) -> ExportCall<()> {
+  Server.jobs.delete(Seen.of(job.teacher.send(Server.jobs.heading(job.id))))
+}
+
+test "a job is deleted along with its attempts, but not from a screen that shows it as a draft" {
   play(() => {
-    job = open_job()
+    job = pit_job(instructor("ines"))
+    late = deleting(job)
+    publish_draft(job)
     ann = enrolled(job, "ann")
     ann.send(answering(job, safe_order))
-    job.teacher.send(Server.jobs.delete(job.id))
+    expect job.teacher.send(late) fails e and e.code == "changed_elsewhere"
+    job.teacher.send(deleting(job))
     expect attempts(ann, job) fails e and e.kind is :not_found
   })
 }

@@ -1,4 +1,5 @@
 // What goes around an instructor's screens for one job.
+import calls
 import icons { Icon }
 import router
 import widgets/dialog
@@ -65,6 +66,7 @@ pub view StatusBadge(status: Status) {
 type OpenDialog = describe | duplicate
 
 view JobMenu(job: JobHeading) {
+  live decision = calls.deciding_on(job)
   var open: OpenDialog? = none
 
   fn delete() {
@@ -74,7 +76,7 @@ view JobMenu(job: JobHeading) {
       accept: "Delete job",
       is_destructive: true,
     ) {
-      await Server.jobs.delete(job.id)
+      await Server.jobs.delete(@decision.seen)
       router.replace("/classes/{job.class_id}")
     }
   }
