@@ -7,6 +7,9 @@ import ../share/review { Review }
 import ./access
 import ./state { Attempt, State }
 
+// This is far more than anyone needs. It keeps a script from flooding the class's results.
+const max_attempts = 200
+
 // Attempts are numbered from 1 in each version.
 pub data ReviewedAttempt { version: Int, number: Int, made: Moment, review: Review }
 
@@ -55,6 +58,12 @@ export mutation submit(
   check_is_an_answer(access.choices(db, user, id), answer)
 
   number = db.attempts.count_under((id, user.id, job.version)) + 1
+  if number > max_attempts {
+    fail calls.forbidden(
+      "You've used all {max_attempts} attempts at this job. Talk it over with your instructor."
+    )
+  }
+
   attempt = Attempt { answer, is_passed: access.passes(db, user, id, answer), made: tx.now }
   db.attempts.insert((id, user.id, job.version, number), Private(user.id, attempt))
 }

@@ -143,6 +143,18 @@ test "an answer is saved once, even if the server crashes or its disk fails" {
   })
 }
 
+test "an apprentice has 200 attempts at each version" {
+  play(() => {
+    job = open_job()
+    (ann, answer) = (enrolled(job, "ann"), answering(job, "Stop"))
+    for _ in 0..200 { ann.send(answer) }
+    expect ann.send(answer) fails e and e.message.contains("all 200 attempts")
+    job.teacher.send(job.requiring("Stop", "Barricade"))
+    publish_draft(job)
+    ann.send(answering(job, "Stop", version: 2))
+  })
+}
+
 fn deleting(job: Lesson) -> ExportCall<()> {
   Server.jobs.delete(Seen.of(job.teacher.send(Server.jobs.heading(job.id))))
 }
