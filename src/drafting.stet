@@ -6,7 +6,10 @@ import unicode
 import ../share/procedure { FalseStep, Procedure, Requirement, Step, position }
 
 // An apprentice has to be able to take in the whole list.
-pub const max_steps = 60
+const max_steps = 60
+
+// A whole draft is sent back when it's published, so the largest has to fit in a request.
+const max_requirements = 300
 
 pub fn add_step(draft: Procedure, step: Step) -> Procedure {
   check_has_room(draft)
@@ -65,6 +68,10 @@ pub fn add_requirement(draft: Procedure, requirement: Requirement) -> Procedure 
   if earlier == later { fail calls.invalid("Choose two different steps.") }
   if draft.requirements.any(other => other.pair() == requirement.pair()) {
     fail calls.invalid("That requirement is already there. You can edit its reason.")
+  }
+
+  if draft.requirements.size >= max_requirements {
+    fail calls.invalid("A job can have up to {max_requirements} requirements.")
   }
 
   leads_to = as_graph(draft)

@@ -1,0 +1,120 @@
+#!/usr/bin/env python3
+"""Runs the largest job through the built server, with a class that answers it all at once."""
+import json
+import os
+import queue
+import re
+import subprocess
+import threading
+import time
+import urllib.error
+import urllib.request
+import uuid
+from concurrent.futures import ThreadPoolExecutor
+
+STEPS, REQUIREMENTS, ATTEMPTS, CLASS_SIZE = 60, 300, 200, 30
+URL, PASSWORD = os.environ["URL"], "a-long-password"
+log_lines = queue.Queue()
+
+
+class Person:
+    def __init__(self):
+        self.cookie = ""
+
+    def call(self, export, **arguments):
+        headers = {
+            "Content-Type": "application/json",
+            "Idempotency-Key": str(uuid.uuid4()),
+            "Origin": URL,
+            "Cookie": self.cookie,
+        }
+        request = urllib.request.Request(f"{URL}/_calls/{export}", json.dumps(arguments).encode(), headers)
+        with urllib.request.urlopen(request, timeout=60) as reply:
+            if cookies := reply.headers.get_all("Set-Cookie"):
+                self.cookie = "; ".join(cookie.split(";")[0] for cookie in cookies)
+            return json.loads(reply.read() or "null")
+
+    def timed(self, export, **arguments):
+        start = time.monotonic()
+        result = self.call(export, **arguments)
+        print(f"{export}: {time.monotonic() - start:.2f} s, {len(json.dumps(result)) // 1000} KB")
+        return result
+
+
+def start_server():
+    settings = {"ADMIN_EMAIL": "ines@example.com", "ADMIN_PASSWORD": PASSWORD, "SMTP": "log"}
+    server = subprocess.Popen(
+        [os.environ["PROGRAM"]],
+        env=os.environ | settings,
+        stdout=subprocess.PIPE,
+        stderr=subprocess.STDOUT,
+        text=True,
+    )
+    threading.Thread(target=lambda: [log_lines.put(line) for line in server.stdout], daemon=True).start()
+    return server
+
+
+def logged(pattern):
+    while not (found := re.search(pattern, log_lines.get(timeout=60))):
+        pass
+    return found
+
+
+def write_job(ines, class_id):
+    job = ines.call("jobs/add", class_id=class_id, details={"title": "Overhaul", "briefing": ""})
+    ines.call("drafts/add_steps", id=job, lines="\n".join(f"Step {n} ".ljust(200, "x") for n in range(STEPS)))
+    ids = [step["id"] for step in ines.call("drafts/get", id=job)["steps"]]
+    pairs = [(ids[at], ids[at + gap]) for gap in range(1, STEPS) for at in range(STEPS - gap)]
+    requirements = [{"earlier": a, "later": b, "reason": "é" * 500} for a, b in pairs]
+    for requirement in requirements[:REQUIREMENTS]:
+        ines.call("drafts/add_requirement", id=job, requirement=requirement)
+    try:
+        ines.call("drafts/add_requirement", id=job, requirement=requirements[REQUIREMENTS])
+        raise AssertionError("one requirement too many was saved")
+    except urllib.error.HTTPError as refusal:
+        assert b"up to 300 requirements" in refusal.read()
+    ines.call("publishing/publish", id=job, seen=ines.call("drafts/get", id=job))
+    return job, ids
+
+
+def enroll(ines, code, number):
+    email, apprentice = f"apprentice{number}@example.com", Person()
+    ines.call("people/invite", name=f"Apprentice {number}", email=email, role="apprentice")
+    apprentice.call("reset/set_password", code=logged(r"/reset#([\w-]+)")[1], password=PASSWORD)
+    apprentice.call("account/sign_in", email=email, password=PASSWORD)
+    apprentice.call("enrollment/join", code=code)
+    return apprentice
+
+
+def run():
+    logged("^ready")
+    ines = Person()
+    ines.call("account/sign_in", email="ines@example.com", password=PASSWORD)
+    class_id = ines.call("classes/add", name="Year 4")
+    job, ids = write_job(ines, class_id)
+    code = ines.call("classes/detail", id=class_id)["code"]
+    apprentices = [enroll(ines, code, number) for number in range(CLASS_SIZE)]
+
+    # Everyone breaks every requirement before they pass, and the first uses all of their attempts.
+    def answer(apprentice):
+        failures = ATTEMPTS - 1 if apprentice is apprentices[0] else 9
+        for order in [ids[::-1]] * failures + [ids]:
+            apprentice.call("practice/submit", id=job, version=1, answer=order)
+        return failures
+
+    with ThreadPoolExecutor(8) as pool:
+        failures = sum(pool.map(answer, apprentices))
+
+    assert len(apprentices[0].timed("practice/worksheet", id=job)["attempts"]) == ATTEMPTS
+    assert ines.timed("jobs/list", class_id=class_id)[0]["passed_count"] == CLASS_SIZE
+    broken = ines.timed("results/overview", id=job)["mistakes"]["broken"]
+    expected = {"times": failures, "apprentices": CLASS_SIZE}
+    assert [it["frequency"] for it in broken] == [expected] * REQUIREMENTS
+
+
+server = start_server()
+try:
+    run()
+finally:
+    server.terminate()
+    server.wait()
