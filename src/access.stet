@@ -60,6 +60,13 @@ pub fn taught_job(db: State, user: User, id: Str) -> Job {
   fail calls.not_found(no_such_job)
 }
 
+// The user's job, if this apprentice is in its class.
+pub fn job_with_apprentice(db: State, user: User, id: Str, apprentice_id: Str) -> Job {
+  job = taught_job(db, user, id)
+  if db.enrollments.has((job.class_id, apprentice_id)) { return job }
+  fail calls.not_found("That apprentice isn't in this class.")
+}
+
 pub fn draft(db: State, user: User, job_id: Str) -> Procedure {
   _ = taught_job(db, user, job_id)
   stored = db.drafts.get(job_id) else panic("a job is made with a draft")

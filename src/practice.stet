@@ -10,24 +10,36 @@ import ./state { Attempt, State }
 // This is far more than anyone needs. It keeps a script from flooding the class's results.
 const max_attempts = 200
 
-// Attempts are numbered from 1 in each version.
-pub data ReviewedAttempt { version: Int, number: Int, made: Moment, review: Review }
+// Attempts are numbered from 1 in each version. A pass has no faults.
+pub data AttemptSummary { version: Int, number: Int, made: Moment, fault_count: Int }
 
-// `choices` is empty while the job is closed, and `attempts` has the newest first.
+pub fn AttemptSummary.new(
+  version: Int,
+  number: Int,
+  made: Moment,
+  reviewed: Review,
+) -> AttemptSummary {
+  AttemptSummary { version, number, made, fault_count: reviewed.faults()?.count() else 0 }
+}
+
+// `choices` is empty while the job is closed. `attempts` has the newest first, and `latest` says
+// how that one did, if it was at this version.
 pub data Worksheet {
   title: Text,
   briefing: Text,
   version: Int,
   is_open: Bool,
   choices: List<Step>,
-  attempts: List<ReviewedAttempt>,
+  attempts: List<AttemptSummary>,
+  latest: Review?,
 }
 
 export query worksheet(user: User, db: State, id: Text) -> Worksheet {
   job = access.assigned_job(db, user, id)
-  attempts = db.attempts.all().under((id, user.id)).reversed().keys().map(key => {
+  keys = db.attempts.all().under((id, user.id)).reversed().keys()
+  attempts = keys.map(key => {
     (made, reviewed) = access.own_review(db, user, key)
-    ReviewedAttempt { version: key.2, number: key.3, made, review: reviewed }
+    AttemptSummary(key.2, key.3, made, reviewed)
   })
 
   Worksheet {
@@ -37,7 +49,15 @@ export query worksheet(user: User, db: State, id: Text) -> Worksheet {
     is_open: job.is_open,
     choices: if job.is_open { access.choices(db, user, id) } else { [] },
     attempts,
+    latest: keys
+      .first_where(key => key.2 == job.version)
+      .map(key => access.own_review(db, user, key).1),
   }
+}
+
+export query review_of(user: User, db: State, id: Text, version: Int, number: Int) -> Review {
+  _ = access.assigned_job(db, user, id)
+  access.own_review(db, user, (id, user.id, version, number)).1
 }
 
 // The page reads the mark from `worksheet`, so nobody learns one without an attempt being saved.

@@ -31,16 +31,20 @@ pub fn answering(job: Lesson, steps: Str, version: Int = 1) -> ExportCall<()> {
 
 pub const safe_order = "Stop Barricade Enter Sweep"
 
-fn attempts(apprentice: TestClient, job: Lesson) -> List<ReviewedAttempt> {
+fn attempts(apprentice: TestClient, job: Lesson) -> List<AttemptSummary> {
   apprentice.send(Server.practice.worksheet(job.id)).attempts
 }
 
 // Every reason that's anywhere in what the apprentice is sent.
 fn reasons_sent(apprentice: TestClient, job: Lesson) -> List<Text> {
-  (reply, draft) = (apprentice.post_call(Server.practice.worksheet(job.id)), job.draft())
+  reviews =
+    attempts(apprentice, job).map(it => Server.practice.review_of(job.id, it.version, it.number))
+  replies = reviews.map(call => apprentice.post_call(call))
+    + [apprentice.post_call(Server.practice.worksheet(job.id))]
+  draft = job.draft()
   reasons =
     draft.requirements.map(it => Text(it.reason)) + draft.false_steps.map(it => Text(it.reason))
-  reasons.filter(reason => reply.contains(reason))
+  reasons.filter(reason => replies.any(reply => reply.contains(reason)))
 }
 
 test "an apprentice is sent a reason only after breaking it or passing" {
@@ -56,6 +60,7 @@ test "an apprentice is sent a reason only after breaking it or passing" {
     ann.send(answering(job, each(safe_order, "Barricade Stop Enter Sweep")))
     expect reasons_sent(ann, job).size == 4
     expect reasons_sent(bo, job).is_empty() and attempts(bo, job).is_empty()
+    expect bo.send(Server.practice.review_of(job.id, 1, 4)) fails e and e.kind is :not_found
   })
 }
 
@@ -71,7 +76,7 @@ test "a new version keeps the old marks, hides its own reasons, and refuses a la
     expect not reasons_sent(ann, job).has("It's new.")
 
     ann.send(answering(job, safe_order, version: 2))
-    marks = attempts(ann, job).map(it => (it.version, it.number, it.review.outcome is :passed(_)))
+    marks = attempts(ann, job).map(it => (it.version, it.number, it.fault_count == 0))
     expect marks == [(2, 1, false), (1, 2, true), (1, 1, true)]
   })
 }

@@ -1,10 +1,10 @@
 // What an instructor sees of her class's attempts at a job.
 import calls
 import server/backend { User }
-import ../share/review
+import ../share/review { Review }
 import ./access
 import ./account
-import ./practice { ReviewedAttempt }
+import ./practice { AttemptSummary }
 import ./progress { Progress }
 import ./state { State }
 import ./tally { Answers, Tally }
@@ -42,27 +42,32 @@ export query overview(user: User, db: State, id: Text, version: Int?) -> Results
 }
 
 // `attempts` has the newest first.
-pub data History { name: Text, attempts: List<ReviewedAttempt> }
+pub data History { name: Text, attempts: List<AttemptSummary> }
 
 export query history(user: User, db: State, id: Text, apprentice_id: Text) -> History {
-  job = access.taught_job(db, user, id)
-  if not access.roster(db, user, job.class_id).has(apprentice_id) {
-    fail calls.not_found("That apprentice isn't in this class.")
-  }
-
-  var attempts = List<ReviewedAttempt>()
+  job = access.job_with_apprentice(db, user, id, apprentice_id)
+  var attempts = List<AttemptSummary>()
   for version in 1..=job.version {
     published = access.version(db, user, id, version)
     for at, attempt in access.attempts_by(db, user, id, apprentice_id, version) {
       reviewed = review.review(published, attempt.answer)
-      attempts.push(ReviewedAttempt {
-        version,
-        number: at + 1,
-        made: attempt.made,
-        review: reviewed,
-      })
+      attempts.push(AttemptSummary(version, at + 1, attempt.made, reviewed))
     }
   }
 
   History { name: account.name_of(db, apprentice_id), attempts: attempts.reversed() }
+}
+
+export query review_of(
+  user: User,
+  db: State,
+  id: Text,
+  apprentice_id: Text,
+  version: Int,
+  number: Int,
+) -> Review {
+  _ = access.job_with_apprentice(db, user, id, apprentice_id)
+  attempts = access.attempts_by(db, user, id, apprentice_id, version)
+  if not (1 <= number <= attempts.size) { fail calls.not_found("There's no such attempt.") }
+  review.review(access.version(db, user, id, version), attempts[number - 1].answer)
 }

@@ -70,6 +70,7 @@ test "neither a classmate nor another instructor can see the results" {
     for outsider in [enrolled(job, "mal"), instructor("olga")] {
       expect outsider.send(Server.results.overview(job.id, none)) fails _
       expect outsider.send(Server.results.history(job.id, ann_id)) fails _
+      expect outsider.send(Server.results.review_of(job.id, ann_id, 1, 1)) fails _
     }
   })
 }

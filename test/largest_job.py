@@ -105,7 +105,9 @@ def run():
     with ThreadPoolExecutor(8) as pool:
         failures = sum(pool.map(answer, apprentices))
 
-    assert len(apprentices[0].timed("practice/worksheet", id=job)["attempts"]) == ATTEMPTS
+    sheet = apprentices[0].timed("practice/worksheet", id=job)
+    assert [it["fault_count"] for it in sheet["attempts"]] == [0] + [REQUIREMENTS] * (ATTEMPTS - 1)
+    assert len(json.dumps(sheet)) < 2_000_000, "a worksheet should have only one attempt's reasons"
     assert ines.timed("jobs/list", class_id=class_id)[0]["passed_count"] == CLASS_SIZE
     broken = ines.timed("results/overview", id=job)["mistakes"]["broken"]
     expected = {"times": failures, "apprentices": CLASS_SIZE}

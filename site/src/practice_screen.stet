@@ -3,11 +3,11 @@ import calls
 import json { Json }
 import storage
 import ../../share/review
-import ../../src/practice { Worksheet }
+import ../../src/practice { AttemptSummary, Worksheet }
 import ./attempt_list { AttemptList }
 import ./board { Board }
 import ./layout { BackLink, Shell }
-import ./verdict { Verdict }
+import ./verdict { Verdict, WholeReview }
 
 // The ids of the steps that have been chosen so far.
 data UnfinishedAnswer { ids: List<Text> = [] }
@@ -25,15 +25,23 @@ view PracticeScreen(id: Text) at "/practice/{id}" in Shell {
   if not @sheet.attempts.is_empty() {
     <section>
       <h2>"Your attempts"</h2>
-      <AttemptList attempts={@sheet.attempts} current_version={@sheet.version}/>
+      <AttemptList attempts={@sheet.attempts} current_version={@sheet.version}>
+        view details(attempt) { <OwnReview id={id} attempt={attempt}/> }
+      </AttemptList>
     </section>
   }
 }
 
+view OwnReview(id: Text, attempt: AttemptSummary) {
+  live found = Server.practice.review_of(id, attempt.version, attempt.number)
+
+  if @found is some(reviewed) { <WholeReview reviewed={reviewed}/> }
+}
+
 view Workspace(id: Text, sheet: Worksheet) {
-  live latest = sheet.attempts.first_where(attempt => attempt.version == sheet.version)
-  live has_just_passed = @latest?.review.is_passed() == true
-  live has_passed = sheet.attempts.any(it => it.version == sheet.version and it.review.is_passed())
+  live current = sheet.attempts.filter(attempt => attempt.version == sheet.version)
+  live has_just_passed = sheet.latest?.is_passed() == true
+  live has_passed = @current.any(attempt => attempt.fault_count == 0)
   live decision = calls.deciding_on(sheet.version)
   var is_trying_again = false
 
@@ -54,16 +62,16 @@ view Workspace(id: Text, sheet: Worksheet) {
 
   if not sheet.is_open {
     <p class="alert">"Your instructor has closed this job."</p>
-  } else if @latest is none and not sheet.attempts.is_empty() {
+  } else if sheet.latest is none and not sheet.attempts.is_empty() {
     <p class="alert warning">"Your instructor has changed this job since your last attempt."</p>
   }
-  if @latest is some(attempt) and not @is_trying_again {
+  if sheet.latest is some(reviewed) and not @is_trying_again {
     reassurance = if @has_passed and not @has_just_passed {
       ". Your earlier pass still counts."
     } else {
       ""
     }
-    <Verdict reviewed={attempt.review} caption="Attempt {attempt.number}{reassurance}">
+    <Verdict reviewed={reviewed} caption="Attempt {@current.size}{reassurance}">
       if @has_just_passed and sheet.is_open {
         <button class="end" on.click={try_again()}>"Try another order"</button>
       }
@@ -73,7 +81,7 @@ view Workspace(id: Text, sheet: Worksheet) {
     <Board
       choices={sheet.choices}
       answer={@answer}
-      known={@latest?.review.faults()}
+      known={sheet.latest?.faults()}
       on.change={@saved.set(UnfinishedAnswer { ids: value })}
     >
       <button class="primary end" disabled={@answer.is_empty()} on.click={await submit()}>

@@ -2,12 +2,14 @@
 import fields
 import extra/data_table
 import ../../src/jobs
+import ../../src/practice { AttemptSummary }
 import ../../src/progress { Progress }
 import ../../src/results { Standing }
 import ./attempt_list { AttemptList }
 import ./job_frame { JobFrame }
 import ./layout { BackLink }
 import ./progress_badge { ProgressBadge }
+import ./verdict { WholeReview }
 
 // `passed_on` is there to sort by.
 data StandingRow { id: Text, name: Text, attempts: Int, passed_on: Int? }
@@ -56,5 +58,15 @@ view HistoryScreen(
   <BackLink href="/jobs/{id}/results">"The whole class"</BackLink>
   <h2>"{@history.name}'s attempts"</h2>
   if @history.attempts.is_empty() { <p class="muted">"There are none yet."</p> }
-  <AttemptList attempts={@history.attempts} current_version={@job.version}/>
+  <AttemptList attempts={@history.attempts} current_version={@job.version}>
+    view details(attempt) {
+      <TheirReview id={id} apprentice_id={apprentice_id} attempt={attempt}/>
+    }
+  </AttemptList>
+}
+
+view TheirReview(id: Text, apprentice_id: Text, attempt: AttemptSummary) {
+  live found = Server.results.review_of(id, apprentice_id, attempt.version, attempt.number)
+
+  if @found is some(reviewed) { <WholeReview reviewed={reviewed}/> }
 }
