@@ -38,7 +38,7 @@ fn has_distinct_ids(steps: [Step], false_steps: [FalseStep]) -> Bool {
   false_steps.all(false_step => position(steps, false_step.id) is none)
 }
 
-pub fn is_in_order(steps: [Step], requirements: [Requirement]) -> Bool {
+fn is_in_order(steps: [Step], requirements: [Requirement]) -> Bool {
   requirements.all(requirement => {
     position(steps, requirement.earlier) is some(earlier)
       and position(steps, requirement.later) is some(later)

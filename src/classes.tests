@@ -1,6 +1,6 @@
 import test_tabs { css }
 import server/scenarios { TestClient, becomes_true }
-import ./account { joined }
+import ./account { joined, signed_in }
 import ./enrollment
 import ./main { play }
 import ./people { invited }
@@ -30,7 +30,8 @@ test "an instructor adds a class, and watches an apprentice join with its code" 
 
     expect becomes_true(15s, () => desk.is_visible("Remove ann"))
     desk.visit("/")
-    expect desk.texts(css(".tile h2")) == ["Year 1"] and desk.has_text(css(".tile"), "1 apprentice")
+    expect desk.texts(css(".tile h2")) == ["Year 1"]
+      and desk.texts(css(".tile p")) == ["1 apprentice · 0 jobs"]
   })
 }
 
@@ -77,5 +78,14 @@ test "an apprentice can't add a class, and no other instructor sees one" {
     expect joined("ann").send(Server.classes.add("Mine")) fails e and e.kind is :forbidden
     expect olga.send(Server.classes.list()).is_empty()
     expect olga.send(Server.classes.detail(id)) fails e and e.kind is :not_found
+  })
+}
+
+test "an instructor who is made an apprentice loses her class" {
+  play(() => {
+    (ines, ines_id) = invited("ines", :instructor)
+    id = ines.send(Server.classes.add("Year 1"))
+    signed_in("admin").send(Server.people.set_role(ines_id, :apprentice))
+    expect ines.send(Server.classes.detail(id)) fails e and e.kind is :forbidden
   })
 }

@@ -114,6 +114,11 @@ test "an instructor enters steps and requirements, and is told why a circle can'
     expect tab.texts(css(".because"))
       == ["After step 1: The car could move.", "After step 2: It's out of reach."]
     expect tab.count(css(".bracket")) == 2
+    arrow = tab.bounding_box(css(".bracket:nth-of-type(2)"))
+    (from, to) =
+      (tab.bounding_box(css(".floor", text: "2")), tab.bounding_box(css(".floor", text: "3")))
+    expect from.y < arrow.y < from.y + from.height
+    expect to.y < arrow.y + arrow.height < to.y + to.height
 
     require_by_form(tab, "3. Sweep", "1. Stop", "Why not?")
     expect tab.is_visible(

@@ -1,4 +1,4 @@
-import calls { ExportCall }
+import calls { Edit, ExportCall }
 import tasks
 import test_tabs { BrowserTab, css }
 import server/scenarios { TestClient, anonymous, becomes_true, wait }
@@ -81,6 +81,21 @@ test "a new version keeps the old marks, hides its own reasons, and refuses a la
   })
 }
 
+test "a correction keeps an apprentice's pass, and shows them the new words" {
+  play(() => {
+    job = open_job()
+    ann = enrolled(job, "ann")
+    ann.send(answering(job, safe_order))
+    _ = job.teacher.send(
+      Server.drafts.reword_step(job.id, job.step("Stop").id, Edit.of("Stop", "Halt"))
+    )
+    expect ann.send(Server.practice.review_of(job.id, 1, 1)).steps[0].text == "Stop"
+    job.teacher.send(Server.publishing.correct(job.id, Seen.of(job.draft())))
+    corrected = ann.send(Server.practice.review_of(job.id, 1, 1))
+    expect corrected.is_passed() and corrected.steps[0].text == "Halt"
+  })
+}
+
 test "an answer that's empty, repeats a step or makes one up isn't an attempt" {
   play(() => {
     job = open_job()
@@ -133,6 +148,29 @@ test "answers that are sent at once are each saved, with a number of their own" 
       _ = tasks.map_index(5, i => if i < 3 { ann.post_call(answer) } else { bo.post_call(answer) })
       expect attempts(ann, job).map(it => it.number) == [3, 2, 1]
       expect attempts(bo, job).map(it => it.number) == [2, 1]
+    })
+  })
+}
+
+test "an answer that races a new version is marked by the old one, or refused" {
+  play(() => {
+    job = open_job()
+    (ann, answer) = (enrolled(job, "ann"), answering(job, safe_order))
+    job.teacher.send(job.requiring("Barricade", "Stop"))
+    publishing_it = Server.publishing.publish(job.id, Seen.of(job.draft()))
+    simulate(only: [], () => {
+      replies = tasks.map_index(2, i => if i == 0 {
+        ann.post_call(answer)
+      } else {
+        job.teacher.post_call(publishing_it)
+      })
+
+      marks = attempts(ann, job).map(it => (it.version, it.fault_count))
+      if replies[0].contains("changed this job") {
+        expect marks.is_empty()
+      } else {
+        expect marks == [(1, 0)]
+      }
     })
   })
 }
@@ -273,8 +311,14 @@ test "an apprentice's screen follows a new version, and the job's closing" with 
     )
     expect order_shown(tab) == "Stop Barricade Enter" and tab.is_visible("Attempt 1 at version 1")
 
+    // The first press is stopped, in case she hasn't noticed.
+    tab.click("Check my order")
+    expect tab.count(css("summary")) == 1
+    tab.click("Check my order")
+    expect tab.count(css("summary")) == 2 and tab.is_visible("Try another order")
+
     job.teacher.send(Server.publishing.set_open(job.id, false))
     expect becomes_true(15s, () => tab.is_visible("Your instructor has closed this job."))
-    expect not tab.is_visible("Check my order")
+    expect not tab.is_visible("Check my order") and not tab.is_visible("Try another order")
   })
 }
