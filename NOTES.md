@@ -10,7 +10,7 @@
 ### Who may see and do what
 - **A visitor** can create an account, sign in and reset a password, and sees nothing else.
 - **An apprentice** joins a class with its code, answers its open jobs, and sees only their own attempts. They don't see who else is in the class, or a job that hasn't been published.
-- **An instructor** makes classes. She alone writes, publishes, closes and deletes their jobs, removes their apprentices, and sees their results. She sees nothing of another instructor's class.
+- **An instructor** makes classes. She alone writes, publishes, closes and deletes their jobs, removes their apprentices, and sees their results. In another instructor's class, she has no more rights than an apprentice.
 - **An admin** is an instructor who also gives out roles.
 
 ### Marking
@@ -23,3 +23,20 @@
 ### Secrets
 - An apprentice sees a reason only after breaking it or passing. Picking a false step breaks that step's reason. Passing shows the reasons of that version alone.
 - The list that an apprentice chooses from doesn't give away the order, or which steps are false.
+
+## Other rules that a user would notice
+- Anyone can create an account, and starts as an apprentice with no class. On the People screen, an instructor sees everyone's name and email address, and can invite or disable any apprentice.
+- Changing a class's code stops the old one working, and those who have joined stay. An instructor can't join her own class.
+- A removed apprentice loses the class's jobs, and is left out of its results. If they join again, their attempts are back.
+- A class can't be deleted while it has jobs.
+- A job has up to 60 steps, counting the false ones, and up to 300 requirements. It needs one requirement to be published.
+- No two of a job's steps may read the same, and a false step needs a reason.
+- A pasted step loses its number or bullet, which would give the order away.
+- Removing a step removes its requirements, and doesn't join up the steps on either side.
+- Edits to steps and reasons stay in the draft until they're published. A job's name and briefing change at once.
+- If only wording has changed, the instructor chooses between correcting the current version, which keeps its results, and publishing a new one.
+- A job's first version opens it. A later one leaves it open or closed, as it was. A closed job takes no answers, and apprentices can still read their attempts.
+- An answer has at least one step, and no step twice. An apprentice has 200 attempts at each version, and a pass stands whatever they try afterward.
+- Each apprentice has a shuffle of their own, which stays the same. It may happen to be a safe order.
+- An unfinished answer is kept on the apprentice's device until they sign out.
+- Results are for one version at a time, and count every attempt, even those after a pass. Mistakes are ranked by how many attempts made them, and then by how many apprentices did.
