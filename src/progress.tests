@@ -21,10 +21,10 @@ test "an apprentice's first screen has their progress in each published job" wit
     tab.reload()
     expect tab.texts(css(".tile .badge")) == ["Not passed yet"]
 
-    for steps in [safe_order, "Sweep"] { ann.send(answering(job, steps)) }
+    for steps in [safe_order, safe_order, "Sweep"] { ann.send(answering(job, steps)) }
     tab.reload()
     expect tab.texts(css(".tile .badge")) == ["Passed on attempt 2"]
-      and tab.is_visible("3 attempts")
+      and tab.is_visible("4 attempts")
 
     job.teacher.send(job.requiring("Stop", "Barricade"))
     publish_draft(job)
@@ -49,9 +49,13 @@ test "a class's screen counts passes by apprentice and by job" with test_tabs {
     expect tab.texts(css("tbody td")).filter(text => text != "")
       == ["ann", "1 of 1", "3", "bo", "0 of 1", "1", "cy", "1 of 1", "1"]
 
+    expect tab.attribute(css(".tile .bar > span"), "style")?.contains("66%") == true
+
     tab.click("Remove cy")
     tab.click("Remove")
     expect tab.is_visible("1 of 2 have passed")
     expect cy.send(answering(job, safe_order)) fails e and e.kind is :not_found
+    tab.visit("/")
+    expect tab.texts(css(".tile p")) == ["2 apprentices · 2 jobs"]
   })
 }
