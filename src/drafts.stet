@@ -1,12 +1,12 @@
 // Editing a job's draft. Apprentices see none of this until it's published.
 import calls { Edit, Seen }
-import unicode
 import server/backend { Tx, User }
 import server/private_rows { Private }
 import ../share/procedure { FalseStep, Procedure, Reason, Requirement, Step, StepText }
 import ./access
 import ./codes
 import ./drafting
+import ./pasting
 import ./state { State }
 
 pub data FalseStepWords { text: StepText, reason: Reason }
@@ -24,7 +24,7 @@ fn removed() -> calls.CallError { calls.invalid("That has been removed from the 
 // Each line is a step, so that a whole procedure can be pasted.
 export mutation add_steps(user: User, edit db: State, edit tx: Tx, id: Text, lines: Text) {
   var draft = access.draft(db, user, id)
-  texts = lines.lines().map(step_in).filter(text => not text.is_empty())
+  texts = pasting.steps_in(lines)
   if texts.is_empty() { fail calls.invalid("Enter a step.", field: "lines") }
   for line in texts {
     text =
@@ -34,18 +34,6 @@ export mutation add_steps(user: User, edit db: State, edit tx: Tx, id: Text, lin
 
   save(edit db, user, id, draft)
 }
-
-// Drops a pasted line's number or bullet, which would give the order away.
-fn step_in(line: Str) -> Text {
-  text = unicode.trim(line)
-  (marker, some(rest)) = text.replace("\t", " ").cut(' ') else return text
-  number = marker.strip_suffix(".") else marker.strip_suffix(")")
-  is_marker = marker is "-" | "*" | "•" or number?.parse_digits(10) is not none
-  if is_marker { unicode.trim(rest) } else { text }
-}
-
-expect step_in(each(" 12. Lock out", "3)\tLock out", "• Lock out", "Lock out ")) == "Lock out"
-expect step_in("480 V must be off") == "480 V must be off"
 
 export mutation reword_step(
   user: User,
