@@ -3,6 +3,11 @@ import unicode
 
 // Each line that isn't blank is a step.
 pub fn steps_in(pasted: Str) -> List<Text> {
+  // No line is lost, and nothing is changed or lost but the start of one.
+  spec typed = pasted.lines().map(line => unicode.trim(line)).filter(line => not line.is_empty())
+  claim result.size == typed.size
+  claim every at, step in result { not step.is_empty() and typed[at].ends_with(step) }
+
   pasted.lines().map(step_in).filter(text => not text.is_empty())
 }
 
