@@ -4,6 +4,8 @@ import server/scenarios { TestClient, kill, start }
 import ./classes { instructor }
 import ./jobs { Details }
 import ./main { play }
+import ./practice { enrolled }
+import ./publishing { publish_draft }
 
 with scenarios
 
@@ -51,6 +53,86 @@ test "pasted steps are all added, or none are" {
     refused = each("Sweep\nstop", "Sweep\n{"x".repeat(201)}", " \n")
     expect job.teacher.send(Server.drafts.add_steps(job.id, refused)) fails e and e.kind is :invalid
     expect job.draft().steps.map(step => step.text) == ["Stop", "Enter"]
+  })
+}
+
+// What a new job has once these lines are added to it together.
+fn steps_from(teacher: TestClient, lines: [Text]) -> List<Text> {
+  job = empty_job(teacher)
+  teacher.send(Server.drafts.add_steps(job.id, lines.join("\n")))
+  job.draft().steps.map(step => Text(step.text))
+}
+
+test "a pasted step loses its label" {
+  play(() => {
+    ines = instructor("ines")
+    outline = steps_from(ines, [
+      "4.1 Open the disconnect",
+      "",
+      "4.2 Lock and tag it",
+      "4.2.1 Test for voltage",
+    ])
+    expect outline == ["Open the disconnect", "Lock and tag it", "Test for voltage"]
+
+    mixed = steps_from(ines, [
+      "(1) Post signs",
+      "b) Park the car",
+      "3\tOpen the disconnect",
+      "4 - Lock and tag it",
+      "4.1. Test for voltage",
+      "• Label the wires",
+    ])
+    expect mixed == [
+      "Post signs",
+      "Park the car",
+      "Open the disconnect",
+      "Lock and tag it",
+      "Test for voltage",
+      "Label the wires",
+    ]
+  })
+}
+
+test "a pasted step keeps a number or a letter that's part of its words" {
+  play(() => {
+    (ines, gap) = (instructor("ines"), "2.5 mm is the most the gap may be")
+    expect steps_from(ines, [gap]) == [gap]
+    expect steps_from(ines, [gap, "Measure the gap"]) == [gap, "Measure the gap"]
+
+    unlabeled: List<Text> = [
+      "480 V must be off",
+      "24 V must be off",
+      "3-phase supply is isolated",
+      "A helper stands by",
+      "Step 3 feet back",
+    ]
+    expect steps_from(ines, unlabeled) == unlabeled
+    expect steps_from(ines, ["Step 1: 480 V must be off", "Step 2: {gap}"])
+      == ["480 V must be off", gap]
+  })
+}
+
+test "a step's length, and whether it's a repeat, are judged without its label" {
+  play(() => {
+    job = empty_job(instructor("ines"))
+    (ines, longest) = (job.teacher, "x".repeat(200))
+    twice = "Step 1: Test for voltage\nStep 2: Test for voltage"
+    expect ines.send(Server.drafts.add_steps(job.id, twice)) fails e
+      and e.message == "This job already has the step “Test for voltage”."
+    expect ines.send(Server.drafts.add_steps(job.id, "Step 12: {longest}x")) fails e
+      and e.message == "Keep each step to 200 characters."
+    expect job.draft().steps.is_empty()
+    expect steps_from(ines, ["Step 12: {longest}"]) == [longest]
+  })
+}
+
+test "an edited step is saved as typed, and a later paste leaves it alone" {
+  play(() => {
+    job = pit_job(instructor("ines"))
+    change: Edit<StepText> = Edit.of("Stop", "a) Open the disconnect")
+    _ = job.teacher.send(Server.drafts.reword_step(job.id, job.step("Stop").id, change))
+    job.teacher.send(Server.drafts.add_steps(job.id, "Leave"))
+    expect job.draft().steps[0].text == "a) Open the disconnect"
   })
 }
 
@@ -125,6 +207,25 @@ test "an instructor enters steps and requirements, and is told why a circle can'
       "That would be circular, since these already have to go in order: “Stop” → “Enter” → “Sweep”."
     )
     expect tab.value("because") == "Why not?" and job.draft().requirements.size == 2
+  })
+}
+
+test "a numbered procedure reaches an apprentice without its numbers" with test_tabs {
+  play(() => {
+    job = empty_job(instructor("ines"))
+    tab = job.teacher.open_tab("/jobs/{job.id}")
+    tab.type(
+      "New steps",
+      "Step 1: Open the disconnect\nSTEP 2. Lock and tag it\nstep 3 - Test for voltage",
+    )
+    tab.click("Add steps")
+    words: List<Text> = ["Open the disconnect", "Lock and tag it", "Test for voltage"]
+    expect tab.texts(css(".sequence .step-text")) == words
+
+    job.teacher.send(job.requiring(words[0], words[1]))
+    publish_draft(job)
+    apprentice_tab = enrolled(job, "ann").open_tab("/practice/{job.id}")
+    expect apprentice_tab.texts(css(".pool .step-text")).sorted() == words.sorted()
   })
 }
 
