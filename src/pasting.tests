@@ -1,3 +1,135 @@
 test "a tab inside a step is kept" {
   expect steps_in("{each("", "1. ", "2)\t", "• ")}Set the gap\t2.5 mm") == ["Set the gap\t2.5 mm"]
 }
+
+// ## Procedures that are built from their steps, so that the right answer is known
+
+type LetterIndex = Int where 0 <= it < 26
+type Label = number(u16) | dotted(u8, u8, u8?) | step(StepWord, u16) | letter(LetterIndex, Bool)
+
+table StepWord | spelling: Str {
+  title        | "Step"
+  upper        | "STEP"
+  lower        | "step"
+}
+
+table Space | chars: Str {
+  plain     | " "
+  several   | "   "
+  tab       | "\t"
+  no_break  | "\u{a0}"
+}
+
+table Style | before: Str | after: Str {
+  brackets  | "("         | ")"
+  period    | ""          | "."
+  bracket   | ""          | ")"
+  colon     | ""          | ":"
+  tab       | ""          | "\t"
+  dash      | ""          | " - "
+}
+
+// Most of these begin like a label or a bullet, which has to stay once another has gone.
+table Wording | words: Str {
+  plain       | "Open the disconnect"
+  measurement | "2.5 mm is the most the gap may be"
+  voltage     | "480 V must be off"
+  lettered    | "a) Lock  and tag it."
+  numbered    | "Step 2: Test\tfor voltage"
+  bulleted    | "• Label the wires - all (3) of them"
+  accented    | "Éteindre"
+}
+
+data LabeledLine { indent: Space?, label: Label, style: Style, gap: Space, wording: Wording }
+data OutlineLine { section: u8, part: u8, subpart: u8?, wording: Wording }
+
+fn dotted(section: u8, part: u8, subpart: u8?) -> Text {
+  if subpart is some(last) { "{section}.{part}.{last}" } else { "{section}.{part}" }
+}
+
+fn LabeledLine.written(self) -> Text {
+  label: Text = match @label {
+    :number(number) => "{number}"
+    :dotted(section, part, subpart) => dotted(section, part, subpart)
+    :step(word, number) => "{word.spelling} {number}"
+    :letter(index, is_upper) => "{Char(u8(index + if is_upper { 'A' } else { 'a' }))}"
+  }
+
+  "{@indent?.chars else ""}{@style.before}{label}{@style.after}{@gap.chars}{@wording.words}"
+}
+
+fn OutlineLine.written(self) -> Text { "{dotted(@section, @part, @subpart)} {@wording.words}" }
+
+test "however its lines are labeled, a procedure gives just its steps" (lines: List<LabeledLine>) {
+  pasted = lines.map(line => line.written()).join(each("\n", " \r\n\r\n"))
+  expect steps_in(pasted) == lines.map(line => line.wording.words)
+}
+
+test "dotted numbers with only a space go when there are several lines and each has one" (
+  first: OutlineLine,
+  others: List<OutlineLine>,
+) {
+  expect steps_in("\n{first.written()}\n \n") == [first.written()]
+  if others.is_empty() { return }
+
+  lines = [first] + others
+  pasted = lines.map(line => line.written()).join(each("\n", " \r\n\r\n"))
+  expect steps_in(pasted) == lines.map(line => line.wording.words)
+
+  kept = lines.map(line => line.written()).join("\n")
+  odd_one =
+    each("Test it", "5 Test it", "5. Test it", "5.1. Test it", "5.1\tTest it", "5.1 - Test it")
+  expect steps_in("{pasted}\n{odd_one}")[..lines.size].join("\n") == kept
+  expect steps_in("{odd_one}\n{pasted}")[1..].join("\n") == kept
+}
+
+// ## Every short line, against a model that's written from the rule's words
+
+fn model_is_number(text: Str) -> Bool {
+  text.split('.').list().all(part => not part.is_empty() and part.bytes.all(c => c.is_digit()))
+}
+
+fn model_is_label(text: Str) -> Bool {
+  lower = text.lower_ascii()
+  match lower.words().list() {
+    [only] if only == lower => model_is_number(only) or (only.size == 1 and only[0] is 'a'..='z')
+    ["step", number] => model_is_number(number) and lower == lower.trim()
+    else => false
+  }
+}
+
+fn model_is_dropped(start: Str, rest: Str) -> Bool {
+  if model_is_label(start) { return rest.starts_with("\t") }
+  if start.strip_suffix(" - ") is some(label) { return model_is_label(label) }
+  is_punctuated = [("(", ")"), ("", "."), ("", ")"), ("", ":")].any(((before, after)) => {
+    start.strip_prefix(before)?.strip_suffix(after) is some(label) and model_is_label(label)
+  })
+
+  (is_punctuated or start is "-" | "*" | "•") and rest[0] is ' ' | '\t'
+}
+
+// This tries every place to cut the line.
+fn model_step(line: Str) -> Str {
+  for at in 1..line.size {
+    if line.is_boundary(at) and model_is_dropped(line[..at], line[at..]) {
+      return line[at..].trim()
+    }
+  }
+
+  line
+}
+
+test "a line loses its label or its bullet, and nothing else" {
+  pieces = ["", "7", "4.1", "a", "Step", "Open", "(", ")", ".", ":", "-", "•", " ", " - ", "\t"]
+  start = "{pieces[each(0..pieces.size)]}{pieces[each(0..pieces.size)]}"
+  for third in pieces {
+    for fourth in pieces {
+      for ending in ["", "it", " it", ") it", ". it"] {
+        line = "{start}{third}{fourth}{ending}"
+        if not line.is_blank() {
+          expect (line, steps_in(line)) == (line, [model_step(line.trim())])
+        }
+      }
+    }
+  }
+}
