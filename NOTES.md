@@ -1,7 +1,7 @@
 # Notes
 
 ## Open questions
-None.
+- **Should a tempting step lose its label too?** We say no. The rule is for lines in New steps, and a tempting step has a form of its own, which saves it as typed. But one that's typed with a label stands out in an apprentice's list, since the real steps have lost theirs.
 
 ## Rules that must always hold
 
@@ -24,6 +24,10 @@ None.
 - An apprentice sees a reason only after breaking it or passing. Picking a false step breaks that step's reason. Passing shows the reasons of that version alone.
 - The list that an apprentice chooses from doesn't give away the order, or which steps are false.
 
+### Pasted steps
+- A procedure that's numbered in any of the ways that README.md lists reaches apprentices without its numbers.
+- Nothing but a line's label or bullet, and the white space around the step, is ever lost from it.
+
 ## Other rules that a user would notice
 - Anyone can create an account, and starts as an apprentice with no class. On the People screen, an instructor sees everyone's name and email address, and can invite or disable any apprentice.
 - Changing a class's code stops the old one working, and those who have joined stay. An instructor can't join her own class.
@@ -31,7 +35,7 @@ None.
 - A class can't be deleted while it has jobs.
 - A job has up to 60 steps, counting the false ones, and up to 300 requirements. It needs one requirement to be published.
 - No two of a job's steps may read the same, and a false step needs a reason.
-- A pasted step loses its number or bullet, which would give the order away.
+- The limit of 200 characters and the check for repeats apply to a new step once its label or bullet has gone.
 - Removing a step removes its requirements, and doesn't join up the steps on either side.
 - Edits to steps and reasons stay in the draft until they're published. A job's name and briefing change at once.
 - If only wording has changed, the instructor chooses between correcting the current version, which keeps its results, and publishing a new one.

@@ -17,11 +17,22 @@ Open http://127.0.0.1:8081, sign in as that admin, make a class and choose "Star
     stet prove      # proves the claims
     stet accept     # records the stored types, after they change
 
+## Pasting a procedure
+Each line in New steps becomes a step, without the label that would give the order away. A label is a number ("7", "4.1", "Step 7" or "Step 4.1") or one letter from A to Z, in either case. It's dropped, with its punctuation:
+- when it's in round brackets, or ends in ".", ")" or ":", and white space follows;
+- when a tab or " - " follows it;
+- when it's like "4.1" with only a space after it, but only if two or more steps are added together and all begin that way. Otherwise it may be a measurement, as in "2.5 mm".
+
+A bullet ("-", "*" or "•") is dropped when a space or a tab follows it.
+
+**A line loses one label or bullet at most, and is never dropped whole. Anything else is kept as typed,** and apprentices will see it. That includes "ii.", "1a.", "[1]", "1 –" with a long dash, "1 Open" or "Step 1 Open" with only a space, and the "a)" of "1. a) Open". So read the list before you publish. Tempting steps, edits and steps that are already saved keep their labels.
+
 ## What's proved
 - **Marking.** An answer passes exactly when it has every real step, no false one and no broken ordering. No mutation can save an attempt with any other mark.
 - **Every job can be passed,** and no passing answer has a step before one that has to come first, or without it.
 - **No circles.** Each procedure is checked whenever it's built or read, and that check is proved to rule out a circle of any length. That a requirement which makes no circle is accepted is only tested.
 - **Reasons.** The review of a failed answer has just the reasons that it broke, and only a pass gets the whole procedure. That an apprentice is sent nothing but reviews of their own answers is only tested.
+- **Pasting.** Reading a paste gives one step for each line that isn't blank. The step is never empty, and is the end of that line exactly as typed, without the white space after it. That what's cut from its start is just its label or bullet is only tested.
 - **Private rows.** Only the functions that src/main.stet lists can look inside a procedure or an attempt. The one that reviews an attempt for an apprentice takes only their own, and the one that lists attempts for an instructor needs the job to be hers.
 - **Changes,** for every mutation. Only a class's instructor changes it or its jobs. Apprentices answer in their own name, and only the current version of their class's open jobs. An attempt never changes, and goes only with its job. A correction to a published version changes no answer's mark.
 
@@ -29,6 +40,7 @@ The proofs take Stet's store and sign-in on trust.
 
 ## What's only tested
 - That no query leaks an unearned reason, a classmate's attempt, the order or which steps are false. The tests play a scene twice, with the secret changed, and compare all that an apprentice is sent.
+- Which labels a pasted line loses, and that the steps are then saved as they were read. The tests draw procedures in every style, and compare short lines with a model of the rule.
 - That joining takes the class's code, and that classes are kept apart.
 - The class's figures, the count of safe orders, and all that the page draws.
 - Answers that race, lost replies, crashes, and the largest job with a class of 30 (test/largest_job.py).

@@ -9,18 +9,81 @@ pub fn steps_in(pasted: Str) -> List<Str> {
   claim every at, step in result { not step.is_empty() and typed[at].ends_with(step) }
 
   lines = pasted.lines().map(line => unicode.trim(line)).filter(line => not line.is_empty())
-  lines.map(line => step_in(line))
+
+  // A dotted number with only a space after it may be a measurement, unless every line has one.
+  is_outline = lines.size > 1 and lines.all(line => after_outline_number(line) is not none)
+  lines.map(line => step_in(line, is_outline))
 }
 
-// Drops a pasted line's number or bullet, which would give the order away.
-fn step_in(line: Str) -> Str {
+// Drops a line's label, which would give the order away, or else its bullet.
+fn step_in(line: Str, is_outline: Bool) -> Str {
   claim line.ends_with(result) and (line.is_empty() or not result.is_empty())
 
-  (marker, some(rest)) = line.cut_in(ascii_set(" \t")) else return line
-  number = marker.strip_suffix(".") else marker.strip_suffix(")")
-  is_marker = marker is "-" | "*" | "•" or number?.parse_digits(10) is not none
-  step = skip_space(rest)
-  if is_marker and not step.is_blank() { step } else { line }
+  rest = if is_outline {
+    after_outline_number(line)
+  } else {
+    after_label(line) else after_bullet(line)
+  }
+
+  if rest is some(step) and not step.is_blank() { step } else { line }
+}
+
+// Each `after_` function gives the rest of a text, or none if the text doesn't begin that way.
+
+fn after_bullet(line: Str) -> Str? {
+  (marker, rest) = line.cut_in(ascii_set(" \t"))
+  if marker is "-" | "*" | "•" { skip_space(try rest) } else { none }
+}
+
+// As in "(1) ", "a) ", "Step 7: ", "4 - ", or "3" and a tab.
+fn after_label(line: Str) -> Str? {
+  claim if result is some(step) { line.ends_with(step) }
+
+  if line.strip_prefix("(") is some(inside) {
+    return after_space(try after_number_or_letter(inside)?.strip_prefix(")"))
+  }
+
+  rest = try after_number_or_letter(line)
+  if rest.get(0) is some('.' | ')' | ':') { return after_space(rest[1..]) }
+  skip_space(try (rest.strip_prefix("\t") else rest.strip_prefix(" - ")))
+}
+
+// As in "4.1 ", with nothing to mark it as a label.
+fn after_outline_number(line: Str) -> Str? {
+  claim if result is some(step) { line.ends_with(step) }
+
+  is_dotted = after_digits(line)?.get(0) == '.'
+  if is_dotted and after_label(line) is none { after_space(try after_number(line)) } else { none }
+}
+
+fn after_number_or_letter(text: Str) -> Str? {
+  if text.first_bytes(4).equals_no_case_ascii("step") {
+    return after_number(try after_space(text[4..]))
+  }
+
+  if text.get(0) is some('a'..='z' | 'A'..='Z') { text[1..] } else { after_number(text) }
+}
+
+// As in "7" or "4.2.1".
+fn after_number(text: Str) -> Str? {
+  var rest = try after_digits(text)
+  while rest.strip_prefix(".") is some(part) and after_digits(part) is some(next) {
+    invariant text.ends_with(rest)
+
+    rest = next
+  }
+
+  rest
+}
+
+fn after_digits(text: Str) -> Str? {
+  rest = text.trim_start_chars(ascii_set("0123456789"))
+  if rest.size < text.size { rest } else { none }
+}
+
+fn after_space(text: Str) -> Str? {
+  rest = skip_space(text)
+  if rest.size < text.size { rest } else { none }
 }
 
 // Like unicode.trim, this takes a byte order mark for white space.

@@ -2,6 +2,20 @@ test "a tab inside a step is kept" {
   expect steps_in("{each("", "1. ", "2)\t", "• ")}Set the gap\t2.5 mm") == ["Set the gap\t2.5 mm"]
 }
 
+test "other ways of numbering are kept as typed" {
+  label = each("ii.", "1a.", "[1]", "#1", "1 –", "é)", "Step 1", "Step 4.1", "Step A:", "Task 1:")
+  expect steps_in("{label} Stop\n{label} Enter") == ["{label} Stop", "{label} Enter"]
+}
+
+test "a line that has only a label or a bullet is kept" {
+  line = each("1.", "(a)", "Step 7:", "4 -", "4.1", "•", "1. \u{200b}")
+  expect steps_in("{line} \t\n{line}") == [line, line]
+}
+
+test "a label's number can be of any length" {
+  expect steps_in("{each("9", "1.1").repeat(100)}. Stop") == ["Stop"]
+}
+
 // ## Procedures that are built from their steps, so that the right answer is known
 
 type LetterIndex = Int where 0 <= it < 26

@@ -62,8 +62,11 @@ def logged(pattern):
 
 def write_job(ines, class_id):
     job = ines.call("jobs/add", class_id=class_id, details={"title": "Overhaul", "briefing": ""})
-    ines.call("drafts/add_steps", id=job, lines="\n".join(f"Step {n} ".ljust(200, "x") for n in range(STEPS)))
-    ids = [step["id"] for step in ines.call("drafts/get", id=job)["steps"]]
+    texts = [f"Step {n} ".ljust(200, "x") for n in range(STEPS)]
+    ines.timed("drafts/add_steps", id=job, lines="\n".join(f"4.{n} {text}" for n, text in enumerate(texts)))
+    steps = ines.call("drafts/get", id=job)["steps"]
+    assert [step["text"] for step in steps] == texts
+    ids = [step["id"] for step in steps]
     pairs = [(ids[at], ids[at + gap]) for gap in range(1, STEPS) for at in range(STEPS - gap)]
     requirements = [{"earlier": a, "later": b, "reason": "é" * 500} for a, b in pairs]
     for requirement in requirements[:REQUIREMENTS]:
