@@ -78,3 +78,14 @@ test "an instructor publishes, corrects a word, discards a change and publishes 
     expect tab.texts(css(".badge")) == ["Closed", "Version 2"]
   })
 }
+
+test "on a wide screen, Publish to class is at the right end of its bar" with test_tabs {
+  play(() => {
+    job = pit_job(instructor("ines"))
+    tab = job.teacher.open_tab("/jobs/{job.id}")
+    tab.resize(1920, 1000)
+    (bar, button) = (tab.bounding_box(css(".publish-bar")), tab.bounding_box("Publish to class"))
+    padding = tab.bounding_box(css(".publish-bar > p")).x - bar.x
+    expect (bar.x + bar.width - padding - (button.x + button.width)).abs() < 1.0
+  })
+}
