@@ -1,4 +1,4 @@
-import test_tabs { css }
+import test_tabs { BrowserTab, css }
 import server/scenarios
 import ./classes { instructor }
 import ./drafts { Lesson, empty_job, pit_job }
@@ -87,5 +87,53 @@ test "on a wide screen, Publish to class is at the right end of its bar" with te
     (bar, button) = (tab.bounding_box(css(".publish-bar")), tab.bounding_box("Publish to class"))
     padding = tab.bounding_box(css(".publish-bar > p")).x - bar.x
     expect (bar.x + bar.width - padding - (button.x + button.width)).abs() < 1.0
+  })
+}
+
+// For each row that's a text and then buttons, how much more room there is to the right of its last
+// button than to the left of its text, in whole pixels.
+fn slack_in(tab: BrowserTab, row: Str) -> List<Int> {
+  rows = tab.bounding_boxes(css(row))
+  texts = tab.bounding_boxes(css("{row} > :first-child"))
+  buttons = tab.bounding_boxes(css("{row} > button:last-of-type"))
+  List.filled_by(rows.size, at => {
+    right = rows[at].x + rows[at].width - (buttons[at].x + buttons[at].width)
+    (right - (texts[at].x - rows[at].x)).round().to_int() else panic("a box has a finite size")
+  })
+}
+
+// The editor has one column up to 960 pixels, and that's where its rows are longest.
+const wide_screens = [900, 960, 1280, 1920]
+
+test "every row of a job ends with its buttons, whatever there is to publish" with test_tabs {
+  play(() => {
+    job = pit_job(instructor("ines"))
+    difference = each(Difference.unpublished, :wording, :marking)
+    if difference != :unpublished { publish_draft(job) }
+    if difference == :marking { job.teacher.send(job.requiring("Stop", "Barricade")) }
+    _ = job.teacher.send(
+      Server.drafts.reword_step(job.id, job.step("Stop").id, calls.Edit.of("Stop", "Halt"))
+    )
+    expect job.teacher.send(Server.publishing.difference(job.id)) == difference
+
+    tab = job.teacher.open_tab("/jobs/{job.id}")
+    for width in wide_screens {
+      tab.resize(width, 1000)
+      expect (width, slack_in(tab, ".editable").max(), slack_in(tab, ".publish-bar"))
+        == (width, 0, [0])
+    }
+  })
+}
+
+// A step is longest just before the board has room for two columns.
+test "every step on the board ends with its button" with test_tabs {
+  play(() => {
+    job = pit_job(instructor("ines"))
+    tab = job.teacher.open_tab("/jobs/{job.id}/preview")
+    tab.click("Add Stop")
+    for width in [390, 740, 770, 800, 1920] {
+      tab.resize(width, 1000)
+      expect (width, slack_in(tab, ".step-card")) == (width, [0, 0, 0, 0, 0])
+    }
   })
 }
