@@ -79,6 +79,9 @@ h1, .tile { overflow-wrap: anywhere }
 .publish-bar { min-height: 3.5rem; padding: .6rem 1rem; border-radius: var(--radius); background: var(--muted) }
 .publish-bar.pending { background: color-mix(in srgb, var(--signal) 20%, var(--card)) }
 .publish-bar > p { flex: 1 1 18rem }
+@media (min-width: 50rem) { .publish-bar { justify-content: end } }
+/* The look limits a paragraph's width, but these have to grow to push their buttons to the end. */
+.publish-bar > p, .editable > p { max-width: none }
 .order-count { font-size: 1.7rem; font-weight: 650; line-height: 1.1 }
 .workbench form { max-width: none }
 .card.stack > header { margin: 0 }
