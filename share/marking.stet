@@ -15,7 +15,7 @@ pub fn breaks(answer: [Text], requirement: Requirement) -> Bool {
     and later < earlier
 }
 
-spec fn is_reversed(answer: [Text], requirement: Requirement) -> Bool {
+pub spec fn is_reversed(answer: [Text], requirement: Requirement) -> Bool {
   any j in 0..answer.size {
     any i in 0..j {
       answer[i] == requirement.later and answer[j] == requirement.earlier

@@ -58,6 +58,10 @@ pub fn Procedure.all_steps(self) -> List<Step> {
 }
 
 pub fn Procedure.text_of(self, id: Str) -> Text {
+  claim every step in @steps {
+    if step.id == id { result == step.text }
+  }
+
   at = position(@steps, id) else panic("a requirement's steps are in its procedure")
   @steps[at].text
 }

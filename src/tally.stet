@@ -19,24 +19,18 @@ pub data Tally {
 }
 
 pub fn Tally.new(procedure: Procedure, class: [Answers]) -> Tally {
-  picked = procedure.false_steps.map(step => StepMistake {
-    text: step.text,
-    frequency: frequency(class, answer => answer.has(step.id)),
-  })
-
-  left_out = procedure.steps.map(step => StepMistake {
-    text: step.text,
-    frequency: frequency(class, answer => not answer.has(step.id)),
-  })
+  claim result.is_of(procedure, class)
 
   Tally {
     broken: most_broken(procedure, class),
-    picked: picked.sorted_by(it => it.frequency.rank()),
-    left_out: left_out.sorted_by(it => it.frequency.rank()),
+    picked: most_picked(procedure, class),
+    left_out: most_left_out(procedure, class),
   }
 }
 
 fn most_broken(procedure: Procedure, class: [Answers]) -> List<BrokenRequirement> {
+  claim counts_broken(result, procedure, class) and is_ranked(result.map(it => it.frequency))
+
   broken = procedure.requirements.map(requirement => BrokenRequirement {
     earlier: procedure.text_of(requirement.earlier),
     later: procedure.text_of(requirement.later),
@@ -44,13 +38,123 @@ fn most_broken(procedure: Procedure, class: [Answers]) -> List<BrokenRequirement
     frequency: frequency(class, answer => marking.breaks(answer, requirement)),
   })
 
-  broken.sorted_by(it => it.frequency.rank())
+  prove every at, it in procedure.requirements {
+    broken[at].frequency.pair() == how_often(class, answer => marking.is_reversed(answer, it))
+  }
+
+  prove every at, it in procedure.requirements {
+    broken[at].earlier == procedure.text_of(it.earlier)
+      and broken[at].later == procedure.text_of(it.later)
+  }
+
+  prove counts_broken(broken, procedure, class)
+  spec unranked = broken
+  ranked = broken.sorted_by(it => it.frequency.rank())
+  proof permutation_map(
+    ranked,
+    unranked,
+    row => (row.earlier, row.later, row.reason, row.frequency.pair()),
+  )
+  ranked
+}
+
+fn most_picked(procedure: Procedure, class: [Answers]) -> List<StepMistake> {
+  claim counts_picked(result, procedure, class) and is_ranked(result.map(it => it.frequency))
+
+  picked = procedure.false_steps.map(step => StepMistake {
+    text: step.text,
+    frequency: frequency(class, answer => answer.has(step.id)),
+  })
+
+  prove counts_picked(picked, procedure, class)
+  spec unranked = picked
+  ranked = picked.sorted_by(it => it.frequency.rank())
+  proof permutation_map(ranked, unranked, row => (row.text, row.frequency.pair()))
+  ranked
+}
+
+fn most_left_out(procedure: Procedure, class: [Answers]) -> List<StepMistake> {
+  claim counts_left_out(result, procedure, class) and is_ranked(result.map(it => it.frequency))
+
+  left_out = procedure.steps.map(step => StepMistake {
+    text: step.text,
+    frequency: frequency(class, answer => not answer.has(step.id)),
+  })
+
+  prove counts_left_out(left_out, procedure, class)
+  spec unranked = left_out
+  ranked = left_out.sorted_by(it => it.frequency.rank())
+  proof permutation_map(ranked, unranked, row => (row.text, row.frequency.pair()))
+  ranked
 }
 
 fn frequency(class: [Answers], has_mistake: fn(List<Text>) -> Bool) -> Frequency {
+  claim result.pair() == how_often(class, has_mistake)
+
   counts = class.map(answers => answers.count(has_mistake))
   Frequency { times: counts.sum(), apprentices: counts.count(count => count > 0) }
 }
 
 // In a tie, the mistake that more people have made comes first.
 fn Frequency.rank(self) -> (Int, Int) { (-@times, -@apprentices) }
+
+// ## What a tally has to say
+
+pub spec fn Tally.is_of(self, procedure: Procedure, class: [Answers]) -> Bool {
+  counts_broken(@broken, procedure, class)
+    and counts_picked(@picked, procedure, class)
+    and counts_left_out(@left_out, procedure, class)
+    and is_ranked(@broken.map(it => it.frequency))
+    and is_ranked(@picked.map(it => it.frequency))
+    and is_ranked(@left_out.map(it => it.frequency))
+}
+
+// Each requirement is listed once, in its own words, with how often it was broken.
+spec fn counts_broken(rows: [BrokenRequirement], procedure: Procedure, class: [Answers]) -> Bool {
+  is_permutation(
+    rows.map(row => (row.earlier, row.later, row.reason, row.frequency.pair())),
+    procedure.requirements.map(
+      it => (
+        procedure.text_of(it.earlier),
+        procedure.text_of(it.later),
+        it.reason,
+        how_often(class, answer => marking.is_reversed(answer, it)),
+      )
+    ),
+  )
+}
+
+spec fn counts_picked(rows: [StepMistake], procedure: Procedure, class: [Answers]) -> Bool {
+  is_permutation(
+    rows.map(row => (row.text, row.frequency.pair())),
+    procedure.false_steps.map(it => (it.text, how_often(class, answer => answer.has(it.id)))),
+  )
+}
+
+spec fn counts_left_out(rows: [StepMistake], procedure: Procedure, class: [Answers]) -> Bool {
+  is_permutation(
+    rows.map(row => (row.text, row.frequency.pair())),
+    procedure.steps.map(it => (it.text, how_often(class, answer => not answer.has(it.id)))),
+  )
+}
+
+// How many answers have the mistake, and how many apprentices gave at least one of those.
+spec fn how_often(class: [Answers], has_mistake: fn(List<Text>) -> Bool) -> (Int, Int) {
+  (
+    class.sum(answers => answers.count(has_mistake)),
+    class.count(answers => answers.any(has_mistake)),
+  )
+}
+
+spec fn Frequency.pair(self) -> (Int, Int) { (@times, @apprentices) }
+
+// Nothing is listed above a mistake that was made more often, or as often by more people.
+spec fn is_ranked(rows: [Frequency]) -> Bool {
+  every below in 0..rows.size {
+    every above in 0..below {
+      rows[above].times > rows[below].times
+        or (rows[above].times == rows[below].times
+          and rows[above].apprentices >= rows[below].apprentices)
+    }
+  }
+}
