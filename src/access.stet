@@ -6,6 +6,7 @@ import server/private_rows { Private }
 import ../share/marking
 import ../share/procedure { Procedure, Step }
 import ../share/review { Review }
+import ./facts { is_assigned, is_taught, teaches }
 import ./roles { Role }
 import ./state { Attempt, AttemptKey, Class, Job, State }
 
@@ -35,6 +36,9 @@ pub fn taught_classes(db: State, user: User) -> List<(Text, Class)> {
 
 // Anyone else is told that there's no such class.
 pub fn taught_class(db: State, user: User, id: Str) -> Class {
+  claim succeeds == teaches(db, user, id)
+  claim if succeeds { identical(db.classes.row(id), some(result)) }
+
   check_may_teach(user)
   if db.classes.get(id) is some(class) and class.instructor_id == user.id { return class }
   fail calls.not_found("You have no such class. It may have been deleted.")
@@ -42,8 +46,15 @@ pub fn taught_class(db: State, user: User, id: Str) -> Class {
 
 // The ids of a class's apprentices.
 pub fn roster(db: State, user: User, class_id: Str) -> List<Text> {
+  claim succeeds == teaches(db, user, class_id)
+  claim if succeeds {
+    result == facts.enrollment_keys(db, class_id).map(key => key.1)
+  }
+
   _ = taught_class(db, user, class_id)
-  db.enrollments.all().under(class_id).keys().map(key => key.1)
+  keys = db.enrollments.all().under(class_id).keys()
+  proof same_members_sorted(keys, facts.enrollment_keys(db, class_id), (a, b) => a < b)
+  keys.map(key => key.1)
 }
 
 pub fn class_jobs(db: State, user: User, class_id: Str) -> List<(Text, Job)> {
@@ -52,6 +63,9 @@ pub fn class_jobs(db: State, user: User, class_id: Str) -> List<(Text, Job)> {
 }
 
 pub fn taught_job(db: State, user: User, id: Str) -> Job {
+  claim succeeds == is_taught(db, user, id)
+  claim if succeeds { identical(db.jobs.row(id), some(result)) }
+
   check_may_teach(user)
   if db.jobs.get(id) is some(job) and db.classes.get(job.class_id)?.instructor_id == user.id {
     return job
@@ -68,12 +82,17 @@ pub fn job_with_apprentice(db: State, user: User, id: Str, apprentice_id: Str) -
 }
 
 pub fn draft(db: State, user: User, job_id: Str) -> Procedure {
+  claim succeeds == is_taught(db, user, job_id)
+
   _ = taught_job(db, user, job_id)
   stored = db.drafts.get(job_id) else panic("a job is made with a draft")
   own(user, stored) else panic("a draft belongs to its job's instructor")
 }
 
 pub fn version(db: State, user: User, job_id: Str, number: Int) -> Procedure {
+  claim succeeds == (is_taught(db, user, job_id) and db.versions.row((job_id, number)) is not none)
+  claim if succeeds { identical(facts.published(db, job_id, number), some(result)) }
+
   _ = taught_job(db, user, job_id)
   stored =
     db.versions.get((job_id, number)) else fail calls.not_found("That hasn't been published.")
@@ -88,20 +107,29 @@ pub fn attempts_by(
   apprentice_id: Str,
   number: Int,
 ) -> List<Attempt> {
-  claim if succeeds { is_taught(db, user, job_id) }
+  claim succeeds == is_taught(db, user, job_id)
+  claim if succeeds { result == facts.attempts(db, job_id, apprentice_id, number) }
 
   _ = taught_job(db, user, job_id)
   reader = private_rows.read_as(apprentice_id)
-  db.attempts.all()
-    .under((job_id, apprentice_id, number))
-    .values()
-    .filter_map(it => it.read(reader))
+  attempt_rows(db, job_id, apprentice_id, number).filter_map(((_, stored)) => stored.read(reader))
 }
 
-spec fn is_taught(db: State, user: User, job_id: Str) -> Bool {
-  user.role >= Role.instructor.rank()
-    and db.jobs.row(job_id) is some(job)
-    and db.classes.row(job.class_id)?.instructor_id == user.id
+fn attempt_rows(
+  db: State,
+  job_id: Str,
+  apprentice_id: Str,
+  number: Int,
+) -> List<(AttemptKey, Private<Attempt>)> {
+  claim identical(result, facts.attempt_rows(db, job_id, apprentice_id, number))
+
+  rows = db.attempts.all().under((job_id, apprentice_id, number)).to_list()
+  proof same_members_sorted(
+    rows,
+    facts.attempt_rows(db, job_id, apprentice_id, number),
+    (a, b) => a.0 < b.0,
+  )
+  rows
 }
 
 // ## Apprentices
@@ -134,13 +162,9 @@ pub fn assigned_jobs(db: State, user: User, class_id: Str) -> List<(Text, Job)> 
 
 // The user's attempts at one version of a job, oldest first.
 pub fn own_attempts(db: State, user: User, job_id: Str, number: Int) -> List<Attempt> {
-  db.attempts.all().under((job_id, user.id, number)).values().filter_map(it => own(user, it))
-}
+  claim result == facts.attempts(db, job_id, user.id, number)
 
-spec fn is_assigned(db: State, user: User, job_id: Str) -> Bool {
-  db.jobs.row(job_id) is some(job)
-    and job.version > 0
-    and db.enrollments.row((job.class_id, user.id)) is not none
+  attempt_rows(db, job_id, user.id, number).filter_map(((_, stored)) => own(user, stored))
 }
 
 // ## What an apprentice gets from the answer key

@@ -4,6 +4,7 @@ import server/backend { User }
 import ../share/review { Review }
 import ./access
 import ./account
+import ./facts
 import ./practice { AttemptSummary }
 import ./progress { Progress }
 import ./state { State }
@@ -17,13 +18,32 @@ pub data Results { version: Int, standings: List<Standing>, safe_order_count: In
 // The version is the current one, unless another is asked for. This is none until the job is
 // published.
 export query overview(user: User, db: State, id: Text, version: Int?) -> Results? {
+  // The mistakes are those of everyone in the class, in all of their attempts at that version.
+  claim if succeeds and result is some(found) {
+    facts.is_taught(db, user, id)
+      and db.jobs.row(id) is some(job)
+      and found.version == (version else job.version)
+      and facts.published(db, id, found.version) is some(published)
+      and found.mistakes.is_of(published, facts.class_answers(db, job.class_id, id, found.version))
+  }
+
+  // She gets them for any version that she has published.
+  claim if facts.is_taught(db, user, id)
+      and db.jobs.row(id) is some(job)
+      and job.version > 0
+      and facts.published(db, id, version else job.version) is not none {
+    succeeds and result is not none
+  }
+
   job = access.taught_job(db, user, id)
   if job.version == 0 { return none }
   number = version else job.version
   published = access.version(db, user, id, number)
 
   var standings = List<Standing>(), class = List<Answers>(), safe_orders = Set<List<Text>>()
-  for apprentice_id in access.roster(db, user, job.class_id) {
+  for done, apprentice_id in access.roster(db, user, job.class_id) {
+    invariant class == facts.class_answers(db, job.class_id, id, number)[..done]
+
     attempts = access.attempts_by(db, user, id, apprentice_id, number)
     name = account.name_of(db, apprentice_id)
     standings.push(Standing { id: apprentice_id, name, progress: Progress(attempts) })

@@ -1,0 +1,61 @@
+// The saved data, as claims read it. None of this is compiled, and none of it calls the code that
+// it's used to judge.
+import server/backend { User }
+import server/private_rows { Private }
+import ../share/procedure { Procedure }
+import ./roles { Role }
+import ./state { Attempt, AttemptKey, State }
+
+pub spec fn contents<T>(stored: Private<T>) -> T {
+  stored.read(private_rows.read_as(stored.owner)) else never
+}
+
+pub spec fn published(db: State, job_id: Str, number: Int) -> Procedure? {
+  contents(try db.versions.row((job_id, number)))
+}
+
+// The rows that are saved under one apprentice and one version, oldest first.
+pub spec fn attempt_rows(
+  db: State,
+  job_id: Str,
+  apprentice_id: Str,
+  number: Int,
+) -> [(AttemptKey, Private<Attempt>)] {
+  db.attempts.entries()
+    .filter(((key, _)) => key.0 == job_id and key.1 == apprentice_id and key.2 == number)
+}
+
+// Those of them that are the apprentice's own.
+pub spec fn attempts(db: State, job_id: Str, apprentice_id: Str, number: Int) -> [Attempt] {
+  attempt_rows(db, job_id, apprentice_id, number).filter_map(((_, stored)) => {
+    if stored.owner == apprentice_id { some(contents(stored)) } else { none }
+  })
+}
+
+pub spec fn enrollment_keys(db: State, class_id: Str) -> [(Text, Text)] {
+  db.enrollments.entries().map(row => row.0).filter(key => key.0 == class_id)
+}
+
+// Each apprentice who is in the class now, with their answers to one version of a job.
+pub spec fn class_answers(
+  db: State,
+  class_id: Str,
+  job_id: Str,
+  number: Int,
+) -> [List<List<Text>>] {
+  enrollment_keys(db, class_id).map(key => attempts(db, job_id, key.1, number).map(it => it.answer))
+}
+
+pub spec fn teaches(db: State, user: User, class_id: Str) -> Bool {
+  user.role >= Role.instructor.rank() and db.classes.row(class_id)?.instructor_id == user.id
+}
+
+pub spec fn is_taught(db: State, user: User, job_id: Str) -> Bool {
+  db.jobs.row(job_id) is some(job) and teaches(db, user, job.class_id)
+}
+
+pub spec fn is_assigned(db: State, user: User, job_id: Str) -> Bool {
+  db.jobs.row(job_id) is some(job)
+    and job.version > 0
+    and db.enrollments.row((job.class_id, user.id)) is not none
+}
