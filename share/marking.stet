@@ -25,8 +25,13 @@ pub spec fn is_reversed(answer: [Text], requirement: Requirement) -> Bool {
 
 pub fn faults(procedure: Procedure, answer: [Text]) -> Faults {
   // No reason is given unless this answer broke it.
-  claim every shown in result.broken { is_reversed(answer, shown) }
-  claim every shown in result.false_steps { answer.has(shown.id) }
+  claim every shown in result.broken {
+    procedure.requirements.has(shown) and is_reversed(answer, shown)
+  }
+
+  claim every shown in result.false_steps {
+    procedure.false_steps.has(shown) and answer.has(shown.id)
+  }
 
   // Every reason that it broke is given.
   claim every it in procedure.requirements { result.broken.has(it) == is_reversed(answer, it) }

@@ -15,12 +15,18 @@ pub fn Review.faults(self) -> Faults? {
   if @outcome is :failed(found) { found } else { none }
 }
 
-pub fn review(procedure: Procedure, answer: [Text]) -> Review {
-  claim match result.outcome {
+// This is all that a review holds.
+pub spec fn Review.is_of(self, procedure: Procedure, answer: [Text]) -> Bool {
+  Review { steps, outcome } = self  // A new field won't compile until it's accounted for here.
+  identical(steps, in_order(procedure.all_steps(), answer)) and match outcome {
     :passed(shown) => marking.passes(procedure, answer) and identical(shown, procedure)
     :failed(shown) =>
       not marking.passes(procedure, answer) and identical(shown, marking.faults(procedure, answer))
   }
+}
+
+pub fn review(procedure: Procedure, answer: [Text]) -> Review {
+  claim result.is_of(procedure, answer)
 
   steps = in_order(procedure.all_steps(), answer)
   if marking.passes(procedure, answer) { return Review { steps, outcome: :passed(procedure) } }
@@ -29,6 +35,11 @@ pub fn review(procedure: Procedure, answer: [Text]) -> Review {
 
 // The steps that have these ids, in the ids' order.
 pub fn in_order(steps: [Step], ids: [Text]) -> List<Step> {
+  claim every step in result { steps.has(step) }
+  claim if every id in ids { steps.any(step => step.id == id) } {
+    result.map(step => step.id) == ids
+  }
+
   ids.filter_map(id => steps.first_where(step => step.id == id))
 }
 

@@ -148,7 +148,8 @@ pub fn joined_classes(db: State, user: User) -> List<(Text, Class)> {
 
 // A published job in one of the user's classes. Anyone else is told that there's no such job.
 pub fn assigned_job(db: State, user: User, id: Str) -> Job {
-  claim if succeeds { is_assigned(db, user, id) }
+  claim succeeds == is_assigned(db, user, id)
+  claim if succeeds { identical(db.jobs.row(id), some(result)) }
 
   job = db.jobs.get(id) else fail calls.not_found(no_such_job)
   if job.version > 0 and db.enrollments.has((job.class_id, user.id)) { return job }
@@ -165,6 +166,19 @@ pub fn own_attempts(db: State, user: User, job_id: Str, number: Int) -> List<Att
   claim result == facts.attempts(db, job_id, user.id, number)
 
   attempt_rows(db, job_id, user.id, number).filter_map(((_, stored)) => own(user, stored))
+}
+
+// The keys of the user's attempts at any version of a job, newest first.
+pub fn own_attempt_keys(db: State, user: User, job_id: Str) -> List<AttemptKey> {
+  claim result == facts.own_keys(db, user, job_id)
+
+  keys = db.attempts.all().under((job_id, user.id)).keys()
+  proof same_members_sorted(
+    keys,
+    db.attempts.entries().map(row => row.0).filter(key => key.0 == job_id and key.1 == user.id),
+    (a, b) => a < b,
+  )
+  keys.reversed()
 }
 
 // ## What an apprentice gets from the answer key
@@ -185,7 +199,8 @@ pub fn passes(db: State, user: User, job_id: Str, answer: [Text]) -> Bool {
 // Returns when the attempt was made, and how it did. This is the only way that an apprentice gets a
 // reason.
 pub fn own_review(db: State, user: User, key: AttemptKey) -> (Moment, Review) {
-  claim if succeeds { db.attempts.row(key)?.owner == user.id }
+  claim succeeds == (db.attempts.row(key)?.owner == user.id)
+  claim if succeeds { facts.is_own_review(db, user, key, result.1) }
 
   stored = db.attempts.get(key) else fail calls.not_found()
   attempt = own(user, stored) else fail calls.not_found()

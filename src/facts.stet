@@ -3,6 +3,7 @@
 import server/backend { User }
 import server/private_rows { Private }
 import ../share/procedure { Procedure }
+import ../share/review { Review }
 import ./roles { Role }
 import ./state { Attempt, AttemptKey, State }
 
@@ -30,6 +31,23 @@ pub spec fn attempts(db: State, job_id: Str, apprentice_id: Str, number: Int) ->
   attempt_rows(db, job_id, apprentice_id, number).filter_map(((_, stored)) => {
     if stored.owner == apprentice_id { some(contents(stored)) } else { none }
   })
+}
+
+// The keys of the user's attempts at any version of a job, newest first.
+pub spec fn own_keys(db: State, user: User, job_id: Str) -> [AttemptKey] {
+  db.attempts.entries()
+    .map(row => row.0)
+    .filter(key => key.0 == job_id and key.1 == user.id)
+    .reversed()
+}
+
+// Whether this is the review of the user's own answer under that key, by the version that it
+// answered.
+pub spec fn is_own_review(db: State, user: User, key: AttemptKey, reviewed: Review) -> Bool {
+  db.attempts.row(key) is some(stored)
+    and stored.owner == user.id
+    and published(db, key.0, key.2) is some(procedure)
+    and reviewed.is_of(procedure, contents(stored).answer)
 }
 
 pub spec fn enrollment_keys(db: State, class_id: Str) -> [(Text, Text)] {

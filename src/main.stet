@@ -14,6 +14,7 @@ import server/private_rows
 import server/saved_state
 import ./access
 import ./people
+import ./practice
 import ./routes
 import ./state { database }
 
@@ -26,6 +27,11 @@ claim never uses private_rows.read_as except [
   access.own_review,
   state.State.rules,
 ]
+
+// An apprentice reaches an answer key only through these, so nobody gets a mark without an attempt.
+claim never uses access.own_review except [practice.worksheet, practice.review_of]
+claim never uses access.choices except [practice.worksheet, practice.submit]
+claim never uses access.passes except [practice.submit]
 
 fn main() {
   system.private_file_modes()  // so that this machine's other users can't read what it saves

@@ -5,6 +5,7 @@ import server/private_rows { Private }
 import ../share/procedure { Step }
 import ../share/review { Review }
 import ./access
+import ./facts
 import ./state { Attempt, State }
 
 // This is far more than anyone needs. It keeps a script from flooding the class's results.
@@ -35,8 +36,24 @@ pub data Worksheet {
 }
 
 export query worksheet(user: User, db: State, id: Text) -> Worksheet {
+  claim succeeds
+    == (facts.is_assigned(db, user, id)
+      and every key in facts.own_keys(db, user, id) { db.attempts.row(key)?.owner == user.id })
+
+  // It lists all of the user's attempts at this job, and no others.
+  claim if succeeds {
+    result.attempts.map(it => (id, user.id, it.version, it.number)) == facts.own_keys(db, user, id)
+  }
+
+  claim if succeeds {
+    match facts.own_keys(db, user, id).first_where(key => key.2 == result.version) {
+      some(key) => result.latest is some(reviewed) and facts.is_own_review(db, user, key, reviewed)
+      none => result.latest is none
+    }
+  }
+
   job = access.assigned_job(db, user, id)
-  keys = db.attempts.all().under((id, user.id)).reversed().keys()
+  keys = access.own_attempt_keys(db, user, id)
   attempts = keys.map(key => {
     (made, reviewed) = access.own_review(db, user, key)
     AttemptSummary(key.2, key.3, made, reviewed)
@@ -56,6 +73,10 @@ export query worksheet(user: User, db: State, id: Text) -> Worksheet {
 }
 
 export query review_of(user: User, db: State, id: Text, version: Int, number: Int) -> Review {
+  spec key = (id, user.id, version, number)
+  claim succeeds == (facts.is_assigned(db, user, id) and db.attempts.row(key)?.owner == user.id)
+  claim if succeeds { facts.is_own_review(db, user, key, result) }
+
   _ = access.assigned_job(db, user, id)
   access.own_review(db, user, (id, user.id, version, number)).1
 }
