@@ -48,5 +48,29 @@ pub fn in_order(steps: [Step], ids: [Text]) -> List<Step> {
 pub fn shuffled(procedure: Procedure, seed: Str) -> List<Step> {
   claim is_permutation(result, procedure.all_steps())
 
-  procedure.all_steps().sorted_by(step => sha256.sha256("{seed}/{step.id}").list())
+  procedure.all_steps().sorted_by(step => place_in_shuffle(step, seed))
+}
+
+// With the id after it, two steps can't tie, which would leave them in the procedure's order.
+fn place_in_shuffle(step: Step, seed: Str) -> (List<u8>, Text) {
+  (sha256.sha256("{seed}/{step.id}").list(), step.id)
+}
+
+// Whether two procedures have the same steps, whatever their order and whichever of them are false.
+pub spec fn have_same_steps(a: Procedure, b: Procedure) -> Bool {
+  is_permutation(a.all_steps(), b.all_steps()) and a.all_steps().all_distinct(step => step.id)
+}
+
+// The list gives away neither the order nor which steps are false.
+pub proof fn shuffle_hides_the_key(a: Procedure, b: Procedure, seed: Str) {
+  require have_same_steps(a, b)
+  claim identical(shuffled(a, seed), shuffled(b, seed))
+
+  permutation_distinct(a.all_steps(), b.all_steps(), step => step.id)
+  permutation_distinct(shuffled(b, seed), b.all_steps(), step => step.id)
+  permutation_sorted(
+    shuffled(a, seed),
+    shuffled(b, seed),
+    (x, y) => place_in_shuffle(x, seed) < place_in_shuffle(y, seed),
+  )
 }
