@@ -74,3 +74,84 @@ pub proof fn shuffle_hides_the_key(a: Procedure, b: Procedure, seed: Str) {
     (x, y) => place_in_shuffle(x, seed) < place_in_shuffle(y, seed),
   )
 }
+
+// Whether an answer breaks the same reasons in two procedures, and leaves out as many steps. They
+// may differ in all the other reasons and requirements, unless it passes.
+pub spec fn earn_the_same(a: Procedure, b: Procedure, answer: [Text]) -> Bool {
+  have_same_steps(a, b)
+    and identical(
+      a.requirements.filter(it => marking.is_reversed(answer, it)),
+      b.requirements.filter(it => marking.is_reversed(answer, it)),
+    )
+    and identical(
+      a.false_steps.filter(it => answer.has(it.id)),
+      b.false_steps.filter(it => answer.has(it.id)),
+    )
+    and a.steps.count(it => not answer.has(it.id)) == b.steps.count(it => not answer.has(it.id))
+    and if marking.passes(a, answer) { identical(a, b) }
+}
+
+// So until an answer passes, each reason that it didn't break could say anything at all.
+pub proof fn unbroken_reasons_may_differ(a: Procedure, b: Procedure, answer: [Text]) {
+  require not marking.passes(a, answer) and have_same_steps(a, b) and identical(a.steps, b.steps)
+  require a.requirements.size == b.requirements.size and a.false_steps.size == b.false_steps.size
+  require every at, it in a.requirements {
+    other = b.requirements[at]
+    if marking.is_reversed(answer, it) { other == it } else { other.pair() == it.pair() }
+  }
+
+  require every at, it in a.false_steps {
+    other = b.false_steps[at]
+    if answer.has(it.id) { other == it } else { other.id == it.id }
+  }
+
+  claim earn_the_same(a, b, answer)
+
+  filters_agree(a.requirements, b.requirements, it => marking.is_reversed(answer, it))
+  filters_agree(a.false_steps, b.false_steps, it => answer.has(it.id))
+}
+
+proof fn filters_agree<T: Exact>(a: [T], b: [T], keeps: fn(T) -> Bool) {
+  require a.size == b.size
+  require every at in 0..a.size {
+    if keeps(a[at]) or keeps(b[at]) { identical(a[at], b[at]) }
+  }
+
+  claim identical(a.filter(keeps), b.filter(keeps))
+
+  if a.size > 0 { filters_agree(a[..a.size - 1], b[..b.size - 1], keeps) }
+}
+
+// A review gives away nothing that its answer hasn't earned.
+pub proof fn review_hides_the_rest(
+  a: Procedure,
+  b: Procedure,
+  answer: [Text],
+  by_a: Review,
+  by_b: Review,
+) {
+  require earn_the_same(a, b, answer) and by_a.is_of(a, answer) and by_b.is_of(b, answer)
+  claim identical(by_a, by_b)
+
+  prove identical(marking.faults(a, answer), marking.faults(b, answer))
+
+  permutation_distinct(a.all_steps(), b.all_steps(), step => step.id)
+  prove every id in answer {
+    identical(
+      a.all_steps().first_where(step => step.id == id),
+      b.all_steps().first_where(step => step.id == id),
+    )
+  }
+
+  in_order_agrees(a.all_steps(), b.all_steps(), answer)
+}
+
+proof fn in_order_agrees(a: [Step], b: [Step], ids: [Text]) {
+  require every id in ids {
+    identical(a.first_where(step => step.id == id), b.first_where(step => step.id == id))
+  }
+
+  claim identical(in_order(a, ids), in_order(b, ids))
+
+  if ids.size > 0 { in_order_agrees(a, b, ids[..ids.size - 1]) }
+}

@@ -173,11 +173,7 @@ pub fn own_attempt_keys(db: State, user: User, job_id: Str) -> List<AttemptKey> 
   claim result == facts.own_keys(db, user, job_id)
 
   keys = db.attempts.all().under((job_id, user.id)).keys()
-  proof same_members_sorted(
-    keys,
-    db.attempts.entries().map(row => row.0).filter(key => key.0 == job_id and key.1 == user.id),
-    (a, b) => a < b,
-  )
+  proof same_members_sorted(keys, facts.oldest_keys(db, user, job_id), (a, b) => a < b)
   keys.reversed()
 }
 
@@ -185,7 +181,8 @@ pub fn own_attempt_keys(db: State, user: User, job_id: Str) -> List<AttemptKey> 
 // These three read a published version for an apprentice, and return only a part of it.
 
 pub fn choices(db: State, user: User, job_id: Str) -> List<Step> {
-  claim if succeeds { is_assigned(db, user, job_id) }
+  claim succeeds == is_assigned(db, user, job_id)
+  claim if succeeds { facts.is_own_shuffle(db, user, job_id, result) }
 
   job = assigned_job(db, user, job_id)
   review.shuffled(answer_key(db, job_id, job.version), user.id)
@@ -201,6 +198,9 @@ pub fn passes(db: State, user: User, job_id: Str, answer: [Text]) -> Bool {
 pub fn own_review(db: State, user: User, key: AttemptKey) -> (Moment, Review) {
   claim succeeds == (db.attempts.row(key)?.owner == user.id)
   claim if succeeds { facts.is_own_review(db, user, key, result.1) }
+  claim if succeeds {
+    db.attempts.row(key) is some(stored) and facts.contents(stored).made == result.0
+  }
 
   stored = db.attempts.get(key) else fail calls.not_found()
   attempt = own(user, stored) else fail calls.not_found()

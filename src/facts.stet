@@ -2,7 +2,7 @@
 // it's used to judge.
 import server/backend { User }
 import server/private_rows { Private }
-import ../share/procedure { Procedure }
+import ../share/procedure { Procedure, Step }
 import ../share/review { Review }
 import ./roles { Role }
 import ./state { Attempt, AttemptKey, State }
@@ -33,12 +33,26 @@ pub spec fn attempts(db: State, job_id: Str, apprentice_id: Str, number: Int) ->
   })
 }
 
-// The keys of the user's attempts at any version of a job, newest first.
+// The keys of the user's attempts at any version of a job, oldest first.
+pub spec fn oldest_keys(db: State, user: User, job_id: Str) -> [AttemptKey] {
+  db.attempts.entries().map(row => row.0).filter(key => key.0 == job_id and key.1 == user.id)
+}
+
+// The same, newest first.
 pub spec fn own_keys(db: State, user: User, job_id: Str) -> [AttemptKey] {
-  db.attempts.entries()
-    .map(row => row.0)
-    .filter(key => key.0 == job_id and key.1 == user.id)
-    .reversed()
+  claim every key in result {
+    key.0 == job_id and key.1 == user.id and db.attempts.row(key) is not none
+  }
+
+  oldest_keys(db, user, job_id).reversed()
+}
+
+// Whether these are the steps of a job's current version, as they're shuffled for the user.
+pub spec fn is_own_shuffle(db: State, user: User, job_id: Str, choices: [Step]) -> Bool {
+  db.jobs.row(job_id) is some(job)
+    and published(db, job_id, job.version) is some(procedure)
+    and review.shuffled(procedure, user.id) returns _
+    and identical(choices, review.shuffled(procedure, user.id))
 }
 
 // Whether this is the review of the user's own answer under that key, by the version that it

@@ -2,11 +2,12 @@
 import calls { Seen }
 import server/backend { Tx, User }
 import server/private_rows { Private }
+import ../share/marking
 import ../share/procedure { Step }
 import ../share/review { Review }
 import ./access
 import ./facts
-import ./state { Attempt, State }
+import ./state { Attempt, AttemptKey, State }
 
 // This is far more than anyone needs. It keeps a script from flooding the class's results.
 const max_attempts = 200
@@ -23,6 +24,15 @@ pub fn AttemptSummary.new(
   AttemptSummary { version, number, made, fault_count: reviewed.faults()?.count() else 0 }
 }
 
+pub spec fn AttemptSummary.is_of(self, db: State, key: AttemptKey) -> Bool {
+  AttemptSummary { version, number, made, fault_count } = self
+  (version, number) == (key.2, key.3)
+    and db.attempts.row(key) is some(stored)
+    and made == facts.contents(stored).made
+    and facts.published(db, key.0, key.2) is some(procedure)
+    and fault_count == marking.faults(procedure, facts.contents(stored).answer).count()
+}
+
 // `choices` is empty while the job is closed. `attempts` has the newest first, and `latest` says
 // how that one did, if it was at this version.
 pub data Worksheet {
@@ -35,30 +45,32 @@ pub data Worksheet {
   latest: Review?,
 }
 
+// This is all that a worksheet holds.
+pub spec fn Worksheet.is_for(self, db: State, user: User, id: Str) -> Bool {
+  // A new field won't compile until it's accounted for here.
+  Worksheet { title, briefing, version, is_open, choices, attempts, latest } = self
+  keys = facts.own_keys(db, user, id)
+  db.jobs.row(id) is some(job)
+    and (title, briefing, version, is_open) == (job.title, job.briefing, job.version, job.is_open)
+    and (if is_open { facts.is_own_shuffle(db, user, id, choices) } else { choices.is_empty() })
+    and attempts.size == keys.size
+    and (every at, key in keys { attempts[at].is_of(db, key) })
+    and match keys.first_where(key => key.2 == version) {
+      some(key) => latest is some(reviewed) and facts.is_own_review(db, user, key, reviewed)
+      none => latest is none
+    }
+}
+
 export query worksheet(user: User, db: State, id: Text) -> Worksheet {
   claim succeeds
     == (facts.is_assigned(db, user, id)
       and every key in facts.own_keys(db, user, id) { db.attempts.row(key)?.owner == user.id })
 
-  // It lists all of the user's attempts at this job, and no others.
-  claim if succeeds {
-    result.attempts.map(it => (id, user.id, it.version, it.number)) == facts.own_keys(db, user, id)
-  }
-
-  claim if succeeds {
-    match facts.own_keys(db, user, id).first_where(key => key.2 == result.version) {
-      some(key) => result.latest is some(reviewed) and facts.is_own_review(db, user, key, reviewed)
-      none => result.latest is none
-    }
-  }
+  claim if succeeds { result.is_for(db, user, id) }
 
   job = access.assigned_job(db, user, id)
   keys = access.own_attempt_keys(db, user, id)
-  attempts = keys.map(key => {
-    (made, reviewed) = access.own_review(db, user, key)
-    AttemptSummary(key.2, key.3, made, reviewed)
-  })
-
+  attempts = keys.map(key => own_summary(db, user, key))
   Worksheet {
     title: job.title,
     briefing: job.briefing,
@@ -70,6 +82,14 @@ export query worksheet(user: User, db: State, id: Text) -> Worksheet {
       .first_where(key => key.2 == job.version)
       .map(key => access.own_review(db, user, key).1),
   }
+}
+
+fn own_summary(db: State, user: User, key: AttemptKey) -> AttemptSummary {
+  claim succeeds == (db.attempts.row(key)?.owner == user.id)
+  claim if succeeds { result.is_of(db, key) }
+
+  (made, reviewed) = access.own_review(db, user, key)
+  AttemptSummary(key.2, key.3, made, reviewed)
 }
 
 export query review_of(user: User, db: State, id: Text, version: Int, number: Int) -> Review {
