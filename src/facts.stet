@@ -33,6 +33,10 @@ pub spec fn attempts(db: State, job_id: Str, apprentice_id: Str, number: Int) ->
   })
 }
 
+pub spec fn attempt_count(db: State, job_id: Str, apprentice_id: Str, number: Int) -> Int {
+  db.attempts.count_in(:under((job_id, apprentice_id, number)))
+}
+
 // The keys of the user's attempts at any version of a job, oldest first.
 pub spec fn oldest_keys(db: State, user: User, job_id: Str) -> [AttemptKey] {
   db.attempts.entries().map(row => row.0).filter(key => key.0 == job_id and key.1 == user.id)

@@ -110,6 +110,22 @@ export mutation submit(
   version: Seen<Int>,
   answer: List<Text>,
 ) {
+  claim succeeds == may_answer(old db, user, id, version.value, answer)
+
+  // It's saved as it was sent, under the next number, and nothing else changes.
+  spec key =
+    (id, user.id, version.value, facts.attempt_count(old db, id, user.id, version.value) + 1)
+  claim if succeeds {
+    db.attempts.row(key) is some(stored)
+      and stored.owner == user.id
+      and facts.contents(stored).answer == answer
+      and facts.contents(stored).made == tx.now
+      and (old db).attempts.row(key) is none
+      and db.attempts.differs_only_at((old db).attempts, key)
+      and identical(db, State { ..old db, attempts: db.attempts })
+      and tx.saves_nothing() == (old tx).saves_nothing()
+  }
+
   job = access.assigned_job(db, user, id)
   if not job.is_open { fail calls.forbidden("Your instructor has closed this job.") }
   version.check_unchanged(
@@ -129,9 +145,31 @@ export mutation submit(
   db.attempts.insert((id, user.id, job.version, number), Private(user.id, attempt))
 }
 
+spec fn may_answer(db: State, user: User, id: Str, version: Int, answer: [Text]) -> Bool {
+  facts.is_assigned(db, user, id)
+    and db.jobs.row(id) is some(job)
+    and job.is_open
+    and job.version == version
+    and facts.published(db, id, version) is some(procedure)
+    and answer.size > 0
+    and answer.all_distinct(chosen => chosen)
+    and (every chosen in answer {
+      procedure.steps.any(step => step.id == chosen)
+        or procedure.false_steps.any(step => step.id == chosen)
+    })
+    and facts.attempt_count(db, id, user.id, version) < 200
+}
+
 fn check_is_an_answer(choices: [Step], answer: [Text]) {
+  claim succeeds
+    == (answer.size > 0
+      and answer.all_distinct(id => id)
+      and every id in answer { choices.any(step => step.id == id) })
+
   if answer.is_empty() { fail calls.invalid("Choose at least one step.") }
-  if choices.count(step => answer.has(step.id)) != answer.size {
-    fail calls.invalid("An answer can have only this job's steps, and each of them only once.")
+  for at, id in answer {
+    if answer[..at].has(id) or not choices.any(step => step.id == id) {
+      fail calls.invalid("An answer can have only this job's steps, and each of them only once.")
+    }
   }
 }
