@@ -173,3 +173,18 @@ fn check_is_an_answer(choices: [Step], answer: [Text]) {
     }
   }
 }
+
+// So a valid answer is never lost to a panic, and `submit`'s claims cover every call.
+pub fn submit_never_panics(
+  user: User,
+  edit db: State,
+  edit tx: Tx,
+  id: Text,
+  version: Seen<Int>,
+  answer: List<Text>,
+) {
+  proved require db.is_valid()
+  claim never panics
+
+  submit(user, edit db, edit tx, id, version, answer)
+}

@@ -57,6 +57,73 @@ pub State is saved_state.Stored {
     )
     proved require kept_marks
   }
+
+  // These are true of the rows themselves, so a release also tests them on the rows that it finds.
+  fn invariants(before: State, after: State, edit checks: saved_state.Checks) {
+    State { jobs, versions, attempts, .. } = after
+    has_versions = jobs.all_changes(before.jobs, (id, old_job, new_job) => {
+      job = new_job else return true
+      job.version <= 0 or job.version == old_job?.version or versions.has((id, job.version))
+    })
+
+    kept_has_versions = checks.keeps_rule("a published job has its current version", has_versions)
+    proved require kept_has_versions
+
+    // A start has no rows before, and the proof below needs it to walk them all.
+    are_filed_rightly = if before.attempts.size() == 0 {
+      after.has_attempts_filed_rightly()
+    } else {
+      attempts.all_changes(before.attempts, (key, _, new_row) => {
+        after.is_filed_rightly(key, new_row else return true)
+      })
+    }
+
+    kept_filing = checks.keeps_rule(
+      "an attempt is its apprentice's, has its version, and is numbered in turn",
+      are_filed_rightly,
+    )
+    proved require kept_filing
+
+    proved require if before.is_valid()
+        and has_versions
+        and are_filed_rightly
+        and checks.have_passed() {
+      after.is_valid()
+    }
+  }
+}
+
+// What answering and reviewing take for granted.
+pub spec fn State.is_valid(self) -> Bool {
+  (every id: Text {
+    if @jobs.row(id) is some(job) and job.version > 0 {
+      @versions.row((id, job.version)) is not none
+    }
+  })
+    and every key: AttemptKey {
+      if @attempts.row(key) is some(stored) {
+        stored.owner == key.1
+          and @versions.row((key.0, key.2)) is not none
+          and key.3 <= @attempts.count_in(:under((key.0, key.1, key.2)))
+      }
+    }
+}
+
+pub proof fn new_state_is_valid() { claim State {}.is_valid() }
+
+fn State.is_filed_rightly(self, key: AttemptKey, stored: Private<Attempt>) -> Bool {
+  (job_id, apprentice_id, version, number) = key
+  stored.owner == apprentice_id
+    and @versions.has((job_id, version))
+    and number <= @attempts.count_under((job_id, apprentice_id, version))
+}
+
+fn State.has_attempts_filed_rightly(self) -> Bool {
+  claim result == every key: AttemptKey {
+    if @attempts.row(key) is some(stored) { @is_filed_rightly(key, stored) }
+  }
+
+  @attempts.all().to_list().all(((key, stored)) => @is_filed_rightly(key, stored))
 }
 
 fn changes_own_classes(before: State, after: State, tx: saved_state.Tx) -> Bool {

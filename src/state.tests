@@ -58,7 +58,7 @@ test "apprentices join a class themselves, and only its instructor removes them"
 
 test "only a class's instructor can make or change its jobs" {
   user = each("ines", "olga", "ann")
-  expect is_allowed(user, db => db.jobs.put("new", job)) == (user == "ines")
+  expect is_allowed(user, db => db.jobs.put("new", Job { ..job, version: 0 })) == (user == "ines")
   expect is_allowed(user, db => db.jobs.remove("job")) == (user == "ines")
   expect is_allowed(user, db => db.drafts.remove("job")) == (user == "ines")
   expect is_allowed(user, db => put_version(edit db, 2, two_steps("b", "a"))) == (user == "ines")
@@ -102,4 +102,20 @@ test "an attempt is marked as passed exactly when it passes" {
   mark = each(true, false)
   expect is_allowed("ann", db => put_attempt(edit db, "ann", 2, ["a", "b"], mark)) == mark
   expect is_allowed("ann", db => put_attempt(edit db, "ann", 2, ["b", "a"], mark)) != mark
+}
+
+test "a published job has its current version" {
+  expect not is_allowed("ines", db => db.jobs.put("job", Job { ..job, version: 2 }))
+  expect is_allowed("ines", db => {
+    put_version(edit db, 2, two_steps("b", "a"))
+    db.jobs.put("job", Job { ..job, version: 2 })
+  })
+}
+
+test "an attempt is numbered in turn, whether or not it's the first to be saved" {
+  var before = sample_state()
+  if each(true, false) { before.attempts.remove(("job", "ann", 1, 1)) }
+  (next, number) = (before.attempts.size() + 1, before.attempts.size() + each(1, 2))
+  expect is_allowed("ann", before: before, db => put_attempt(edit db, "ann", number, ["a"], false))
+    == (number == next)
 }
