@@ -33,6 +33,24 @@ pub State is saved_state.Stored {
     )
     proved require kept_jobs
 
+    kept_owners = tx.keeps_rule(
+      "a draft or a version belongs to the instructor who saves it",
+      keeps_keys_private(before, after, tx),
+    )
+    proved require kept_owners
+
+    kept_places = tx.keeps_rule(
+      "a job stays in its class, which isn't deleted while it has jobs",
+      keeps_jobs_in_their_classes(before, after),
+    )
+    proved require kept_places
+
+    kept_current = tx.keeps_rule(
+      "a job's version only ever moves on to the next",
+      only_advances_versions(before, after),
+    )
+    proved require kept_current
+
     kept_versions = tx.keeps_rule(
       "once a version is published, only its wording can change",
       only_rewords_versions(before, after),
@@ -156,6 +174,34 @@ fn changes_own_jobs(before: State, after: State, tx: saved_state.Tx) -> Bool {
     after.versions.all_changes(before.versions, (key, _, _) => { before.teaches_job(tx, key.0) })
 
   are_own_jobs and are_own_drafts and are_own_versions
+}
+
+// Whoever owns a row can read it, so an answer key mustn't be saved in anyone else's name.
+fn keeps_keys_private(before: State, after: State, tx: saved_state.Tx) -> Bool {
+  after.drafts.all_new_values(before.drafts, row => row.owner, owner => owner == tx.user_id)
+    and after.versions.all_new_values(
+      before.versions,
+      row => row.owner,
+      owner => owner == tx.user_id,
+    )
+}
+
+fn keeps_jobs_in_their_classes(before: State, after: State) -> Bool {
+  stay = after.jobs.all_changes(before.jobs, (_, old_job, new_job) => {
+    old_job is none or new_job is none or old_job?.class_id == new_job?.class_id
+  })
+
+  stay and after.classes.all_changes(before.classes, (id, _, new_class) => {
+    new_class is not none or after.jobs.count_by(it => it.class, id) == 0
+  })
+}
+
+fn only_advances_versions(before: State, after: State) -> Bool {
+  after.jobs.all_changes(before.jobs, (_, old_job, new_job) => {
+    job = new_job else return true
+    was = old_job?.version else return job.version == 0
+    job.version == was or (job.version > was and job.version - 1 == was)
+  })
 }
 
 fn only_rewords_versions(before: State, after: State) -> Bool {

@@ -29,11 +29,16 @@ fn class_of(instructor_id: Str) -> Class {
 }
 
 fn is_allowed(user_id: Str, before: State = sample_state(), make_edit: fn(edit State)) -> Bool {
+  rule_broken(user_id, before: before, make_edit) is none
+}
+
+// An edit may break several rules. This names the first, so that a later one can't cover for it.
+fn rule_broken(user_id: Str, before: State = sample_state(), make_edit: fn(edit State)) -> Text? {
   role: Role = if user_id is "ines" | "olga" { :instructor } else { :apprentice }
   var after = copy before, tx = saved_state.fake_tx(user_id, Moment.epoch(), role.rank())
   make_edit(edit after)
   saved_state.run_rules(before, after, edit tx)
-  tx.broken_rule is none
+  tx.broken_rule.map(rule => "{rule.text()}")
 }
 
 test "only staff can set someone else's name" {
@@ -46,7 +51,8 @@ test "only its instructor can make or change a class" {
   expect not is_allowed("ann", db => db.classes.put("new", class_of("ann")))
   expect not is_allowed("olga", db => db.classes.put("new", class_of("ann")))
   expect not is_allowed("olga", db => db.classes.put("class", class_of("olga")))
-  expect not is_allowed("olga", db => db.classes.remove("class"))
+  expect rule_broken("olga", db => db.classes.remove("class"))
+    == "only its instructor can make or change a class"
 }
 
 test "apprentices join a class themselves, and only its instructor removes them" {
@@ -62,10 +68,40 @@ test "only a class's instructor can make or change its jobs" {
   expect is_allowed(user, db => db.jobs.remove("job")) == (user == "ines")
   expect is_allowed(user, db => db.drafts.remove("job")) == (user == "ines")
   expect is_allowed(user, db => put_version(edit db, 2, two_steps("b", "a"))) == (user == "ines")
+  expect is_allowed(user, db => db.versions.put(("job", 2), Private(user, two_steps("b", "a"))))
+    == (user == "ines")
 }
 
 fn put_version(edit db: State, number: Int, take published: Procedure) {
   db.versions.put(("job", number), Private("ines", published))
+}
+
+test "a draft or a version belongs to the instructor who saves it" {
+  owner = each("ines", "ann")
+  row = Private(owner, two_steps("a", "b"))
+  expect is_allowed("ines", db => db.drafts.put("job", row)) == (owner == "ines")
+  expect is_allowed("ines", db => db.versions.put(("job", each(1, 2)), row)) == (owner == "ines")
+}
+
+test "a job stays in its class, which isn't deleted while it has jobs" {
+  var before = sample_state()
+  before.classes.put("empty", Class { ..class_of("ines"), code: "another" })
+  expect not is_allowed("ines", before: before, db => db.jobs.put("job", Job {
+    ..job,
+    class_id: "empty",
+  }))
+
+  expect not is_allowed("ines", before: before, db => db.classes.remove("class"))
+  expect is_allowed("ines", before: before, db => db.classes.remove("empty"))
+}
+
+test "a job's version only ever moves on to the next" {
+  var before = sample_state()
+  for number in 2..=4 { put_version(edit before, number, two_steps("b", "a")) }
+  before.jobs.put("job", Job { ..job, version: 2 })
+  version = each(0..=4)
+  expect is_allowed("ines", before: before, db => db.jobs.put("job", Job { ..job, version }))
+    == (version is 2 | 3)
 }
 
 test "once a version is published, only its wording can change" {
