@@ -157,6 +157,10 @@ pub fn assigned_job(db: State, user: User, id: Str) -> Job {
 }
 
 pub fn assigned_jobs(db: State, user: User, class_id: Str) -> List<(Text, Job)> {
+  claim every (id, job) in result {
+    is_assigned(db, user, id) and identical(db.jobs.row(id), some(job))
+  }
+
   if not db.enrollments.has((class_id, user.id)) { return [] }
   db.jobs.all_with_key(it => it.class, class_id).to_list().filter(((_, job)) => job.version > 0)
 }

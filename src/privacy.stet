@@ -1,7 +1,8 @@
 // Proves that what an apprentice is sent doesn't depend on anything that they haven't earned. Each
 // proof makes one call on two copies of the saved data, and shows that the replies are the same, or
 // the refusals are. Nothing calls this code.
-import server/backend { User }
+import calls { Seen }
+import server/backend { Tx, User }
 import ../share/procedure { Procedure }
 import ../share/review { Review }
 import ./facts { contents, is_assigned }
@@ -80,6 +81,35 @@ pub fn worksheet_keeps_secrets(a: State, b: State, user: User, id: Text) -> Proo
     worksheets_agree(a, b, user, id, x, y)
   }
 
+  proof_only(identical(from_a, from_b))
+}
+
+// The mark that's saved may differ, and the apprentice has earned that. The reply may not.
+pub fn submit_keeps_secrets(
+  edit a: State,
+  edit b: State,
+  user: User,
+  edit tx: Tx,
+  id: Text,
+  version: Seen<Int>,
+  answer: List<Text>,
+) -> ProofOnly<Bool> fails nothing {
+  proved require job_looks_alike(a, b, user, id)
+  proved require every number: Int {
+    facts.attempt_count(a, id, user.id, number) == facts.attempt_count(b, id, user.id, number)
+  }
+
+  claim result
+
+  proof if is_assigned(a, user, id)
+      and a.jobs.row(id) is some(job)
+      and facts.published(a, id, job.version) is some(in_a)
+      and facts.published(b, id, job.version) is some(in_b) {
+    review.shuffle_hides_the_key(in_a, in_b, user.id)
+  }
+
+  from_a = outcome(() => practice.submit(user, edit a, edit tx, id, version, answer))
+  from_b = outcome(() => practice.submit(user, edit b, edit tx, id, version, answer))
   proof_only(identical(from_a, from_b))
 }
 

@@ -27,6 +27,14 @@ export query overview(user: User, db: State, id: Text, version: Int?) -> Results
       and found.mistakes.is_of(published, facts.class_answers(db, job.class_id, id, found.version))
   }
 
+  // Each apprentice in the class is listed once, with their own progress.
+  claim if succeeds and result is some(found) and db.jobs.row(id) is some(job) {
+    found.standings.map(it => it.id) == facts.enrollment_keys(db, job.class_id).map(key => key.1)
+      and every it in found.standings {
+        it.progress.is_of(facts.attempts(db, id, it.id, found.version))
+      }
+  }
+
   // She gets them for any version that she has published.
   claim if facts.is_taught(db, user, id)
       and db.jobs.row(id) is some(job)
@@ -43,6 +51,9 @@ export query overview(user: User, db: State, id: Text, version: Int?) -> Results
   var standings = List<Standing>(), class = List<Answers>(), safe_orders = Set<List<Text>>()
   for done, apprentice_id in access.roster(db, user, job.class_id) {
     invariant class == facts.class_answers(db, job.class_id, id, number)[..done]
+    invariant standings.map(it => it.id)
+      == facts.enrollment_keys(db, job.class_id).map(key => key.1)[..done]
+    invariant every it in standings { it.progress.is_of(facts.attempts(db, id, it.id, number)) }
 
     attempts = access.attempts_by(db, user, id, apprentice_id, number)
     name = account.name_of(db, apprentice_id)
