@@ -29,6 +29,11 @@ pub data Procedure {
 pub Procedure is Json
 
 fn has_distinct_ids(steps: [Step], false_steps: [FalseStep]) -> Bool {
+  claim result
+    == (steps.all_distinct(step => step.id) and every it in false_steps {
+      every step in steps { step.id != it.id }
+    })
+
   for at, step in steps {
     invariant every i in 0..at { position(steps, steps[i].id) == i }
 
@@ -75,6 +80,15 @@ spec fn is_chain(procedure: Procedure, chain: [Requirement]) -> Bool {
   chain.size > 0
     and (every link in chain { procedure.requirements.has(link) })
     and (every i in 1..chain.size { chain[i - 1].later == chain[i].earlier })
+}
+
+// Whether some chain of requirements leads from one step to another.
+pub spec fn Procedure.has_chain(self, from: Str, to: Str) -> Bool {
+  decreases @steps.size - (position(@steps, from) else @steps.size)
+
+  any it in @requirements {
+    it.earlier == from and (it.later == to or @has_chain(it.later, to))
+  }
 }
 
 // No chain of any length leads back to the step that it began with.

@@ -83,6 +83,7 @@ pub fn job_with_apprentice(db: State, user: User, id: Str, apprentice_id: Str) -
 
 pub fn draft(db: State, user: User, job_id: Str) -> Procedure {
   claim succeeds == is_taught(db, user, job_id)
+  claim if succeeds { identical(facts.draft(db, job_id), some(result)) }
 
   _ = taught_job(db, user, job_id)
   stored = db.drafts.get(job_id) else panic("a job is made with a draft")

@@ -62,7 +62,14 @@ fn check_is_distinct(draft: Procedure, id: Str, text: Str) {
 // If the steps aren't yet in an order that meets the requirement, the earlier step moves up to just
 // before the later one, and brings along whatever has to come before it.
 pub fn add_requirement(draft: Procedure, requirement: Requirement) -> Procedure {
+  claim succeeds == may_add(draft, requirement)
   claim if succeeds { result.requirements == draft.requirements + [requirement] }
+  claim if succeeds {
+    is_permutation(result.steps, draft.steps) and result.false_steps == draft.false_steps
+  }
+
+  // The exceptions only find the words for a refusal.
+  claim never panics except [chain_in_words, as_graph, graph.Graph.shortest_path]
 
   (earlier, later) = (place(draft, requirement.earlier), place(draft, requirement.later))
   if earlier == later { fail calls.invalid("Choose two different steps.") }
@@ -74,20 +81,70 @@ pub fn add_requirement(draft: Procedure, requirement: Requirement) -> Procedure 
     fail calls.invalid("A job can have up to {max_requirements} requirements.")
   }
 
-  leads_to = as_graph(draft)
-  if leads_to.shortest_path(later, at => at == earlier) is some(path) {
-    chain = path.map(at => "“{draft.steps[at].text}”").join(" → ")
+  goes_first = leading_to(draft, requirement.earlier)
+  if goes_first.has(requirement.later) {
+    chain = chain_in_words(draft, later, earlier)
     fail calls.invalid("That would be circular, since these already have to go in order: {chain}.")
   }
 
-  // allow(slow-guard): It checks a list of one node.
-  goes_first = leads_to.reversed().reached([earlier])
-  var front = List<Step>(), back = List<Step>()
-  for at, step in draft.steps {
-    if at < later or goes_first[at] { front.push(step) } else { back.push(step) }
+  steps = draft.steps.sorted_by(step => new_place(draft, goes_first, later, step.id))
+  prove steps.all_distinct(step => step.id) by {
+    permutation_distinct(steps, draft.steps, step => step.id)
   }
 
-  Procedure { ..draft, steps: front + back, requirements: draft.requirements + [requirement] }
+  prove every it in draft.requirements + [requirement] {
+    new_place(draft, goes_first, later, it.earlier) < new_place(draft, goes_first, later, it.later)
+  }
+
+  prove every it in draft.requirements + [requirement] {
+    position(steps, it.earlier) is some(a) and position(steps, it.later) is some(b) and a < b
+  }
+
+  Procedure { ..draft, steps, requirements: draft.requirements + [requirement] }
+}
+
+// A requirement makes a circle if its steps are the same, or already have to go the other way
+// round.
+pub spec fn may_add(draft: Procedure, new: Requirement) -> Bool {
+  draft.steps.any(step => step.id == new.earlier)
+    and draft.steps.any(step => step.id == new.later)
+    and new.earlier != new.later
+    and not draft.has_chain(new.later, new.earlier)
+    and not draft.requirements.any(it => it.earlier == new.earlier and it.later == new.later)
+    and draft.requirements.size < 300
+}
+
+// The ids of this step, and of all those that have to come before it.
+fn leading_to(draft: Procedure, id: Str) -> Set<Text> {
+  claim every step in draft.steps {
+    result.has(step.id) == (step.id == id or draft.has_chain(step.id, id))
+  }
+
+  // Requirements only lead forward, so one pass from the end finds them all.
+  var found = Set<Text>()
+  for at, step in reverse draft.steps {
+    invariant every i, it in draft.steps {
+      found.has(it.id) == (i >= at and (it.id == id or draft.has_chain(it.id, id)))
+    }
+
+    if step.id == id
+        or draft.requirements.any(it => it.earlier == step.id and found.has(it.later)) {
+      _ = found.add(step.id)
+    }
+  }
+
+  found
+}
+
+// Steps are sorted by whether they stay behind the later step, and then by where they were.
+fn new_place(draft: Procedure, goes_first: Set<Text>, later: Int, id: Str) -> (Bool, Int) {
+  at = position(draft.steps, id) else draft.steps.size
+  (at >= later and not goes_first.has(id), at)
+}
+
+fn chain_in_words(draft: Procedure, from: Int, to: Int) -> Text {
+  path = as_graph(draft).shortest_path(from, at => at == to) else panic("a chain leads there")
+  path.map(at => "“{draft.steps[at].text}”").join(" → ")
 }
 
 pub fn reword_requirement(draft: Procedure, requirement: Requirement) -> Procedure {

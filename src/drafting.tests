@@ -1,3 +1,5 @@
+import random
+
 type StepNumber = Int where 0 <= it <= 5
 
 fn with_steps(count: Int) -> Procedure {
@@ -48,6 +50,32 @@ test "a requirement is refused only if it's a repeat or would close a circle" (
       }
     }
   }
+}
+
+test "a circle through all 60 steps is refused, and each link of it was accepted" {
+  var draft = with_steps(60)
+  for number in 0..59 { draft = add_requirement(draft, before(number + 1, number)) }
+  numbers = List.filled_by(60, at => 59 - at)
+  expect order(draft) == numbers.map(number => "{number}").join(" ")
+  expect add_requirement(draft, before(0, 59)) fails e
+    and e.message.ends_with(": {numbers.map(number => "“Step {number}”").join(" → ")}.")
+  expect add_requirement(draft, before(59, 0)).steps == draft.steps
+}
+
+// Each job is filled to its limit, with requirements that a shuffled order of its steps meets.
+test "the largest job takes any 300 requirements that make no circle" (seed: u32) {
+  var rng = random.new(seed), hidden = List.filled_by(60, at => at), pairs = List<(Int, Int)>()
+  rng.shuffle(edit hidden)
+  for at, later in hidden {
+    for earlier in hidden[..at] { pairs.push((earlier, later)) }
+  }
+
+  rng.shuffle(edit pairs)
+  var draft = with_steps(60)
+  for (earlier, later) in pairs[..300] { draft = add_requirement(draft, before(earlier, later)) }
+  expect draft.steps.sorted_by(step => step.id) == with_steps(60).steps.sorted_by(step => step.id)
+  expect add_requirement(draft, before(pairs[300].0, pairs[300].1)) fails e
+    and e.message.contains("up to 300 requirements")
 }
 
 test "removing a step removes its requirements, and no others" {

@@ -6,6 +6,7 @@ import ../share/procedure { FalseStep, Procedure, Reason, Requirement, Step, Ste
 import ./access
 import ./codes
 import ./drafting
+import ./facts
 import ./pasting
 import ./state { State }
 
@@ -87,6 +88,18 @@ export mutation reword_false_step(
 // ## Requirements
 
 export mutation add_requirement(user: User, edit db: State, id: Text, requirement: Requirement) {
+  claim succeeds
+    == (facts.is_taught(old db, user, id)
+      and facts.draft(old db, id) is some(was)
+      and drafting.may_add(was, requirement))
+  claim if succeeds {
+    facts.draft(old db, id) is some(was)
+      and facts.draft(db, id) is some(saved)
+      and saved.requirements == was.requirements + [requirement]
+      and is_permutation(saved.steps, was.steps)
+      and saved.false_steps == was.false_steps
+  }
+
   save(edit db, user, id, drafting.add_requirement(access.draft(db, user, id), requirement))
 }
 

@@ -11,6 +11,8 @@ pub spec fn contents<T>(stored: Private<T>) -> T {
   stored.read(private_rows.read_as(stored.owner)) else never
 }
 
+pub spec fn draft(db: State, job_id: Str) -> Procedure? { contents(try db.drafts.row(job_id)) }
+
 pub spec fn published(db: State, job_id: Str, number: Int) -> Procedure? {
   contents(try db.versions.row((job_id, number)))
 }
