@@ -1,4 +1,3 @@
-import tasks
 import test_tabs { BrowserTab, css }
 import server/scenarios { TestClient, kill, start }
 import ./classes { instructor }
@@ -6,6 +5,7 @@ import ./jobs { Details }
 import ./main { play }
 import ./practice { enrolled }
 import ./publishing { publish_draft }
+import ./races { Pauses, race }
 
 with scenarios
 
@@ -136,15 +136,15 @@ test "an edited step is saved as typed, and a later paste leaves it alone" {
   })
 }
 
-test "of two requirements that are sent at once and would make a circle, one is saved" {
+test "of two requirements that are sent at once and would make a circle, one is saved" (
+  pauses: Pauses,
+) {
   play(() => {
     job = pit_job(instructor("ines"))
     both = [job.requiring("Stop", "Barricade"), job.requiring("Barricade", "Stop")]
-    simulate(only: [], () => {
-      replies = tasks.map_index(2, i => job.teacher.post_call(both[i]))
-      expect replies.count(reply => reply.contains("That would be circular")) == 1
-      expect job.draft().requirements.size == 4
-    })
+    replies = race(pauses, 2, i => job.teacher.post_call(both[i]))
+    expect replies.count(reply => reply.contains("That would be circular")) == 1
+    expect job.draft().requirements.size == 4
   })
 }
 

@@ -1,5 +1,4 @@
 import calls { Edit, ExportCall }
-import tasks
 import test_tabs { BrowserTab, css }
 import server/scenarios { TestClient, anonymous, becomes_true, wait }
 import ./account { joined }
@@ -8,6 +7,7 @@ import ./drafts { Lesson, pit_job }
 import ./jobs
 import ./main { play }
 import ./publishing { publish_draft }
+import ./races { Pauses, race }
 
 with scenarios
 
@@ -140,38 +140,34 @@ test "each apprentice has a shuffle of their own, which stays the same" {
   })
 }
 
-test "answers that are sent at once are each saved, with a number of their own" {
+test "answers that are sent at once are each saved, with a number of their own" (pauses: Pauses) {
   play(() => {
     job = open_job()
     (ann, bo, answer) = (enrolled(job, "ann"), enrolled(job, "bo"), answering(job, "Stop"))
-    simulate(only: [], () => {
-      _ = tasks.map_index(5, i => if i < 3 { ann.post_call(answer) } else { bo.post_call(answer) })
-      expect attempts(ann, job).map(it => it.number) == [3, 2, 1]
-      expect attempts(bo, job).map(it => it.number) == [2, 1]
-    })
+    _ = race(pauses, 5, i => if i < 3 { ann.post_call(answer) } else { bo.post_call(answer) })
+    expect attempts(ann, job).map(it => it.number) == [3, 2, 1]
+    expect attempts(bo, job).map(it => it.number) == [2, 1]
   })
 }
 
-test "an answer that races a new version is marked by the old one, or refused" {
+test "an answer that races a new version is marked by the old one, or refused" (pauses: Pauses) {
   play(() => {
     job = open_job()
     (ann, answer) = (enrolled(job, "ann"), answering(job, safe_order))
     job.teacher.send(job.requiring("Barricade", "Stop"))
     publishing_it = Server.publishing.publish(job.id, Seen.of(job.draft()))
-    simulate(only: [], () => {
-      replies = tasks.map_index(2, i => if i == 0 {
-        ann.post_call(answer)
-      } else {
-        job.teacher.post_call(publishing_it)
-      })
-
-      marks = attempts(ann, job).map(it => (it.version, it.fault_count))
-      if replies[0].contains("changed this job") {
-        expect marks.is_empty()
-      } else {
-        expect marks == [(1, 0)]
-      }
+    replies = race(pauses, 2, i => if i == 0 {
+      ann.post_call(answer)
+    } else {
+      job.teacher.post_call(publishing_it)
     })
+
+    marks = attempts(ann, job).map(it => (it.version, it.fault_count))
+    if replies[0].contains("changed this job") {
+      expect marks.is_empty()
+    } else {
+      expect marks == [(1, 0)]
+    }
   })
 }
 
