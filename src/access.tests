@@ -5,6 +5,8 @@ import server/two_worlds
 import ./account { joined, signed_in }
 import ./classes { enroll, instructor }
 import ./drafts { FalseStepWords, Lesson, pit_job }
+import ./enrollment
+import ./jobs
 import ./main { play }
 import ./people { invited }
 import ./practice { answering, enrolled, open_job, safe_order }
@@ -43,6 +45,24 @@ test "an apprentice can't tell that a classmate has answered" with scenarios {
     (ann, bo, answer) = (enrolled(job, "ann"), enrolled(job, "bo"), answering(job, safe_order))
     _ = worlds.secretly(owner: ann, outsiders: [bo], () => ann.post_call(answer))
     bo.send(answering(job, "Enter Stop"))
+  })
+}
+
+test "an apprentice can't tell who else has joined, or that a job is being drafted" with scenarios {
+  set_time_limit(5m)
+  is_about_joining = each(true, false)
+  two_worlds.run(play, worlds => {
+    job = open_job()
+    (ines, ann, bo) = (job.teacher, joined("ann"), enrolled(job, "bo"))
+    code = ines.send(Server.classes.detail(job.class_id)).code
+    (owner, call) = if is_about_joining {
+      (ann, Server.enrollment.join(code))
+    } else {
+      (copy ines, Server.jobs.add_sample(job.class_id))
+    }
+
+    _ = worlds.secretly(owner: owner, outsiders: [bo], () => owner.post_call(call))
+    try_rewording(bo, job)
   })
 }
 

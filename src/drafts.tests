@@ -56,6 +56,32 @@ test "pasted steps are all added, or none are" {
   })
 }
 
+// An apprentice is sent the ids, and the proof about the shuffle takes it that they say nothing.
+test "a step's id doesn't show when it was added, or whether it's real" {
+  play(() => {
+    job = empty_job(instructor("ines"))
+    for number in 0..20 {
+      job.teacher.send(Server.drafts.add_steps(job.id, "First {number}\nSecond {number}"))
+      words = FalseStepWords { text: "Tempting {number}", reason: "No." }
+      job.teacher.send(Server.drafts.add_false_step(job.id, words))
+    }
+
+    sample_id = job.teacher.send(Server.jobs.add_sample(job.class_id))
+    draft = job.draft()
+    for steps in [
+      draft.steps,
+      draft.all_steps()[40..].list(),
+      job.teacher.send(Server.drafts.get(sample_id)).all_steps(),
+    ] {
+      ids = steps.map(step => step.id)
+      expect ids != ids.sorted() and ids != ids.sorted().reversed() and ids.all(id => id.size == 16)
+
+      // A mark, a counter or the time would leave some character the same in most of them.
+      for at in 0..16 { expect Set.of(ids.map(id => id[at])).size >= 5 }
+    }
+  })
+}
+
 // What a new job has once these lines are added to it together.
 fn steps_from(teacher: TestClient, lines: [Text]) -> List<Text> {
   job = empty_job(teacher)

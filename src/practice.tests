@@ -1,7 +1,7 @@
 import calls { Edit, ExportCall }
 import test_tabs { BrowserTab, css }
 import server/scenarios { TestClient, anonymous, becomes_true, wait }
-import ./account { joined }
+import ./account { joined, sign_in_by_form }
 import ./classes { enroll, instructor }
 import ./drafts { Lesson, pit_job }
 import ./jobs
@@ -277,6 +277,19 @@ test "steps can be dragged in and out, and an unfinished answer lasts through a 
     tab.drag(css(".answer .step-text", text: "Stop"), css(".pool .step-text", text: "Jumper"))
     tab.reload()
     expect order_shown(tab) == "Sweep Enter" and tab.texts(css(".answer .floor")) == ["1", "2"]
+  })
+}
+
+test "the next person at a device doesn't get an unfinished answer" with test_tabs {
+  play(() => {
+    job = open_job()
+    (_, tab) = (enrolled(job, "bo"), enrolled(job, "ann").open_tab("/practice/{job.id}"))
+    choose(tab, "Stop Enter")
+    tab.click("Account menu")
+    tab.click("Sign out")
+    sign_in_by_form(tab, "bo", "a-password")
+    tab.visit("/practice/{job.id}")
+    expect tab.count(css(".pool .step-text")) == 5 and order_shown(tab) == ""
   })
 }
 

@@ -1,8 +1,10 @@
 import test_tabs { BrowserTab, css }
 import server/scenarios { becomes_true }
-import ./classes { instructor }
+import ./account { signed_in }
+import ./classes { enroll, instructor }
 import ./drafts { Lesson, pit_job }
 import ./main { play }
+import ./people { invited }
 import ./practice { answering, enrolled, open_job, safe_order }
 import ./publishing { publish_draft }
 
@@ -72,6 +74,40 @@ test "neither a classmate nor another instructor can see the results" {
       expect outsider.send(Server.results.history(job.id, ann_id)) fails _
       expect outsider.send(Server.results.review_of(job.id, ann_id, 1, 1)) fails _
     }
+  })
+}
+
+test "a removed apprentice who joins again has their attempts back" {
+  play(() => {
+    job = open_job()
+    ann = enrolled(job, "ann")
+    ann.send(answering(job, "Enter Stop"))
+    (sheet, results) = (ann.send(Server.practice.worksheet(job.id)), results_of(job))
+    job.teacher.send(Server.classes.remove_apprentice(job.class_id, results.standings[0].id))
+    expect ann.send(Server.practice.review_of(job.id, 1, 1)) fails e and e.kind is :not_found
+    enroll(ann, job.teacher, job.class_id)
+    expect ann.send(Server.practice.worksheet(job.id)) == sheet and results_of(job) == results
+  })
+}
+
+test "when an instructor leaves, not even an admin gets her class, and her apprentices keep theirs" {
+  play(() => {
+    ((ines, ines_id), admin) = (invited("ines", :instructor), signed_in("admin"))
+    job = pit_job(ines)
+    publish_draft(job)
+    ann = enrolled(job, "ann")
+    ann.send(answering(job, safe_order))
+    ann_id = results_of(job).standings[0].id
+    admin.send(
+      each(Server.people.set_disabled(ines_id, true), Server.people.set_role(ines_id, :apprentice))
+    )
+
+    expect admin.send(Server.classes.list()).is_empty()
+    expect admin.send(Server.drafts.get(job.id)) fails e and e.kind is :not_found
+    expect admin.send(Server.results.overview(job.id, none)) fails e and e.kind is :not_found
+    expect admin.send(Server.results.review_of(job.id, ann_id, 1, 1)) fails e
+      and e.kind is :not_found
+    expect ann.send(Server.practice.review_of(job.id, 1, 1)).is_passed()
   })
 }
 
