@@ -32,7 +32,7 @@
 - Anyone can create an account, and starts as an apprentice with no class. On the People screen, an instructor sees everyone's name and email address, and can invite or disable any apprentice.
 - Changing a class's code stops the old one working, and those who have joined stay. An instructor can't join her own class.
 - A removed apprentice loses the class's jobs, and is left out of its results. If they join again, their attempts are back.
-- A class can't be deleted while it has jobs.
+- A job stays in the class that it was made in, and a class can't be deleted while it has jobs.
 - A job has up to 60 steps, counting the false ones, and up to 300 requirements. It needs one requirement to be published.
 - No two of a job's steps may read the same, and a false step needs a reason.
 - The limit of 200 characters and the check for repeats apply to a new step once its label or bullet has gone.

@@ -30,24 +30,40 @@ A bullet ("-", "*" or "•") is dropped when a space or a tab follows it.
 ## What's proved
 - **Marking.** An answer passes exactly when it has every real step, no false one and no broken ordering. No mutation can save an attempt with any other mark.
 - **Every job can be passed,** and no passing answer has a step before one that has to come first, or without it.
-- **No circles.** Each procedure is checked whenever it's built or read, and that check is proved to rule out a circle of any length. That a requirement which makes no circle is accepted is only tested.
-- **Reasons.** The review of a failed answer has just the reasons that it broke, and only a pass gets the whole procedure. That an apprentice is sent nothing but reviews of their own answers is only tested.
+- **Answering.** An answer is accepted exactly when it's from an apprentice in the class, is for the current version of an open job, has one or more of that version's steps and none twice, and is within their 200 attempts. It's saved as it was sent, in their name and under the next number, and no other table or attempt changes. Answering can't panic.
+- **No circles.** Each procedure is checked whenever it's built or read, and that check is proved to rule out a circle of any length.
+- **Adding a requirement.** Its instructor's requirement is accepted exactly when it joins two different real steps, makes no circle, isn't a repeat and is within the 300. The saved draft then has it, and all the steps and requirements that it had. Where the steps move to, and the words of a refusal, are only tested.
+- **Reviews.** The review of a failed answer has just the reasons that it broke, and only a pass gets the whole procedure. Each review that an apprentice is sent is of their own answer, by the version that it answered. Their worksheet lists all of their attempts at the job and no others, and they can open each.
+- **Secrets** (src/privacy.stet). Of a job, an apprentice may know its heading, which steps it has, their own attempts and what those earned. The worksheet, a review and the reply to an answer depend on nothing else, and nor do their refusals. So they don't give away an unearned reason, the order, which steps are false, a classmate's attempt, or whether an unpublished job exists.
+  - This takes it that a job's steps have different ids, which say nothing about them. The ids are random, and that's only tested.
+  - It doesn't cover how long a reply takes. The reasons that an answer broke are listed in the order that they were entered.
+- **An apprentice's list of jobs** has only published jobs of their own classes, with their own progress. Joining a class takes its code.
+- **Results.** An instructor gets them for any version that she has published, and nobody else does. Each requirement, false step and real step is listed once, with how many attempts broke it, picked it or left it out, and how many apprentices did. The most frequent come first. That counts every attempt at that version by those now in the class, and no others. Each of them is listed once, with their number of attempts and their first pass.
 - **Pasting.** Reading a paste gives one step for each line that isn't blank. The step is never empty, and is the end of that line exactly as typed, without the white space after it. That what's cut from its start is just its label or bullet is only tested.
-- **Private rows.** Only the functions that src/main.stet lists can look inside a procedure or an attempt. The one that reviews an attempt for an apprentice takes only their own, and the one that lists attempts for an instructor needs the job to be hers.
-- **Changes,** for every mutation. Only a class's instructor changes it or its jobs. Apprentices answer in their own name, and only the current version of their class's open jobs. An attempt never changes, and goes only with its job. A correction to a published version changes no answer's mark.
+- **Private rows.** Only the functions that src/main.stet lists can look inside a procedure or an attempt. One reads only the user's own rows, and one lists attempts for the job's instructor alone. The three that read an answer key for an apprentice can be reached only from the calls under Secrets.
+- **Changes,** for every mutation.
+  - Only a class's instructor changes it or its jobs, and their drafts and versions are saved in her name. A job stays in its class, which isn't deleted while it has jobs.
+  - A job's version only moves on to the next, and a correction to a published one changes no answer's mark.
+  - Apprentices answer in their own name, and only the current version of their class's open jobs. An attempt never changes, and goes only with its job.
+  - A published job always has its current version. An attempt always has the version that it answered, and a number that's no higher than that apprentice's count of attempts at it. A new release also checks these on the rows that it finds, and won't start if one is false.
 
-The proofs take Stet's store and sign-in on trust.
+The proofs take Stet's store and sign-in on trust, and stop at an export's result, before it's turned into JSON and drawn. Apart from answering, they're about calls that don't panic.
+
+## What's checked at run time
+- Only staff can set someone else's name. That's checked at each change, and isn't proved.
 
 ## What's only tested
-- That no query leaks an unearned reason, a classmate's attempt, the order or which steps are false. The tests play a scene twice, with the secret changed, and compare all that an apprentice is sent.
+- That no other route leaks an unearned reason, a classmate or their attempt, a draft job, the order or which steps are false. The tests play a scene twice, with the secret changed, and compare all that an apprentice is sent.
 - Which labels a pasted line loses, and that the steps are then saved as they were read. The tests draw procedures in every style, and compare short lines with a model of the rule.
-- That joining takes the class's code, and that classes are kept apart.
-- The class's figures, the count of safe orders, and all that the page draws.
-- Answers that race, lost replies, crashes, and the largest job with a class of 30 (test/largest_job.py).
+- The other edits to a draft, and that publishing or correcting saves that draft.
+- Accounts and roles, that a class's right code is accepted, and that an instructor's lists have only her own classes and jobs.
+- The class screen's figures, an apprentice's history as the instructor sees it, the counts of safe orders, and all that the page draws.
+- Races, each in about 200 runs under `--thorough`. One has an instructor close, publish, remove and delete while her class answers, and compares every reply with a plain model (src/races.tests).
+- Lost replies, crashes, and the largest job with a class of 30 (test/largest_job.py).
 
 ## The code
 - share/ is the heart of it: a procedure, how an answer is marked, and what an apprentice is shown.
-- src/ is the server. state.stet has the saved data, rules.stet how it may change, and access.stet who may see what.
+- src/ is the server. state.stet has the saved data, rules.stet how it may change, and access.stet who may see what. facts.stet and privacy.stet are only for proofs.
 - site/ is the page, which starts in site/src/app.stet.
 
 The page uses Stet's look, sortable lists, data tables, dialogs, menus, tabs and toasts. It leaves out the combobox, since a plain select suits a short numbered list of steps, and extra/zoomable, since the arrows are drawn beside text that wraps to fit. The ranked mistakes are bars and not a table, and Stet has no part for charts here.

@@ -1,5 +1,5 @@
-// The saved data, as claims read it. None of this is compiled, and none of it calls the code that
-// it's used to judge.
+// The saved data, as claims read it. None of this is compiled. It reads the tables for itself, and
+// not through access.stet, so that one slip can't change both a claim and the code that it judges.
 import server/backend { User }
 import server/private_rows { Private }
 import ../share/procedure { Procedure, Step }

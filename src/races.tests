@@ -12,7 +12,6 @@ import ./jobs
 import ./main { play }
 import ./practice { answering, enrolled, open_job, safe_order }
 import ./publishing
-import ./results
 
 with scenarios
 
