@@ -3,7 +3,7 @@ import test_tabs { BrowserTab, css }
 import server/scenarios { TestClient, anonymous, becomes_true, wait }
 import ./account { joined, sign_in_by_form }
 import ./classes { enroll, instructor }
-import ./drafts { Lesson, pit_job }
+import ./drafts { Lesson, empty_job, pit_job }
 import ./jobs
 import ./main { play }
 import ./publishing { publish_draft }
@@ -61,6 +61,25 @@ test "an apprentice is sent a reason only after breaking it or passing" {
     expect reasons_sent(ann, job).size == 4
     expect reasons_sent(bo, job).is_empty() and attempts(bo, job).is_empty()
     expect bo.send(Server.practice.review_of(job.id, 1, 4)) fails e and e.kind is :not_found
+  })
+}
+
+// Each job is a chain, entered from start to end, and the answer breaks the same two links of it.
+test "the list of broken reasons doesn't show which of them comes first in the job" {
+  play(() => {
+    job = empty_job(instructor("ines"))
+    chain = each(["Stop", "Lock", "Test", "Tag"], ["Test", "Tag", "Stop", "Lock"])
+    job.teacher.send(Server.drafts.add_steps(job.id, chain.join("\n")))
+    for at in 0..3 {
+      job.teacher.send(job.requiring(chain[at], chain[at + 1], "{chain[at]} first."))
+    }
+
+    publish_draft(job)
+
+    ann = enrolled(job, "ann")
+    ann.send(answering(job, "Lock Tag Stop Test"))
+    found = ann.send(Server.practice.review_of(job.id, 1, 1)).faults() else panic("it fails")
+    expect found.broken.map(it => it.reason) == ["Stop first.", "Test first."]
   })
 }
 
