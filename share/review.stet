@@ -76,14 +76,15 @@ pub proof fn shuffle_hides_the_key(a: Procedure, b: Procedure, seed: Str) {
 }
 
 // Whether an answer breaks the same reasons in two procedures, and leaves out as many steps. They
-// may differ in all the other reasons and requirements, unless it passes.
+// may differ in all the other reasons and requirements, and in the order that they list anything
+// in, unless it passes.
 pub spec fn earn_the_same(a: Procedure, b: Procedure, answer: [Text]) -> Bool {
   have_same_steps(a, b)
-    and identical(
+    and is_permutation(
       a.requirements.filter(it => marking.is_reversed(answer, it)),
       b.requirements.filter(it => marking.is_reversed(answer, it)),
     )
-    and identical(
+    and is_permutation(
       a.false_steps.filter(it => answer.has(it.id)),
       b.false_steps.filter(it => answer.has(it.id)),
     )
