@@ -22,7 +22,7 @@
 
 ### Secrets
 - An apprentice sees a reason only after breaking it or passing. Picking a false step breaks that step's reason. Passing shows the reasons of that version alone.
-- The list that an apprentice chooses from doesn't give away the order, or which steps are false.
+- The list that an apprentice chooses from doesn't give away the order, or which steps are false. Nor does the order that an answer's faults are listed in, which is the answer's own.
 
 ### Pasted steps
 - A procedure that's numbered in any of the ways that README.md lists reaches apprentices without its numbers.

@@ -36,7 +36,7 @@ A bullet ("-", "*" or "•") is dropped when a space or a tab follows it.
 - **Reviews.** The review of a failed answer has just the reasons that it broke, and only a pass gets the whole procedure. Each review that an apprentice is sent is of their own answer, by the version that it answered. Their worksheet lists all of their attempts at the job and no others, and they can open each.
 - **Secrets** (src/privacy.stet). Of a job, an apprentice may know its heading, which steps it has, their own attempts and what those earned. The worksheet, a review and the reply to an answer depend on nothing else, and nor do their refusals. So they don't give away an unearned reason, the order, which steps are false, a classmate's attempt, or whether an unpublished job exists.
   - This takes it that a job's steps have different ids, which say nothing about them. The ids are random, and that's only tested.
-  - It doesn't cover how long a reply takes. The reasons that an answer broke are listed in the order that they were entered.
+  - It doesn't cover how long a reply takes.
 - **An apprentice's list of jobs** has only published jobs of their own classes, with their own progress. Joining a class takes its code.
 - **Results.** An instructor gets them for any version that she has published, and nobody else does. Each requirement, false step and real step is listed once, with how many attempts broke it, picked it or left it out, and how many apprentices did. The most frequent come first. That counts every attempt at that version by those now in the class, and no others. Each of them is listed once, with their number of attempts and their first pass.
 - **Pasting.** Reading a paste gives one step for each line that isn't blank. The step is never empty, and is the end of that line exactly as typed, without the white space after it. That what's cut from its start is just its label or bullet is only tested.

@@ -40,9 +40,54 @@ pub fn faults(procedure: Procedure, answer: [Text]) -> Faults {
 
   Faults {
     missing_count: procedure.steps.count(step => not answer.has(step.id)),
-    false_steps: procedure.false_steps.filter(step => answer.has(step.id)),
-    broken: procedure.requirements.filter(requirement => breaks(answer, requirement)),
+    false_steps: list_picked(procedure.false_steps.filter(step => answer.has(step.id)), answer),
+    broken: list_broken(procedure.requirements.filter(it => breaks(answer, it)), answer),
   }
+}
+
+// Faults are listed in the answer's order, since the procedure's would be a hint.
+
+fn list_picked(picked: [FalseStep], answer: [Text]) -> List<FalseStep> {
+  picked.sorted_by(step => place_of_picked(answer, step))
+}
+
+fn list_broken(broken: [Requirement], answer: [Text]) -> List<Requirement> {
+  broken.sorted_by(requirement => place_of_broken(answer, requirement))
+}
+
+// A place ends with the whole fault. So two can't tie, which would leave them as they were.
+
+fn place_of_picked(answer: [Text], step: FalseStep) -> (Int, (Text, Text, Text)) {
+  (place(answer, step.id), (step.id, step.text, step.reason))
+}
+
+fn place_of_broken(answer: [Text], broken: Requirement) -> ((Int, Int), (Text, Text, Text)) {
+  Requirement { earlier, later, reason } = broken
+  ((place(answer, later), place(answer, earlier)), (earlier, later, reason))
+}
+
+fn place(answer: [Text], id: Str) -> Int { answer.find(id) else answer.size }
+
+pub proof fn picked_are_listed_alike(a: [FalseStep], b: [FalseStep], answer: [Text]) {
+  require is_permutation(a, b)
+  claim identical(list_picked(a, answer), list_picked(b, answer))
+
+  permutation_sorted(
+    list_picked(a, answer),
+    list_picked(b, answer),
+    (x, y) => place_of_picked(answer, x) < place_of_picked(answer, y),
+  )
+}
+
+pub proof fn broken_are_listed_alike(a: [Requirement], b: [Requirement], answer: [Text]) {
+  require is_permutation(a, b)
+  claim identical(list_broken(a, answer), list_broken(b, answer))
+
+  permutation_sorted(
+    list_broken(a, answer),
+    list_broken(b, answer),
+    (x, y) => place_of_broken(answer, x) < place_of_broken(answer, y),
+  )
 }
 
 pub fn passes(procedure: Procedure, answer: [Text]) -> Bool {

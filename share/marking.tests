@@ -30,6 +30,16 @@ test "an answer is shown just the reasons that it broke" {
   expect found.missing_count == 0
 }
 
+test "faults are listed in the answer's order" {
+  guard = FalseStep { id: "guard", text: "Post a guard", reason: "They can be called away." }
+  job = Procedure { ..pit_job(), false_steps: pit_job().false_steps + [guard] }
+  (first, second) = each(("stop", "barricade"), ("barricade", "stop"))
+  (early, late) = each(("jumper", "guard"), ("guard", "jumper"))
+  found = faults(job, answer("{early} pit {first} {second} {late}"))
+  expect found.broken.map(it => it.earlier) == [first, second]
+  expect found.false_steps.map(it => it.id) == [early, late]
+}
+
 test "leaving a step out doesn't show the reasons for it" {
   expect faults(pit_job(), answer("pit"))
     == Faults { missing_count: 2, false_steps: [], broken: [] }

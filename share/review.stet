@@ -134,6 +134,16 @@ pub proof fn review_hides_the_rest(
   require earn_the_same(a, b, answer) and by_a.is_of(a, answer) and by_b.is_of(b, answer)
   claim identical(by_a, by_b)
 
+  marking.picked_are_listed_alike(
+    a.false_steps.filter(it => answer.has(it.id)),
+    b.false_steps.filter(it => answer.has(it.id)),
+    answer,
+  )
+  marking.broken_are_listed_alike(
+    a.requirements.filter(it => marking.is_reversed(answer, it)),
+    b.requirements.filter(it => marking.is_reversed(answer, it)),
+    answer,
+  )
   prove identical(marking.faults(a, answer), marking.faults(b, answer))
 
   permutation_distinct(a.all_steps(), b.all_steps(), step => step.id)
