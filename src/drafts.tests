@@ -152,6 +152,16 @@ test "a step's length, and whether it's a repeat, are judged without its label" 
   })
 }
 
+test "a tempting step is refused if it would look just like a pasted one" {
+  play(() => {
+    job = empty_job(instructor("ines"))
+    job.teacher.send(Server.drafts.add_steps(job.id, "Test for 480\u{a0}V\nLock out.  Tag out."))
+    words = FalseStepWords { text: each("Test for 480 V", "Lock out. Tag out."), reason: "No." }
+    expect job.teacher.send(Server.drafts.add_false_step(job.id, words)) fails e
+      and e.message.starts_with("This job already has the step")
+  })
+}
+
 test "an edited step is saved as typed, and a later paste leaves it alone" {
   play(() => {
     job = pit_job(instructor("ines"))
