@@ -97,6 +97,61 @@ test "no two steps read the same, though a step can be respelled" {
   expect reword_step(draft, Step { id: "1", text: "STEP 1" }).steps[1].text == "STEP 1"
 }
 
+// The ways that keyboards, word processors and web pages write the same words.
+
+table Gap  | chars: Str {
+  plain    | " "
+  doubled  | "  "
+  tab      | "\t"
+  newline  | "\n"
+  no_break | "\u{a0}"
+  narrow   | "\u{202f}"
+  marked   | "\u{200b} \u{200e}"
+}
+
+table Word | plain: Str | typeset: Str {
+  lock     | "lock"     | "LOCK"
+  out      | "out"      | "out\u{200b}"
+  joined   | "lockout"  | "lock\u{ad}out"
+  hyphen   | "lock-out" | "lock\u{2011}out"
+  owner    | "car's"    | "car’s"
+  quoted   | `"off"`    | "“off”"
+  accent   | "relé"     | "rele\u{301}"
+  bare     | "rele"     | "Rele"
+}
+
+data Written { word: Word, is_typeset: Bool, gap: Gap }
+
+fn text_of(parts: [Written]) -> Text {
+  parts
+    .map(it => "{if it.is_typeset { it.word.typeset } else { it.word.plain }}{it.gap.chars}")
+    .join("")
+}
+
+test "every edit refuses a step exactly when another has the same words, however they're written" (
+  written: [Written; 3],
+  other_words: List<Word>,
+) {
+  words = written.map(it => it.word)
+  new_words = each(words, other_words.first_items(3).list())
+  if new_words.is_empty() { return }
+
+  (there, new) = (text_of(written), new_words.map(word => word.plain).join(" "))
+  var draft = add_false_step(with_steps(1), FalseStep { id: "1", text: "Bad", reason: "No." })
+  draft = each(
+    add_step(draft, Step { id: "there", text: there }),
+    add_false_step(draft, FalseStep { id: "there", text: there, reason: "No." }),
+  )
+  is_refused = match each(0..4) {
+    0 => add_step(draft, Step { id: "new", text: new }) fails _
+    1 => add_false_step(draft, FalseStep { id: "new", text: new, reason: "No." }) fails _
+    2 => reword_step(draft, Step { id: "0", text: new }) fails _
+    else => reword_false_step(draft, FalseStep { id: "1", text: new, reason: "No." }) fails _
+  }
+
+  expect is_refused == (new_words == words)
+}
+
 test "a job has up to 60 steps" {
   expect add_step(with_steps(60), Step { id: "new", text: "One more" }) fails e
     and e.message.contains("up to 60 steps")
