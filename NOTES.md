@@ -34,7 +34,8 @@
 - A removed apprentice loses the class's jobs, and is left out of its results. If they join again, their attempts are back.
 - A job stays in the class that it was made in, and a class can't be deleted while it has jobs.
 - A job has up to 60 steps, counting the false ones, and up to 300 requirements. It needs one requirement to be published.
-- No two of a job's steps may read the same, and a false step needs a reason.
+- No two of a job's steps may read the same. Case, extra spaces, invisible characters and typeset quotes or hyphens don't tell them apart.
+- A false step needs a reason.
 - The limit of 200 characters and the check for repeats apply to a new step once its label or bullet has gone.
 - Removing a step removes its requirements, and doesn't join up the steps on either side.
 - Edits to steps and reasons stay in the draft until they're published. A job's name and briefing change at once.

@@ -51,9 +51,29 @@ fn check_has_room(draft: Procedure) {
 
 // An apprentice couldn't tell two steps apart if they read the same.
 fn check_is_distinct(draft: Procedure, id: Str, text: Str) {
-  key = unicode.name_key(text)
-  if draft.all_steps().any(other => other.id != id and unicode.name_key(other.text) == key) {
+  reading = as_read(text)
+  if draft.all_steps().any(other => other.id != id and as_read(other.text) == reading) {
     fail calls.invalid("This job already has the step “{text}”.")
+  }
+}
+
+// A page draws a run of spaces as one, and a paste from a manual brings characters that can't be
+// seen, or that only look like the keyboard's.
+fn as_read(text: Str) -> Text {
+  var seen = ""
+  for c in text.chars {
+    if not unicode.is_default_ignorable(c) { seen.push_char(as_on_keyboard(c)) }
+  }
+
+  unicode.name_key(unicode.words(seen).join(" "))
+}
+
+fn as_on_keyboard(c: Char) -> Char {
+  match c {
+    '‘' | '’' => '\''
+    '“' | '”' => '"'
+    '\u{2010}' | '\u{2011}' => '-'
+    else => c
   }
 }
 
