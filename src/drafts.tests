@@ -119,6 +119,18 @@ test "a pasted step loses its label" {
   })
 }
 
+// Text that's copied from a PDF or a web page often has zero-width spaces in these places.
+test "an invisible character neither keeps a label nor stops a paste" {
+  play(() => {
+    lines: List<Text> = each(
+      ["1.\u{200b} Stop", "2.\u{200b} Enter"],
+      ["\u{200b}1. Stop", "\u{200b}2. Enter"],
+      ["1. Stop", "\u{200b}", "2. Enter"],
+    )
+    expect steps_from(instructor("ines"), lines) == ["Stop", "Enter"]
+  })
+}
+
 test "a pasted step keeps a number or a letter that's part of its words" {
   play(() => {
     (ines, gap) = (instructor("ines"), "2.5 mm is the most the gap may be")
