@@ -4,9 +4,9 @@ import unicode
 // Each line that isn't blank is a step.
 pub fn steps_in(pasted: Str) -> List<Str> {
   // No line is lost, and nothing is changed or lost but the start of one.
-  spec typed = pasted.lines().map(line => unicode.trim(line)).filter(line => not line.is_empty())
+  spec typed = pasted.lines().map(line => unicode.trim(line)).filter(line => not line.is_blank())
   claim result.size == typed.size
-  claim every at, step in result { not step.is_empty() and typed[at].ends_with(step) }
+  claim every at, step in result { not step.is_blank() and typed[at].ends_with(step) }
 
   lines = pasted.lines().map(line => unicode.trim(line)).filter(line => not line.is_empty())
 

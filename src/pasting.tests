@@ -97,6 +97,39 @@ test "dotted numbers with only a space go when there are several lines and each 
   expect steps_in("{odd_one}\n{pasted}")[1..].join("\n") == kept
 }
 
+table Invisible | char: Str {
+  space         | "\u{200b}"
+  joiner        | "\u{2060}"
+  direction     | "\u{200e}"
+  soft_hyphen   | "\u{ad}"
+  byte_order    | "\u{feff}"
+}
+
+// Puts the character before each of the line's own, up to the start of its words.
+fn hide_in(line: Str, words: Str, hidden: Invisible) -> Text {
+  label = line.strip_suffix(words) else panic("a line ends with its words")
+  "{hidden.char}{label.chars.list().map(c => "{c}{hidden.char}").join("")}{words}"
+}
+
+test "a label goes, whatever can't be seen in it or around it" (
+  labeled: LabeledLine,
+  outlined: OutlineLine,
+  hidden: Invisible,
+) {
+  (line, words) = each(
+    (labeled.written(), labeled.wording.words),
+    (outlined.written(), outlined.wording.words),
+    ("• {labeled.wording.words}", labeled.wording.words),
+  )
+  with_hidden = hide_in(line, words, hidden)
+  expect steps_in("{with_hidden}\n \u{200b}\n{with_hidden}") == [words, words]
+}
+
+test "what can't be seen doesn't make a label, and is kept in a step" (hidden: Invisible) {
+  step = each("2.{hidden.char}5 mm at most", "Lock{hidden.char}out")
+  expect steps_in("{step}\n1. {step}") == [step, step]
+}
+
 // ## Every short line, against a model that's written from the rule's words
 
 fn model_is_number(text: Str) -> Bool {
