@@ -23,7 +23,7 @@ Each line in New steps becomes a step, without the label that would give the ord
 - when a tab or " - " follows it;
 - when it's like "4.1" with only a space after it, but only if two or more steps are added together and all begin that way. Otherwise it may be a measurement, as in "2.5 mm".
 
-A bullet ("-", "*" or "•") is dropped when a space or a tab follows it.
+A bullet ("-", "*" or "•") is dropped when a space or a tab follows it. Characters that can't be seen, such as a zero-width space, make no difference to what's a label or a bullet, and go with it.
 
 **A line loses one label or bullet at most, and is never dropped whole. Anything else is kept as typed,** and apprentices will see it. That includes "ii.", "1a.", "[1]", "1 –" with a long dash, "1 Open" or "Step 1 Open" with only a space, and the "a)" of "1. a) Open". So read the list before you publish. Tempting steps, edits and steps that are already saved keep their labels.
 
@@ -39,7 +39,7 @@ A bullet ("-", "*" or "•") is dropped when a space or a tab follows it.
   - It doesn't cover how long a reply takes.
 - **An apprentice's list of jobs** has only published jobs of their own classes, with their own progress. Joining a class takes its code.
 - **Results.** An instructor gets them for any version that she has published, and nobody else does. Each requirement, false step and real step is listed once, with how many attempts broke it, picked it or left it out, and how many apprentices did. The most frequent come first. That counts every attempt at that version by those now in the class, and no others. Each of them is listed once, with their number of attempts and their first pass.
-- **Pasting.** Reading a paste gives one step for each line that isn't blank. The step is never empty, and is the end of that line exactly as typed, without the white space after it. That what's cut from its start is just its label or bullet is only tested.
+- **Pasting.** Reading a paste gives one step for each line that isn't blank. The step is never blank, and is the end of that line exactly as typed, without the white space after it. That what's cut from its start is just its label or bullet is only tested.
 - **Private rows.** Only the functions that src/main.stet lists can look inside a procedure or an attempt. One reads only the user's own rows, and one lists attempts for the job's instructor alone. The three that read an answer key for an apprentice can be reached only from the calls under Secrets.
 - **Changes,** for every mutation.
   - Only a class's instructor changes it or its jobs, and their drafts and versions are saved in her name. A job stays in its class, which isn't deleted while it has jobs.

@@ -2,8 +2,8 @@
 // that she can act on.
 import calls
 import graph
-import unicode
 import ../share/procedure { FalseStep, Procedure, Requirement, Step, position }
+import ./appearance { as_read }
 
 // An apprentice has to be able to take in the whole list.
 const max_steps = 60
@@ -54,26 +54,6 @@ fn check_is_distinct(draft: Procedure, id: Str, text: Str) {
   reading = as_read(text)
   if draft.all_steps().any(other => other.id != id and as_read(other.text) == reading) {
     fail calls.invalid("This job already has the step “{text}”.")
-  }
-}
-
-// A page draws a run of spaces as one, and a paste from a manual brings characters that can't be
-// seen, or that only look like the keyboard's.
-fn as_read(text: Str) -> Text {
-  var seen = ""
-  for c in text.chars {
-    if not unicode.is_default_ignorable(c) { seen.push_char(as_on_keyboard(c)) }
-  }
-
-  unicode.name_key(unicode.words(seen).join(" "))
-}
-
-fn as_on_keyboard(c: Char) -> Char {
-  match c {
-    '‘' | '’' => '\''
-    '“' | '”' => '"'
-    '\u{2010}' | '\u{2011}' => '-'
-    else => c
   }
 }
 

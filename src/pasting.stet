@@ -1,5 +1,6 @@
 // Reads the steps out of a procedure that an instructor has typed or pasted.
 import unicode
+import ./appearance
 
 // Each line that isn't blank is a step.
 pub fn steps_in(pasted: Str) -> List<Str> {
@@ -8,24 +9,30 @@ pub fn steps_in(pasted: Str) -> List<Str> {
   claim result.size == typed.size
   claim every at, step in result { not step.is_blank() and typed[at].ends_with(step) }
 
-  lines = pasted.lines().map(line => unicode.trim(line)).filter(line => not line.is_empty())
+  lines = pasted.lines().map(line => unicode.trim(line)).filter(line => not line.is_blank())
 
   // A dotted number with only a space after it may be a measurement, unless every line has one.
-  is_outline = lines.size > 1 and lines.all(line => after_outline_number(line) is not none)
+  is_outline = lines.size > 1
+    and lines.all(line => after_outline_number(skip_space(appearance.visible(line))) is not none)
   lines.map(line => step_in(line, is_outline))
 }
 
-// Drops a line's label, which would give the order away, or else its bullet.
+// Drops a line's label, which would give the order away, or else its bullet. Those are judged by
+// what can be seen of the line.
 fn step_in(line: Str, is_outline: Bool) -> Str {
-  claim line.ends_with(result) and (line.is_empty() or not result.is_empty())
+  claim line.ends_with(result) and (line.is_blank() or not result.is_blank())
 
+  seen = appearance.visible(line)
+  start = skip_space(seen)
   rest = if is_outline {
-    after_outline_number(line)
+    after_outline_number(start)
   } else {
-    after_label(line) else after_bullet(line)
+    after_label(start) else after_bullet(start)
   }
 
-  if rest is some(step) and not step.is_blank() { step } else { line }
+  words = rest else return line
+  step = appearance.after_visible(line, seen.char_count() - words.char_count())
+  if step.is_blank() { line } else { step }
 }
 
 // Each `after_` function gives the rest of a text, or none if the text doesn't begin that way.
@@ -86,10 +93,7 @@ fn after_space(text: Str) -> Str? {
   if rest.size < text.size { rest } else { none }
 }
 
-// Like unicode.trim, this takes a byte order mark for white space.
-fn skip_space(text: Str) -> Str {
-  unicode.split_prefix_where(text, c => c.is_space() or c == '\u{feff}').1
-}
+fn skip_space(text: Str) -> Str { unicode.split_prefix_where(text, c => c.is_space()).1 }
 
 expect steps_in(each(" 12. Lock out", "3)\tLock out", "• Lock out", "Lock out ")) == ["Lock out"]
 expect steps_in("480 V must be off") == ["480 V must be off"]
