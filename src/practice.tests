@@ -299,6 +299,21 @@ test "steps can be dragged in and out, and an unfinished answer lasts through a 
   })
 }
 
+test "another order that was begun after a pass lasts through a reload" with test_tabs {
+  play(() => {
+    job = open_job()
+    tab = enrolled(job, "ann").open_tab("/practice/{job.id}")
+    choose(tab, safe_order)
+    tab.click("Check my order")
+    tab.click("Try another order")
+    expect order_shown(tab) == ""
+    choose(tab, "Barricade Stop")
+    tab.reload()
+    tab.click("Try another order")
+    expect order_shown(tab) == "Barricade Stop"
+  })
+}
+
 test "the next person at a device doesn't get an unfinished answer" with test_tabs {
   play(() => {
     job = open_job()
