@@ -314,6 +314,43 @@ test "another order that was begun after a pass lasts through a reload" with tes
   })
 }
 
+fn go_to_board(tab: BrowserTab) {
+  if tab.is_visible("Try another order") { tab.click("Try another order") }
+}
+
+test "an unfinished answer is kept, whatever came before it and whatever interrupts it"
+    with test_tabs {
+  set_time_limit(5m)
+  play(() => {
+    job = open_job()
+    ann = enrolled(job, "ann")
+    earlier: List<Str> = each([], ["Sweep"], [safe_order], [safe_order, "Sweep"])
+    for steps in earlier { ann.send(answering(job, steps)) }
+    tab = ann.open_tab("/practice/{job.id}")
+    go_to_board(tab)
+    choose(tab, "Barricade Stop")
+    match each(0..3) {
+      0 => {
+        tab.click("Your jobs")
+        tab.click("Pit check")
+      }
+      1 => {
+        job.teacher.send(Server.publishing.set_open(job.id, false))
+        tab.reload()
+        job.teacher.send(Server.publishing.set_open(job.id, true))
+        tab.reload()
+      }
+      else => {
+        ann.send(answering(job, safe_order))  // from another device
+        tab.reload()
+      }
+    }
+
+    go_to_board(tab)
+    expect order_shown(tab) == "Barricade Stop"
+  })
+}
+
 test "the next person at a device doesn't get an unfinished answer" with test_tabs {
   play(() => {
     job = open_job()
