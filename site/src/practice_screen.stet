@@ -55,8 +55,9 @@ view Workspace(id: Text, sheet: Worksheet) {
     Window.focus("verdict")
   }
 
+  // The board is emptied of the order that passed, but not of another that has been begun since.
   fn try_again() {
-    @saved.set(UnfinishedAnswer {})
+    if sheet.latest?.steps.map(step => step.id) == @answer { @saved.set(UnfinishedAnswer {}) }
     @is_trying_again = true
   }
 
