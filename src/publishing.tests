@@ -48,6 +48,18 @@ test "a change to what passes can't be slipped in as a correction" {
   })
 }
 
+test "a requirement that's added and removed again leaves nothing to publish" {
+  play(() => {
+    job = pit_job(instructor("ines"))
+    publish_draft(job)
+    job.teacher.send(job.requiring("Barricade", "Stop"))
+    job.teacher.send(Server.drafts.remove_requirement(job.id, Seen.of(job.draft().requirements[3])))
+    expect job.teacher.send(Server.publishing.difference(job.id)) == :nothing
+    publish_draft(job)
+    expect version_of(job) == 1
+  })
+}
+
 test "an instructor publishes, corrects a word, discards a change and publishes again"
     with test_tabs {
   play(() => {
