@@ -6,12 +6,21 @@ import server/private_rows { Private }
 import ../share/marking
 import ../share/procedure { Procedure }
 import ./access
+import ./facts
 import ./state { Job, State }
 
 // How a draft differs from what the class has.
 pub type Difference = unpublished | nothing | wording | marking
 
 export query difference(user: User, db: State, id: Text) -> Difference {
+  // She's told that she has changed the wording only if some words differ.
+  claim if succeeds and result == :wording {
+    db.jobs.row(id) is some(job)
+      and facts.draft(db, id) is some(draft)
+      and facts.published(db, id, job.version) is some(current)
+      and is_reworded(draft, current)
+  }
+
   job = access.taught_job(db, user, id)
   if job.version == 0 { return :unpublished }
   (draft, current) = (access.draft(db, user, id), access.version(db, user, id, job.version))
@@ -24,9 +33,29 @@ export query difference(user: User, db: State, id: Text) -> Difference {
   }
 }
 
+spec fn is_reworded(a: Procedure, b: Procedure) -> Bool {
+  a.steps.any(x => b.steps.any(y => x.id == y.id and x.text != y.text))
+    or a.false_steps.any(
+      x => b.false_steps.any(y => x.id == y.id and (x.text != y.text or x.reason != y.reason))
+    )
+    or a.requirements.any(
+      x => b.requirements.any(y => x.pair() == y.pair() and x.reason != y.reason)
+    )
+}
+
 // Everyone starts a new version afresh. The first one opens the job.
 // allow(mass-assignment): `seen` is only compared with the saved draft.
 export mutation publish(user: User, edit db: State, id: Text, seen: Seen<Procedure>) {
+  // Nobody has to start afresh unless what passes has changed, or some words have.
+  claim if succeeds
+      and (old db).jobs.row(id) is some(was)
+      and was.version > 0
+      and db.jobs.row(id)?.version != was.version {
+    facts.draft(old db, id) is some(draft)
+      and facts.published(old db, id, was.version) is some(current)
+      and (not marking.mark_alike(draft, current) or is_reworded(draft, current))
+  }
+
   (job, draft) = (access.taught_job(db, user, id), access.draft(db, user, id))
   seen.check_unchanged(draft)
   if draft.requirements.is_empty() {
