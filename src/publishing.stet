@@ -23,14 +23,20 @@ export query difference(user: User, db: State, id: Text) -> Difference {
 
   job = access.taught_job(db, user, id)
   if job.version == 0 { return :unpublished }
-  (draft, current) = (access.draft(db, user, id), access.version(db, user, id, job.version))
-  if draft == current {
-    :nothing
-  } else if marking.mark_alike(draft, current) {
-    :wording
-  } else {
-    :marking
-  }
+  compare(access.draft(db, user, id), access.version(db, user, id, job.version))
+}
+
+// An edit that's undone may leave a list in another order, which isn't a change.
+fn compare(draft: Procedure, current: Procedure) -> Difference {
+  if not marking.mark_alike(draft, current) { return :marking }
+  is_same = have_same_items(draft.steps, current.steps)
+    and have_same_items(draft.false_steps, current.false_steps)
+    and have_same_items(draft.requirements, current.requirements)
+  if is_same { :nothing } else { :wording }
+}
+
+fn have_same_items<T: Equal>(a: [T], b: [T]) -> Bool {
+  a.all(item => b.has(item)) and b.all(item => a.has(item))
 }
 
 spec fn is_reworded(a: Procedure, b: Procedure) -> Bool {
@@ -62,7 +68,10 @@ export mutation publish(user: User, edit db: State, id: Text, seen: Seen<Procedu
     fail calls.invalid("Add a requirement first. Without one, every order would pass.")
   }
 
-  if job.version > 0 and draft == access.version(db, user, id, job.version) { return }
+  if job.version > 0 and compare(draft, access.version(db, user, id, job.version)) == :nothing {
+    return
+  }
+
   version = job.version + 1
   db.versions.insert((id, version), Private(user.id, draft))
   db.jobs.put(id, Job { ..job, version, is_open: job.is_open or version == 1 })

@@ -1,7 +1,7 @@
 import test_tabs { BrowserTab, css }
 import server/scenarios
 import ./classes { instructor }
-import ./drafts { Lesson, empty_job, pit_job }
+import ./drafts { FalseStepWords, Lesson, empty_job, pit_job }
 import ./main { play }
 import ./jobs
 
@@ -57,6 +57,30 @@ test "a requirement that's added and removed again leaves nothing to publish" {
     expect job.teacher.send(Server.publishing.difference(job.id)) == :nothing
     publish_draft(job)
     expect version_of(job) == 1
+  })
+}
+
+test "a change to any of a job's words is noticed, and can be a new version" {
+  play(() => {
+    job = pit_job(instructor("ines"))
+    publish_draft(job)
+    (ines, stop, enter) = (job.teacher, job.step("Stop").id, job.step("Enter").id)
+    match each(0..3) {
+      0 => _ = ines.send(Server.drafts.reword_step(job.id, stop, calls.Edit.of("Stop", "Halt")))
+      1 => {
+        change = calls.Edit.of(job.draft().requirements[0].reason, "It could move.")
+        _ = ines.send(Server.drafts.reword_requirement(job.id, stop, enter, change))
+      }
+      else => {
+        was = FalseStepWords { text: "Jumper", reason: "It lets the car move." }
+        change = calls.Edit.of(was, FalseStepWords { ..was, reason: "Never." })
+        _ = ines.send(Server.drafts.reword_false_step(job.id, job.step("Jumper").id, change))
+      }
+    }
+
+    expect ines.send(Server.publishing.difference(job.id)) == :wording
+    publish_draft(job)
+    expect version_of(job) == 2
   })
 }
 
