@@ -1,7 +1,11 @@
 # Notes
 
 ## Open questions
-- **Should a tempting step lose its label too?** We say no. The rule is for lines in New steps, and a tempting step has a form of its own, which saves it as typed. But one that's typed with a label stands out in an apprentice's list, since the real steps have lost theirs.
+- **Should a tempting step lose its label too?** We say no. The rule is for lines in New steps, and a tempting step has a form of its own, which saves it as typed. But one that's typed with a label stands out in an apprentice's list, since the real steps have lost theirs. It keeps a stray space at its end too, which shows in the page's source.
+- **Should "1 – Open", with a long dash, and "Step 1 Open" lose their numbers?** We say no, since they aren't among the labels that were agreed. But word processors turn " - " into that dash, and a job that's pasted that way can be passed by counting.
+- **Should removing a step join up the steps on either side?** We say no, since the new requirement would have no reason. But if Stop comes before Enter, and Enter before Sweep, then once Enter is removed, Sweep before Stop passes. The instructor is told only how many requirements will go.
+- **Should an instructor have to admit each apprentice?** We say no: the code is enough. But any order and its reverse break every requirement between them. So an apprentice with a spare account can read every reason in two attempts, and then pass first time on their own. The spare shows in the class's list.
+- **Should an instructor's say over accounts stop at her own classes?** We say no. But she sees everyone's email address, and can lock out another instructor's apprentice by disabling them.
 
 ## Rules that must always hold
 

@@ -34,12 +34,13 @@ A bullet ("-", "*" or "•") is dropped when a space or a tab follows it. Charac
 - **No circles.** Each procedure is checked whenever it's built or read, and that check is proved to rule out a circle of any length.
 - **Adding a requirement.** Its instructor's requirement is accepted exactly when it joins two different real steps, makes no circle, isn't a repeat and is within the 300. The saved draft then has it, and all the steps and requirements that it had. Where the steps move to, and the words of a refusal, are only tested.
 - **Reviews.** The review of a failed answer has just the reasons that it broke, and only a pass gets the whole procedure. Each review that an apprentice is sent is of their own answer, by the version that it answered. Their worksheet lists all of their attempts at the job and no others, and they can open each.
-- **Secrets** (src/privacy.stet). Of a job, an apprentice may know its heading, which steps it has, their own attempts and what those earned. The worksheet, a review and the reply to an answer depend on nothing else, and nor do their refusals. So they don't give away an unearned reason, the order, which steps are false, a classmate's attempt, or whether an unpublished job exists.
+- **Secrets** (src/privacy.stet). Of a job, an apprentice may know its heading, which steps it has, their own attempts and what those earned: the reasons that each broke, how many steps it left out, and after a pass the whole procedure. The worksheet, a review and the reply to an answer depend on nothing else, and nor do their refusals. So they don't give away an unearned reason, the order, which steps are false, a classmate's attempt, or whether an unpublished job exists.
   - This takes it that a job's steps have different ids, which say nothing about them. The ids are random, and that's only tested.
-  - It doesn't cover how long a reply takes.
+  - It doesn't cover what the instructor's own words give away, such as a number that's left on a step, or how long a reply takes.
 - **An apprentice's list of jobs** has only published jobs of their own classes, with their own progress. Joining a class takes its code.
 - **Results.** An instructor gets them for any version that she has published, and nobody else does. Each requirement, false step and real step is listed once, with how many attempts broke it, picked it or left it out, and how many apprentices did. The most frequent come first. That counts every attempt at that version by those now in the class, and no others. Each of them is listed once, with their number of attempts and their first pass.
 - **Pasting.** Reading a paste gives one step for each line that isn't blank. The step is never blank, and is the end of that line exactly as typed, without the white space after it. That what's cut from its start is just its label or bullet is only tested.
+- **Publishing.** A draft is called reworded only if some of its words differ, and it becomes a new version only if its words or its marking have changed. That every such change is noticed is only tested.
 - **Private rows.** Only the functions that src/main.stet lists can look inside a procedure or an attempt. One reads only the user's own rows, and one lists attempts for the job's instructor alone. The three that read an answer key for an apprentice can be reached only from the calls under Secrets.
 - **Changes,** for every mutation.
   - Only a class's instructor changes it or its jobs, and their drafts and versions are saved in her name. A job stays in its class, which isn't deleted while it has jobs.
@@ -55,9 +56,9 @@ The proofs take Stet's store and sign-in on trust, and stop at an export's resul
 ## What's only tested
 - That no other route leaks an unearned reason, a classmate or their attempt, a draft job, the order or which steps are false. The tests play a scene twice, with the secret changed, and compare all that an apprentice is sent.
 - Which labels a pasted line loses, and that the steps are then saved as they were read. The tests draw procedures in every style, and compare short lines with a model of the rule.
-- The other edits to a draft, and that publishing or correcting saves that draft.
+- That no two of a job's steps read the same, the other edits to a draft, and that publishing or correcting saves that draft.
 - Accounts and roles, that a class's right code is accepted, and that an instructor's lists have only her own classes and jobs.
-- The class screen's figures, an apprentice's history as the instructor sees it, the counts of safe orders, and all that the page draws.
+- The class screen's figures, an apprentice's history as the instructor sees it, the counts of safe orders, an unfinished answer being kept, and all that the page draws.
 - Races, each in about 200 runs under `--thorough`. One has an instructor close, publish, remove and delete while her class answers, and compares every reply with a plain model (src/races.tests).
 - Lost replies, crashes, and the largest job with a class of 30 (test/largest_job.py).
 
