@@ -194,6 +194,13 @@ pub fn choices(db: State, user: User, job_id: Str) -> List<Step> {
 }
 
 pub fn passes(db: State, user: User, job_id: Str, answer: [Text]) -> Bool {
+  claim succeeds == is_assigned(db, user, job_id)
+  claim if succeeds {
+    db.jobs.row(job_id) is some(job)
+      and facts.published(db, job_id, job.version) is some(procedure)
+      and result == marking.passes(procedure, answer)
+  }
+
   job = assigned_job(db, user, job_id)
   marking.passes(answer_key(db, job_id, job.version), answer)
 }

@@ -126,6 +126,13 @@ export mutation submit(
       and tx.saves_nothing() == (old tx).saves_nothing()
   }
 
+  // It's marked by the version that it answered.
+  claim if succeeds {
+    db.attempts.row(key) is some(stored)
+      and facts.published(old db, id, version.value) is some(procedure)
+      and facts.contents(stored).is_passed == marking.passes(procedure, answer)
+  }
+
   job = access.assigned_job(db, user, id)
   if not job.is_open { fail calls.forbidden("Your instructor has closed this job.") }
   version.check_unchanged(
