@@ -3,7 +3,6 @@
 ## Open questions
 - **Should a tempting step lose its label too?** We say no. The rule is for lines in New steps, and a tempting step has a form of its own, which saves it as typed. But one that's typed with a label stands out in an apprentice's list, since the real steps have lost theirs. It keeps a stray space at its end too, which shows in the page's source.
 - **Should "1 – Open", with a long dash, and "Step 1 Open" lose their numbers?** We say no, since they aren't among the labels that were agreed. But word processors turn " - " into that dash, and a job that's pasted that way can be passed by counting.
-- **Should removing a step join up the steps on either side?** We say no, since the new requirement would have no reason. But if Stop comes before Enter, and Enter before Sweep, then once Enter is removed, Sweep before Stop passes. The instructor is told only how many requirements will go.
 - **Should an instructor have to admit each apprentice?** We say no: the code is enough. But any order and its reverse break every requirement between them. So an apprentice with a spare account can read every reason in two attempts, and then pass first time on their own. The spare shows in the class's list.
 - **Should an instructor's say over accounts stop at her own classes?** We say no. But she sees everyone's email address, and can lock out another instructor's apprentice by disabling them.
 
@@ -24,6 +23,9 @@
 - Nobody can change an attempt or its mark. It goes only when its job is deleted.
 - Once a version is published, only its wording can change. A change to what passes makes a new version, which everyone starts afresh, and earlier attempts keep their marks.
 
+### Removing a step
+- When a step is removed with no pair named, every two remaining steps that had to go in order still have to.
+
 ### Secrets
 - An apprentice sees a reason only after breaking it or passing. Picking a false step breaks that step's reason. Passing shows the reasons of that version alone.
 - The list that an apprentice chooses from doesn't give away the order, or which steps are false. Nor does the order that an answer's faults are listed in, which is the answer's own.
@@ -41,7 +43,9 @@
 - No two of a job's steps may read the same. Case, extra spaces, invisible characters and typeset quotes or hyphens don't tell them apart.
 - A false step needs a reason.
 - The limit of 200 characters and the check for repeats apply to a new step once its label or bullet has gone.
-- Removing a step removes its requirements, and doesn't join up the steps on either side.
+- Removing a step removes its requirements, and doesn't join up the steps on either side, since the reason has to be hers.
+- Before she confirms, she's told each pair that could then pass either way round: a step that's required directly before it and one directly after it, with no chain of requirements left between them. They're listed by the earlier step's place and then the later one's, ten at most, with a count of the rest. She may still remove it.
+- If those pairs have changed since she was asked, as from another tab, the step stays and she has to ask again.
 - Edits to steps and reasons stay in the draft until they're published. A job's name and briefing change at once.
 - If only wording has changed, the instructor chooses between correcting the current version, which keeps its results, and publishing a new one.
 - A job's first version opens it. A later one leaves it open or closed, as it was. A closed job takes no answers, and apprentices can still read their attempts.

@@ -71,8 +71,8 @@ pub fn Procedure.text_of(self, id: Str) -> Text {
   @steps[at].text
 }
 
-pub fn Procedure.describe(self, requirement: Requirement) -> Text {
-  "“{@text_of(requirement.earlier)}” before “{@text_of(requirement.later)}”"
+pub fn Procedure.describe(self, pair: (Text, Text)) -> Text {
+  "“{@text_of(pair.0)}” before “{@text_of(pair.1)}”"
 }
 
 // A chain is some of a procedure's requirements, each of which starts where the last one ended.
@@ -89,6 +89,27 @@ pub spec fn Procedure.has_chain(self, from: Str, to: Str) -> Bool {
   any it in @requirements {
     it.earlier == from and (it.later == to or @has_chain(it.later, to))
   }
+}
+
+// The ids of this step, and of all those that have to come before it.
+pub fn Procedure.leading_to(self, id: Str) -> Set<Text> {
+  claim every step in @steps {
+    result.has(step.id) == (step.id == id or @has_chain(step.id, id))
+  }
+
+  // Requirements only lead forward, so one pass from the end finds them all.
+  var found = Set<Text>()
+  for at, step in reverse @steps {
+    invariant every i, it in @steps {
+      found.has(it.id) == (i >= at and (it.id == id or @has_chain(it.id, id)))
+    }
+
+    if step.id == id or @requirements.any(it => it.earlier == step.id and found.has(it.later)) {
+      _ = found.add(step.id)
+    }
+  }
+
+  found
 }
 
 // No chain of any length leads back to the step that it began with.

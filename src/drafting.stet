@@ -34,15 +34,6 @@ pub fn reword_false_step(draft: Procedure, step: FalseStep) -> Procedure {
   Procedure { ..draft, false_steps }
 }
 
-// The step may be real or false. Its requirements go with it.
-pub fn remove_step(draft: Procedure, id: Str) -> Procedure {
-  Procedure {
-    steps: draft.steps.filter(step => step.id != id),
-    false_steps: draft.false_steps.filter(step => step.id != id),
-    requirements: draft.requirements.filter(requirement => not requirement.involves(id)),
-  }
-}
-
 fn check_has_room(draft: Procedure) {
   if draft.steps.size + draft.false_steps.size >= max_steps {
     fail calls.invalid("A job can have up to {max_steps} steps, counting the tempting ones.")
@@ -81,7 +72,7 @@ pub fn add_requirement(draft: Procedure, requirement: Requirement) -> Procedure 
     fail calls.invalid("A job can have up to {max_requirements} requirements.")
   }
 
-  goes_first = leading_to(draft, requirement.earlier)
+  goes_first = draft.leading_to(requirement.earlier)
   if goes_first.has(requirement.later) {
     chain = chain_in_words(draft, later, earlier)
     fail calls.invalid("That would be circular, since these already have to go in order: {chain}.")
@@ -112,28 +103,6 @@ pub spec fn may_add(draft: Procedure, new: Requirement) -> Bool {
     and not draft.has_chain(new.later, new.earlier)
     and not draft.requirements.any(it => it.earlier == new.earlier and it.later == new.later)
     and draft.requirements.size < 300
-}
-
-// The ids of this step, and of all those that have to come before it.
-fn leading_to(draft: Procedure, id: Str) -> Set<Text> {
-  claim every step in draft.steps {
-    result.has(step.id) == (step.id == id or draft.has_chain(step.id, id))
-  }
-
-  // Requirements only lead forward, so one pass from the end finds them all.
-  var found = Set<Text>()
-  for at, step in reverse draft.steps {
-    invariant every i, it in draft.steps {
-      found.has(it.id) == (i >= at and (it.id == id or draft.has_chain(it.id, id)))
-    }
-
-    if step.id == id
-        or draft.requirements.any(it => it.earlier == step.id and found.has(it.later)) {
-      _ = found.add(step.id)
-    }
-  }
-
-  found
 }
 
 // Steps are sorted by whether they stay behind the later step, and then by where they were.

@@ -1,4 +1,5 @@
 import random
+import ../share/removal
 
 type StepNumber = Int where 0 <= it <= 5
 
@@ -81,7 +82,7 @@ test "the largest job takes any 300 requirements that make no circle" (seed: u32
 test "removing a step removes its requirements, and no others" {
   var draft = with_steps(3)
   for (a, b) in [(0, 1), (1, 2), (0, 2)] { draft = add_requirement(draft, before(a, b)) }
-  expect remove_step(draft, "1").requirements == [before(0, 2)]
+  expect removal.without(draft, "1").requirements == [before(0, 2)]
 }
 
 test "a false step can't be in a requirement" {

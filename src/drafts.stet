@@ -3,6 +3,7 @@ import calls { Edit, Seen }
 import server/backend { Tx, User }
 import server/private_rows { Private }
 import ../share/procedure { FalseStep, Procedure, Reason, Requirement, Step, StepText }
+import ../share/removal
 import ./access
 import ./codes
 import ./drafting
@@ -50,12 +51,22 @@ export mutation reword_step(
   text
 }
 
-// The step may be real or false.
-export mutation remove_step(user: User, edit db: State, id: Text, seen: Seen<Step>) {
+// The step may be real or false. `named` has the pairs that she was told would lose their order.
+export mutation remove_step(
+  user: User,
+  edit db: State,
+  id: Text,
+  seen: Seen<Step>,
+  named: Seen<List<(Text, Text)>> = Seen.of([]),
+) {
   draft = access.draft(db, user, id)
   step = copy (draft.all_steps().first_where(it => it.id == seen.value.id) else return)
   seen.check_unchanged(step)
-  save(edit db, user, id, drafting.remove_step(draft, step.id))
+  named.check_unchanged(
+    removal.pairs_losing_order(draft, step.id),
+    message: "This step's requirements have changed, so it wasn't removed. Try again to see what it would affect.",
+  )
+  save(edit db, user, id, removal.without(draft, step.id))
 }
 
 export mutation add_false_step(

@@ -223,7 +223,7 @@ test "a draft outlasts a restart, and a copy of the job has all of it" {
 
 // ## Through the page
 
-fn require_by_form(tab: BrowserTab, earlier: Str, later: Str, reason: Str) {
+pub fn require_by_form(tab: BrowserTab, earlier: Str, later: Str, reason: Str) {
   tab.click("Add requirement")
   tab.type("This step", earlier)
   tab.type("must come before", later)

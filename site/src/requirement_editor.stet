@@ -42,7 +42,7 @@ view StepSelect(label: Str, steps: List<Step>, ...select) {
 
 pub view RequirementRow(job_id: Text, draft: Procedure, requirement: Requirement) {
   live decision = calls.deciding_on(requirement)
-  live name = draft.describe(requirement)
+  live name = draft.describe(requirement.pair())
   var is_editing = false
 
   fn remove() {

@@ -4,10 +4,14 @@ import editing { Draft }
 import icons { Icon }
 import widgets/dialog
 import ../../share/procedure { Procedure, Step }
+import ../../share/removal
 import ../../src/drafts
 import ./layout { Field, FormButtons, FormDialog, IconButton, TextArea }
 import ./requirement_editor { NewRequirementDialog, RequirementRow }
 import ./sequence { Sequence, leading_to }
+
+// The question before a step is removed names up to this many of the pairs that lose their order.
+const most_named = 10
 
 pub view StepEditor(job_id: Text, draft: Procedure) {
   // This is the id of the step that a requirement is being added to, or "" to leave that open.
@@ -50,20 +54,14 @@ view StepRow(job_id: Text, draft: Procedure, step: Step, on.require) {
   var is_editing = false
 
   fn remove() {
-    count = draft.requirements.count(requirement => requirement.involves(step.id))
-    detail = if count == 0 {
-      ""
-    } else {
-      "This also removes {count.with_noun("requirement", "requirements")}."
-    }
-
+    pairs = removal.pairs_losing_order(draft, step.id)
     if await dialog.confirm(
       "Remove “{step.text}”?",
-      detail: detail,
+      detail: effects_of_removing(draft, step, pairs),
       accept: "Remove",
       is_destructive: true,
     ) {
-      await Server.drafts.remove_step(job_id, @decision.seen)
+      await Server.drafts.remove_step(job_id, @decision.seen, calls.Seen.of(pairs))
     }
   }
 
@@ -82,6 +80,27 @@ view StepRow(job_id: Text, draft: Procedure, step: Step, on.require) {
   if @is_editing {
     <RewordDialog job_id={job_id} step={step} on.close={@is_editing = false}/>
   }
+}
+
+fn effects_of_removing(draft: Procedure, step: Step, pairs: [(Text, Text)]) -> Text {
+  count = draft.requirements.count(requirement => requirement.involves(step.id))
+  if count == 0 { return "" }
+
+  var paragraphs: List<Text> = [
+    "This also removes {count.with_noun("requirement", "requirements")}.",
+  ]
+  if not pairs.is_empty() {
+    paragraphs.push(
+      "{pairs.size.with_noun("pair", "pairs")} of steps could then pass either way round. To keep them in order, you can cancel and add a requirement first."
+    )
+  }
+
+  for pair in pairs.first_items(most_named) { paragraphs.push("• {draft.describe(pair)}") }
+  if pairs.size > most_named {
+    paragraphs.push("And {(pairs.size - most_named).with_noun("more pair", "more pairs")}.")
+  }
+
+  paragraphs.join("\n\n")
 }
 
 view RewordDialog(job_id: Text, step: Step, on.close) {
