@@ -33,6 +33,7 @@ A bullet ("-", "*" or "•") is dropped when a space or a tab follows it. Charac
 - **Answering.** An answer is accepted exactly when it's from an apprentice in the class, is for the current version of an open job, has one or more of that version's steps and none twice, and is within their 200 attempts. It's saved as it was sent, in their name and under the next number, and no other table or attempt changes. Answering can't panic.
 - **No circles.** Each procedure is checked whenever it's built or read, and that check is proved to rule out a circle of any length.
 - **Adding a requirement.** Its instructor's requirement is accepted exactly when it joins two different real steps, makes no circle, isn't a repeat and is within the 300. The saved draft then has it, and all the steps and requirements that it had. Where the steps move to, and the words of a refusal, are only tested.
+- **Removing a step.** If a step is removed with no pair named, every other real step stays, and any two that a chain of requirements kept in order still have one. A pair is found exactly when one step is required directly before the removed one, the other directly after it, and no chain is left between them. That the page shows those pairs, in order, and that she can still remove the step, is only tested.
 - **Reviews.** The review of a failed answer has just the reasons that it broke, and only a pass gets the whole procedure. Each review that an apprentice is sent is of their own answer, by the version that it answered. Their worksheet lists all of their attempts at the job and no others, and they can open each.
 - **Secrets** (src/privacy.stet). Of a job, an apprentice may know its heading, which steps it has, their own attempts and what those earned: the reasons that each broke, how many steps it left out, and after a pass the whole procedure. The worksheet, a review and the reply to an answer depend on nothing else, and nor do their refusals. So they don't give away an unearned reason, the order, which steps are false, a classmate's attempt, or whether an unpublished job exists.
   - This takes it that a job's steps have different ids, which say nothing about them. The ids are random, and that's only tested.

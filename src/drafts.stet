@@ -57,8 +57,17 @@ export mutation remove_step(
   edit db: State,
   id: Text,
   seen: Seen<Step>,
+  // allow(unchecked-edit): A caller who leaves this out has named no pair.
   named: Seen<List<(Text, Text)>> = Seen.of([]),
 ) {
+  // If she was told of no pair, the other steps stay, and no two of them lose their order.
+  claim if succeeds and named.value.is_empty() {
+    facts.draft(old db, id) is some(was)
+      and facts.draft(db, id) is some(saved)
+      and saved.steps == was.steps.filter(step => step.id != seen.value.id)
+      and removal.keeps_every_order(was, saved)
+  }
+
   draft = access.draft(db, user, id)
   step = copy (draft.all_steps().first_where(it => it.id == seen.value.id) else return)
   seen.check_unchanged(step)

@@ -61,6 +61,7 @@ view StepRow(job_id: Text, draft: Procedure, step: Step, on.require) {
       accept: "Remove",
       is_destructive: true,
     ) {
+      // allow(unchecked-edit): These are the pairs that she was shown, whatever has changed since.
       await Server.drafts.remove_step(job_id, @decision.seen, calls.Seen.of(pairs))
     }
   }
