@@ -300,14 +300,58 @@ test "an instructor rewords and removes steps and requirements" with test_tabs {
   })
 }
 
+fn tempt_by_form(tab: BrowserTab, text: Str, reason: Str = "No.") {
+  tab.click("Add tempting step")
+  tab.type("Step", text)
+  tab.type("Why it doesn't belong", reason)
+  tab.click("Save")
+}
+
+test "a new tempting step loses its label, but its reason and an edit stay as typed"
+    with test_tabs {
+  play(() => {
+    job = empty_job(instructor("ines"))
+    tab = job.teacher.open_tab("/jobs/{job.id}")
+    for text in ["4. Jumper the door lock ", "• Prop the door", "2.5 mm is close enough"] {
+      tempt_by_form(tab, text, reason: "1. It's unsafe. ")
+    }
+
+    expect job.draft().false_steps.map(step => step.text)
+      == ["Jumper the door lock", "Prop the door", "2.5 mm is close enough"]
+    expect job.draft().false_steps.all(step => step.reason == "1. It's unsafe. ")
+
+    tab.click("Edit Prop the door")
+    tab.type("Step", "a) Prop the door")
+    tab.click("Save")
+    tempt_by_form(tab, "b) Skip the test")
+    expect job.draft().false_steps[1].text == "a) Prop the door"
+  })
+}
+
+test "a tempting step's length, and whether it's a repeat, are judged without its label"
+    with test_tabs {
+  play(() => {
+    (job, longest) = (pit_job(instructor("ines")), "x".repeat(200))
+    tab = job.teacher.open_tab("/jobs/{job.id}")
+    tempt_by_form(tab, "4. Stop")
+    expect tab.is_visible("This job already has the step “Stop”.")
+    for text in ["Step 12: {longest}x", " \u{200b}"] {
+      tab.type("Step", text)
+      tab.click("Save")
+      expect tab.texts(css(".field-error")) == ["Describe the step in up to 200 characters."]
+    }
+
+    tab.type("Step", "Step 12: {longest}")
+    tab.click("Save")
+    expect job.draft().false_steps.map(step => step.text) == ["Jumper", longest]
+  })
+}
+
 test "an instructor adds, rewords and removes tempting steps" with test_tabs {
   play(() => {
     job = pit_job(instructor("ines"))
     tab = job.teacher.open_tab("/jobs/{job.id}")
-    tab.click("Add tempting step")
-    tab.type("Step", "Jump down")
-    tab.type("Why it doesn't belong", "Ouch.")
-    tab.click("Save")
+    tempt_by_form(tab, "Jump down", reason: "Ouch.")
     tab.click("Edit Jump down")
     tab.type("Why it doesn't belong", "Use the ladder.")
     tab.click("Save")
