@@ -85,6 +85,17 @@ export mutation add_false_step(
   id: Text,
   words: FalseStepWords,
 ) {
+  // It reads just as it would have if it were real, so nothing in its text marks it as false.
+  claim if succeeds and pasting.steps_in(words.text) is [as_real] {
+    facts.draft(old db, id) is some(was)
+      and facts.draft(db, id) is some(saved)
+      and saved.false_steps.last() is some(added)
+      and added.text == as_real
+      and added.reason == words.reason
+      and saved.false_steps == was.false_steps + [added]
+      and saved.steps == was.steps
+  }
+
   draft = access.draft(db, user, id)
   step = FalseStep { id: codes.new_step_id(edit tx), text: words.text, reason: words.reason }
   save(edit db, user, id, drafting.add_false_step(draft, step))
