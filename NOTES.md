@@ -1,7 +1,6 @@
 # Notes
 
 ## Open questions
-- **Should a tempting step lose its label too?** We say no. The rule is for lines in New steps, and a tempting step has a form of its own, which saves it as typed. But one that's typed with a label stands out in an apprentice's list, since the real steps have lost theirs. It keeps a stray space at its end too, which shows in the page's source.
 - **Should "1 – Open", with a long dash, and "Step 1 Open" lose their numbers?** We say no, since they aren't among the labels that were agreed. But word processors turn " - " into that dash, and a job that's pasted that way can be passed by counting.
 - **Should an instructor have to admit each apprentice?** We say no: the code is enough. But any order and its reverse break every requirement between them. So an apprentice with a spare account can read every reason in two attempts, and then pass first time on their own. The spare shows in the class's list.
 - **Should an instructor's say over accounts stop at her own classes?** We say no. But she sees everyone's email address, and can lock out another instructor's apprentice by disabling them.
@@ -33,6 +32,7 @@
 ### Pasted steps
 - A procedure that's numbered in any of the ways that README.md lists reaches apprentices without its numbers.
 - Nothing but a line's label or bullet, and the white space around the step, is ever lost from it.
+- A new step's label is treated alike whether the step is real or tempting.
 
 ## Other rules that a user would notice
 - Anyone can create an account, and starts as an apprentice with no class. On the People screen, an instructor sees everyone's name and email address, and can invite or disable any apprentice.
@@ -42,7 +42,7 @@
 - A job has up to 60 steps, counting the false ones, and up to 300 requirements. It needs one requirement to be published.
 - No two of a job's steps may read the same. Case, extra spaces, invisible characters and typeset quotes or hyphens don't tell them apart.
 - A false step needs a reason.
-- The limit of 200 characters and the check for repeats apply to a new step once its label or bullet has gone.
+- The limit of 200 characters and the check for repeats apply to a new step, real or tempting, once its label or bullet has gone.
 - Removing a step removes its requirements, and doesn't join up the steps on either side, since the reason has to be hers.
 - Before she confirms, she's told each pair that could then pass either way round: a step that's required directly before it and one directly after it, with no chain of requirements left between them. They're listed by the earlier step's place and then the later one's, ten at most, with a count of the rest. She may still remove it.
 - If those pairs have changed since she was asked, as from another tab, the step stays and she has to ask again.

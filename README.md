@@ -25,7 +25,9 @@ Each line in New steps becomes a step, without the label that would give the ord
 
 A bullet ("-", "*" or "•") is dropped when a space or a tab follows it. Characters that can't be seen, such as a zero-width space, make no difference to what's a label or a bullet, and go with it.
 
-**A line loses one label or bullet at most, and is never dropped whole. Anything else is kept as typed,** and apprentices will see it. That includes "ii.", "1a.", "[1]", "1 –" with a long dash, "1 Open" or "Step 1 Open" with only a space, and the "a)" of "1. a) Open". So read the list before you publish. Tempting steps, edits and steps that are already saved keep their labels.
+**A line loses one label or bullet at most, and is never dropped whole. Anything else is kept as typed,** and apprentices will see it. That includes "ii.", "1a.", "[1]", "1 –" with a long dash, "1 Open" or "Step 1 Open" with only a space, and the "a)" of "1. a) Open". So read the list before you publish.
+
+A new tempting step loses its label or bullet just as a real step that's added alone does. Reasons, edits and steps that are already saved stay as typed.
 
 ## What's proved
 - **Marking.** An answer passes exactly when it has every real step, no false one and no broken ordering. No mutation can save an attempt with any other mark.
@@ -41,6 +43,7 @@ A bullet ("-", "*" or "•") is dropped when a space or a tab follows it. Charac
 - **An apprentice's list of jobs** has only published jobs of their own classes, with their own progress. Joining a class takes its code.
 - **Results.** An instructor gets them for any version that she has published, and nobody else does. Each requirement, false step and real step is listed once, with how many attempts broke it, picked it or left it out, and how many apprentices did. The most frequent come first. That counts every attempt at that version by those now in the class, and no others. Each of them is listed once, with their number of attempts and their first pass.
 - **Pasting.** Reading a paste gives one step for each line that isn't blank. The step is never blank, and is the end of that line exactly as typed, without the white space after it. That what's cut from its start is just its label or bullet is only tested.
+- **Tempting steps.** A line that's accepted as a new tempting step is saved with the text that reading it as a paste gives, and with its reason as typed. The other steps don't change. That it's refused just when a real step would be is only tested.
 - **Publishing.** A draft is called reworded only if some of its words differ, and it becomes a new version only if its words or its marking have changed. That every such change is noticed is only tested.
 - **Private rows.** Only the functions that src/main.stet lists can look inside a procedure or an attempt. One reads only the user's own rows, and one lists attempts for the job's instructor alone. The three that read an answer key for an apprentice can be reached only from the calls under Secrets.
 - **Changes,** for every mutation.

@@ -4,7 +4,7 @@ import server/scenarios { TestClient, anonymous }
 import server/two_worlds
 import ./account { joined, signed_in }
 import ./classes { enroll, instructor }
-import ./drafts { FalseStepWords, Lesson, pit_job }
+import ./drafts { FalseStepWords, Lesson, NewFalseStep, pit_job }
 import ./enrollment
 import ./jobs
 import ./main { play }
@@ -97,7 +97,7 @@ test "the shuffled list gives away neither the order nor which steps are false" 
       (one, other) = if is_about_order {
         (job.requiring("Stop", "Barricade"), job.requiring("Barricade", "Stop"))
       } else {
-        leave = FalseStepWords { text: "Leave", reason: "Not yet." }
+        leave = NewFalseStep { text: "Leave", reason: "Not yet." }
         (Server.drafts.add_steps(job.id, "Leave"), Server.drafts.add_false_step(job.id, leave))
       }
 

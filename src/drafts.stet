@@ -13,6 +13,9 @@ import ./state { State }
 
 pub data FalseStepWords { text: StepText, reason: Reason }
 
+// The text may still have a label, which doesn't count toward a step's length.
+pub data NewFalseStep { text: Text, reason: Reason }
+
 export query get(user: User, db: State, id: Text) -> Procedure { access.draft(db, user, id) }
 
 fn save(edit db: State, user: User, id: Str, take draft: Procedure) {
@@ -83,7 +86,7 @@ export mutation add_false_step(
   edit db: State,
   edit tx: Tx,
   id: Text,
-  words: FalseStepWords,
+  words: NewFalseStep,
 ) {
   // It reads just as it would have if it were real, so nothing in its text marks it as false.
   claim if succeeds and pasting.steps_in(words.text) is [as_real] {
@@ -97,7 +100,9 @@ export mutation add_false_step(
   }
 
   draft = access.draft(db, user, id)
-  step = FalseStep { id: codes.new_step_id(edit tx), text: words.text, reason: words.reason }
+  text = StepText.of(pasting.one_step_in(words.text))
+    else fail calls.invalid("Describe the step in up to 200 characters.", field: "text")
+  step = FalseStep { id: codes.new_step_id(edit tx), text, reason: words.reason }
   save(edit db, user, id, drafting.add_false_step(draft, step))
 }
 

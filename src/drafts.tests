@@ -25,7 +25,7 @@ pub fn pit_job(teacher: TestClient, class_name: Str = "Year 1") -> Lesson {
   teacher.send(job.requiring("Stop", "Enter", "The car could come down."))
   teacher.send(job.requiring("Barricade", "Enter", "Someone could walk in."))
   teacher.send(job.requiring("Enter", "Sweep", "You can't reach from the landing."))
-  jumper = FalseStepWords { text: "Jumper", reason: "It lets the car move." }
+  jumper = NewFalseStep { text: "Jumper", reason: "It lets the car move." }
   teacher.send(Server.drafts.add_false_step(job.id, jumper))
   job
 }
@@ -62,7 +62,7 @@ test "a step's id doesn't show when it was added, or whether it's real" {
     job = empty_job(instructor("ines"))
     for number in 0..20 {
       job.teacher.send(Server.drafts.add_steps(job.id, "First {number}\nSecond {number}"))
-      words = FalseStepWords { text: "Tempting {number}", reason: "No." }
+      words = NewFalseStep { text: "Tempting {number}", reason: "No." }
       job.teacher.send(Server.drafts.add_false_step(job.id, words))
     }
 
@@ -168,7 +168,7 @@ test "a tempting step is refused if it would look just like a pasted one" {
   play(() => {
     job = empty_job(instructor("ines"))
     job.teacher.send(Server.drafts.add_steps(job.id, "Test for 480\u{a0}V\nLock out.  Tag out."))
-    words = FalseStepWords { text: each("Test for 480 V", "Lock out. Tag out."), reason: "No." }
+    words = NewFalseStep { text: each("Test for 480 V", "Lock out. Tag out."), reason: "No." }
     expect job.teacher.send(Server.drafts.add_false_step(job.id, words)) fails e
       and e.message.starts_with("This job already has the step")
   })

@@ -17,6 +17,11 @@ pub fn steps_in(pasted: Str) -> List<Str> {
   lines.map(line => step_in(line, is_outline))
 }
 
+// Reads a text that's meant as a single step. One that has several lines is kept together.
+pub fn one_step_in(typed: Str) -> Str {
+  if steps_in(typed) is [only] { only } else { step_in(unicode.trim(typed), false) }
+}
+
 // Drops a line's label, which would give the order away, or else its bullet. Those are judged by
 // what can be seen of the line.
 fn step_in(line: Str, is_outline: Bool) -> Str {

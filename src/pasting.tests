@@ -16,6 +16,10 @@ test "a label's number can be of any length" {
   expect steps_in("{each("9", "1.1").repeat(100)}. Stop") == ["Stop"]
 }
 
+test "a single step that has several lines loses only its first label" {
+  expect one_step_in(" 1. Stop\n2. Enter\n") == "Stop\n2. Enter"
+}
+
 // ## Procedures that are built from their steps, so that the right answer is known
 
 type LetterIndex = Int where 0 <= it < 26

@@ -3,8 +3,8 @@ import calls
 import editing { Draft }
 import icons { Icon }
 import widgets/dialog
-import ../../share/procedure { FalseStep, Step }
-import ../../src/drafts { FalseStepWords }
+import ../../share/procedure { FalseStep, Reason, Step }
+import ../../src/drafts { FalseStepWords, NewFalseStep }
 import ./layout { Field, FormButtons, FormDialog, IconButton, TextArea }
 
 pub view FalseStepEditor(job_id: Text, steps: List<FalseStep>) {
@@ -49,7 +49,7 @@ view FalseStepRow(job_id: Text, step: FalseStep) {
 }
 
 view NewDialog(job_id: Text, on.close) {
-  var words = Draft<FalseStepWords>.blank()
+  var words = Draft<NewFalseStep>.blank()
 
   <FormDialog title="Add a tempting step" on.close={on.close()}>
     <form
@@ -60,7 +60,8 @@ view NewDialog(job_id: Text, on.close) {
         on.close()
       }
     >
-      <Fields words={edit @words}/>
+      <Field label="Step" value={edit @words.text} required autofocus/>
+      <ReasonField reason={edit @words.reason}/>
       <FormButtons accept="Save" on.cancel={on.close()}/>
     </form>
   </FormDialog>
@@ -78,18 +79,18 @@ view RewordDialog(job_id: Text, step: FalseStep, on.close) {
         on.close()
       }
     >
-      <Fields words={edit @words}/>
+      <Field label="Step" value={edit @words.text} required autofocus/>
+      <ReasonField reason={edit @words.reason}/>
       <FormButtons accept="Save" on.cancel={on.close()}/>
     </form>
   </FormDialog>
 }
 
-view Fields(edit words: Draft<FalseStepWords>) {
-  <Field label="Step" value={edit @words.text} required autofocus/>
+view ReasonField(edit reason: Draft<Reason>) {
   <TextArea
     label="Why it doesn't belong"
     hint="An apprentice reads this after picking the step, or after passing."
-    value={edit @words.reason}
+    value={edit @reason}
     required
   />
 }
