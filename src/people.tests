@@ -1,8 +1,10 @@
 import test_tabs { open_tab }
 import server/scenarios { TestClient, anonymous, checkpoint }
 import ./account { mailed_code, signed_in }
+import ./classes { instructor }
 import ./main { play }
 import ./people
+import ./practice { enrolled, open_job }
 import ./reset
 import ./roles { Role }
 
@@ -56,5 +58,29 @@ test "an admin can disable another, even the first, but not themselves" with sce
     ann.send(Server.people.set_disabled(id_of(ann, "admin"), true))
     expect first.send(Server.people.list()) fails e and e.kind is :signed_out
     expect ann.send(Server.people.set_disabled(ann_id, true)) fails e and e.kind is :forbidden
+  })
+}
+
+test "only an admin disables or enables an apprentice, whoever teaches her"
+    with scenarios, test_tabs {
+  play(() => {
+    (job, admin) = (open_job(), signed_in("admin"))
+    (ann, teacher) = (enrolled(job, "ann"), each(job.teacher, instructor("olga")))
+    ann_id = id_of(admin, "ann")
+    expect teacher.send(Server.people.set_disabled(ann_id, true)) fails e and e.kind is :forbidden
+    expect ann.send(Server.account.me()).name == "ann"
+    desk = teacher.open_tab("/people")
+    expect desk.screen().contains("ann@example.com") and not desk.screen().contains("Disable")
+
+    office = admin.open_tab("/people")
+    office.click("Disable ann@example.com")
+    expect ann.send(Server.account.me()) fails e and e.kind is :signed_out
+    desk.reload()
+    expect not desk.screen().contains("Enable")
+    expect teacher.send(Server.people.set_disabled(ann_id, false)) fails e and e.kind is :forbidden
+    expect anonymous().send(Server.account.sign_in("ann@example.com", "a-password")) fails _
+
+    office.click("Enable ann@example.com")
+    expect signed_in("ann").send(Server.account.me()).name == "ann"
   })
 }
