@@ -130,10 +130,8 @@ fn try_rewording(outsider: TestClient, job: Lesson) {
 }
 
 // List what a lower role may use after `except`, so that a route that's added later is refused too.
-const only_for_admins = """
-  /_calls/people/* except /_calls/people/list /_calls/people/invite /_calls/people/withdraw
-  /_calls/people/set_disabled
-  """
+const only_for_admins =
+  "/_calls/people/* except /_calls/people/list /_calls/people/invite /_calls/people/withdraw"
 
 // This is called for each of two users, on one server. If the test can't make an export work, it
 // prints a line to add here, and a release waits for that.

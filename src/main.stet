@@ -10,6 +10,7 @@ import server/compression
 import server/config
 import server/earlier_pages
 import server/http
+import server/members
 import server/private_rows
 import server/saved_state
 import ./access
@@ -33,6 +34,10 @@ claim never uses private_rows.read_as except [
 claim never uses access.own_review except [practice.worksheet, practice.review_of]
 claim never uses access.choices except [practice.worksheet, practice.submit]
 claim never uses access.passes except [practice.submit]
+
+// Only this disables or enables an account, and it claims to do so for an admin alone.
+claim never uses members.disable except [people.set_disabled]
+claim never uses members.enable except [people.set_disabled]
 
 fn main() {
   system.private_file_modes()  // so that this machine's other users can't read what it saves

@@ -87,6 +87,9 @@ export mutation set_disabled(
   id: Text,
   is_disabled: Bool,
 ) {
+  // A call that fails saves nothing.
+  claim if succeeds { staff.role >= Role.admin.rank() }
+
   if is_disabled {
     members.disable(edit tx, id, members.as_staff(staff), database)
   } else {
