@@ -3,7 +3,7 @@
 ## Open questions
 - **Should "1 – Open", with a long dash, and "Step 1 Open" lose their numbers?** We say no, since they aren't among the labels that were agreed. But word processors turn " - " into that dash, and a job that's pasted that way can be passed by counting.
 - **Should an instructor have to admit each apprentice?** We say no: the code is enough. But any order and its reverse break every requirement between them. So an apprentice with a spare account can read every reason in two attempts, and then pass first time on their own. The spare shows in the class's list.
-- **Should an instructor's say over accounts stop at her own classes?** We say no. But she sees everyone's email address, and can lock out another instructor's apprentice by disabling them.
+- **Should an instructor be able to delete an invitation that an admin has disabled?** We say yes, since she still deletes invitations that haven't been accepted. But that frees the address, so she can invite it again, and the new account isn't disabled. An account that has been used can't be deleted in this way.
 
 ## Rules that must always hold
 
@@ -11,7 +11,7 @@
 - **A visitor** can create an account, sign in and reset a password, and sees nothing else.
 - **An apprentice** joins a class with its code, answers its open jobs, and sees only their own attempts. They don't see who else is in the class, or a job that hasn't been published.
 - **An instructor** makes classes. She alone writes, publishes, closes and deletes their jobs, removes their apprentices, and sees their results. In another instructor's class, she has no more rights than an apprentice.
-- **An admin** is an instructor who also gives out roles.
+- **An admin** is an instructor who also gives out roles. Only an admin changes whether an account is disabled.
 - **A class stays with its instructor.** It can't be handed to anyone else. If she leaves, nobody takes it over or sees its results, not even an admin, and her apprentices keep their own attempts.
 
 ### Marking
@@ -35,7 +35,7 @@
 - A new step's label is treated alike whether the step is real or tempting.
 
 ## Other rules that a user would notice
-- Anyone can create an account, and starts as an apprentice with no class. On the People screen, an instructor sees everyone's name and email address, and can invite or disable any apprentice.
+- Anyone can create an account, and starts as an apprentice with no class. On the People screen, an instructor sees everyone's name and email address, and can invite an apprentice or delete any apprentice's invitation that hasn't been accepted.
 - Changing a class's code stops the old one working, and those who have joined stay. An instructor can't join her own class.
 - A removed apprentice loses the class's jobs, and is left out of its results. If they join again, their attempts are back.
 - A job stays in the class that it was made in, and a class can't be deleted while it has jobs.

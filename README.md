@@ -11,7 +11,7 @@ NOTES.md has the rules, and the open questions about the brief.
 
     ADMIN_EMAIL=you@example.com ADMIN_PASSWORD=a-long-password stet run --watch
 
-Open http://127.0.0.1:8081, sign in as that admin, make a class and choose "Start from a sample job". To be an apprentice too, create an account in a private window. The code that would be mailed is printed. Admins make instructors on the People screen, and can demote or disable each other.
+Open http://127.0.0.1:8081, sign in as that admin, make a class and choose "Start from a sample job". To be an apprentice too, create an account in a private window. The code that would be mailed is printed. On the People screen, only admins make instructors and disable or enable accounts. They can demote or disable each other.
 
     stet test       # checks the code and runs its tests, which need Node 22.15 or later and Chromium
     stet prove      # proves the claims
@@ -45,6 +45,7 @@ A new tempting step loses its label or bullet just as a real step that's added a
 - **Pasting.** Reading a paste gives one step for each line that isn't blank. The step is never blank, and is the end of that line exactly as typed, without the white space after it. That what's cut from its start is just its label or bullet is only tested.
 - **Tempting steps.** A line that's accepted as a new tempting step is saved with the text that reading it as a paste gives, and with its reason as typed. The other steps don't change. That it's refused just when a real step would be is only tested.
 - **Publishing.** A draft is called reworded only if some of its words differ, and it becomes a new version only if its words or its marking have changed. That every such change is noticed is only tested.
+- **Disabling.** Only one mutation disables or enables an account, and it succeeds only for an admin. That it works for an admin is only tested.
 - **Private rows.** Only the functions that src/main.stet lists can look inside a procedure or an attempt. One reads only the user's own rows, and one lists attempts for the job's instructor alone. The three that read an answer key for an apprentice can be reached only from the calls under Secrets.
 - **Changes,** for every mutation.
   - Only a class's instructor changes it or its jobs, and their drafts and versions are saved in her name. A job stays in its class, which isn't deleted while it has jobs.

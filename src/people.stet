@@ -1,6 +1,6 @@
-// What instructors and admins do to other people's accounts. Each can change those of a lower rank,
-// and admins can also demote or disable each other. Nobody can change their own, so an admin is
-// always left.
+// What instructors and admins do to other people's accounts. An instructor invites apprentices and
+// withdraws their invitations. Only admins give roles and disable accounts, even each other's.
+// Nobody can change their own, so an admin is always left.
 //
 // Nothing here sets a password or an address, since whoever can do that can sign in as anyone, and
 // read what's private to them. People choose their own passwords, by a link that's mailed to them.
@@ -90,6 +90,7 @@ export mutation set_disabled(
   // A call that fails saves nothing.
   claim if succeeds { staff.role >= Role.admin.rank() }
 
+  roles.check_at_least(staff.role, :admin)
   if is_disabled {
     members.disable(edit tx, id, members.as_staff(staff), database)
   } else {

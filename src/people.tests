@@ -1,4 +1,4 @@
-import test_tabs { open_tab }
+import test_tabs { css, open_tab }
 import server/scenarios { TestClient, anonymous, checkpoint }
 import ./account { mailed_code, signed_in }
 import ./classes { instructor }
@@ -82,5 +82,30 @@ test "only an admin disables or enables an apprentice, whoever teaches her"
 
     office.click("Enable ann@example.com")
     expect signed_in("ann").send(Server.account.me()).name == "ann"
+  })
+}
+
+test "an instructor still invites an apprentice, and deletes the invitation"
+    with scenarios, test_tabs {
+  play(() => {
+    desk = instructor("ines").open_tab("/people")
+    desk.type("Their name", "cy")
+    desk.type("Their email", "cy@example.com")
+    desk.click("Invite")
+    expect desk.texts(css(".list button")) == ["Delete"]
+    desk.click("Delete cy@example.com")
+    expect not desk.screen().contains("cy@example.com")
+  })
+}
+
+test "inviting a disabled account again doesn't enable it" with scenarios {
+  play(() => {
+    (admin, ines) = (signed_in("admin"), instructor("ines"))
+    inviting = Server.people.invite("cy", "cy@example.com", :apprentice)
+    if each(true, false) { ines.send(inviting) } else { _ = invited("cy") }
+    admin.send(Server.people.set_disabled(id_of(admin, "cy"), true))
+    expect ines.send(inviting) fails e and e.code == "taken"
+    expect admin.send(Server.people.list()).filter(it => it.is_disabled).map(it => it.name)
+      == ["cy"]
   })
 }
