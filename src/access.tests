@@ -1,4 +1,4 @@
-import calls { Edit }
+import calls { Edit, Seen }
 import server/access_test { Customer }
 import server/scenarios { TestClient, anonymous }
 import server/two_worlds
@@ -145,6 +145,11 @@ fn set_up_users(name: Str) -> Customer {
   was = FalseStepWords { text: "Jumper", reason: "It lets the car move." }
   change = Edit.of(was, FalseStepWords { ..was, reason: "{name}'s warning" })
   _ = clerk.send(Server.drafts.reword_false_step(job.id, job.step("Jumper").id, change))
+  clerk.send(Server.drafts.add_steps(job.id, "Wait"))
+  clerk.send(job.requiring("Stop", "Wait"))
+  clerk.send(job.requiring("Wait", "Barricade"))
+  named: Seen<List<(Text, Text)>> = Seen.of([(job.step("Stop").id, job.step("Barricade").id)])
+  clerk.send(Server.drafts.remove_step(job.id, Seen.of(job.step("Wait")), named))
   publish_draft(job)
   enroll(user, clerk, job.class_id)
   user.send(answering(job, "Sweep Stop"))

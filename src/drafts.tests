@@ -174,6 +174,49 @@ test "a tempting step is refused if it would look just like a pasted one" {
   })
 }
 
+table Start | chars: Str {
+  nothing   | ""
+  spaces    | " \u{a0}"
+  number    | "4. "
+  letter    | "(b)\t"
+  step      | "Step 12: "
+  outline   | "4.1 "
+  bullet    | "• "
+  hidden    | "\u{200b}"
+}
+
+type Body = empty | repeat | short | longest | too_long
+
+data Typed { starts: [Start; 2], body: Body, has_space_after: Bool }
+
+fn Typed.line(self) -> Text {
+  body: Text = match @body {
+    :empty => ""
+    :repeat => "Stop"
+    :short => "Prop the door"
+    :longest => "x".repeat(200)
+    :too_long => "x".repeat(201)
+  }
+
+  "{@starts[0].chars}{@starts[1].chars}{body}{if @has_space_after { " " } else { "" }}"
+}
+
+test "a line is saved or refused alike, whether it's added as a real step or a tempting one" (
+  typed: [Typed; 4],
+) {
+  play(() => {
+    ines = instructor("ines")
+    (real, tempting) = (pit_job(ines), pit_job(ines))
+    for line in typed.map(it => it.line()) {
+      _ = ines.post_call(Server.drafts.add_steps(real.id, line))
+      words = NewFalseStep { text: line, reason: "No." }
+      _ = ines.post_call(Server.drafts.add_false_step(tempting.id, words))
+      expect tempting.draft().false_steps[1..].map(step => step.text)
+        == real.draft().steps[4..].map(step => step.text)
+    }
+  })
+}
+
 test "an edited step is saved as typed, and a later paste leaves it alone" {
   play(() => {
     job = pit_job(instructor("ines"))
@@ -344,51 +387,6 @@ test "a tempting step's length, and whether it's a repeat, are judged without it
     tab.type("Step", "Step 12: {longest}")
     tab.click("Save")
     expect job.draft().false_steps.map(step => step.text) == ["Jumper", longest]
-  })
-}
-
-table Start | chars: Str {
-  nothing   | ""
-  spaces    | " \u{a0}"
-  number    | "4. "
-  letter    | "(b)\t"
-  step      | "Step 12: "
-  outline   | "4.1 "
-  bullet    | "• "
-  hidden    | "\u{200b}"
-}
-
-type Body = empty | repeat | short | longest | too_long
-
-data Typed { starts: [Start; 2], body: Body, has_space_after: Bool }
-
-fn Typed.line(self) -> Text {
-  body: Text = match @body {
-    :empty => ""
-    :repeat => "Stop"
-    :short => "Prop the door"
-    :longest => "x".repeat(200)
-    :too_long => "x".repeat(201)
-  }
-
-  "{@starts[0].chars}{@starts[1].chars}{body}{if @has_space_after { " " } else { "" }}"
-}
-
-test "a line is saved or refused alike, whether it's added as a real step or a tempting one" (
-  typed: [Typed; 4],
-) with test_tabs {
-  set_time_limit(2m)
-  play(() => {
-    ines = instructor("ines")
-    (real, tempting) = (pit_job(ines), pit_job(ines))
-    tab = ines.open_tab("/jobs/{tempting.id}")
-    for line in typed.map(it => it.line()) {
-      _ = ines.post_call(Server.drafts.add_steps(real.id, line))
-      tempt_by_form(tab, line)
-      if tab.is_visible("Cancel") { tab.click("Cancel") }
-      expect tempting.draft().false_steps[1..].map(step => step.text)
-        == real.draft().steps[4..].map(step => step.text)
-    }
   })
 }
 
