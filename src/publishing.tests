@@ -1,9 +1,11 @@
 import test_tabs { BrowserTab, css }
 import server/scenarios
+import ../share/procedure { Reason }
 import ./classes { instructor }
 import ./drafts { FalseStepWords, Lesson, empty_job, pit_job }
 import ./main { play }
 import ./jobs
+import ./practice { enrolled, open_job }
 
 with scenarios
 
@@ -60,27 +62,65 @@ test "a requirement that's added and removed again leaves nothing to publish" {
   })
 }
 
-test "a change to any of a job's words is noticed, and can be a new version" {
+type Words = step | requirement_reason | false_step | false_step_reason
+
+test "a change to any of a job's words is noticed, however slight, and can be a new version" {
   play(() => {
     job = pit_job(instructor("ines"))
     publish_draft(job)
     (ines, stop, enter) = (job.teacher, job.step("Stop").id, job.step("Enter").id)
-    match each(0..3) {
-      0 => _ = ines.send(Server.drafts.reword_step(job.id, stop, calls.Edit.of("Stop", "Halt")))
-      1 => {
-        change = calls.Edit.of(job.draft().requirements[0].reason, "It could move.")
+    ending = each(" at once", " ")
+    match each(Words.all) {
+      :step => {
+        _ = ines.send(
+          Server.drafts.reword_step(job.id, stop, calls.Edit.of("Stop", "Stop{ending}"))
+        )
+      }
+      :requirement_reason => {
+        was = job.draft().requirements[0].reason
+        change: calls.Edit<Reason> = calls.Edit.of(was, "{was}{ending}")
         _ = ines.send(Server.drafts.reword_requirement(job.id, stop, enter, change))
       }
-      else => {
-        was = FalseStepWords { text: "Jumper", reason: "It lets the car move." }
-        change = calls.Edit.of(was, FalseStepWords { ..was, reason: "Never." })
-        _ = ines.send(Server.drafts.reword_false_step(job.id, job.step("Jumper").id, change))
+      :false_step => reword_jumper(job, FalseStepWords { ..jumper, text: "{jumper.text}{ending}" })
+      :false_step_reason => {
+        reword_jumper(job, FalseStepWords { ..jumper, reason: "{jumper.reason}{ending}" })
       }
     }
 
     expect ines.send(Server.publishing.difference(job.id)) == :wording
     publish_draft(job)
     expect version_of(job) == 2
+  })
+}
+
+const jumper = FalseStepWords { text: "Jumper", reason: "It lets the car move." }
+
+fn reword_jumper(job: Lesson, words: FalseStepWords) {
+  change = calls.Edit.of(jumper, words)
+  _ = job.teacher.send(Server.drafts.reword_false_step(job.id, job.step("Jumper").id, change))
+}
+
+test "a tempting step's new text reaches the class, as a correction or as a new version"
+    with test_tabs {
+  play(() => {
+    job = open_job()
+    (ann, tab) = (enrolled(job, "ann"), job.teacher.open_tab("/jobs/{job.id}"))
+    tab.click("Edit Jumper")
+    tab.type("Step", "Jumper the lock")
+    tab.click("Save")
+    expect tab.is_visible("You've changed some wording, which your class can't see yet.")
+
+    version = each(1, 2)
+    if version == 1 {
+      tab.click("Update and keep results")
+    } else {
+      tab.click("Publish as version 2")
+      tab.click("Publish")
+    }
+
+    expect ann.send(Server.practice.worksheet(job.id)).version == version
+    expect ann.open_tab("/practice/{job.id}").texts(css(".pool .step-text")).sorted()
+      == ["Barricade", "Enter", "Jumper the lock", "Stop", "Sweep"]
   })
 }
 
