@@ -20,6 +20,7 @@
 - Circular requirements can't be saved, even in a draft. So every job has an order that passes.
 - An attempt is made only by an apprentice in the class, in their own name, on the current version of an open job.
 - Nobody can change an attempt or its mark. It goes only when its job is deleted.
+- Any change to a draft's words can be published.
 - Once a version is published, only its wording can change. A change to what passes makes a new version, which everyone starts afresh, and earlier attempts keep their marks.
 
 ### Removing a step

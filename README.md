@@ -44,7 +44,7 @@ A new tempting step loses its label or bullet just as a real step that's added a
 - **Results.** An instructor gets them for any version that she has published, and nobody else does. Each requirement, false step and real step is listed once, with how many attempts broke it, picked it or left it out, and how many apprentices did. The most frequent come first. That counts every attempt at that version by those now in the class, and no others. Each of them is listed once, with their number of attempts and their first pass.
 - **Pasting.** Reading a paste gives one step for each line that isn't blank. The step is never blank, and is the end of that line exactly as typed, without the white space after it. That what's cut from its start is just its label or bullet is only tested.
 - **Tempting steps.** A line that's accepted as a new tempting step is saved with the text that reading it as a paste gives, and with its reason as typed. The other steps don't change. That it's refused just when a real step would be is only tested.
-- **Publishing.** A draft is called reworded only if some of its words differ, and it becomes a new version only if its words or its marking have changed. That every such change is noticed is only tested.
+- **Publishing.** Every change to a draft's steps, tempting steps, requirements or reasons is noticed, and once she has published or corrected, the current version has every word of the draft. A draft is called reworded only if some of its words differ, and it becomes a new version only if its words or its marking have changed. That she's offered the buttons, and isn't refused, is only tested.
 - **Disabling.** Only one mutation disables or enables an account, and it succeeds only for an admin. That it works for an admin is only tested.
 - **Private rows.** Only the functions that src/main.stet lists can look inside a procedure or an attempt. One reads only the user's own rows, and one lists attempts for the job's instructor alone. The three that read an answer key for an apprentice can be reached only from the calls under Secrets.
 - **Changes,** for every mutation.
@@ -61,7 +61,7 @@ The proofs take Stet's store and sign-in on trust, and stop at an export's resul
 ## What's only tested
 - That no other route leaks an unearned reason, a classmate or their attempt, a draft job, the order or which steps are false. The tests play a scene twice, with the secret changed, and compare all that an apprentice is sent.
 - Which labels a pasted line loses, and that the steps are then saved as they were read. The tests draw procedures in every style, and compare short lines with a model of the rule.
-- That no two of a job's steps read the same, the other edits to a draft, and that publishing or correcting saves that draft.
+- That no two of a job's steps read the same, and the other edits to a draft.
 - Accounts and roles, that a class's right code is accepted, and that an instructor's lists have only her own classes and jobs.
 - The class screen's figures, an apprentice's history as the instructor sees it, the counts of safe orders, an unfinished answer being kept, and all that the page draws.
 - Races, each in about 200 runs under `--thorough`. One has an instructor close, publish, remove and delete while her class answers, and compares every reply with a plain model (src/races.tests).

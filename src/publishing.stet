@@ -21,6 +21,18 @@ export query difference(user: User, db: State, id: Text) -> Difference {
       and is_reworded(draft, current)
   }
 
+  // She's told of every change, and may correct the version unless what passes has changed.
+  claim if succeeds and db.jobs.row(id) is some(job) and job.version > 0 {
+    facts.draft(db, id) is some(draft)
+      and facts.published(db, id, job.version) is some(current)
+      and match result {
+        :unpublished => false
+        :nothing => reads_alike(draft, current)
+        :wording => marking.mark_alike(draft, current)
+        :marking => not marking.mark_alike(draft, current)
+      }
+  }
+
   job = access.taught_job(db, user, id)
   if job.version == 0 { return :unpublished }
   compare(access.draft(db, user, id), access.version(db, user, id, job.version))
@@ -49,9 +61,29 @@ spec fn is_reworded(a: Procedure, b: Procedure) -> Bool {
     )
 }
 
+// This names no text or reason, so it also covers any words that a step or a requirement gains.
+spec fn reads_alike(a: Procedure, b: Procedure) -> Bool { is_all_in(a, b) and is_all_in(b, a) }
+
+spec fn is_all_in(part: Procedure, whole: Procedure) -> Bool {
+  Procedure { steps, false_steps, requirements } = part
+  steps.all(it => whole.steps.has(it))
+    and false_steps.all(it => whole.false_steps.has(it))
+    and requirements.all(it => whole.requirements.has(it))
+}
+
+// Whether the class now has every word of the draft that the job had.
+spec fn is_delivered(before: State, after: State, id: Str) -> Bool {
+  facts.draft(before, id) is some(draft)
+    and after.jobs.row(id) is some(job)
+    and facts.published(after, id, job.version) is some(current)
+    and reads_alike(draft, current)
+}
+
 // Everyone starts a new version afresh. The first one opens the job.
 // allow(mass-assignment): `seen` is only compared with the saved draft.
 export mutation publish(user: User, edit db: State, id: Text, seen: Seen<Procedure>) {
+  claim if succeeds { is_delivered(old db, db, id) }
+
   // Nobody has to start afresh unless what passes has changed, or some words have.
   claim if succeeds
       and (old db).jobs.row(id) is some(was)
@@ -80,6 +112,8 @@ export mutation publish(user: User, edit db: State, id: Text, seen: Seen<Procedu
 // Corrects the current version's wording, which keeps everyone's marks.
 // allow(mass-assignment): `seen` is only compared with the saved draft.
 export mutation correct(user: User, edit db: State, id: Text, seen: Seen<Procedure>) {
+  claim if succeeds { is_delivered(old db, db, id) }
+
   (job, draft) = (access.taught_job(db, user, id), access.draft(db, user, id))
   seen.check_unchanged(draft)
   if not marking.mark_alike(access.version(db, user, id, job.version), draft) {
