@@ -1,8 +1,6 @@
 # Notes
 
 ## Open questions
-- **Should "1 – Open", with a long dash, and "Step 1 Open" lose their numbers?** We say no, since they aren't among the labels that were agreed. But word processors turn " - " into that dash, and a job that's pasted that way can be passed by counting.
-- **Should an instructor have to admit each apprentice?** We say no: the code is enough. But any order and its reverse break every requirement between them. So an apprentice with a spare account can read every reason in two attempts, and then pass first time on their own. The spare shows in the class's list.
 - **Should an instructor be able to delete an invitation that an admin has disabled?** We say yes, since she still deletes invitations that haven't been accepted. But that frees the address, so she can invite it again, and the new account isn't disabled. An account that has been used can't be deleted in this way.
 
 ## Rules that must always hold
@@ -37,7 +35,7 @@
 
 ## Other rules that a user would notice
 - Anyone can create an account, and starts as an apprentice with no class. On the People screen, an instructor sees everyone's name and email address, and can invite an apprentice or delete any apprentice's invitation that hasn't been accepted.
-- Changing a class's code stops the old one working, and those who have joined stay. An instructor can't join her own class.
+- A class's code is enough to join it, and its instructor doesn't admit anyone. Changing the code stops the old one working, and those who have joined stay. An instructor can't join her own class.
 - A removed apprentice loses the class's jobs, and is left out of its results. If they join again, their attempts are back.
 - A job stays in the class that it was made in, and a class can't be deleted while it has jobs.
 - A job has up to 60 steps, counting the false ones, and up to 300 requirements. It needs one requirement to be published.

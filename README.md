@@ -17,6 +17,9 @@ Open http://127.0.0.1:8081, sign in as that admin, make a class and choose "Star
     stet prove      # proves the claims
     stet accept     # records the stored types, after they change
 
+## Spare accounts
+**An apprentice with a spare account can read your reasons,** since a class's code is enough to join it. Any order and its reverse break every requirement between them, so two attempts on the spare show every reason, and its owner can then pass first time. The spare shows in your class's list. You can remove it there, and change the code once everyone has joined.
+
 ## Pasting a procedure
 Each line in New steps becomes a step, without the label that would give the order away. A label is a number ("7", "4.1", "Step 7" or "Step 4.1") or one letter from A to Z, in either case. It's dropped, with its punctuation:
 - when it's in round brackets, or ends in ".", ")" or ":", and white space follows;
@@ -68,7 +71,7 @@ The proofs take Stet's store and sign-in on trust, and stop at an export's resul
 - Lost replies, crashes, and the largest job with a class of 30 (test/largest_job.py).
 
 ## The code
-- share/ is the heart of it: a procedure, how an answer is marked, and what an apprentice is shown.
+- share/ is the heart of it: a procedure, how an answer is marked, what removing a step does, and what an apprentice is shown.
 - src/ is the server. state.stet has the saved data, rules.stet how it may change, and access.stet who may see what. facts.stet and privacy.stet are only for proofs.
 - site/ is the page, which starts in site/src/app.stet.
 
