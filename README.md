@@ -18,7 +18,7 @@ Open http://127.0.0.1:8081, sign in as that admin, make a class and choose "Star
     stet accept     # records the stored types, after they change
 
 ## Spare accounts
-**An apprentice with a spare account can read your reasons,** since a class's code is enough to join it. Any order and its reverse break every requirement between them, so two attempts on the spare show every reason, and its owner can then pass first time. The spare shows in your class's list. You can remove it there, and change the code once everyone has joined.
+**An apprentice with a spare account can read your reasons,** since a class's code is enough to join it. Any order and its reverse break every requirement between them, so two attempts on the spare can show every reason, and its owner can then pass first time. The spare shows in your class's list. You can remove it there, and change the code once everyone has joined.
 
 ## Pasting a procedure
 Each line in New steps becomes a step, without the label that would give the order away. A label is a number ("7", "4.1", "Step 7" or "Step 4.1") or one letter from A to Z, in either case. It's dropped, with its punctuation:

@@ -11,6 +11,7 @@ import urllib.error
 import urllib.request
 import uuid
 from concurrent.futures import ThreadPoolExecutor
+from itertools import combinations, product
 
 STEPS, REQUIREMENTS, ATTEMPTS, CLASS_SIZE = 60, 300, 200, 30
 URL, PASSWORD = os.environ["URL"], "a-long-password"
@@ -80,6 +81,24 @@ def write_job(ines, class_id):
     return job, ids
 
 
+def remove_busiest_step(ines, class_id):
+    """Frees the most pairs that one step can, in a full job, and puts a tempting step in its place."""
+    job = ines.call("jobs/add", class_id=class_id, details={"title": "Hourglass", "briefing": ""})
+    ines.call("drafts/add_steps", id=job, lines="\n".join(f"Step {n} ".ljust(200, "x") for n in range(STEPS)))
+    steps = ines.call("drafts/get", id=job)["steps"]
+    ids, half = [step["id"] for step in steps], STEPS // 2
+    earlier, middle, later = ids[:half], ids[half], ids[half + 1 :]
+    pairs = [(a, middle) for a in earlier] + [(middle, b) for b in later] + list(combinations(later, 2))
+    for a, b in pairs[:REQUIREMENTS]:
+        ines.call("drafts/add_requirement", id=job, requirement={"earlier": a, "later": b, "reason": "é" * 500})
+    ines.timed("drafts/remove_step", id=job, seen=steps[half], named=list(product(earlier, later)))
+    words = {"text": f"Step 12: {'é' * 200} ", "reason": "é" * 500}
+    ines.timed("drafts/add_false_step", id=job, words=words)
+    draft = ines.call("drafts/get", id=job)
+    assert [step["id"] for step in draft["steps"]] == earlier + later
+    assert [step["text"] for step in draft["false_steps"]] == ["é" * 200]
+
+
 def enroll(ines, code, number):
     email, apprentice = f"apprentice{number}@example.com", Person()
     ines.call("people/invite", name=f"Apprentice {number}", email=email, role="apprentice")
@@ -94,6 +113,7 @@ def run():
     ines = Person()
     ines.call("account/sign_in", email="ines@example.com", password=PASSWORD)
     class_id = ines.call("classes/add", name="Year 4")
+    remove_busiest_step(ines, ines.call("classes/add", name="Year 3"))
     job, ids = write_job(ines, class_id)
     code = ines.call("classes/detail", id=class_id)["code"]
     apprentices = [enroll(ines, code, number) for number in range(CLASS_SIZE)]
