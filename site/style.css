@@ -40,8 +40,13 @@ h1, .tile { overflow-wrap: anywhere }
 .bar > span { display: block; height: 100%; background: currentColor }
 .small-form { max-width: 28rem }
 .form-dialog { width: 36rem }
-/* A long question scrolls between its title and its buttons. */
-.confirm > p { max-height: max(100dvh - 14rem, 5rem); overflow-y: auto; overflow-wrap: anywhere; white-space: pre-line }
+/* A long question scrolls between its title and its buttons, with a shadow until its end shows. */
+.confirm > p {
+  max-height: max(100dvh - 14rem, 5rem); overflow-y: auto; overflow-wrap: anywhere; white-space: pre-line;
+  background:
+    linear-gradient(var(--popover) 0 0) bottom / 100% 1rem no-repeat local,
+    linear-gradient(transparent, #8886) bottom / 100% .75rem no-repeat;
+}
 
 /* A main column, with a narrower one beside it */
 .workbench { display: grid; grid-template-columns: minmax(0, 2fr) minmax(0, 1fr); gap: 1.25rem; align-items: start }
