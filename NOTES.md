@@ -1,7 +1,7 @@
 # Notes
 
 ## Open questions
-- **Should an instructor be able to delete an invitation that an admin has disabled?** We say yes, since she still deletes invitations that haven't been accepted. But that frees the address, so she can invite it again, and the new account isn't disabled. An account that has been used can't be deleted in this way.
+There are none.
 
 ## Rules that must always hold
 
@@ -14,7 +14,8 @@
 
 ### Marking
 - An answer passes exactly when it has every real step, no false one and no broken ordering.
-- An ordering is broken only when an answer has both of its steps, the wrong way round. A missing step fails the answer, and the apprentice is told how many are missing, but not which or why.
+- An answer breaks a requirement when it has the later step, and has the earlier one after it (reversed) or not at all (skipped). A requirement whose later step is absent isn't broken.
+- An answer that does a step before, or without, one that has to come first is always shown at least one requirement's reason.
 - Circular requirements can't be saved, even in a draft. So every job has an order that passes.
 - An attempt is made only by an apprentice in the class, in their own name, on the current version of an open job.
 - Nobody can change an attempt or its mark. It goes only when its job is deleted.
@@ -25,8 +26,9 @@
 - When a step is removed with no pair named, every two remaining steps that had to go in order still have to.
 
 ### Secrets
-- An apprentice sees a reason only after breaking it or passing. Picking a false step breaks that step's reason. Passing shows the reasons of that version alone.
-- The list that an apprentice chooses from doesn't give away the order, or which steps are false. Nor does the order that an answer's faults are listed in, which is the answer's own.
+- An apprentice sees a reason only after breaking it or passing. Picking a false step breaks that step's reason. A real step's own reason is broken by leaving it out while having every step, if any, that's required directly before it. Passing shows the reasons of that version alone.
+- An apprentice is told how many steps an answer is missing. Apart from the instructor's own words, nothing that they're sent says which.
+- The list that an apprentice chooses from doesn't give away the order, or which steps are false. Nor does the order of an answer's explanations, which is the answer's own, and where that doesn't settle it, says nothing about the job's.
 
 ### Pasted steps
 - A procedure that's numbered in any of the ways that README.md lists reaches apprentices without its numbers.
@@ -34,13 +36,13 @@
 - A new step's label is treated alike whether the step is real or tempting.
 
 ## Other rules that a user would notice
-- Anyone can create an account, and starts as an apprentice with no class. On the People screen, an instructor sees everyone's name and email address, and can invite an apprentice or delete any apprentice's invitation that hasn't been accepted.
+- Anyone can create an account, and starts as an apprentice with no class. On the People screen, an instructor sees everyone's name and email address, and which accounts are disabled. She can invite an apprentice, or delete any apprentice's invitation that hasn't been accepted, even a disabled one, which frees its address.
 - A class's code is enough to join it, and its instructor doesn't admit anyone. Changing the code stops the old one working, and those who have joined stay. An instructor can't join her own class.
 - A removed apprentice loses the class's jobs, and is left out of its results. If they join again, their attempts are back.
 - A job stays in the class that it was made in, and a class can't be deleted while it has jobs.
 - A job has up to 60 steps, counting the false ones, and up to 300 requirements. It needs one requirement to be published.
 - No two of a job's steps may read the same. Case, extra spaces, invisible characters and typeset quotes or hyphens don't tell them apart.
-- A false step needs a reason.
+- A false step needs a reason. A real step may have one, "Why it's needed", of up to 500 characters, and a blank one removes it. It counts as wording, and a copied job keeps it.
 - The limit of 200 characters and the check for repeats apply to a new step, real or tempting, once its label or bullet has gone.
 - Removing a step removes its requirements, and doesn't join up the steps on either side, since the reason has to be hers.
 - Before she confirms, she's told each pair that could then pass either way round: a step that's required directly before it and one directly after it, with no chain of requirements left between them. They're listed by the earlier step's place and then the later one's, ten at most, with a count of the rest. She may still remove it.
@@ -49,6 +51,13 @@
 - If only wording has changed, the instructor chooses between correcting the current version, which keeps its results, and publishing a new one.
 - A job's first version opens it. A later one leaves it open or closed, as it was. A closed job takes no answers, and apprentices can still read their attempts.
 - An answer has at least one step, and no step twice. An apprentice has 200 attempts at each version, and a pass stands whatever they try afterward.
+- A skipped requirement marks its later step, says that something missing has to come before it, and shows its reason. On the board, that mark stays until a step that the answer lacked is put before it, whether or not that's the right one.
+- Two steps of an answer that are the wrong way round are named once, with no reason, if no requirement is directly between them and a chain leads from one to the other through left-out steps alone.
+- A real step's own reason is shown with the count of missing steps, without the step's name. A pass shows each with its step.
+- Explanations of every kind are listed by the place of the step that they mark, and the count of missing steps comes last. At one step, the pairs come first, in the answer's order, and then the skipped requirements. Reasons that the answer doesn't order are sorted by their own text.
+- An answer's faults are its missing steps, its false steps, its reversed requirements and its pairs across left-out steps. Skipped requirements and steps' own reasons add none.
+- An answer is explained in the same way in the preview, to its apprentice and to the instructor, however long ago it was saved.
 - Each apprentice has a shuffle of their own, which stays the same. It may happen to be a safe order.
 - An unfinished answer is kept on the apprentice's device until they sign out.
-- Results are for one version at a time, and count every attempt, even those after a pass. Mistakes are ranked by how many attempts made them, and then by how many apprentices did.
+- Results are for one version at a time, and count every attempt, even those after a pass. Mistakes are ranked by how many attempts made them, and then by how many apprentices did, each counted once.
+- A requirement's count takes in the attempts that skipped it and those that reversed it, and shows how many did each. Pairs across left-out steps, and steps' own reasons, add nothing to the results.
