@@ -85,6 +85,29 @@ test "only an admin disables or enables an apprentice, whoever teaches her"
   })
 }
 
+test "an instructor sees who is disabled, isn't offered Enable, and can delete a disabled invitation"
+    with scenarios, test_tabs {
+  play(() => {
+    (admin, ines, _, _) = (signed_in("admin"), instructor("ines"), invited("ann"), invited("bo"))
+    ines.send(Server.people.invite("cy", "cy@example.com", :apprentice))
+    for name in ["ann", "cy"] {
+      admin.send(Server.people.set_disabled(id_of(admin, name), true))
+    }
+
+    desk = ines.open_tab("/people")
+    expect desk.texts(css(".list li > div")).filter(row => row.contains("disabled")).sorted() == [
+      "ann (ann@example.com) apprentice, disabled",
+      "cy (cy@example.com) apprentice, invited, disabled",
+    ]
+    expect desk.texts(css(".list button")) == ["Delete"]
+
+    desk.click("Delete cy@example.com")
+    admin.send(Server.people.set_disabled(id_of(admin, "ann"), false))
+    desk.reload()
+    expect not desk.screen().contains("disabled")
+  })
+}
+
 test "an instructor still invites an apprentice, and deletes the invitation"
     with scenarios, test_tabs {
   play(() => {
