@@ -1,13 +1,22 @@
 // Marks an answer, which is the ids of the steps that an apprentice chose, in their order.
-import ./procedure { FalseStep, Procedure, Requirement }
+import ./procedure { FalseStep, Procedure, Reason, Requirement }
 
 // All that an apprentice is told about an answer that doesn't pass. The missing steps are only
 // counted, since naming them would give away which steps are real.
-pub data Faults { missing_count: Size, false_steps: List<FalseStep>, broken: List<Requirement> }
+pub data Faults {
+  missing_count: Size,
+  false_steps: List<FalseStep>,
+  reversed: List<Requirement>,
+  skipped: List<Skipped>,
+}
 
-pub fn Faults.count(self) -> Int { @missing_count + @false_steps.size + @broken.size }
+// A requirement whose earlier step was left out. It has no field that could say which step that is.
+pub data Skipped { later: Text, reason: Reason }
 
-pub fn breaks(answer: [Text], requirement: Requirement) -> Bool {
+// A skipped requirement adds no fault, since its missing step is already counted.
+pub fn Faults.count(self) -> Int { @missing_count + @false_steps.size + @reversed.size }
+
+pub fn reverses(answer: [Text], requirement: Requirement) -> Bool {
   claim result == is_reversed(answer, requirement)
 
   answer.find(requirement.later) is some(later)
@@ -23,9 +32,27 @@ pub spec fn is_reversed(answer: [Text], requirement: Requirement) -> Bool {
   }
 }
 
+pub fn skips(answer: [Text], requirement: Requirement) -> Bool {
+  claim result == is_skipped(answer, requirement)
+
+  answer.has(requirement.later) and not answer.has(requirement.earlier)
+}
+
+pub spec fn is_skipped(answer: [Text], requirement: Requirement) -> Bool {
+  (any id in answer { id == requirement.later })
+    and every id in answer { id != requirement.earlier }
+}
+
+// What an answer earns of the requirements that it skipped: each one's later step and reason.
+pub spec fn skipped_reasons(procedure: Procedure, answer: [Text]) -> [Skipped] {
+  procedure.requirements
+    .filter(it => is_skipped(answer, it))
+    .map(it => Skipped { later: it.later, reason: it.reason })
+}
+
 pub fn faults(procedure: Procedure, answer: [Text]) -> Faults {
   // No reason is given unless this answer broke it.
-  claim every shown in result.broken {
+  claim every shown in result.reversed {
     procedure.requirements.has(shown) and is_reversed(answer, shown)
   }
 
@@ -34,14 +61,21 @@ pub fn faults(procedure: Procedure, answer: [Text]) -> Faults {
   }
 
   // Every reason that it broke is given.
-  claim every it in procedure.requirements { result.broken.has(it) == is_reversed(answer, it) }
+  claim every it in procedure.requirements { result.reversed.has(it) == is_reversed(answer, it) }
   claim every it in procedure.false_steps { result.false_steps.has(it) == answer.has(it.id) }
   claim result.missing_count == procedure.steps.count(step => not answer.has(step.id))
 
+  // Each skipped requirement is given once, and no other is.
+  claim is_permutation(result.skipped, skipped_reasons(procedure, answer))
+
+  skipped = procedure.requirements
+    .filter(it => skips(answer, it))
+    .map(it => Skipped { later: it.later, reason: it.reason })
   Faults {
     missing_count: procedure.steps.count(step => not answer.has(step.id)),
     false_steps: list_picked(procedure.false_steps.filter(step => answer.has(step.id)), answer),
-    broken: list_broken(procedure.requirements.filter(it => breaks(answer, it)), answer),
+    reversed: list_reversed(procedure.requirements.filter(it => reverses(answer, it)), answer),
+    skipped: list_skipped(skipped, answer),
   }
 }
 
@@ -51,8 +85,12 @@ fn list_picked(picked: [FalseStep], answer: [Text]) -> List<FalseStep> {
   picked.sorted_by(step => place_of_picked(answer, step))
 }
 
-fn list_broken(broken: [Requirement], answer: [Text]) -> List<Requirement> {
-  broken.sorted_by(requirement => place_of_broken(answer, requirement))
+fn list_reversed(reversed: [Requirement], answer: [Text]) -> List<Requirement> {
+  reversed.sorted_by(requirement => place_of_reversed(answer, requirement))
+}
+
+fn list_skipped(skipped: [Skipped], answer: [Text]) -> List<Skipped> {
+  skipped.sorted_by(it => place_of_skipped(answer, it))
 }
 
 // A place ends with the whole fault. So two can't tie, which would leave them as they were.
@@ -61,9 +99,13 @@ fn place_of_picked(answer: [Text], step: FalseStep) -> (Int, (Text, Text, Text))
   (place(answer, step.id), (step.id, step.text, step.reason))
 }
 
-fn place_of_broken(answer: [Text], broken: Requirement) -> ((Int, Int), (Text, Text, Text)) {
-  Requirement { earlier, later, reason } = broken
+fn place_of_reversed(answer: [Text], reversed: Requirement) -> ((Int, Int), (Text, Text, Text)) {
+  Requirement { earlier, later, reason } = reversed
   ((place(answer, later), place(answer, earlier)), (earlier, later, reason))
+}
+
+fn place_of_skipped(answer: [Text], skipped: Skipped) -> (Int, (Text, Text)) {
+  (place(answer, skipped.later), (skipped.later, skipped.reason))
 }
 
 fn place(answer: [Text], id: Str) -> Int { answer.find(id) else answer.size }
@@ -79,14 +121,25 @@ pub proof fn picked_are_listed_alike(a: [FalseStep], b: [FalseStep], answer: [Te
   )
 }
 
-pub proof fn broken_are_listed_alike(a: [Requirement], b: [Requirement], answer: [Text]) {
+pub proof fn reversed_are_listed_alike(a: [Requirement], b: [Requirement], answer: [Text]) {
   require is_permutation(a, b)
-  claim identical(list_broken(a, answer), list_broken(b, answer))
+  claim identical(list_reversed(a, answer), list_reversed(b, answer))
 
   permutation_sorted(
-    list_broken(a, answer),
-    list_broken(b, answer),
-    (x, y) => place_of_broken(answer, x) < place_of_broken(answer, y),
+    list_reversed(a, answer),
+    list_reversed(b, answer),
+    (x, y) => place_of_reversed(answer, x) < place_of_reversed(answer, y),
+  )
+}
+
+pub proof fn skipped_are_listed_alike(a: [Skipped], b: [Skipped], answer: [Text]) {
+  require is_permutation(a, b)
+  claim identical(list_skipped(a, answer), list_skipped(b, answer))
+
+  permutation_sorted(
+    list_skipped(a, answer),
+    list_skipped(b, answer),
+    (x, y) => place_of_skipped(answer, x) < place_of_skipped(answer, y),
   )
 }
 

@@ -25,7 +25,7 @@ test "a missing step, a false one or a broken ordering each fail an answer" {
 
 test "an answer is shown just the reasons that it broke" {
   found = faults(pit_job(), answer("stop jumper pit barricade"))
-  expect found.broken.map(it => it.reason) == ["Someone could walk in."]
+  expect found.reversed.map(it => it.reason) == ["Someone could walk in."]
   expect found.false_steps.map(it => it.reason) == ["The car can move."]
   expect found.missing_count == 0
 }
@@ -36,11 +36,18 @@ test "faults are listed in the answer's order" {
   (first, second) = each(("stop", "barricade"), ("barricade", "stop"))
   (early, late) = each(("jumper", "guard"), ("guard", "jumper"))
   found = faults(job, answer("{early} pit {first} {second} {late}"))
-  expect found.broken.map(it => it.earlier) == [first, second]
+  expect found.reversed.map(it => it.earlier) == [first, second]
   expect found.false_steps.map(it => it.id) == [early, late]
 }
 
-test "leaving a step out doesn't show the reasons for it" {
-  expect faults(pit_job(), answer("pit"))
-    == Faults { missing_count: 2, false_steps: [], broken: [] }
+test "a step that's done without an earlier one gets that reason, and no more faults" {
+  found = faults(pit_job(), answer("pit"))
+  expect found.skipped.map(it => "{it.later}: {it.reason}")
+    == ["pit: Someone could walk in.", "pit: The car could come down."]
+  expect found.count() == 2
+}
+
+test "a requirement whose later step is absent isn't broken" {
+  expect faults(pit_job(), answer("stop"))
+    == Faults { missing_count: 2, false_steps: [], reversed: [], skipped: [] }
 }

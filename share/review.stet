@@ -84,6 +84,7 @@ pub spec fn earn_the_same(a: Procedure, b: Procedure, answer: [Text]) -> Bool {
       a.requirements.filter(it => marking.is_reversed(answer, it)),
       b.requirements.filter(it => marking.is_reversed(answer, it)),
     )
+    and is_permutation(marking.skipped_reasons(a, answer), marking.skipped_reasons(b, answer))
     and is_permutation(
       a.false_steps.filter(it => answer.has(it.id)),
       b.false_steps.filter(it => answer.has(it.id)),
@@ -98,7 +99,8 @@ pub proof fn unbroken_reasons_may_differ(a: Procedure, b: Procedure, answer: [Te
   require a.requirements.size == b.requirements.size and a.false_steps.size == b.false_steps.size
   require every at, it in a.requirements {
     other = b.requirements[at]
-    if marking.is_reversed(answer, it) { other == it } else { other.pair() == it.pair() }
+    is_broken = marking.is_reversed(answer, it) or marking.is_skipped(answer, it)
+    if is_broken { other == it } else { other.pair() == it.pair() }
   }
 
   require every at, it in a.false_steps {
@@ -109,6 +111,7 @@ pub proof fn unbroken_reasons_may_differ(a: Procedure, b: Procedure, answer: [Te
   claim earn_the_same(a, b, answer)
 
   filters_agree(a.requirements, b.requirements, it => marking.is_reversed(answer, it))
+  filters_agree(a.requirements, b.requirements, it => marking.is_skipped(answer, it))
   filters_agree(a.false_steps, b.false_steps, it => answer.has(it.id))
 }
 
@@ -139,9 +142,14 @@ pub proof fn review_hides_the_rest(
     b.false_steps.filter(it => answer.has(it.id)),
     answer,
   )
-  marking.broken_are_listed_alike(
+  marking.reversed_are_listed_alike(
     a.requirements.filter(it => marking.is_reversed(answer, it)),
     b.requirements.filter(it => marking.is_reversed(answer, it)),
+    answer,
+  )
+  marking.skipped_are_listed_alike(
+    marking.skipped_reasons(a, answer),
+    marking.skipped_reasons(b, answer),
     answer,
   )
   prove identical(marking.faults(a, answer), marking.faults(b, answer))

@@ -80,7 +80,7 @@ test "an apprentice can't tell what a reason says until they break it" with scen
 
     publish_draft(job)
     try_rewording(ann, job)
-    for steps in ["Barricade", "Sweep Enter Stop Barricade Jumper"] {
+    for steps in ["Stop", "Enter", "Sweep Enter Stop Barricade Jumper"] {
       ann.send(answering(job, steps))
     }
   })

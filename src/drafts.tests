@@ -30,6 +30,23 @@ pub fn pit_job(teacher: TestClient, class_name: Str = "Year 1") -> Lesson {
   job
 }
 
+pub fn sample_job() -> Lesson {
+  teacher = instructor("ines")
+  class_id = teacher.send(Server.classes.add("Year 1"))
+  Lesson { teacher, class_id, id: teacher.send(Server.jobs.add_sample(class_id)) }
+}
+
+// The steps are entered in the order of their texts.
+pub fn job_of(texts: [Text], pairs: [(Text, Text)]) -> Lesson {
+  job = empty_job(instructor("ines"))
+  job.teacher.send(Server.drafts.add_steps(job.id, texts.join("\n")))
+  for (earlier, later) in pairs {
+    job.teacher.send(job.requiring(earlier, later, "{earlier}, then {later}."))
+  }
+
+  job
+}
+
 pub fn Lesson.draft(self) -> Procedure { @teacher.send(Server.drafts.get(@id)) }
 
 pub fn Lesson.step(self, text: Str) -> Step {

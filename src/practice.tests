@@ -51,12 +51,15 @@ test "an apprentice is sent a reason only after breaking it or passing" {
   play(() => {
     job = open_job()
     (ann, bo) = (enrolled(job, "ann"), enrolled(job, "bo"))
-    ann.send(answering(job, "Sweep"))
+    ann.send(answering(job, "Stop"))
     expect reasons_sent(ann, job).is_empty()
     ann.send(answering(job, "Stop Enter Barricade Sweep"))
     expect reasons_sent(ann, job) == ["Someone could walk in."]
     ann.send(answering(job, "{safe_order} Jumper"))
     expect reasons_sent(ann, job) == ["Someone could walk in.", "It lets the car move."]
+    ann.send(answering(job, "Sweep"))
+    expect reasons_sent(ann, job)
+      == ["Someone could walk in.", "You can't reach from the landing.", "It lets the car move."]
     ann.send(answering(job, each(safe_order, "Barricade Stop Enter Sweep")))
     expect reasons_sent(ann, job).size == 4
     expect reasons_sent(bo, job).is_empty() and attempts(bo, job).is_empty()
@@ -79,7 +82,7 @@ test "the list of broken reasons doesn't show which of them comes first in the j
     ann = enrolled(job, "ann")
     ann.send(answering(job, "Lock Tag Stop Test"))
     found = ann.send(Server.practice.review_of(job.id, 1, 1)).faults() else panic("it fails")
-    expect found.broken.map(it => it.reason) == ["Stop first.", "Test first."]
+    expect found.reversed.map(it => it.reason) == ["Stop first.", "Test first."]
   })
 }
 
@@ -249,12 +252,15 @@ test "an apprentice reads what they broke, mends it, and then gets every reason"
     expect tab.texts(css(".faults p")) == [
       "Stop must come before Enter",
       "The car could come down.",
+      "Something missing has to come before Enter",
+      "Someone could walk in.",
       "Jumper doesn't belong",
       "It lets the car move.",
       "2 steps are missing",
       "The job needs more of the steps that were left in the list.",
     ]
-    expect tab.texts(css(".answer .badge")) == ["Too early", "Doesn't belong"]
+    expect tab.texts(css(".answer .badge"))
+      == ["Too early", "Needs an earlier step", "Doesn't belong"]
 
     for text in ["Enter", "Jumper"] { tab.click("Take out {text}") }
     choose(tab, "Barricade Enter Sweep")

@@ -4,27 +4,11 @@ import test_tabs { BrowserTab, css }
 import server/scenarios
 import ../share/marking
 import ../share/procedure { Procedure, Step }
-import ./classes { instructor }
-import ./drafts { Lesson, empty_job, require_by_form }
-import ./jobs
+import ./drafts { Lesson, job_of, require_by_form, sample_job }
 import ./main { play }
 import ./races { Pauses, race }
 
 with scenarios, test_tabs
-
-fn sample_job() -> Lesson {
-  teacher = instructor("ines")
-  class_id = teacher.send(Server.classes.add("Year 1"))
-  Lesson { teacher, class_id, id: teacher.send(Server.jobs.add_sample(class_id)) }
-}
-
-// The steps are entered in the order of their texts.
-fn job_of(texts: [Text], pairs: [(Text, Text)]) -> Lesson {
-  job = empty_job(instructor("ines"))
-  job.teacher.send(Server.drafts.add_steps(job.id, texts.join("\n")))
-  for (earlier, later) in pairs { job.teacher.send(job.requiring(earlier, later)) }
-  job
-}
 
 fn question(tab: BrowserTab) -> Text { tab.texts(css("dialog p")).join("\n") }
 

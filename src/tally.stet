@@ -35,7 +35,7 @@ fn most_broken(procedure: Procedure, class: [Answers]) -> List<BrokenRequirement
     earlier: procedure.text_of(requirement.earlier),
     later: procedure.text_of(requirement.later),
     reason: requirement.reason,
-    frequency: frequency(class, answer => marking.breaks(answer, requirement)),
+    frequency: frequency(class, answer => marking.reverses(answer, requirement)),
   })
 
   prove every at, it in procedure.requirements {

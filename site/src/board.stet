@@ -1,19 +1,20 @@
 // Where an answer is put together, by dragging steps across or by pressing their buttons.
 import icons { Icon }
 import extra/sortable
-import ../../share/marking { Faults }
+import ../../share/marking
 import ../../share/procedure { Step, position }
-import ../../share/review
+import ../../share/review { Review }
 import ./layout { IconButton }
+import ./verdict { needs_earlier_step }
 
 const answer_list = 1
 
-// `answer` has the chosen steps' ids. `known` is what was wrong with the last one, which is flagged
-// for as long as it's still there. The children go under the answer.
+// `answer` has the chosen steps' ids. `last` is the last one that was checked, and what was wrong
+// with it is flagged for as long as it's known to be still there. The children go under the answer.
 pub view Board(
   choices: List<Step>,
   answer: List<Text>,
-  known: Faults?,
+  last: Review?,
   on.change: List<Text>,
   children: view(),
 ) {
@@ -74,8 +75,10 @@ pub view Board(
             <span class="floor">"{(position(@chosen, step.id) else @chosen.size) + 1}"</span>
             <div class="row">
               <p class="step-text">{step.text}</p>
-              if known is some(faults) and flag(faults, answer, step.id) is some(words) {
-                <span class="badge danger">{words}</span>
+              if last is some(reviewed) {
+                for words in flags(reviewed, answer, step.id) {
+                  <span class="badge danger">{words}</span>
+                }
               }
             </div>
             <IconButton
@@ -96,8 +99,20 @@ pub view Board(
   </div>
 }
 
-fn flag(known: Faults, answer: [Text], id: Str) -> Str? {
-  if known.false_steps.any(step => step.id == id) { return "Doesn't belong" }
-  if known.broken.any(it => it.later == id and marking.breaks(answer, it)) { return "Too early" }
-  none
+fn flags(last: Review, answer: [Text], id: Str) -> List<Text> {
+  known = last.faults() else return []
+  var found = List<Text>()
+  if known.false_steps.any(step => step.id == id) { found.push("Doesn't belong") }
+  if known.reversed.any(it => it.later == id and marking.reverses(answer, it)) {
+    found.push("Too early")
+  }
+
+  // The page isn't told which step was skipped, so any new one that's put first may be it.
+  if known.skipped.any(it => it.later == id)
+      and answer.find(id) is some(at)
+      and answer[..at].all(before => position(last.steps, before) is not none) {
+    found.push(needs_earlier_step)
+  }
+
+  found
 }

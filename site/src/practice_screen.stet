@@ -82,7 +82,7 @@ view Workspace(id: Text, sheet: Worksheet) {
     <Board
       choices={sheet.choices}
       answer={@answer}
-      known={sheet.latest?.faults()}
+      last={sheet.latest}
       on.change={@saved.set(UnfinishedAnswer { ids: value })}
     >
       <button class="primary end" disabled={@answer.is_empty()} on.click={await submit()}>

@@ -25,12 +25,7 @@ view PreviewScreen(id: Text) at "/jobs/{id}/preview" in JobFrame {
   </p>
   if not @job.details.briefing.is_blank() { <p class="briefing">{@job.details.briefing}</p> }
   if @reviewed is some(found) { <Verdict reviewed={found} caption="Preview"/> }
-  <Board
-    choices={@choices}
-    answer={@answer}
-    known={@reviewed?.faults()}
-    on.change={@chosen = value}
-  >
+  <Board choices={@choices} answer={@answer} last={@reviewed} on.change={@chosen = value}>
     <button class="primary end" disabled={@answer.is_empty()} on.click={check()}>
       "Check my order"
     </button>

@@ -8,8 +8,7 @@ import ../../src/drafts
 import ./layout { FormButtons, FormDialog, IconButton, TextArea }
 import ./sequence { Because }
 
-const reason_hint =
-  "An apprentice reads this after getting these two the wrong way round, or after passing."
+const reason_hint = "An apprentice reads this after doing the later step before or without the earlier one, or after passing."
 
 pub view NewRequirementDialog(job_id: Text, steps: List<Step>, later: Text, on.close) {
   <FormDialog title="Add a requirement" on.close={on.close()}>

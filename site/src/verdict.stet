@@ -5,6 +5,9 @@ import ../../share/procedure { FalseStep, Procedure, Step }
 import ../../share/review { Review }
 import ./sequence { Because, Sequence, leading_to }
 
+// Marks a step that was done without one that's required before it.
+pub const needs_earlier_step = "Needs an earlier step"
+
 pub view Verdict(reviewed: Review, caption: Str, children: view()) {
   live is_passed = reviewed.is_passed()
 
@@ -34,11 +37,14 @@ pub view WholeReview(reviewed: Review) {
     :passed(procedure) => <Reasons steps={reviewed.steps} procedure={procedure}/>
     :failed(faults) => {
       <div class="columns">
-        <Sequence steps={reviewed.steps} requirements={faults.broken} label="The order given">
+        <Sequence steps={reviewed.steps} requirements={faults.reversed} label="The order given">
           view row(step) {
             <p class="step-text" class.struck={faults.false_steps.any(it => it.id == step.id)}>
               {step.text}
             </p>
+            if faults.skipped.any(it => it.later == step.id) {
+              <span class="badge danger">{needs_earlier_step}</span>
+            }
           }
         </Sequence>
         <FaultList steps={reviewed.steps} faults={faults}/>
@@ -49,18 +55,7 @@ pub view WholeReview(reviewed: Review) {
 
 view FaultList(steps: List<Step>, faults: Faults) {
   <ul class="faults">
-    for requirement in faults.broken key requirement.pair() {
-      pair = review.in_order(steps, [requirement.earlier, requirement.later])
-      [earlier, later] = pair else continue
-      <li>
-        <Icon name={icons.arrow_down_up}/>
-        <div>
-          <p><b>{earlier.text}</b> " must come before " <b>{later.text}</b></p>
-          <p class="because">{requirement.reason}</p>
-        </div>
-      </li>
-    }
-    for step in faults.false_steps { <FalseStepItem step={step}/> }
+    for step in steps { <FaultsAt step={step} steps={steps} faults={faults}/> }
     if faults.missing_count > 0 {
       <li>
         <Icon name={icons.circle_dashed}/>
@@ -71,6 +66,33 @@ view FaultList(steps: List<Step>, faults: Faults) {
       </li>
     }
   </ul>
+}
+
+// All that's wrong with one of the answer's steps.
+view FaultsAt(step: Step, steps: List<Step>, faults: Faults) {
+  live reversed = faults.reversed.filter(it => it.later == step.id)
+  live skipped = faults.skipped.filter(it => it.later == step.id)
+
+  for picked in faults.false_steps if picked.id == step.id { <FalseStepItem step={picked}/> }
+  for earlier in steps {
+    requirement = @reversed.first_where(it => it.earlier == earlier.id) else continue
+    <li>
+      <Icon name={icons.arrow_down_up}/>
+      <div>
+        <p><b>{earlier.text}</b> " must come before " <b>{step.text}</b></p>
+        <p class="because">{requirement.reason}</p>
+      </div>
+    </li>
+  }
+  if not @skipped.is_empty() {
+    <li>
+      <Icon name={icons.skip_forward}/>
+      <div>
+        <p>"Something missing has to come before " <b>{step.text}</b></p>
+        for i, it in @skipped key i { <p class="because">{it.reason}</p> }
+      </div>
+    </li>
+  }
 }
 
 view FalseStepItem(step: FalseStep) {
