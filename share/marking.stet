@@ -1,4 +1,5 @@
 // Marks an answer, which is the ids of the steps that an apprentice chose, in their order.
+import ./gaps
 import ./procedure { FalseStep, Procedure, Reason, Requirement }
 
 // All that an apprentice is told about an answer that doesn't pass. The missing steps are only
@@ -7,6 +8,7 @@ pub data Faults {
   missing_count: Size,
   false_steps: List<FalseStep>,
   reversed: List<Requirement>,
+  reversed_across_gaps: List<(Text, Text)>,  // the ids of an earlier step and a later one
   skipped: List<Skipped>,
 }
 
@@ -14,21 +16,35 @@ pub data Faults {
 pub data Skipped { later: Text, reason: Reason }
 
 // A skipped requirement adds no fault, since its missing step is already counted.
-pub fn Faults.count(self) -> Int { @missing_count + @false_steps.size + @reversed.size }
+pub fn Faults.count(self) -> Int {
+  @missing_count + @false_steps.size + @reversed.size + @reversed_across_gaps.size
+}
+
+// Every two steps that are named as being the wrong way round, with or without a reason.
+pub fn Faults.reversed_pairs(self) -> List<(Text, Text)> {
+  @reversed.map(it => it.pair()) + @reversed_across_gaps
+}
 
 pub fn reverses(answer: [Text], requirement: Requirement) -> Bool {
   claim result == is_reversed(answer, requirement)
 
-  answer.find(requirement.later) is some(later)
-    and answer.find_last(requirement.earlier) is some(earlier)
-    and later < earlier
+  puts_first(answer, requirement.later, requirement.earlier)
 }
 
 pub spec fn is_reversed(answer: [Text], requirement: Requirement) -> Bool {
+  is_first(answer, requirement.later, requirement.earlier)
+}
+
+// Whether the answer has both of these steps, in this order.
+pub fn puts_first(answer: [Text], first: Text, second: Text) -> Bool {
+  claim result == is_first(answer, first, second)
+
+  answer.find(first) is some(i) and answer.find_last(second) is some(j) and i < j
+}
+
+pub spec fn is_first(answer: [Text], first: Str, second: Str) -> Bool {
   any j in 0..answer.size {
-    any i in 0..j {
-      answer[i] == requirement.later and answer[j] == requirement.earlier
-    }
+    any i in 0..j { answer[i] == first and answer[j] == second }
   }
 }
 
@@ -75,6 +91,12 @@ pub fn faults(procedure: Procedure, answer: [Text]) -> Faults {
     missing_count: procedure.steps.count(step => not answer.has(step.id)),
     false_steps: list_picked(procedure.false_steps.filter(step => answer.has(step.id)), answer),
     reversed: list_reversed(procedure.requirements.filter(it => reverses(answer, it)), answer),
+    // An answer that skips nothing has no gap to look across.
+    reversed_across_gaps: if skipped.is_empty() {
+      []
+    } else {
+      gaps.reversed_pairs(procedure, answer)
+    },
     skipped: list_skipped(skipped, answer),
   }
 }

@@ -48,6 +48,87 @@ test "a step that's done without an earlier one gets that reason, and no more fa
 }
 
 test "a requirement whose later step is absent isn't broken" {
-  expect faults(pit_job(), answer("stop"))
-    == Faults { missing_count: 2, false_steps: [], reversed: [], skipped: [] }
+  expect faults(pit_job(), answer("stop")) == Faults {
+    missing_count: 2,
+    false_steps: [],
+    reversed: [],
+    reversed_across_gaps: [],
+    skipped: [],
+  }
+}
+
+// ## Any job and any answer, against a plain model
+
+const step_count = 6
+
+// `is_required` says which steps of a hidden order are required before which. `ranks` makes the
+// job's ids and reasons sort in another order.
+data DrawnJob { is_required: [[Bool; step_count]; step_count], ranks: [u8; step_count] }
+
+fn DrawnJob.procedure(self) -> Procedure {
+  ids = List.filled_by(step_count, at => "{@ranks[at]}-{at}")
+  var requirements = List<Requirement>()
+  for at, later in ids {
+    for before, earlier in ids[..at] {
+      if @is_required[before][at] {
+        requirements.push(Requirement { earlier, later, reason: "{earlier} before {later}" })
+      }
+    }
+  }
+
+  Procedure {
+    steps: ids.map(id => Step { id, text: "{id}" }),
+    false_steps: pit_job().false_steps,
+    requirements,
+  }
+}
+
+// Every chain of one or more requirements that starts at a step, as the steps that follow it.
+fn chains_from(job: Procedure, id: Str) -> List<List<Text>> {
+  job.requirements.filter(it => it.earlier == id).flat_map(it => {
+    first: List<Text> = [it.later]
+    [first] + chains_from(job, it.later).map(rest => first + rest)
+  })
+}
+
+fn check_against_model(job: Procedure, given: [Text]) {
+  var reversed = List<Text>(), pairs = List<(Text, Text)>(), skipped = List<Text>()
+  var is_unsafe = false
+  for at, later in given {
+    for earlier in given[at + 1..] {
+      chains = chains_from(job, earlier).filter(chain => chain.last() == later)
+      if chains.any(chain => chain.size == 1) {
+        reversed.push("{earlier} before {later}")
+      } else if chains.any(chain => chain.count(id => given.has(id)) == 1) {
+        pairs.push((earlier, later))
+      }
+    }
+
+    needed = job.steps.filter(step => chains_from(job, step.id).any(chain => chain.last() == later))
+    if needed.any(step => not given[..at].has(step.id)) { is_unsafe = true }
+    absent = job.requirements.filter(it => it.later == later and not given.has(it.earlier))
+    skipped.append(absent.map(it => "{later}: {it.reason}").sorted())
+  }
+
+  found = faults(job, given)
+  expect found.reversed.map(it => Text(it.reason)) == reversed
+  expect found.reversed_across_gaps == pairs
+  expect found.skipped.map(it => "{it.later}: {it.reason}") == skipped
+  expect is_unsafe == (found.reversed.size + found.skipped.size > 0)
+
+  missing = job.steps.filter(step => not given.has(step.id))
+  wrong_count = missing.size + reversed.size + given.count(id => id == "jumper")
+  expect found.count() == wrong_count + pairs.size and passes(job, given) == (wrong_count == 0)
+}
+
+test "every choice of a job's steps is explained as a plain model explains it" (
+  drawn: DrawnJob,
+  places: [u8; step_count + 1],
+) {
+  job = drawn.procedure()
+  ids = job.all_steps().map(step => step.id)
+  order = List.filled_by(ids.size, at => at).sorted_by(at => (places[at], -at))
+  for chosen in 0..1 << ids.size {
+    check_against_model(job, order.filter(at => (chosen >> at) & 1 == 1).map(at => ids[at]))
+  }
 }

@@ -57,6 +57,13 @@ pub fn Requirement.pair(self) -> (Text, Text) { (@earlier, @later) }
 
 pub fn Requirement.involves(self, id: Str) -> Bool { @earlier == id or @later == id }
 
+pub fn Procedure.pairs(self) -> List<(Text, Text)> { @requirements.map(it => it.pair()) }
+
+// Whether a requirement is directly between these two steps.
+pub fn Procedure.is_required(self, earlier: Str, later: Str) -> Bool {
+  @requirements.any(it => it.earlier == earlier and it.later == later)
+}
+
 // The real steps and the false ones, with nothing left that tells them apart but their order.
 pub fn Procedure.all_steps(self) -> List<Step> {
   @steps + @false_steps.map(step => Step { id: step.id, text: step.text })

@@ -1,5 +1,6 @@
 // What an apprentice is shown of a job: the steps to choose from, and how each answer did.
 import sha256
+import ./gaps
 import ./marking { Faults }
 import ./procedure { Procedure, Step }
 
@@ -85,6 +86,11 @@ pub spec fn earn_the_same(a: Procedure, b: Procedure, answer: [Text]) -> Bool {
       b.requirements.filter(it => marking.is_reversed(answer, it)),
     )
     and is_permutation(marking.skipped_reasons(a, answer), marking.skipped_reasons(b, answer))
+    and (every x in answer {
+      every y in answer {
+        gaps.is_reversed_across(a, answer, x, y) == gaps.is_reversed_across(b, answer, x, y)
+      }
+    })
     and is_permutation(
       a.false_steps.filter(it => answer.has(it.id)),
       b.false_steps.filter(it => answer.has(it.id)),

@@ -56,6 +56,68 @@ test "an answer with no disconnect, lock or voltage test gets one reason, and no
   })
 }
 
+test "a pair that's out of order across a gap is named once, to everyone, and fits a phone" {
+  play(() => {
+    job = open_sample()
+    (ann, numbers) = (enrolled(job, "ann"), [1, 2, 3, 4, 8, 9, 5, 10, 11, 12])
+    answer_by_number(ann, job, numbers)
+    expected: List<Text> = [
+      "Open the mainline disconnect must come before Label the relay's wires",
+      "Something missing has to come before Label the relay's wires",
+      untested,
+      "2 steps are missing",
+      more_needed,
+    ]
+    tab = ann.open_tab("/practice/{job.id}")
+    expect explanation(tab) == expected
+
+    desk = job.teacher.open_tab("/jobs/{job.id}/results")
+    desk.click("ann")
+    for screen in [tab, desk] {
+      screen.resize(320, 568)
+      expect screen.texts(css("summary .badge")) == ["3 faults"]
+      screen.click(css("summary b", text: "Attempt 1"))
+      expect screen.texts(css("details .faults p")) == expected
+      expect screen.count(css(".bracket.reversed")) == 1
+      expect screen.bounding_boxes(css(".faults p, details .badge, details .step-text"))
+        .all(box => 0.0 <= box.x and box.x + box.width <= 320.0)
+    }
+
+    preview = job.teacher.open_tab("/jobs/{job.id}/preview")
+    for number in numbers { preview.click("Add {job.draft().steps[number - 1].text}") }
+    preview.click("Check my order")
+    expect explanation(preview) == expected
+    expect marks(preview, ".answer") == ["5: Too early", "5: Needs an earlier step"]
+    preview.click("Take out Open the mainline disconnect")
+    expect marks(preview, ".answer") == ["5: Needs an earlier step"]
+  })
+}
+
+test "two chains name their pair once, and so does a requirement that's added beside them" {
+  play(() => {
+    job = job_of(["A", "B", "C", "D"], [("A", "B"), ("A", "C"), ("B", "D"), ("C", "D")])
+    publish_draft(job)
+    ann = enrolled(job, "ann")
+    ann.send(answering(job, "D A"))
+    tab = ann.open_tab("/practice/{job.id}")
+    rest: List<Text> = [
+      "Something missing has to come before D",
+      "B, then D.",
+      "C, then D.",
+      "2 steps are missing",
+      more_needed,
+    ]
+    expect explanation(tab) == ["A must come before D"] + rest
+
+    job.teacher.send(job.requiring("A", "D", "A, then D."))
+    publish_draft(job)
+    ann.send(answering(job, "D A", version: 2))
+    tab.reload()
+    expect explanation(tab) == ["A must come before D", "A, then D."] + rest
+    expect tab.texts(css("summary .badge")) == ["3 faults", "3 faults"]
+  })
+}
+
 test "a lone step gets the reasons of both steps before it, and a job's first steps get none" {
   play(() => {
     job = open_sample()

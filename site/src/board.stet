@@ -103,7 +103,8 @@ fn flags(last: Review, answer: [Text], id: Str) -> List<Text> {
   known = last.faults() else return []
   var found = List<Text>()
   if known.false_steps.any(step => step.id == id) { found.push("Doesn't belong") }
-  if known.reversed.any(it => it.later == id and marking.reverses(answer, it)) {
+  if known.reversed_pairs()
+      .any(((earlier, later)) => later == id and marking.puts_first(answer, later, earlier)) {
     found.push("Too early")
   }
 

@@ -1,9 +1,10 @@
-// Steps in order, numbered like a car's floor buttons, with an arrow for each requirement.
+// Steps in order, numbered like a car's floor buttons, with an arrow for each pair that has to go
+// in order.
 import ../../share/procedure { Requirement, Step, position }
 import ./brackets
 
-pub view Sequence(steps: List<Step>, requirements: List<Requirement>, label: Str, row: view(Step)) {
-  live arrows = brackets.lay_out(steps, requirements)
+pub view Sequence(steps: List<Step>, pairs: List<(Text, Text)>, label: Str, row: view(Step)) {
+  live arrows = brackets.lay_out(steps, pairs)
   live lane_count = (@arrows.map(arrow => arrow.lane + 1).max()) else 0
 
   <div class="sequence" style.grid-template-columns="{min(@lane_count, 8) * 11}px minmax(0, 1fr)">

@@ -28,7 +28,7 @@ pub view StepEditor(job_id: Text, draft: Procedure) {
     <p class="muted">
       "Only your requirements are marked, and not the order of this list. It rearranges itself to meet them."
     </p>
-    <Sequence steps={draft.steps} requirements={draft.requirements} label="Steps">
+    <Sequence steps={draft.steps} pairs={draft.pairs()} label="Steps">
       view row(step) {
         <StepRow job_id={job_id} draft={draft} step={step} on.require={@adding_to = step.id}/>
         for requirement in leading_to(step, draft.steps, draft.requirements)

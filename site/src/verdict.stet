@@ -37,7 +37,7 @@ pub view WholeReview(reviewed: Review) {
     :passed(procedure) => <Reasons steps={reviewed.steps} procedure={procedure}/>
     :failed(faults) => {
       <div class="columns">
-        <Sequence steps={reviewed.steps} requirements={faults.reversed} label="The order given">
+        <Sequence steps={reviewed.steps} pairs={faults.reversed_pairs()} label="The order given">
           view row(step) {
             <p class="step-text" class.struck={faults.false_steps.any(it => it.id == step.id)}>
               {step.text}
@@ -71,16 +71,18 @@ view FaultList(steps: List<Step>, faults: Faults) {
 // All that's wrong with one of the answer's steps.
 view FaultsAt(step: Step, steps: List<Step>, faults: Faults) {
   live reversed = faults.reversed.filter(it => it.later == step.id)
+  live across_gaps = faults.reversed_across_gaps.filter(((_, later)) => later == step.id)
   live skipped = faults.skipped.filter(it => it.later == step.id)
 
   for picked in faults.false_steps if picked.id == step.id { <FalseStepItem step={picked}/> }
   for earlier in steps {
-    requirement = @reversed.first_where(it => it.earlier == earlier.id) else continue
+    requirement = @reversed.first_where(it => it.earlier == earlier.id)
+    if requirement is none and not @across_gaps.has((earlier.id, step.id)) { continue }
     <li>
       <Icon name={icons.arrow_down_up}/>
       <div>
         <p><b>{earlier.text}</b> " must come before " <b>{step.text}</b></p>
-        <p class="because">{requirement.reason}</p>
+        if requirement is some(broken) { <p class="because">{broken.reason}</p> }
       </div>
     </li>
   }
@@ -108,7 +110,7 @@ view FalseStepItem(step: FalseStep) {
 // Every reason, laid out along the order that passed.
 view Reasons(steps: List<Step>, procedure: Procedure) {
   <div class="workbench">
-    <Sequence steps={steps} requirements={procedure.requirements} label="The order given">
+    <Sequence steps={steps} pairs={procedure.pairs()} label="The order given">
       view row(step) {
         <p class="step-text">{step.text}</p>
         for requirement in leading_to(step, steps, procedure.requirements) key requirement.earlier {

@@ -37,7 +37,7 @@ pub view WhatPasses(draft: Procedure) {
     <FormDialog title="This order would pass" on.close={@seed = none}>
       <Sequence
         steps={safe_orders.at_random(draft, drawn)}
-        requirements={draft.requirements}
+        pairs={draft.pairs()}
         label="An order that passes"
       >
         view row(step) { <p class="step-text">{step.text}</p> }
