@@ -9,7 +9,8 @@ pub type StepText = Text
 pub type Reason = Text
   where not it.is_blank() and it.char_count() <= 500, "Give a reason, in up to 500 characters."
 
-pub data Step { key id: Text, text: StepText }
+// `reason` says why a real step is needed. It's a secret, so `all_steps` leaves it out.
+pub data Step { key id: Text, text: StepText, reason: Reason? = none }
 
 // A tempting step that doesn't belong, and the reason why it doesn't.
 pub data FalseStep { key id: Text, text: StepText, reason: Reason }
@@ -53,6 +54,8 @@ fn is_in_order(steps: [Step], requirements: [Requirement]) -> Bool {
 
 pub fn position(steps: [Step], id: Str) -> Int? { steps.find_where(step => step.id == id) }
 
+pub fn Step.without_reason(self) -> Step { Step { id: @id, text: @text, reason: none } }
+
 pub fn Requirement.pair(self) -> (Text, Text) { (@earlier, @later) }
 
 pub fn Requirement.involves(self, id: Str) -> Bool { @earlier == id or @later == id }
@@ -66,7 +69,10 @@ pub fn Procedure.is_required(self, earlier: Str, later: Str) -> Bool {
 
 // The real steps and the false ones, with nothing left that tells them apart but their order.
 pub fn Procedure.all_steps(self) -> List<Step> {
-  @steps + @false_steps.map(step => Step { id: step.id, text: step.text })
+  claim every step in result { step.reason is none }
+
+  @steps.map(step => step.without_reason())
+    + @false_steps.map(step => Step { id: step.id, text: step.text })
 }
 
 pub fn Procedure.text_of(self, id: Str) -> Text {

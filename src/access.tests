@@ -86,6 +86,25 @@ test "an apprentice can't tell what a reason says until they break it" with scen
   })
 }
 
+// If a step's own reason showed at all, it would mark that step as real.
+test "an apprentice can't tell that a step has a reason until they break it" with scenarios {
+  set_time_limit(5m)
+  two_worlds.run(play, worlds => {
+    job = pit_job(instructor("ines"))
+    (ann, explaining) = (enrolled(job, "ann"), job.explaining("Enter", "It's a secret."))
+    _ = worlds.secretly(
+      owner: job.teacher,
+      outsiders: [ann],
+      () => job.teacher.post_call(explaining),
+    )
+    publish_draft(job)
+    try_rewording(ann, job)
+    for steps in ["Stop Sweep", "Sweep Enter Stop Barricade Jumper"] {
+      ann.send(answering(job, steps))
+    }
+  })
+}
+
 test "the shuffled list gives away neither the order nor which steps are false" with scenarios {
   set_time_limit(5m)
   is_about_order = each(true, false)
@@ -116,9 +135,7 @@ test "the shuffled list gives away neither the order nor which steps are false" 
 
 // two_worlds can't make up these calls by itself.
 fn try_rewording(outsider: TestClient, job: Lesson) {
-  _ = outsider.post_call(
-    Server.drafts.reword_step(job.id, job.step("Stop").id, Edit.of("Stop", "Go"))
-  )
+  _ = outsider.post_call(job.rewording("Stop", "Go"))
   (stop, enter) = (job.step("Stop").id, job.step("Enter").id)
   _ = outsider.post_call(
     Server.drafts.reword_requirement(job.id, stop, enter, Edit.of("A guess.", "No."))
@@ -142,6 +159,7 @@ fn set_up_users(name: Str) -> Customer {
     (invited("clerk-{name}", :instructor), invited("left-{name}", :instructor))
   job = pit_job(clerk, "{name}'s class")
   clerk.send(job.requiring("Stop", "Sweep", "{name}'s reason"))
+  _ = clerk.send(job.explaining("Enter", "{name}'s need"))
   was = FalseStepWords { text: "Jumper", reason: "It lets the car move." }
   change = Edit.of(was, FalseStepWords { ..was, reason: "{name}'s warning" })
   _ = clerk.send(Server.drafts.reword_false_step(job.id, job.step("Jumper").id, change))

@@ -11,6 +11,7 @@ import ./facts
 import ./pasting
 import ./state { State }
 
+pub data StepWords { text: StepText, reason: Reason? = none }
 pub data FalseStepWords { text: StepText, reason: Reason }
 
 // The text may still have a label, which doesn't count toward a step's length.
@@ -45,13 +46,14 @@ export mutation reword_step(
   edit db: State,
   id: Text,
   step_id: Text,
-  change: Edit<StepText>,
-) -> StepText {
+  change: Edit<StepWords>,
+) -> StepWords {
   draft = access.draft(db, user, id)
   step = draft.steps.first_where(it => it.id == step_id) else fail removed()
-  text = change.over(step.text)
-  save(edit db, user, id, drafting.reword_step(draft, Step { id: step_id, text }))
-  text
+  words = change.over(StepWords { text: step.text, reason: step.reason })
+  reworded = Step { id: step_id, text: words.text, reason: words.reason }
+  save(edit db, user, id, drafting.reword_step(draft, reworded))
+  words
 }
 
 // The step may be real or false. `named` has the pairs that she was told would lose their order.

@@ -63,6 +63,20 @@ pub fn Lesson.requiring(
   Server.drafts.add_requirement(@id, requirement)
 }
 
+// Changes the text of a step that has no reason of its own.
+pub fn Lesson.rewording(self, text: Str, new_text: StepText) -> calls.ExportCall<StepWords> {
+  step = @step(text)
+  change = Edit.of(StepWords { text: step.text }, StepWords { text: new_text })
+  Server.drafts.reword_step(@id, step.id, change)
+}
+
+// Gives a reason to a real step that has none.
+pub fn Lesson.explaining(self, text: Str, reason: Reason) -> calls.ExportCall<StepWords> {
+  step = @step(text)
+  change = Edit.of(StepWords { text: step.text }, StepWords { text: step.text, reason })
+  Server.drafts.reword_step(@id, step.id, change)
+}
+
 test "pasted steps are all added, or none are" {
   play(() => {
     job = empty_job(instructor("ines"))
@@ -237,8 +251,7 @@ test "a line is saved or refused alike, whether it's added as a real step or a t
 test "an edited step is saved as typed, and a later paste leaves it alone" {
   play(() => {
     job = pit_job(instructor("ines"))
-    change: Edit<StepText> = Edit.of("Stop", "a) Open the disconnect")
-    _ = job.teacher.send(Server.drafts.reword_step(job.id, job.step("Stop").id, change))
+    _ = job.teacher.send(job.rewording("Stop", "a) Open the disconnect"))
     job.teacher.send(Server.drafts.add_steps(job.id, "Leave"))
     expect job.draft().steps[0].text == "a) Open the disconnect"
   })
@@ -264,7 +277,7 @@ test "a screen that's out of date can't use a removed step, or remove a reworded
     ines.send(Server.drafts.remove_step(job.id, Seen.of(sweep)))
     expect ines.send(late) fails e and e.message.contains("no longer in the job")
 
-    _ = ines.send(Server.drafts.reword_step(job.id, stop.id, Edit.of("Stop", "Stop the car")))
+    _ = ines.send(job.rewording("Stop", "Stop the car"))
     expect ines.send(Server.drafts.remove_step(job.id, Seen.of(stop))) fails e
       and e.code == "changed_elsewhere"
   })
@@ -273,6 +286,7 @@ test "a screen that's out of date can't use a removed step, or remove a reworded
 test "a draft outlasts a restart, and a copy of the job has all of it" {
   play(() => {
     job = pit_job(instructor("ines"))
+    _ = job.teacher.send(job.explaining("Sweep", "Litter burns."))
     saved = job.draft()
     kill()
     start([])
@@ -357,6 +371,48 @@ test "an instructor rewords and removes steps and requirements" with test_tabs {
 
     tab.click("Require a step before Barricade")
     expect tab.value("must come before") == job.step("Barricade").id
+  })
+}
+
+pub fn explain_by_form(tab: BrowserTab, text: Str, reason: Str) {
+  tab.click("Edit {text}")
+  tab.type("Why it's needed", reason)
+  tab.click("Save")
+}
+
+test "a step's own reason can have 500 characters, shows in the editor, and goes when it's blank"
+    with test_tabs {
+  play(() => {
+    (job, longest) = (pit_job(instructor("ines")), "é".repeat(500))
+    tab = job.teacher.open_tab("/jobs/{job.id}")
+    explain_by_form(tab, "Stop", "{longest}x")
+    expect tab.texts(css(".field-error")) == ["Give a reason, in up to 500 characters."]
+    expect job.draft().steps[0].reason is none
+    tab.type("Why it's needed", longest)
+    tab.click("Save")
+
+    tab.click("Edit Stop")
+    tab.type("Step", "Halt")
+    tab.click("Save")
+    expect tab.texts(css(".sequence li:first-child p")) == ["Halt", "Why it's needed: {longest}"]
+
+    explain_by_form(tab, "Halt", each("", " \n "))
+    expect tab.texts(css(".sequence li:first-child p")) == ["Halt"]
+    expect job.draft().steps[0].reason is none
+  })
+}
+
+test "a step keeps its own reason when it moves, and can still be removed" with test_tabs {
+  play(() => {
+    job = pit_job(instructor("ines"))
+    _ = job.teacher.send(job.explaining("Stop", "It's in service."))
+    job.teacher.send(job.requiring("Barricade", "Stop"))
+    expect job.draft().steps.map(step => step.reason else "-")
+      == ["-", "It's in service.", "-", "-"]
+    tab = job.teacher.open_tab("/jobs/{job.id}")
+    tab.click("Remove Stop")
+    tab.click("Remove")
+    expect job.draft().steps.size == 3 and not tab.screen().contains("It's in service.")
   })
 }
 

@@ -1,4 +1,4 @@
-import calls { Edit, ExportCall }
+import calls { ExportCall }
 import test_tabs { BrowserTab, css }
 import server/scenarios { TestClient, anonymous, becomes_true, wait }
 import ./account { joined, sign_in_by_form }
@@ -108,9 +108,7 @@ test "a correction keeps an apprentice's pass, and shows them the new words" {
     job = open_job()
     ann = enrolled(job, "ann")
     ann.send(answering(job, safe_order))
-    _ = job.teacher.send(
-      Server.drafts.reword_step(job.id, job.step("Stop").id, Edit.of("Stop", "Halt"))
-    )
+    _ = job.teacher.send(job.rewording("Stop", "Halt"))
     expect ann.send(Server.practice.review_of(job.id, 1, 1)).steps[0].text == "Stop"
     job.teacher.send(Server.publishing.correct(job.id, Seen.of(job.draft())))
     corrected = ann.send(Server.practice.review_of(job.id, 1, 1))

@@ -52,7 +52,7 @@ fn have_same_items<T: Equal>(a: [T], b: [T]) -> Bool {
 }
 
 spec fn is_reworded(a: Procedure, b: Procedure) -> Bool {
-  a.steps.any(x => b.steps.any(y => x.id == y.id and x.text != y.text))
+  a.steps.any(x => b.steps.any(y => x.id == y.id and (x.text != y.text or x.reason != y.reason)))
     or a.false_steps.any(
       x => b.false_steps.any(y => x.id == y.id and (x.text != y.text or x.reason != y.reason))
     )

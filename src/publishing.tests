@@ -62,7 +62,7 @@ test "a requirement that's added and removed again leaves nothing to publish" {
   })
 }
 
-type Words = step | requirement_reason | false_step | false_step_reason
+type Words = step | step_reason | requirement_reason | false_step | false_step_reason
 
 test "a change to any of a job's words is noticed, however slight, and can be a new version" {
   play(() => {
@@ -71,11 +71,8 @@ test "a change to any of a job's words is noticed, however slight, and can be a 
     (ines, stop, enter) = (job.teacher, job.step("Stop").id, job.step("Enter").id)
     ending = each(" at once", " ")
     match each(Words.all) {
-      :step => {
-        _ = ines.send(
-          Server.drafts.reword_step(job.id, stop, calls.Edit.of("Stop", "Stop{ending}"))
-        )
-      }
+      :step => { _ = ines.send(job.rewording("Stop", "Stop{ending}")) }
+      :step_reason => { _ = ines.send(job.explaining("Stop", "It's needed{ending}")) }
       :requirement_reason => {
         was = job.draft().requirements[0].reason
         change: calls.Edit<Reason> = calls.Edit.of(was, "{was}{ending}")
@@ -187,9 +184,7 @@ test "every row of a job ends with its buttons, whatever there is to publish" wi
     difference = each(Difference.unpublished, :wording, :marking)
     if difference != :unpublished { publish_draft(job) }
     if difference == :marking { job.teacher.send(job.requiring("Stop", "Barricade")) }
-    _ = job.teacher.send(
-      Server.drafts.reword_step(job.id, job.step("Stop").id, calls.Edit.of("Stop", "Halt"))
-    )
+    _ = job.teacher.send(job.rewording("Stop", "Halt"))
     expect job.teacher.send(Server.publishing.difference(job.id)) == difference
 
     tab = job.teacher.open_tab("/jobs/{job.id}")

@@ -43,3 +43,10 @@ pub view Because(steps: List<Step>, requirement: Requirement) {
     {requirement.reason}
   </p>
 }
+
+// Gives a real step's own reason, if it has one.
+pub view WhyNeeded(step: Step) {
+  if step.reason is some(reason) {
+    <p class="because"><b>"Why it's needed: "</b> {reason}</p>
+  }
+}

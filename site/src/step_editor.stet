@@ -5,10 +5,10 @@ import icons { Icon }
 import widgets/dialog
 import ../../share/procedure { Procedure, Step }
 import ../../share/removal
-import ../../src/drafts
+import ../../src/drafts { StepWords }
 import ./layout { Field, FormButtons, FormDialog, IconButton, TextArea }
 import ./requirement_editor { NewRequirementDialog, RequirementRow }
-import ./sequence { Sequence, leading_to }
+import ./sequence { Sequence, WhyNeeded, leading_to }
 
 // The question before a step is removed names up to this many of the pairs that lose their order.
 const most_named = 10
@@ -50,7 +50,7 @@ pub view StepEditor(job_id: Text, draft: Procedure) {
 }
 
 view StepRow(job_id: Text, draft: Procedure, step: Step, on.require) {
-  live decision = calls.deciding_on(step)
+  live decision = calls.deciding_on(step.without_reason())
   var is_editing = false
 
   fn remove() {
@@ -78,6 +78,7 @@ view StepRow(job_id: Text, draft: Procedure, step: Step, on.require) {
     <IconButton icon={icons.pencil} label="Edit {step.text}" on.click={@is_editing = true}/>
     <IconButton icon={icons.trash_2} label="Remove {step.text}" on.click={await remove()}/>
   </div>
+  <WhyNeeded step={step}/>
   if @is_editing {
     <RewordDialog job_id={job_id} step={step} on.close={@is_editing = false}/>
   }
@@ -105,18 +106,23 @@ fn effects_of_removing(draft: Procedure, step: Step, pairs: [(Text, Text)]) -> T
 }
 
 view RewordDialog(job_id: Text, step: Step, on.close) {
-  var text = Draft.of(step.text)
+  var words = Draft.of(StepWords { text: step.text, reason: step.reason })
 
   <FormDialog title="Edit the step" on.close={on.close()}>
     <form
-      edits={edit @text}
+      edits={edit @words}
       key={step.id}
       on.submit={
         await Server.drafts.reword_step(job_id, step.id, form)
         on.close()
       }
     >
-      <Field label="Step" value={edit @text} required autofocus/>
+      <Field label="Step" value={edit @words.text} required autofocus/>
+      <TextArea
+        label="Why it's needed"
+        hint="Optional. An apprentice reads this after passing, or after leaving the step out while having all that's required directly before it. They aren't told which step it is."
+        value={edit @words.reason}
+      />
       <FormButtons accept="Save" on.cancel={on.close()}/>
     </form>
   </FormDialog>
