@@ -1,11 +1,12 @@
 // Marks an answer, which is the ids of the steps that an apprentice chose, in their order.
 import ./gaps
-import ./procedure { FalseStep, Procedure, Reason, Requirement }
+import ./procedure { FalseStep, Procedure, Reason, Requirement, Step }
 
 // All that an apprentice is told about an answer that doesn't pass. The missing steps are only
 // counted, since naming them would give away which steps are real.
 pub data Faults {
   missing_count: Size,
+  missing_reasons: List<Reason>,  // the missing steps' own reasons, if this answer broke them
   false_steps: List<FalseStep>,
   reversed: List<Requirement>,
   reversed_across_gaps: List<(Text, Text)>,  // the ids of an earlier step and a later one
@@ -15,7 +16,7 @@ pub data Faults {
 // A requirement whose earlier step was left out. It has no field that could say which step that is.
 pub data Skipped { later: Text, reason: Reason }
 
-// A skipped requirement adds no fault, since its missing step is already counted.
+// A skipped requirement or a step's own reason adds no fault, since the missing step is counted.
 pub fn Faults.count(self) -> Int {
   @missing_count + @false_steps.size + @reversed.size + @reversed_across_gaps.size
 }
@@ -66,6 +67,26 @@ pub spec fn skipped_reasons(procedure: Procedure, answer: [Text]) -> [Skipped] {
     .map(it => Skipped { later: it.later, reason: it.reason })
 }
 
+// Only an answer that has got as far as a step breaks its reason, so a short one can't collect
+// them.
+fn stops_short_of(procedure: Procedure, answer: [Text], step: Step) -> Bool {
+  not answer.has(step.id)
+    and procedure.requirements.all(it => it.later != step.id or answer.has(it.earlier))
+}
+
+pub spec fn breaks_own_reason(procedure: Procedure, answer: [Text], step: Step) -> Bool {
+  (every id in answer { id != step.id }) and every it in procedure.requirements {
+    if it.later == step.id { answer.has(it.earlier) }
+  }
+}
+
+// What an answer earns of the steps that it left out: their reasons, with nothing to say whose.
+pub spec fn own_reasons(procedure: Procedure, answer: [Text]) -> [Reason] {
+  procedure.steps
+    .filter(step => breaks_own_reason(procedure, answer, step))
+    .filter_map(step => step.reason)
+}
+
 pub fn faults(procedure: Procedure, answer: [Text]) -> Faults {
   // No reason is given unless this answer broke it.
   claim every shown in result.reversed {
@@ -81,14 +102,17 @@ pub fn faults(procedure: Procedure, answer: [Text]) -> Faults {
   claim every it in procedure.false_steps { result.false_steps.has(it) == answer.has(it.id) }
   claim result.missing_count == procedure.steps.count(step => not answer.has(step.id))
 
-  // Each skipped requirement is given once, and no other is.
+  // Each skipped requirement and each broken reason of a step is given once, and no other is.
+  claim is_permutation(result.missing_reasons, own_reasons(procedure, answer))
   claim is_permutation(result.skipped, skipped_reasons(procedure, answer))
 
   skipped = procedure.requirements
     .filter(it => skips(answer, it))
     .map(it => Skipped { later: it.later, reason: it.reason })
+  due = procedure.steps.filter(step => stops_short_of(procedure, answer, step))
   Faults {
     missing_count: procedure.steps.count(step => not answer.has(step.id)),
+    missing_reasons: due.filter_map(step => step.reason).sorted(),
     false_steps: list_picked(procedure.false_steps.filter(step => answer.has(step.id)), answer),
     reversed: list_reversed(procedure.requirements.filter(it => reverses(answer, it)), answer),
     // An answer that skips nothing has no gap to look across.
@@ -101,7 +125,8 @@ pub fn faults(procedure: Procedure, answer: [Text]) -> Faults {
   }
 }
 
-// Faults are listed in the answer's order, since the procedure's would be a hint.
+// Faults are listed in the answer's order, and then by their own words, since the procedure's order
+// would be a hint.
 
 fn list_picked(picked: [FalseStep], answer: [Text]) -> List<FalseStep> {
   picked.sorted_by(step => place_of_picked(answer, step))

@@ -50,6 +50,7 @@ test "a step that's done without an earlier one gets that reason, and no more fa
 test "a requirement whose later step is absent isn't broken" {
   expect faults(pit_job(), answer("stop")) == Faults {
     missing_count: 2,
+    missing_reasons: [],
     false_steps: [],
     reversed: [],
     reversed_across_gaps: [],
@@ -63,7 +64,11 @@ const step_count = 6
 
 // `is_required` says which steps of a hidden order are required before which. `ranks` makes the
 // job's ids and reasons sort in another order.
-data DrawnJob { is_required: [[Bool; step_count]; step_count], ranks: [u8; step_count] }
+data DrawnJob {
+  is_required: [[Bool; step_count]; step_count],
+  ranks: [u8; step_count],
+  has_reason: [Bool; step_count],
+}
 
 fn DrawnJob.procedure(self) -> Procedure {
   ids = List.filled_by(step_count, at => "{@ranks[at]}-{at}")
@@ -77,7 +82,11 @@ fn DrawnJob.procedure(self) -> Procedure {
   }
 
   Procedure {
-    steps: ids.map(id => Step { id, text: "{id}" }),
+    steps: List.filled_by(step_count, at => Step {
+      id: ids[at],
+      text: "{ids[at]}",
+      reason: if @has_reason[at] { "{ids[at]} is needed" } else { none },
+    }),
     false_steps: pit_job().false_steps,
     requirements,
   }
@@ -117,6 +126,13 @@ fn check_against_model(job: Procedure, given: [Text]) {
   expect is_unsafe == (found.reversed.size + found.skipped.size > 0)
 
   missing = job.steps.filter(step => not given.has(step.id))
+  out_of_reach = job.requirements.filter(it => not given.has(it.earlier)).map(it => it.later)
+  expect found.missing_reasons
+    == missing
+      .filter(step => not out_of_reach.has(step.id))
+      .filter_map(step => step.reason)
+      .sorted()
+
   wrong_count = missing.size + reversed.size + given.count(id => id == "jumper")
   expect found.count() == wrong_count + pairs.size and passes(job, given) == (wrong_count == 0)
 }

@@ -86,6 +86,7 @@ pub spec fn earn_the_same(a: Procedure, b: Procedure, answer: [Text]) -> Bool {
       b.requirements.filter(it => marking.is_reversed(answer, it)),
     )
     and is_permutation(marking.skipped_reasons(a, answer), marking.skipped_reasons(b, answer))
+    and is_permutation(marking.own_reasons(a, answer), marking.own_reasons(b, answer))
     and (every x in answer {
       every y in answer {
         gaps.is_reversed_across(a, answer, x, y) == gaps.is_reversed_across(b, answer, x, y)

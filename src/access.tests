@@ -133,6 +133,30 @@ test "the shuffled list gives away neither the order nor which steps are false" 
   )  // Marking an answer is meant to tell.
 }
 
+// In one world Leave comes before Sweep, and in the other Wait does.
+test "an apprentice can't tell which step a skipped requirement is about" with scenarios {
+  set_time_limit(5m)
+  two_worlds.run(
+    play,
+    worlds => {
+      job = pit_job(instructor("ines"))
+      (ines, ann) = (job.teacher, enrolled(job, "ann"))
+      ines.send(Server.drafts.add_steps(job.id, "Leave\nWait"))
+      (one, other) = (job.requiring("Leave", "Sweep"), job.requiring("Wait", "Sweep"))
+      _ = worlds.secretly_either(
+        owner: ines,
+        outsiders: [ann],
+        () => ines.post_call(one),
+        () => ines.post_call(other),
+      )
+      publish_draft(job)
+      try_rewording(ann, job)
+      ann.send(answering(job, "Sweep Stop"))
+    },
+    except: ["POST /_calls/practice/submit"],
+  )  // Another answer could tell.
+}
+
 // two_worlds can't make up these calls by itself.
 fn try_rewording(outsider: TestClient, job: Lesson) {
   _ = outsider.post_call(job.rewording("Stop", "Go"))

@@ -2,7 +2,8 @@
 import calls { Seen }
 import test_tabs { BrowserTab, css }
 import server/scenarios { TestClient }
-import ./drafts { Lesson, job_of, sample_job }
+import ./drafts { Lesson, explain_by_form, job_of, sample_job }
+import ./jobs
 import ./main { play }
 import ./practice { answering, choose, enrolled, open_job }
 import ./publishing { publish_draft }
@@ -184,5 +185,103 @@ test "a step stays marked on the board until a new one is put before it, whichev
     tab.click("Take out Enter")
     tab.click("Add Enter")
     expect marks(tab, ".answer").is_empty()
+  })
+}
+
+// ## A step's own reason
+
+const trial = "Run the empty car to every landing"
+const release = "Take down the signs and hand the car back"
+const untried = "An untried repair isn't finished."
+const car_short = "The building is still a car short."
+
+fn up_to(last: Int) -> List<Int> { List.filled_by(last, at => at + 1) }
+
+fn correct(desk: BrowserTab) {
+  expect desk.is_visible("You've changed some wording, which your class can't see yet.")
+  desk.click("Update and keep results")
+}
+
+// Returns the editor's tab.
+fn explain_last_steps(job: Lesson) -> BrowserTab {
+  desk = job.teacher.open_tab("/jobs/{job.id}")
+  explain_by_form(desk, trial, untried)
+  explain_by_form(desk, release, car_short)
+  correct(desk)
+  desk
+}
+
+// Answers, and returns which of those two reasons the apprentice is then sent.
+fn own_reasons_for(apprentice: TestClient, job: Lesson, numbers: [Int]) -> List<Str> {
+  answer_by_number(apprentice, job, numbers)
+  sent = apprentice.post_call(Server.practice.worksheet(job.id))
+  [untried, car_short].filter(reason => sent.contains(reason))
+}
+
+test "a step's own reason is shown to an answer that gets as far as it, and to a pass" {
+  play(() => {
+    job = open_sample()
+    ann = enrolled(job, "ann")
+    answer_by_number(ann, job, up_to(10))
+    _ = explain_last_steps(job)
+    tab = ann.open_tab("/practice/{job.id}")
+    expect explanation(tab)
+      == ["2 steps are missing", more_needed, "Why a missing step is needed: {untried}"]
+
+    expect own_reasons_for(ann, job, up_to(9)).is_empty()
+    expect own_reasons_for(ann, job, up_to(10)) == [untried]
+    expect own_reasons_for(ann, job, up_to(11)) == [car_short]
+    answer_by_number(ann, job, up_to(10) + [12])
+    tab.reload()
+    expect explanation(tab) == [
+      "Something missing has to come before {release}",
+      "Passengers mustn't be the first to try your repair.",
+      "1 step is missing",
+      more_needed,
+      "Why a missing step is needed: {untried}",
+    ]
+
+    answer_by_number(ann, job, up_to(12))
+    tab.reload()
+    expect tab.texts(css(".verdict .sequence li:nth-child(11) p"))[..2]
+      == [trial, "Why it's needed: {untried}"]
+    expect tab.texts(css(".verdict .sequence li:nth-child(12) p"))[..2]
+      == [release, "Why it's needed: {car_short}"]
+    expect tab.texts(css("summary .badge"))
+      == ["Passed", "1 fault", "1 fault", "2 faults", "3 faults", "2 faults"]
+  })
+}
+
+test "a step's own reason isn't earned by reversing the job, is copied, and can be taken back" {
+  play(() => {
+    job = open_sample()
+    (desk, bo) = (explain_last_steps(job), enrolled(job, "bo"))
+    opened = bo.post_call(Server.practice.worksheet(job.id))
+    expect not opened.contains(untried) and not opened.contains(car_short)
+    expect own_reasons_for(bo, job, up_to(12).reversed()).is_empty()
+
+    copy_id = job.teacher.send(Server.jobs.copy_to(job.id, job.class_id))
+    expect job.teacher.send(Server.drafts.get(copy_id)).steps.filter_map(step => step.reason)
+      == [untried, car_short]
+
+    explain_by_form(desk, release, "")
+    correct(desk)
+    answer_by_number(bo, job, up_to(11))
+    expect explanation(bo.open_tab("/practice/{job.id}")) == ["1 step is missing", more_needed]
+  })
+}
+
+test "a first step's reason needs no step before it, and the reasons aren't in the job's order" {
+  play(() => {
+    job = job_of(["A", "B", "C", "D", "E"], [("A", "B"), ("C", "D")])
+    (for_c, for_e) = each(("One.", "Two."), ("Two.", "One."))
+    _ = job.teacher.send(job.explaining("C", "{for_c}"))
+    _ = job.teacher.send(job.explaining("E", "{for_e}"))
+    _ = job.teacher.send(job.explaining("D", "Out of reach."))
+    publish_draft(job)
+    ann = enrolled(job, "ann")
+    ann.send(answering(job, "A B"))
+    expect ann.send(Server.practice.review_of(job.id, 1, 1)).faults()?.missing_reasons
+      == ["One.", "Two."]
   })
 }

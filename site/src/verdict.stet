@@ -3,7 +3,7 @@ import icons { Icon }
 import ../../share/marking { Faults }
 import ../../share/procedure { FalseStep, Procedure, Step }
 import ../../share/review { Review }
-import ./sequence { Because, Sequence, leading_to }
+import ./sequence { Because, Sequence, WhyNeeded, leading_to }
 
 // Marks a step that was done without one that's required before it.
 pub const needs_earlier_step = "Needs an earlier step"
@@ -62,6 +62,9 @@ view FaultList(steps: List<Step>, faults: Faults) {
         <div>
           <p><b>{faults.missing_count.with_noun("step is", "steps are")} " missing"</b></p>
           <p class="because">"The job needs more of the steps that were left in the list."</p>
+          for i, reason in faults.missing_reasons key i {
+            <p class="because"><b>"Why a missing step is needed: "</b> {reason}</p>
+          }
         </div>
       </li>
     }
@@ -113,6 +116,7 @@ view Reasons(steps: List<Step>, procedure: Procedure) {
     <Sequence steps={steps} pairs={procedure.pairs()} label="The order given">
       view row(step) {
         <p class="step-text">{step.text}</p>
+        for real in procedure.steps if real.id == step.id { <WhyNeeded step={real}/> }
         for requirement in leading_to(step, steps, procedure.requirements) key requirement.earlier {
           <Because steps={steps} requirement={requirement}/>
         }
