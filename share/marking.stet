@@ -26,6 +26,14 @@ pub fn Faults.reversed_pairs(self) -> List<(Text, Text)> {
   @reversed.map(it => it.pair()) + @reversed_across_gaps
 }
 
+pub fn breaks(answer: [Text], requirement: Requirement) -> Bool {
+  claim result == (is_skipped(answer, requirement) or is_reversed(answer, requirement))
+
+  later = answer.find(requirement.later) else return false
+  earlier = answer.find_last(requirement.earlier) else return true
+  later < earlier
+}
+
 pub fn reverses(answer: [Text], requirement: Requirement) -> Bool {
   claim result == is_reversed(answer, requirement)
 

@@ -140,7 +140,8 @@ h1, .tile { overflow-wrap: anywhere }
 .ranking > li { margin: 0; overflow-wrap: anywhere }
 .frequency { display: flex; align-items: center; gap: .75rem; margin-top: .3rem }
 .frequency > .bar { flex: 1; color: var(--destructive) }
-.frequency > small { flex: none; width: 11.5rem; font-variant-numeric: tabular-nums }
+.frequency > small, .ways { flex: none; width: 11.5rem; font-variant-numeric: tabular-nums }
+.ways { display: block; margin-inline-start: auto }
 aside .frequency > .bar { color: var(--signal) }
 
 /* Signing in */

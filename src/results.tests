@@ -7,6 +7,7 @@ import ./main { play }
 import ./people { invited }
 import ./practice { answering, enrolled, open_job, safe_order }
 import ./publishing { publish_draft }
+import ./skipping { answer_by_number, open_sample }
 
 with scenarios
 
@@ -40,7 +41,7 @@ fn broken(found: Results) -> List<Text> {
 test "requirements are ranked by how often they're broken, in the version that's asked for" {
   play(() => {
     job = answered_job()
-    first_version: List<Text> = ["Barricade Enter 3 1", "Stop Enter 2 2", "Enter Sweep 0 0"]
+    first_version: List<Text> = ["Barricade Enter 4 2", "Stop Enter 2 2", "Enter Sweep 0 0"]
     expect broken(results_of(job)) == first_version
 
     job.teacher.send(Server.drafts.add_steps(job.id, "Leave"))
@@ -58,9 +59,11 @@ test "a removed apprentice's attempts are left out, and a tie goes to the wider 
     job.teacher.send(Server.classes.remove_apprentice(job.class_id, ann_id))
     expect job.teacher.send(Server.results.history(job.id, ann_id)) fails e and e.kind is :not_found
 
-    for name in ["flo", "gus"] { enrolled(job, name).send(answering(job, "Sweep Enter")) }
-    hal = enrolled(job, "hal")
-    for _ in 0..2 { hal.send(answering(job, "Enter Barricade")) }
+    for name in ["flo", "gus"] {
+      enrolled(job, name).send(answering(job, "Stop Barricade Sweep Enter"))
+    }
+
+    signed_in("cy").send(answering(job, "Stop Enter Barricade"))  // Cy has also skipped it.
     expect broken(results_of(job)) == ["Stop Enter 2 2", "Enter Sweep 2 2", "Barricade Enter 2 1"]
   })
 }
@@ -126,14 +129,16 @@ test "the results screen has the class's figures, mistakes and standings" with t
     expect ranking(tab, "Requirements broken most often") == [
       "Barricade",
       "Enter",
-      "3 times, by 1 apprentice",
+      "4 times, by 2 apprentices",
+      "1 skipped, 3 reversed",
       "Stop",
       "Enter",
       "2 times, by 2 apprentices",
+      "0 skipped, 2 reversed",
     ]
     expect tab.is_visible("1 other has never been broken.")
     second_bar = css("[aria-label^=Requirements] li:nth-child(2) .bar > span")
-    expect tab.attribute(second_bar, "style")?.contains("66%") == true
+    expect tab.attribute(second_bar, "style")?.contains("50%") == true
     expect ranking(tab, "Tempting steps picked") == ["Jumper", "1 time, by 1 apprentice"]
     expect ranking(tab, "Real steps left out")
       == ["Sweep", "2 times, by 1 apprentice", "Barricade", "1 time, by 1 apprentice"]
@@ -149,6 +154,48 @@ test "the results screen has the class's figures, mistakes and standings" with t
     expect tab.texts(css("summary .badge")) == ["1 fault", "3 faults"]
     tab.click(css("summary b", text: "Attempt 1"))
     expect tab.texts(css(".sequence .step-text")) == ["Enter", "Stop"]
+  })
+}
+
+test "a requirement's count takes in the attempts that skipped it" with test_tabs {
+  play(() => {
+    job = open_sample()
+    (ann, bo, cy) = (enrolled(job, "ann"), enrolled(job, "bo"), enrolled(job, "cy"))
+    for who in [copy ann, ann, copy bo] {
+      answer_by_number(who, job, [1, 2, 3, 4, 8, 9, 10, 11, 12])
+    }
+
+    answer_by_number(bo, job, [1, 2, 3, 4, 5, 6, 8, 7, 9, 10, 11, 12])
+    for _ in 0..3 {
+      answer_by_number(cy, job, [1, 2, 3, 4, 6, 5, 7, 8, 9, 10, 11, 12])
+    }
+
+    tab = job.teacher.open_tab("/jobs/{job.id}/results")
+    [disconnect, lock, verify, label] =
+      job.draft().steps[4..8].map(step => Text(step.text)) else panic("there are four")
+    expect ranking(tab, "Requirements broken most often") == [
+      verify,
+      label,
+      "4 times, by 2 apprentices",
+      "3 skipped, 1 reversed",
+      disconnect,
+      lock,
+      "3 times, by 1 apprentice",
+      "0 skipped, 3 reversed",
+    ]
+    expect tab.is_visible("9 others have never been broken.")
+    expect ranking(tab, "Real steps left out")
+      == [disconnect, lock, verify].flat_map(text => [text, "3 times, by 2 apprentices"])
+  })
+}
+
+test "a pair across a gap and a step's own reason add nothing to the results" {
+  play(() => {
+    job = pit_job(instructor("ines"))
+    _ = job.teacher.send(job.explaining("Barricade", "It's a public landing."))
+    publish_draft(job)
+    enrolled(job, "ann").send(answering(job, "Sweep Stop"))
+    expect broken(results_of(job)) == ["Enter Sweep 1 1", "Stop Enter 0 0", "Barricade Enter 0 0"]
   })
 }
 

@@ -1,6 +1,6 @@
 // Counts the mistakes that a class has made in one version of a job.
 import ../share/marking
-import ../share/procedure { Procedure }
+import ../share/procedure { Procedure, Requirement }
 
 // One apprentice's answers.
 pub type Answers = List<List<Text>>
@@ -8,7 +8,16 @@ pub type Answers = List<List<Text>>
 // `times` counts answers, and `apprentices` counts the people who gave them.
 pub data Frequency { times: Int, apprentices: Int }
 
-pub data BrokenRequirement { earlier: Text, later: Text, reason: Text, frequency: Frequency }
+// Each answer that broke it either skipped it or reversed it.
+pub data BrokenRequirement {
+  earlier: Text,
+  later: Text,
+  reason: Text,
+  frequency: Frequency,
+  skipped: Int,
+  reversed: Int,
+}
+
 pub data StepMistake { text: Text, frequency: Frequency }
 
 // Each list has the most frequent first, and includes what has never happened.
@@ -35,11 +44,13 @@ fn most_broken(procedure: Procedure, class: [Answers]) -> List<BrokenRequirement
     earlier: procedure.text_of(requirement.earlier),
     later: procedure.text_of(requirement.later),
     reason: requirement.reason,
-    frequency: frequency(class, answer => marking.reverses(answer, requirement)),
+    frequency: frequency(class, answer => marking.breaks(answer, requirement)),
+    skipped: frequency(class, answer => marking.skips(answer, requirement)).times,
+    reversed: frequency(class, answer => marking.reverses(answer, requirement)).times,
   })
 
   prove every at, it in procedure.requirements {
-    broken[at].frequency.pair() == how_often(class, answer => marking.is_reversed(answer, it))
+    broken[at].counts() == how_often_broken(class, it)
   }
 
   prove every at, it in procedure.requirements {
@@ -53,7 +64,7 @@ fn most_broken(procedure: Procedure, class: [Answers]) -> List<BrokenRequirement
   proof permutation_map(
     ranked,
     unranked,
-    row => (row.earlier, row.later, row.reason, row.frequency.pair()),
+    row => (row.earlier, row.later, row.reason, row.counts()),
   )
   ranked
 }
@@ -112,16 +123,29 @@ pub spec fn Tally.is_of(self, procedure: Procedure, class: [Answers]) -> Bool {
 // Each requirement is listed once, in its own words, with how often it was broken.
 spec fn counts_broken(rows: [BrokenRequirement], procedure: Procedure, class: [Answers]) -> Bool {
   is_permutation(
-    rows.map(row => (row.earlier, row.later, row.reason, row.frequency.pair())),
+    rows.map(row => (row.earlier, row.later, row.reason, row.counts())),
     procedure.requirements.map(
       it => (
         procedure.text_of(it.earlier),
         procedure.text_of(it.later),
         it.reason,
-        how_often(class, answer => marking.is_reversed(answer, it)),
+        how_often_broken(class, it),
       )
     ),
   )
+}
+
+// How often it was broken in either way, and then how many answers skipped it and reversed it.
+spec fn how_often_broken(class: [Answers], it: Requirement) -> ((Int, Int), Int, Int) {
+  (
+    how_often(class, answer => marking.is_skipped(answer, it) or marking.is_reversed(answer, it)),
+    how_often(class, answer => marking.is_skipped(answer, it)).0,
+    how_often(class, answer => marking.is_reversed(answer, it)).0,
+  )
+}
+
+spec fn BrokenRequirement.counts(self) -> ((Int, Int), Int, Int) {
+  (@frequency.pair(), @skipped, @reversed)
 }
 
 spec fn counts_picked(rows: [StepMistake], procedure: Procedure, class: [Answers]) -> Bool {

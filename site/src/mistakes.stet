@@ -14,6 +14,7 @@ pub view BrokenRequirements(broken: List<BrokenRequirement>) {
           <p><b>{it.earlier}</b> " must come before " <b>{it.later}</b></p>
           <p class="because">{it.reason}</p>
           <FrequencyBar frequency={it.frequency} most={@happened[0].frequency.times}/>
+          <small class="ways muted">"{it.skipped} skipped, {it.reversed} reversed"</small>
         </li>
       }
     </ol>
