@@ -67,6 +67,10 @@ def write_job(ines, class_id):
     ines.timed("drafts/add_steps", id=job, lines="\n".join(f"4.{n} {text}" for n, text in enumerate(texts)))
     steps = ines.call("drafts/get", id=job)["steps"]
     assert [step["text"] for step in steps] == texts
+    for step in steps:
+        words = {"text": step["text"], "reason": None}
+        change = {"was": words, "now": words | {"reason": "é" * 500}}
+        ines.call("drafts/reword_step", id=job, step_id=step["id"], change=change)
     ids = [step["id"] for step in steps]
     pairs = [(ids[at], ids[at + gap]) for gap in range(1, STEPS) for at in range(STEPS - gap)]
     requirements = [{"earlier": a, "later": b, "reason": "é" * 500} for a, b in pairs]
@@ -77,12 +81,12 @@ def write_job(ines, class_id):
         raise AssertionError("one requirement too many was saved")
     except urllib.error.HTTPError as refusal:
         assert b"up to 300 requirements" in refusal.read()
-    ines.call("publishing/publish", id=job, seen=ines.call("drafts/get", id=job))
+    ines.timed("publishing/publish", id=job, seen=ines.call("drafts/get", id=job))
     return job, ids
 
 
-def remove_busiest_step(ines, class_id):
-    """Frees the most pairs that one step can, in a full job, and puts a tempting step in its place."""
+def write_hourglass(ines, class_id):
+    """A full job whose middle step keeps the most pairs in order that one step can."""
     job = ines.call("jobs/add", class_id=class_id, details={"title": "Hourglass", "briefing": ""})
     ines.call("drafts/add_steps", id=job, lines="\n".join(f"Step {n} ".ljust(200, "x") for n in range(STEPS)))
     steps = ines.call("drafts/get", id=job)["steps"]
@@ -91,7 +95,31 @@ def remove_busiest_step(ines, class_id):
     pairs = [(a, middle) for a in earlier] + [(middle, b) for b in later] + list(combinations(later, 2))
     for a, b in pairs[:REQUIREMENTS]:
         ines.call("drafts/add_requirement", id=job, requirement={"earlier": a, "later": b, "reason": "é" * 500})
-    ines.timed("drafts/remove_step", id=job, seen=steps[half], named=list(product(earlier, later)))
+    return job, earlier, steps[half], later
+
+
+def skip_busiest_step(ines, class_id, apprentice):
+    """Reverses every pair across the gap, in all of an apprentice's attempts."""
+    job, earlier, _, later = write_hourglass(ines, class_id)
+    ines.call("publishing/publish", id=job, seen=ines.call("drafts/get", id=job))
+    apprentice.call("enrollment/join", code=ines.call("classes/detail", id=class_id)["code"])
+    for _ in range(ATTEMPTS):
+        apprentice.call("practice/submit", id=job, version=1, answer=later[::-1] + earlier)
+
+    # The requirements that don't involve the middle step are all reversed.
+    faults = 1 + len(earlier) * len(later) + REQUIREMENTS - (STEPS - 1)
+    sheet = apprentice.timed("practice/worksheet", id=job)
+    assert [it["fault_count"] for it in sheet["attempts"]] == [faults] * ATTEMPTS
+    results = ines.timed("results/overview", id=job)
+    assert sum(it["skipped"] for it in results["mistakes"]["broken"]) == len(later) * ATTEMPTS
+    history = ines.timed("results/history", id=job, apprentice_id=results["standings"][0]["id"])
+    assert history["attempts"] == sheet["attempts"]
+
+
+def remove_busiest_step(ines, class_id):
+    """Frees all of those pairs, and puts a tempting step in its place."""
+    job, earlier, middle, later = write_hourglass(ines, class_id)
+    ines.timed("drafts/remove_step", id=job, seen=middle, named=list(product(earlier, later)))
     words = {"text": f"Step 12: {'é' * 200} ", "reason": "é" * 500}
     ines.timed("drafts/add_false_step", id=job, words=words)
     draft = ines.call("drafts/get", id=job)
@@ -135,6 +163,7 @@ def run():
     broken = ines.timed("results/overview", id=job)["mistakes"]["broken"]
     expected = {"times": failures, "apprentices": CLASS_SIZE}
     assert [it["frequency"] for it in broken] == [expected] * REQUIREMENTS
+    skip_busiest_step(ines, ines.call("classes/add", name="Year 2"), apprentices[0])
 
 
 server = start_server()
