@@ -7,11 +7,12 @@ import ./procedure { Procedure, position }
 pub fn reversed_pairs(procedure: Procedure, answer: [Text]) -> List<(Text, Text)> {
   claim result == all_pairs(answer).filter(((a, b)) => is_reversed_across(procedure, answer, a, b))
 
-  sources = chain_starts(procedure, answer)
-  all_pairs(answer).filter(((earlier, later)) => {
-    sources.get(later)?.has(earlier) == true
+  (starts, required) = (chain_starts(procedure, answer), Set.of(procedure.pairs()))
+  all_pairs(answer).filter(pair => {
+    (earlier, later) = pair
+    starts.get(later)?.has(earlier) == true
       and marking.puts_first(answer, later, earlier)
-      and not procedure.is_required(earlier, later)
+      and not required.has(pair)
   })
 }
 

@@ -114,6 +114,9 @@ pub fn faults(procedure: Procedure, answer: [Text]) -> Faults {
   claim is_permutation(result.missing_reasons, own_reasons(procedure, answer))
   claim is_permutation(result.skipped, skipped_reasons(procedure, answer))
 
+  // The page reads a count of 0 as a pass.
+  claim (result.count() == 0) == passes(procedure, answer)
+
   skipped = procedure.requirements
     .filter(it => skips(answer, it))
     .map(it => Skipped { later: it.later, reason: it.reason })
@@ -204,7 +207,9 @@ pub fn passes(procedure: Procedure, answer: [Text]) -> Bool {
   spec has_no_broken_ordering = every it in procedure.requirements { not is_reversed(answer, it) }
   claim result == (has_every_real_step and has_no_false_step and has_no_broken_ordering)
 
-  faults(procedure, answer).count() == 0
+  procedure.steps.all(step => answer.has(step.id))
+    and not procedure.false_steps.any(step => answer.has(step.id))
+    and not procedure.requirements.any(it => reverses(answer, it))
 }
 
 // Nobody is ever set a job that can't be passed.

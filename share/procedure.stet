@@ -62,11 +62,6 @@ pub fn Requirement.involves(self, id: Str) -> Bool { @earlier == id or @later ==
 
 pub fn Procedure.pairs(self) -> List<(Text, Text)> { @requirements.map(it => it.pair()) }
 
-// Whether a requirement is directly between these two steps.
-pub fn Procedure.is_required(self, earlier: Str, later: Str) -> Bool {
-  @requirements.any(it => it.earlier == earlier and it.later == later)
-}
-
 // The real steps and the false ones, with nothing left that tells them apart but their order.
 pub fn Procedure.all_steps(self) -> List<Step> {
   claim every step in result { step.reason is none }

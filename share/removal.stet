@@ -23,8 +23,8 @@ pub fn pairs_losing_order(draft: Procedure, id: Str) -> List<(Text, Text)> {
   claim if result.is_empty() { keeps_every_order(draft, without(draft, id)) }
 
   rest = without(draft, id)
-  earlier = draft.steps.filter(step => draft.is_required(step.id, id))
-  later = draft.steps.filter(step => draft.is_required(id, step.id))
+  earlier = draft.steps.filter(step => is_required(draft, step.id, id))
+  later = draft.steps.filter(step => is_required(draft, id, step.id))
   still_before = later.map(step => rest.leading_to(step.id))
 
   var pairs = List<(Text, Text)>()
@@ -54,6 +54,10 @@ pub fn pairs_losing_order(draft: Procedure, id: Str) -> List<(Text, Text)> {
   }
 
   pairs
+}
+
+fn is_required(draft: Procedure, earlier: Str, later: Str) -> Bool {
+  draft.requirements.any(it => it.earlier == earlier and it.later == later)
 }
 
 // ## For proofs

@@ -40,14 +40,7 @@ pub fn Tally.new(procedure: Procedure, class: [Answers]) -> Tally {
 fn most_broken(procedure: Procedure, class: [Answers]) -> List<BrokenRequirement> {
   claim counts_broken(result, procedure, class) and is_ranked(result.map(it => it.frequency))
 
-  broken = procedure.requirements.map(requirement => BrokenRequirement {
-    earlier: procedure.text_of(requirement.earlier),
-    later: procedure.text_of(requirement.later),
-    reason: requirement.reason,
-    frequency: frequency(class, answer => marking.breaks(answer, requirement)),
-    skipped: frequency(class, answer => marking.skips(answer, requirement)).times,
-    reversed: frequency(class, answer => marking.reverses(answer, requirement)).times,
-  })
+  broken = procedure.requirements.map(requirement => count_breaks(procedure, class, requirement))
 
   prove every at, it in procedure.requirements {
     broken[at].counts() == how_often_broken(class, it)
@@ -61,12 +54,27 @@ fn most_broken(procedure: Procedure, class: [Answers]) -> List<BrokenRequirement
   prove counts_broken(broken, procedure, class)
   spec unranked = broken
   ranked = broken.sorted_by(it => it.frequency.rank())
-  proof permutation_map(
-    ranked,
-    unranked,
-    row => (row.earlier, row.later, row.reason, row.counts()),
-  )
+  proof permutation_map(ranked, unranked, row => (row.earlier, row.later, row.reason, row.counts()))
   ranked
+}
+
+fn count_breaks(
+  procedure: Procedure,
+  class: [Answers],
+  requirement: Requirement,
+) -> BrokenRequirement {
+  claim result.counts() == how_often_broken(class, requirement)
+
+  either_way = frequency(class, answer => marking.breaks(answer, requirement))
+  skipped = frequency(class, answer => marking.skips(answer, requirement)).times
+  BrokenRequirement {
+    earlier: procedure.text_of(requirement.earlier),
+    later: procedure.text_of(requirement.later),
+    reason: requirement.reason,
+    frequency: either_way,
+    skipped,
+    reversed: either_way.times - skipped,
+  }
 }
 
 fn most_picked(procedure: Procedure, class: [Answers]) -> List<StepMistake> {
