@@ -1,6 +1,6 @@
 // Marks an answer, which is the ids of the steps that an apprentice chose, in their order.
 import ./gaps
-import ./procedure { FalseStep, Procedure, Reason, Requirement, Step }
+import ./procedure { FalseStep, Procedure, Reason, Requirement, Step, position }
 
 // All that an apprentice is told about an answer that doesn't pass. The missing steps are only
 // counted, since naming them would give away which steps are real.
@@ -78,6 +78,8 @@ pub spec fn skipped_reasons(procedure: Procedure, answer: [Text]) -> [Skipped] {
 // Only an answer that has got as far as a step breaks its reason, so a short one can't collect
 // them.
 fn stops_short_of(procedure: Procedure, answer: [Text], step: Step) -> Bool {
+  claim result == breaks_own_reason(procedure, answer, step)
+
   not answer.has(step.id)
     and procedure.requirements.all(it => it.later != step.id or answer.has(it.earlier))
 }
@@ -114,26 +116,45 @@ pub fn faults(procedure: Procedure, answer: [Text]) -> Faults {
   claim is_permutation(result.missing_reasons, own_reasons(procedure, answer))
   claim is_permutation(result.skipped, skipped_reasons(procedure, answer))
 
+  // A pair is named exactly when it's out of order across a gap.
+  claim every pair: (Text, Text) {
+    result.reversed_across_gaps.has(pair)
+      == gaps.is_reversed_across(procedure, answer, pair.0, pair.1)
+  }
+
   // The page reads a count of 0 as a pass.
   claim (result.count() == 0) == passes(procedure, answer)
 
-  skipped = procedure.requirements
-    .filter(it => skips(answer, it))
-    .map(it => Skipped { later: it.later, reason: it.reason })
-  due = procedure.steps.filter(step => stops_short_of(procedure, answer, step))
   Faults {
     missing_count: procedure.steps.count(step => not answer.has(step.id)),
-    missing_reasons: due.filter_map(step => step.reason).sorted(),
+    missing_reasons: find_own_reasons(procedure, answer).sorted(),
     false_steps: list_picked(procedure.false_steps.filter(step => answer.has(step.id)), answer),
     reversed: list_reversed(procedure.requirements.filter(it => reverses(answer, it)), answer),
-    // An answer that skips nothing has no gap to look across.
-    reversed_across_gaps: if skipped.is_empty() {
-      []
-    } else {
-      gaps.reversed_pairs(procedure, answer)
-    },
-    skipped: list_skipped(skipped, answer),
+    reversed_across_gaps: gaps.reversed_pairs(procedure, answer),
+    skipped: list_skipped(find_skipped(procedure, answer), answer),
   }
+}
+
+fn find_skipped(procedure: Procedure, answer: [Text]) -> List<Skipped> {
+  claim identical(result, skipped_reasons(procedure, answer))
+
+  proof filter_same(procedure.requirements, it => skips(answer, it), it => is_skipped(answer, it))
+  procedure.requirements
+    .filter(it => skips(answer, it))
+    .map(it => Skipped { later: it.later, reason: it.reason })
+}
+
+fn find_own_reasons(procedure: Procedure, answer: [Text]) -> List<Reason> {
+  claim identical(result, own_reasons(procedure, answer))
+
+  proof filter_same(
+    procedure.steps,
+    step => stops_short_of(procedure, answer, step),
+    step => breaks_own_reason(procedure, answer, step),
+  )
+  procedure.steps
+    .filter(step => stops_short_of(procedure, answer, step))
+    .filter_map(step => step.reason)
 }
 
 // Faults are listed in the answer's order, and then by their own words, since the procedure's order
@@ -201,6 +222,13 @@ pub proof fn skipped_are_listed_alike(a: [Skipped], b: [Skipped], answer: [Text]
   )
 }
 
+pub proof fn reasons_are_listed_alike(a: [Reason], b: [Reason]) {
+  require is_permutation(a, b)
+  claim identical(a.sorted(), b.sorted())
+
+  permutation_sorted(a.sorted(), b.sorted(), (x, y) => x < y)
+}
+
 pub fn passes(procedure: Procedure, answer: [Text]) -> Bool {
   spec has_every_real_step = every step in procedure.steps { answer.has(step.id) }
   spec has_no_false_step = every step in procedure.false_steps { not answer.has(step.id) }
@@ -223,6 +251,33 @@ pub proof fn a_pass_is_safe(procedure: Procedure, answer: [Text], at: Int) {
   claim every it in procedure.requirements {
     if it.later == answer[at] { answer[..at].has(it.earlier) }
   }
+}
+
+// Nobody does a step before one that has to come first, or without it, and is given no reason. The
+// two may be any number of requirements apart.
+pub proof fn danger_is_explained(procedure: Procedure, answer: [Text], first: Str, at: Int) {
+  require 0 <= at < answer.size and procedure.has_chain(first, answer[at])
+  require every id in answer[..at] { id != first }
+  claim faults(procedure, answer).reversed.size + faults(procedure, answer).skipped.size > 0
+
+  if procedure.requirements.all(it => not is_skipped(answer, it) and not is_reversed(answer, it)) {
+    chains_are_followed(procedure, answer, first, at)
+  }
+}
+
+proof fn chains_are_followed(procedure: Procedure, answer: [Text], first: Str, at: Int) {
+  require procedure.requirements.all(
+    it => not is_skipped(answer, it) and not is_reversed(answer, it)
+  )
+  require 0 <= at < answer.size and procedure.has_chain(first, answer[at])
+  claim any id in answer[..at] { id == first }
+  decreases procedure.steps.size - (position(procedure.steps, first) else procedure.steps.size)
+
+  link = procedure.requirements.first_where(
+    it => it.earlier == first
+      and (it.later == answer[at] or procedure.has_chain(it.later, answer[at]))
+  ) else never
+  if link.later != answer[at] { chains_are_followed(procedure, answer, link.later, at) }
 }
 
 // Whether two procedures differ only in their wording, or in the order that they list things in.

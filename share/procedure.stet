@@ -64,8 +64,6 @@ pub fn Procedure.pairs(self) -> List<(Text, Text)> { @requirements.map(it => it.
 
 // The real steps and the false ones, with nothing left that tells them apart but their order.
 pub fn Procedure.all_steps(self) -> List<Step> {
-  claim every step in result { step.reason is none }
-
   @steps.map(step => step.without_reason())
     + @false_steps.map(step => Step { id: step.id, text: step.text })
 }

@@ -21,13 +21,15 @@ pub spec fn Review.is_of(self, procedure: Procedure, answer: [Text]) -> Bool {
   Review { steps, outcome } = self  // A new field won't compile until it's accounted for here.
   identical(steps, in_order(procedure.all_steps(), answer)) and match outcome {
     :passed(shown) => marking.passes(procedure, answer) and identical(shown, procedure)
-    :failed(shown) =>
-      not marking.passes(procedure, answer) and identical(shown, marking.faults(procedure, answer))
+    :failed(shown) => not marking.passes(procedure, answer)
+      and marking.faults(procedure, answer) returns _
+      and identical(shown, marking.faults(procedure, answer))
   }
 }
 
 pub fn review(procedure: Procedure, answer: [Text]) -> Review {
   claim result.is_of(procedure, answer)
+  claim every step in result.steps { step.reason is none }
 
   steps = in_order(procedure.all_steps(), answer)
   if marking.passes(procedure, answer) { return Review { steps, outcome: :passed(procedure) } }
@@ -48,6 +50,7 @@ pub fn in_order(steps: [Step], ids: [Text]) -> List<Step> {
 // happen to be a safe one, since avoiding those would be a hint.
 pub fn shuffled(procedure: Procedure, seed: Str) -> List<Step> {
   claim is_permutation(result, procedure.all_steps())
+  claim every step in result { step.reason is none }
 
   procedure.all_steps().sorted_by(step => place_in_shuffle(step, seed))
 }
@@ -87,11 +90,7 @@ pub spec fn earn_the_same(a: Procedure, b: Procedure, answer: [Text]) -> Bool {
     )
     and is_permutation(marking.skipped_reasons(a, answer), marking.skipped_reasons(b, answer))
     and is_permutation(marking.own_reasons(a, answer), marking.own_reasons(b, answer))
-    and (every x in answer {
-      every y in answer {
-        gaps.is_reversed_across(a, answer, x, y) == gaps.is_reversed_across(b, answer, x, y)
-      }
-    })
+    and gaps.are_alike(a, b, answer)
     and is_permutation(
       a.false_steps.filter(it => answer.has(it.id)),
       b.false_steps.filter(it => answer.has(it.id)),
@@ -102,7 +101,9 @@ pub spec fn earn_the_same(a: Procedure, b: Procedure, answer: [Text]) -> Bool {
 
 // So until an answer passes, each reason that it didn't break could say anything at all.
 pub proof fn unbroken_reasons_may_differ(a: Procedure, b: Procedure, answer: [Text]) {
-  require not marking.passes(a, answer) and have_same_steps(a, b) and identical(a.steps, b.steps)
+  require not marking.passes(a, answer)
+    and a.all_steps().all_distinct(step => step.id)
+    and a.steps.size == b.steps.size
   require a.requirements.size == b.requirements.size and a.false_steps.size == b.false_steps.size
   require every at, it in a.requirements {
     other = b.requirements[at]
@@ -112,7 +113,16 @@ pub proof fn unbroken_reasons_may_differ(a: Procedure, b: Procedure, answer: [Te
 
   require every at, it in a.false_steps {
     other = b.false_steps[at]
-    if answer.has(it.id) { other == it } else { other.id == it.id }
+    if answer.has(it.id) { other == it } else { (other.id, other.text) == (it.id, it.text) }
+  }
+
+  require every at, it in a.steps {
+    other = b.steps[at]
+    if marking.breaks_own_reason(a, answer, it) {
+      other == it
+    } else {
+      (other.id, other.text) == (it.id, it.text)
+    }
   }
 
   claim earn_the_same(a, b, answer)
@@ -120,6 +130,31 @@ pub proof fn unbroken_reasons_may_differ(a: Procedure, b: Procedure, answer: [Te
   filters_agree(a.requirements, b.requirements, it => marking.is_reversed(answer, it))
   filters_agree(a.requirements, b.requirements, it => marking.is_skipped(answer, it))
   filters_agree(a.false_steps, b.false_steps, it => answer.has(it.id))
+  gaps.reasons_make_no_difference(a, b, answer)
+  prove identical(a.steps.map(it => it.without_reason()), b.steps.map(it => it.without_reason()))
+  prove identical(
+    a.false_steps.map(it => Step { id: it.id, text: it.text }),
+    b.false_steps.map(it => Step { id: it.id, text: it.text }),
+  )
+  prove identical(a.all_steps(), b.all_steps())
+  prove every it in b.steps {
+    marking.breaks_own_reason(a, answer, it) == marking.breaks_own_reason(b, answer, it)
+  }
+
+  filter_same(
+    b.steps,
+    it => marking.breaks_own_reason(a, answer, it),
+    it => marking.breaks_own_reason(b, answer, it),
+  )
+  filters_agree(a.steps, b.steps, it => marking.breaks_own_reason(a, answer, it))
+  counts_agree(a.steps, b.steps, it => not answer.has(it.id))
+}
+
+proof fn counts_agree<T: Exact>(a: [T], b: [T], counts: fn(T) -> Bool) {
+  require a.size == b.size and every at in 0..a.size { counts(a[at]) == counts(b[at]) }
+  claim a.count(counts) == b.count(counts)
+
+  if a.size > 0 { counts_agree(a[..a.size - 1], b[..b.size - 1], counts) }
 }
 
 proof fn filters_agree<T: Exact>(a: [T], b: [T], keeps: fn(T) -> Bool) {
@@ -144,6 +179,22 @@ pub proof fn review_hides_the_rest(
   require earn_the_same(a, b, answer) and by_a.is_of(a, answer) and by_b.is_of(b, answer)
   claim identical(by_a, by_b)
 
+  faults_agree(a, b, answer)
+  permutation_distinct(a.all_steps(), b.all_steps(), step => step.id)
+  prove every id in answer {
+    identical(
+      a.all_steps().first_where(step => step.id == id),
+      b.all_steps().first_where(step => step.id == id),
+    )
+  }
+
+  in_order_agrees(a.all_steps(), b.all_steps(), answer)
+}
+
+pub proof fn faults_agree(a: Procedure, b: Procedure, answer: [Text]) {
+  require earn_the_same(a, b, answer)
+  claim identical(marking.faults(a, answer), marking.faults(b, answer))
+
   marking.picked_are_listed_alike(
     a.false_steps.filter(it => answer.has(it.id)),
     b.false_steps.filter(it => answer.has(it.id)),
@@ -159,17 +210,8 @@ pub proof fn review_hides_the_rest(
     marking.skipped_reasons(b, answer),
     answer,
   )
-  prove identical(marking.faults(a, answer), marking.faults(b, answer))
-
-  permutation_distinct(a.all_steps(), b.all_steps(), step => step.id)
-  prove every id in answer {
-    identical(
-      a.all_steps().first_where(step => step.id == id),
-      b.all_steps().first_where(step => step.id == id),
-    )
-  }
-
-  in_order_agrees(a.all_steps(), b.all_steps(), answer)
+  marking.reasons_are_listed_alike(marking.own_reasons(a, answer), marking.own_reasons(b, answer))
+  gaps.pairs_are_listed_alike(a, b, answer)
 }
 
 proof fn in_order_agrees(a: [Step], b: [Step], ids: [Text]) {

@@ -30,6 +30,7 @@ pub spec fn AttemptSummary.is_of(self, db: State, key: AttemptKey) -> Bool {
     and db.attempts.row(key) is some(stored)
     and made == facts.contents(stored).made
     and facts.published(db, key.0, key.2) is some(procedure)
+    and marking.faults(procedure, facts.contents(stored).answer) returns _
     and fault_count == marking.faults(procedure, facts.contents(stored).answer).count()
 }
 

@@ -173,6 +173,12 @@ proof fn summaries_agree(
 ) {
   require attempt_looks_alike(a, b, key) and from_a.is_of(a, key) and from_b.is_of(b, key)
   claim identical(from_a, from_b)
+
+  if a.attempts.row(key) is some(stored)
+      and facts.published(a, key.0, key.2) is some(in_a)
+      and facts.published(b, key.0, key.2) is some(in_b) {
+    review.faults_agree(in_a, in_b, contents(stored).answer)
+  }
 }
 
 proof fn keys_agree(a: State, b: State, user: User, id: Str) {

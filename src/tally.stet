@@ -65,8 +65,11 @@ fn count_breaks(
 ) -> BrokenRequirement {
   claim result.counts() == how_often_broken(class, requirement)
 
+  proof breaks_add_up(class, requirement)
   either_way = frequency(class, answer => marking.breaks(answer, requirement))
   skipped = frequency(class, answer => marking.skips(answer, requirement)).times
+  prove either_way.pair() == how_often_broken(class, requirement).0
+  prove skipped == how_often_broken(class, requirement).1
   BrokenRequirement {
     earlier: procedure.text_of(requirement.earlier),
     later: procedure.text_of(requirement.later),
@@ -189,4 +192,23 @@ spec fn is_ranked(rows: [Frequency]) -> Bool {
           and rows[above].apprentices >= rows[below].apprentices)
     }
   }
+}
+
+// No answer both skips a requirement and reverses it.
+proof fn breaks_add_up(class: [Answers], it: Requirement) {
+  claim how_often_broken(class, it).0.0
+    == how_often_broken(class, it).1 + how_often_broken(class, it).2
+
+  if class.size > 0 {
+    breaks_add_up(class[..class.size - 1], it)
+    own_breaks_add_up(class[class.size - 1], it)
+  }
+}
+
+proof fn own_breaks_add_up(answers: [List<Text>], it: Requirement) {
+  claim answers.count(answer => marking.is_skipped(answer, it) or marking.is_reversed(answer, it))
+    == answers.count(answer => marking.is_skipped(answer, it))
+      + answers.count(answer => marking.is_reversed(answer, it))
+
+  if answers.size > 0 { own_breaks_add_up(answers[..answers.size - 1], it) }
 }
