@@ -113,7 +113,7 @@ h1, .tile { overflow-wrap: anywhere }
 .step-card { display: flex; flex: 1; align-items: center; gap: .6rem; min-width: 0 }
 .step-card > :is(p, .row) { flex: 1; min-width: 0; justify-content: space-between; row-gap: .2rem }
 .step-card > button { flex: none }
-.step-card .step-text { font-weight: 500 }
+.step-card .step-text { margin-inline-end: auto; font-weight: 500 }
 
 /* How an answer did */
 .verdict { --tone: var(--destructive); border-top: 4px solid var(--tone); outline: none; scroll-margin-top: 5rem }
