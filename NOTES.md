@@ -1,7 +1,7 @@
 # Notes
 
 ## Open questions
-There are none.
+- **Should a search look in reasons that the apprentice hasn't earned?** "Search my jobs" says that it looks in the reasons of a job's current version, but the brief shows a reason only after it's broken or the job is passed. The brief is kept, so a search looks only in the reasons that they've earned at that version. Otherwise anyone could read a job's answers before trying it, from the quotes, or a letter at a time from whether the job stays. None of the ticket's cases needs an unearned reason. The cost is that a reason which they earned only at an earlier version isn't found until they earn it again.
 
 ## Rules that must always hold
 
@@ -29,6 +29,11 @@ There are none.
 - An apprentice sees a reason only after breaking it or passing. Picking a false step breaks that step's reason. A real step's own reason is broken by leaving it out while having every step, if any, that's required directly before it. Passing shows the reasons of that version alone.
 - An apprentice is told how many steps an answer is missing. Apart from the instructor's own words, nothing that they're sent says which.
 - The list that an apprentice chooses from doesn't give away the order, or which steps are false. Nor does the order of an answer's explanations, which is the answer's own, and where that doesn't settle it, says nothing about the job's.
+- A search depends on no reason that the apprentice hasn't earned at the job's current version. Such a reason isn't quoted or counted, and doesn't make its job match. Real and false steps are searched alike.
+
+### Searching
+- Every quote is a reason of that job's current version, word for word, and matches what was typed.
+- Searching saves nothing, and changes no attempt, mark or result.
 
 ### Pasted steps
 - A procedure that's numbered in any of the ways that README.md lists reaches apprentices without its numbers.
@@ -61,3 +66,8 @@ There are none.
 - An unfinished answer is kept on the apprentice's device until they sign out.
 - Results are for one version at a time, and count every attempt, even those after a pass. Mistakes are ranked by how many attempts made them, and then by how many apprentices did, each counted once.
 - A requirement's count takes in the attempts that skipped it and those that reversed it, and shows how many did each. Pairs across left-out steps, and steps' own reasons, add nothing to the results.
+- Your jobs has a Search box, of up to 100 characters, whenever it has a job. An instructor has none, even if she has joined a class.
+- A search looks in each listed job's name and briefing, its current version's steps, and the reasons that any of the apprentice's attempts at that version earned. A closed job's steps are searched too, though its screen doesn't list them.
+- A text matches if it contains what was typed, as one phrase, once both are read as two steps are when they're compared. So accents count, and a box with only spaces or invisible characters is blank.
+- Jobs that match keep their order and their class, and a class with none is hidden. If none is left, the screen says "No jobs match".
+- A job's matching reasons are quoted alphabetically, ignoring case, with an accented letter beside its plain one. Reasons that read the same are quoted and counted once. Three are shown at most, with a count of the rest.
