@@ -77,7 +77,7 @@ pub spec fn skipped_reasons(procedure: Procedure, answer: [Text]) -> [Skipped] {
 
 // Only an answer that has got as far as a step breaks its reason, so a short one can't collect
 // them.
-fn stops_short_of(procedure: Procedure, answer: [Text], step: Step) -> Bool {
+pub fn stops_short_of(procedure: Procedure, answer: [Text], step: Step) -> Bool {
   claim result == breaks_own_reason(procedure, answer, step)
 
   not answer.has(step.id)

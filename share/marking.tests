@@ -60,17 +60,17 @@ test "a requirement whose later step is absent isn't broken" {
 
 // ## Any job and any answer, against a plain model
 
-const step_count = 6
+pub const step_count = 6
 
 // `is_required` says which steps of a hidden order are required before which. `ranks` makes the
 // job's ids and reasons sort in another order.
-data DrawnJob {
+pub data DrawnJob {
   is_required: [[Bool; step_count]; step_count],
   ranks: [u8; step_count],
   has_reason: [Bool; step_count],
 }
 
-fn DrawnJob.procedure(self) -> Procedure {
+pub fn DrawnJob.procedure(self) -> Procedure {
   ids = List.filled_by(step_count, at => "{@ranks[at]}-{at}")
   var requirements = List<Requirement>()
   for at, later in ids {
