@@ -4,8 +4,9 @@ import calls
 import server/backend { User }
 import server/private_rows { Private }
 import ../share/marking
-import ../share/procedure { Procedure, Step }
+import ../share/procedure { Procedure, Reason, Step }
 import ../share/review { Review }
+import ./earning
 import ./facts { is_assigned, is_taught, teaches }
 import ./roles { Role }
 import ./state { Attempt, AttemptKey, Class, Job, State }
@@ -166,6 +167,12 @@ pub fn assigned_jobs(db: State, user: User, class_id: Str) -> List<(Text, Job)> 
   db.jobs.all_with_key(it => it.class, class_id).to_list().filter(((_, job)) => job.version > 0)
 }
 
+// The same jobs, in all of the user's classes.
+pub fn assigned_job_ids(db: State, user: User) -> List<Text> {
+  keys = db.enrollments.all_with_key(it => it.apprentice, user.id).keys()
+  keys.flat_map(key => assigned_jobs(db, user, key.0).map(row => row.0))
+}
+
 // The user's attempts at one version of a job, oldest first.
 pub fn own_attempts(db: State, user: User, job_id: Str, number: Int) -> List<Attempt> {
   claim result == facts.attempts(db, job_id, user.id, number)
@@ -183,7 +190,7 @@ pub fn own_attempt_keys(db: State, user: User, job_id: Str) -> List<AttemptKey> 
 }
 
 // ## What an apprentice gets from the answer key
-// These three read a published version for an apprentice, and return only a part of it.
+// These four read a published version for an apprentice, and return only a part of it.
 
 pub fn choices(db: State, user: User, job_id: Str) -> List<Step> {
   claim succeeds == is_assigned(db, user, job_id)
@@ -205,8 +212,15 @@ pub fn passes(db: State, user: User, job_id: Str, answer: [Text]) -> Bool {
   marking.passes(answer_key(db, job_id, job.version), answer)
 }
 
+// The reasons that the user's reviews have shown them, at the job's current version.
+pub fn earned_reasons(db: State, user: User, job_id: Str) -> List<Reason> {
+  job = assigned_job(db, user, job_id)
+  answers = own_attempts(db, user, job_id, job.version).map(it => it.answer)
+  earning.reasons(answer_key(db, job_id, job.version), answers)
+}
+
 // Returns when the attempt was made, and how it did. This is the only way that an apprentice gets a
-// reason.
+// reason for the first time.
 pub fn own_review(db: State, user: User, key: AttemptKey) -> (Moment, Review) {
   claim succeeds == (db.attempts.row(key)?.owner == user.id)
   claim if succeeds { facts.is_own_review(db, user, key, result.1) }

@@ -11,6 +11,7 @@ import ./main { play }
 import ./people { invited }
 import ./practice { answering, enrolled, open_job, safe_order }
 import ./publishing { publish_draft }
+import ./search { Phrase }
 
 // This fails if a user can see or change what's another's, or use what's only for staff. It finds
 // each export by itself.
@@ -45,6 +46,7 @@ test "an apprentice can't tell that a classmate has answered" with scenarios {
     (ann, bo, answer) = (enrolled(job, "ann"), enrolled(job, "bo"), answering(job, safe_order))
     _ = worlds.secretly(owner: ann, outsiders: [bo], () => ann.post_call(answer))
     bo.send(answering(job, "Enter Stop"))
+    try_searching(bo, ["landing", "e"])
   })
 }
 
@@ -63,6 +65,7 @@ test "an apprentice can't tell who else has joined, or that a job is being draft
 
     _ = worlds.secretly(owner: owner, outsiders: [bo], () => owner.post_call(call))
     try_rewording(bo, job)
+    try_searching(bo, ["relay", ""])
   })
 }
 
@@ -105,6 +108,31 @@ test "an apprentice can't tell that a step has a reason until they break it" wit
   })
 }
 
+// The last phrase is in the earned reasons too, so a count of the rest would give the secret away.
+test "a search can't tell that there's a reason until the apprentice breaks it" with scenarios {
+  set_time_limit(5m)
+  is_a_steps_own = each(true, false)
+  two_worlds.run(
+    play,
+    worlds => {
+      job = pit_job(instructor("ines"))
+      (ines, ann) = (job.teacher, enrolled(job, "ann"))
+      _ = worlds.secretly(owner: ines, outsiders: [ann], () => if is_a_steps_own {
+        ines.post_call(job.explaining("Enter", "A secret."))
+      } else {
+        ines.post_call(job.requiring("Stop", "Barricade", "A secret."))
+      })
+
+      publish_draft(job)
+      try_rewording(ann, job)
+      try_searching(ann, ["secret", "e"])
+      ann.send(answering(job, "Sweep Enter Stop Barricade Jumper"))
+      try_searching(ann, ["secret", "e"])
+    },
+    except: ["POST /_calls/practice/submit"],
+  )  // Another answer could break it.
+}
+
 test "the shuffled list gives away neither the order nor which steps are false" with scenarios {
   set_time_limit(5m)
   is_about_order = each(true, false)
@@ -128,6 +156,7 @@ test "the shuffled list gives away neither the order nor which steps are false" 
       )
       publish_draft(job)
       try_rewording(ann, job)
+      try_searching(ann, ["Leave", "Not yet", "Because"])
     },
     except: ["POST /_calls/practice/submit"],
   )  // Marking an answer is meant to tell.
@@ -168,6 +197,11 @@ fn try_rewording(outsider: TestClient, job: Lesson) {
   _ = outsider.post_call(
     Server.drafts.reword_false_step(job.id, job.step("Jumper").id, Edit.of(guess, guess))
   )
+}
+
+// Nor would it guess a secret's words.
+fn try_searching(outsider: TestClient, phrases: [Phrase]) {
+  for typed in phrases { _ = outsider.send(Server.search.jobs(typed)) }
 }
 
 // List what a lower role may use after `except`, so that a route that's added later is refused too.

@@ -18,6 +18,7 @@ import ./people
 import ./practice
 import ./privacy
 import ./routes
+import ./search
 import ./state { database }
 
 // Only these can look inside a private row. This doesn't cover a copy of what they return.
@@ -26,13 +27,15 @@ claim never uses private_rows.read_as except [
   access.attempts_by,
   access.choices,
   access.passes,
+  access.earned_reasons,
   access.own_review,
   state.State.rules,
 ]
 
 // An apprentice reaches an answer key only through these, so nobody gets a mark without an attempt.
 claim never uses access.own_review except [practice.worksheet, practice.review_of]
-claim never uses access.choices except [practice.worksheet, practice.submit]
+claim never uses access.choices except [practice.worksheet, practice.submit, search.jobs]
+claim never uses access.earned_reasons except [search.jobs]
 claim never uses access.passes except [practice.submit]
 
 // Only this disables or enables an account, and it claims to do so for an admin alone.

@@ -12,6 +12,7 @@ import ./practice
 import ./publishing
 import ./reset
 import ./results
+import ./search
 import ./state { database }
 
 pub fn config() -> http.Config {
@@ -33,6 +34,7 @@ pub fn add(edit router: backend.Router) {
   publishing.add_routes(edit router)
   reset.add_routes(edit router)
   results.add_routes(edit router)
+  search.add_routes(edit router)
   backend.add_sign_out(edit router, database)
   router.background(() => account_mail.send_codes(database))
   router.background(() => account_mail.send_links(database))
