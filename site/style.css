@@ -28,6 +28,8 @@
 .tile { display: grid; align-content: start; gap: .6rem; color: inherit; text-decoration: none }
 h1, .tile { overflow-wrap: anywhere }
 .tile:hover { border-color: var(--primary) }
+.quotes { display: grid; gap: .5rem }
+.quotes > blockquote { margin: 0; padding-left: .7rem; border-left: 3px solid var(--signal); color: inherit }
 .back { display: inline-flex; align-items: center; gap: .35rem; color: var(--muted-foreground); text-decoration: none }
 .back:hover { color: var(--foreground) }
 .flow > .back + header { margin-top: .5rem }

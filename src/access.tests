@@ -65,7 +65,7 @@ test "an apprentice can't tell who else has joined, or that a job is being draft
 
     _ = worlds.secretly(owner: owner, outsiders: [bo], () => owner.post_call(call))
     try_rewording(bo, job)
-    try_searching(bo, ["relay", ""])
+    try_searching(bo, ["relay"])
   })
 }
 

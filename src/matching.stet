@@ -11,11 +11,9 @@ pub data Words { title: Text, briefing: Text, steps: List<Step>, reasons: List<R
 // `more_count` is how many other reasons match.
 pub data Quotes { shown: List<Reason> = [], more_count: Int = 0 }
 
-// Returns none if the job doesn't match. A blank phrase keeps every job, and quotes nothing.
+// Returns none if the job doesn't match.
 pub fn find(words: Words, typed: Str) -> Quotes? {
   phrase = as_read(typed)
-  if phrase.is_empty() { return Quotes {} }
-
   found = matching_reasons(words.reasons, phrase)
   is_match = not found.is_empty()
     or has_phrase(words.title, phrase)

@@ -21,11 +21,6 @@ test "case, spaces, invisible characters and typeset marks make no difference on
   expect find(with_reasons(["See {reason}."]), typed) == Quotes { shown: ["See {reason}."] }
 }
 
-test "a phrase with nothing to see in it keeps the job, and quotes nothing" {
-  expect find(with_reasons(["It's dark."]), each("", "  ", "\u{a0}", "\u{200b} \u{ad}"))
-    == Quotes {}
-}
-
 test "quotes are alphabetical, whatever their case or accents, and three at most" {
   reasons: List<Reason> = ["Zinc x", "Étage x", "apron x", "Buffer x", "fuse x", "Alarm"]
   expect find(with_reasons(reasons), "x")

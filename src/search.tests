@@ -13,7 +13,7 @@ with scenarios
 
 // Returns none if the job isn't found.
 fn quoted(apprentice: TestClient, job: Lesson, typed: Phrase) -> List<Reason>? {
-  matches = apprentice.send(Server.search.jobs(typed))
+  :found(matches) = apprentice.send(Server.search.jobs(typed)) else panic("it isn't blank")
   matches.first_where(it => it.job_id == job.id)?.quotes.shown
 }
 
@@ -40,7 +40,7 @@ test "a reason of any kind is found once it's broken, and not before, or by a cl
     for steps in [breaking, "Stop"] { ann.send(answering(job, steps)) }
     expect quoted(ann, job, reason) == [reason]
     expect ann.send(Server.search.jobs("."))
-      == [Match { job_id: job.id, quotes: Quotes { shown: [reason] } }]
+      == :found([Match { job_id: job.id, quotes: Quotes { shown: [reason] } }])
     expect not is_found(bo, job, reason)
   })
 }
@@ -74,7 +74,7 @@ test "real and tempting steps are found alike, in an open job or a closed one, b
 test "a search finds only published jobs, in classes that the apprentice is in now" {
   play(() => {
     job = pit_job(instructor("ines"))
-    (ann, typed) = (enrolled(job, "ann"), Phrase.of(each("pit", "")) else never)
+    (ann, typed) = (enrolled(job, "ann"), "pit")
     expect not is_found(ann, job, typed)
     publish_draft(job)
     ann.send(answering(job, safe_order))

@@ -1,19 +1,36 @@
 // The first screen has the classes that a person teaches, and those that they've joined.
+import calls
 import icons { Icon }
 import router
 import widgets/toasts
 import ../../src/account
 import ../../src/classes { ClassSummary }
 import ../../src/enrollment { AssignedJob, JoinedClass }
+import ../../src/matching { Quotes }
+import ../../src/search { Match, Phrase }
 import ./layout { Empty, Field, FormButtons, FormDialog, Shell }
 import ./progress_badge { ProgressBadge }
 
 view HomeScreen() at "/" in Shell {
   live me = await Server.account.me()
   live joined = await Server.enrollment.classes()
+  live has_search = not @me.may_teach and @joined.any(class => not class.jobs.is_empty())
+  var typed: Phrase = ""
 
   if @me.may_teach { <TaughtClasses/> } else { <h1>"Your jobs"</h1> }
-  for class in @joined { <JoinedClassSection joined={class}/> }
+  if @has_search {
+    <div class="small-form" role="search" data-never-store="">
+      <label>
+        "Search"
+        <input type="search" maxlength="100" autocomplete="off" value={edit @typed}/>
+      </label>
+    </div>
+  }
+  if @has_search and not @typed.is_blank() {
+    <SearchResults joined={@joined} typed={@typed}/>
+  } else {
+    for class in @joined { <JoinedClassSection joined={class}/> }
+  }
   if not @me.may_teach { <JoinClassForm is_first={@joined.is_empty()}/> }
 }
 
@@ -71,21 +88,65 @@ view NewClassDialog(on.close) {
   </FormDialog>
 }
 
-view JoinedClassSection(joined: JoinedClass) {
+// Until a reply comes, the jobs stay as they were. Their quotes don't, since those were for another
+// phrase.
+view SearchResults(joined: List<JoinedClass>, typed: Phrase) {
+  live latest = Server.search.jobs(typed)
+  live shown = calls.keep_previous(@latest)
+
+  if @latest.failure is some(error) {
+    <p class="alert danger" role="alert">{error.message}</p>
+  } else if @shown.value is some(:found(matches)) {
+    classes = narrowed(joined, matches)
+    for class in classes {
+      <JoinedClassSection joined={class} matches={if @shown.is_stale { [] } else { matches }}/>
+    }
+    <div role="status">
+      if classes.is_empty() {
+        <Empty title="No jobs match">
+          "A reason is searched only once you've broken it, or passed its job."
+        </Empty>
+      }
+    </div>
+  } else {
+    for class in joined { <JoinedClassSection joined={class}/> }
+  }
+}
+
+fn narrowed(joined: [JoinedClass], matches: [Match]) -> List<JoinedClass> {
+  joined
+    .map(class => JoinedClass {
+      ..class,
+      jobs: class.jobs.filter(job => matches.any(it => it.job_id == job.id)),
+    })
+    .filter(class => not class.jobs.is_empty())
+}
+
+view JoinedClassSection(joined: JoinedClass, matches: List<Match> = []) {
   <section>
     <hgroup><h2>{joined.name}</h2> <p>"Taught by {joined.instructor}"</p></hgroup>
     if joined.jobs.is_empty() {
       <p class="muted">"Your instructor hasn't published any jobs yet."</p>
     }
     <ul class="tiles">
-      for job in joined.jobs { <AssignedJobTile job={job}/> }
+      for job in joined.jobs {
+        quotes = copy (matches.first_where(it => it.job_id == job.id)?.quotes else Quotes {})
+        <AssignedJobTile job={job} quotes={quotes}/>
+      }
     </ul>
   </section>
 }
 
-view AssignedJobTile(job: AssignedJob) {
+view AssignedJobTile(job: AssignedJob, quotes: Quotes) {
+  live has_quotes = not quotes.shown.is_empty()
+
   <li>
-    <a class="card tile" href="/practice/{job.id}" aria-label={job.title}>
+    <a
+      class="card tile"
+      href="/practice/{job.id}"
+      aria-label={job.title}
+      aria-describedby={if @has_quotes { "quotes-{job.id}" }}
+    >
       <div class="job-name">
         <span class="floor" class.lit={job.progress.passed_on is not none}>
           <Icon name={if job.progress.passed_on is none { icons.wrench } else { icons.check }}/>
@@ -102,6 +163,16 @@ view AssignedJobTile(job: AssignedJob) {
           </small>
         }
       </div>
+      if @has_quotes {
+        <div id="quotes-{job.id}" class="quotes">
+          for reason in quotes.shown { <blockquote>{reason}</blockquote> }
+          if quotes.more_count > 0 {
+            <small class="muted">
+              {quotes.more_count.with_noun("more reason", "more reasons")}
+            </small>
+          }
+        </div>
+      }
     </a>
   </li>
 }

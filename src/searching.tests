@@ -1,0 +1,171 @@
+// The Search box on Your jobs.
+import calls { Edit, Seen }
+import test_tabs { BrowserTab, css }
+import server/scenarios { TestClient, becomes_true }
+import ./classes { enroll, instructor }
+import ./drafts { Lesson, StepWords }
+import ./jobs { Details }
+import ./main { play }
+import ./practice { enrolled }
+import ./publishing { publish_draft }
+import ./skipping { answer_by_number, open_sample }
+
+with scenarios, test_tabs
+
+const relay_job = "Replace a controller relay"
+const coil = "A relay with the wrong coil voltage can burn out, or fail to drop."
+const switch_off = "A lock only protects you once the switch is off."
+const buffer = "The buffer can't be seen from above."
+
+// Ann is in both classes, and has passed both jobs.
+data Term { sample: Lesson, pit: Lesson, ann: TestClient }
+
+fn new_term() -> Term {
+  sample = open_sample()
+  ines = copy sample.teacher
+  class_id = ines.send(Server.classes.add("Year 2"))
+  id = ines.send(Server.jobs.add(class_id, Details { title: "Inspect the pit", briefing: "" }))
+  pit = Lesson { teacher: copy ines, class_id, id }
+  ines.send(Server.drafts.add_steps(id, "Barricade the landing\nOpen the doors\nEnter the pit"))
+  for later in ["Open the doors", "Enter the pit"] {
+    ines.send(pit.requiring("Barricade the landing", later, "Someone could walk in."))
+  }
+
+  _ = ines.send(pit.explaining("Enter the pit", buffer))
+  publish_draft(pit)
+
+  ann = enrolled(sample, "ann")
+  enroll(ann, ines, class_id)
+  for job in [copy sample, copy pit] { pass(ann, job) }
+  Term { sample, pit, ann }
+}
+
+fn pass(apprentice: TestClient, job: Lesson, version: Int = 1) {
+  ids = job.draft().steps.map(step => step.id)
+  apprentice.send(Server.practice.submit(job.id, Seen.of(version), ids))
+}
+
+// The classes, jobs, quotes and counts on the screen, from top to bottom.
+fn listed(tab: BrowserTab) -> List<Text> {
+  tab.texts(css("section:has(.tiles) h2, .tile h3, .quotes > *, .empty strong"))
+}
+
+fn search(tab: BrowserTab, typed: Str) -> List<Text> {
+  tab.type("Search", typed)
+  listed(tab)
+}
+
+const no_match: List<Text> = ["No jobs match"]
+const everything: List<Text> = ["Year 1", relay_job, "Year 2", "Inspect the pit"]
+
+test "a search leaves the job that matches, with its reason, until the box is cleared" {
+  play(() => {
+    tab = new_term().ann.open_tab("/")
+    before = tab.screen()
+    for typed in ["coil voltage", " COIL   Voltage "] {
+      expect search(tab, typed) == ["Year 1", relay_job, coil]
+      expect tab.texts(css(".tile .badge")) == ["Passed first time"] and tab.is_focused("Search")
+    }
+
+    expect search(tab, "") == everything and tab.screen() == before
+  })
+}
+
+test "three reasons are quoted, with a count of the rest, and a phone shows them in full" {
+  play(() => {
+    term = new_term()
+    tab = term.ann.open_tab("/")
+    tab.resize(320, 640)
+    expect search(tab, "lock") == [
+      "Year 1",
+      relay_job,
+      switch_off,
+      "A person can be called away. Only your own lock keeps the power off.",
+      "Until it's locked, anyone can turn the power back on after your test.",
+      "1 more reason",
+    ]
+    expect not tab.overflows_horizontally(css("html"))
+      and not tab.overflows_horizontally(css(".quotes"))
+    tab.click(relay_job)
+    expect tab.address() == "/practice/{term.sample.id}"
+  })
+}
+
+test "a repeated reason is quoted once, and a curly apostrophe finds a plain one" {
+  play(() => {
+    tab = new_term().ann.open_tab("/")
+    expect search(tab, "walk") == ["Year 2", "Inspect the pit", "Someone could walk in."]
+    expect search(tab, "buffer can’t") == ["Year 2", "Inspect the pit", buffer]
+  })
+}
+
+test "words in another order, a pattern and a word that no job has all find nothing" {
+  play(() => {
+    tab = new_term().ann.open_tab("/")
+    for typed in ["voltage coil", ".*", "escalator"] { expect search(tab, typed) == no_match }
+  })
+}
+
+test "someone with no attempts finds a job by its name, briefing or steps, but not its reasons" {
+  play(() => {
+    job = new_term().sample
+    cy = enrolled(job, "cy")
+    tab = cy.open_tab("/")
+    for typed in ["controller relay", "burnt", "mainline", "lock"] {
+      expect search(tab, typed) == ["Year 1", relay_job]
+    }
+
+    expect search(tab, "coil voltage") == no_match
+    expect cy.send(Server.practice.worksheet(job.id)).attempts.is_empty()
+  })
+}
+
+test "a failed answer's reason is quoted, and the others aren't even counted" {
+  play(() => {
+    job = new_term().sample
+    bo = enrolled(job, "bo")
+    answer_by_number(bo, job, [1, 2, 3, 4, 6, 5, 7, 8, 9, 10, 11, 12])
+    tab = bo.open_tab("/")
+    for typed in ["protects", "lock"] {
+      expect search(tab, typed) == ["Year 1", relay_job, switch_off]
+    }
+
+    expect search(tab, "coil voltage") == no_match
+  })
+}
+
+test "a search follows a correction, and finds a closed job" {
+  play(() => {
+    Term { sample: job, ann, .. } = new_term()
+    tab = ann.open_tab("/")
+    expect search(tab, "coil voltage") == ["Year 1", relay_job, coil]
+
+    rating = "A relay with the wrong rating can burn out."
+    (earlier, later) =
+      (job.draft().requirements.first_where(it => it.reason == coil) else never).pair()
+    _ = job.teacher.send(
+      Server.drafts.reword_requirement(job.id, earlier, later, Edit.of(coil, rating))
+    )
+    job.teacher.send(Server.publishing.correct(job.id, Seen.of(job.draft())))
+    job.teacher.send(Server.publishing.set_open(job.id, false))
+    expect becomes_true(15s, () => listed(tab) == no_match)
+    expect search(tab, "rating") == ["Year 1", relay_job, rating]
+    expect tab.texts(css(".tile .badge")) == ["Passed first time", "Closed"]
+  })
+}
+
+test "a search looks only in the current version" {
+  play(() => {
+    Term { pit: job, ann, .. } = new_term()
+    (text, sump) = ("Enter the pit", "The sump can't be seen from above.")
+    change = Edit.of(StepWords { text, reason: buffer }, StepWords { text, reason: sump })
+    _ = job.teacher.send(Server.drafts.reword_step(job.id, job.step(text).id, change))
+    publish_draft(job)
+    tab = ann.open_tab("/")
+    for typed in ["sump", "buffer"] { expect search(tab, typed) == no_match }
+
+    pass(ann, job, version: 2)
+    expect search(tab, "sump") == ["Year 2", "Inspect the pit", sump]
+    expect search(tab, "buffer") == no_match
+  })
+}
