@@ -1,12 +1,13 @@
 // The Search box on Your jobs.
 import calls { Edit, Seen }
 import test_tabs { BrowserTab, css }
-import server/scenarios { TestClient, becomes_true }
+import server/scenarios { TestClient, becomes_true, server_log, stored_rows, wait }
+import ./account { joined }
 import ./classes { enroll, instructor }
-import ./drafts { Lesson, StepWords }
+import ./drafts { Lesson, StepWords, pit_job }
 import ./jobs { Details }
 import ./main { play }
-import ./practice { enrolled }
+import ./practice { enrolled, open_job }
 import ./publishing { publish_draft }
 import ./skipping { answer_by_number, open_sample }
 
@@ -167,5 +168,108 @@ test "a search looks only in the current version" {
     pass(ann, job, version: 2)
     expect search(tab, "sump") == ["Year 2", "Inspect the pit", sump]
     expect search(tab, "buffer") == no_match
+  })
+}
+
+// ## Beyond the ticket's cases
+
+test "the box is there only while an apprentice has a job" {
+  play(() => {
+    job = pit_job(instructor("ines"))
+    expect joined("bo").open_tab("/").count(css("input[type=search]")) == 0
+    tab = enrolled(job, "ann").open_tab("/")
+    without_jobs = tab.screen()
+    expect tab.count(css("input[type=search]")) == 0
+    publish_draft(job)
+    expect becomes_true(15s, () => tab.count(css("input[type=search]")) == 1)
+    expect search(tab, "escalator") == no_match and tab.attribute("Search", "maxlength") == "100"
+
+    job.teacher.send(Server.jobs.delete(Seen.of(job.teacher.send(Server.jobs.heading(job.id)))))
+    expect becomes_true(15s, () => tab.screen() == without_jobs)
+  })
+}
+
+test "an instructor has no box, even if she has joined a class" {
+  play(() => {
+    (job, jo) = (open_job(), instructor("jo"))
+    enroll(jo, job.teacher, job.class_id)
+    tab = jo.open_tab("/")
+    expect tab.is_visible("Pit check") and tab.count(css("input[type=search]")) == 0
+  })
+}
+
+test "jobs keep their order and their own quotes, and a class with no jobs is back for a blank box" {
+  play(() => {
+    Term { sample, ann, .. } = new_term()
+    ines = copy sample.teacher
+    details = Details { title: "A second relay", briefing: "" }
+    id = ines.send(Server.jobs.add_sample(sample.class_id))
+    _ = ines.send(
+      Server.jobs.describe(id, Edit.of(ines.send(Server.jobs.heading(id)).details, details))
+    )
+    publish_draft(Lesson { teacher: copy ines, class_id: sample.class_id, id })
+    enroll(ann, ines, ines.send(Server.classes.add("Year 3")))
+
+    tab = ann.open_tab("/")
+    before = listed(tab)
+    expect before == ["Year 1", relay_job, "A second relay", "Year 2", "Inspect the pit", "Year 3"]
+    expect search(tab, "relay") == ["Year 1", relay_job, coil, "A second relay"]
+    expect search(tab, "second") == ["Year 1", "A second relay"]
+    for typed in ["  ", "\u{a0}\u{200b}"] { expect search(tab, typed) == before }
+  })
+}
+
+test "a quote is never left under a phrase that it doesn't match, however late the reply" {
+  play(() => {
+    tab = new_term().ann.open_tab("/")
+    expect search(tab, "coil") == ["Year 1", relay_job, coil]
+    tab.set_network(:late_reply(3s), only: "/_calls/search/jobs")
+    tab.paste("Search", "ed up")  // `type` would send a call for each key.
+    expect tab.value("Search") == "coiled up" and listed(tab) == ["Year 1", relay_job]
+    expect search(tab, "buffer") == ["Year 2", "Inspect the pit", buffer]
+    wait(5s)
+    expect listed(tab) == ["Year 2", "Inspect the pit", buffer]
+  })
+}
+
+test "a search that can't reach the server says so, and the box can still be cleared" {
+  play(() => {
+    tab = new_term().ann.open_tab("/")
+    expect search(tab, "coil") == ["Year 1", relay_job, coil]
+    tab.set_network(:offline)
+    tab.type("Search", "walk")
+    wait(1m)
+    expect listed(tab).is_empty() and tab.count(css("main .alert.danger")) == 1
+    expect search(tab, "") == everything
+
+    tab.type("Search", "walk")
+    wait(1m)
+    tab.set_network(:ok)
+    expect becomes_true(
+      15s,
+      () => listed(tab) == ["Year 2", "Inspect the pit", "Someone could walk in."],
+    )
+  })
+}
+
+test "searching saves nothing, on the server, in its log or on the device" {
+  play(() => {
+    tab = new_term().ann.open_tab("/")
+    before = stored_rows()
+    expect search(tab, "coil") == ["Year 1", relay_job, coil]
+    wait(5s)
+    expect stored_rows() == before and not server_log().any(line => line.contains("coil"))
+    tab.reload()
+    expect tab.value("Search") == "" and listed(tab) == everything
+  })
+}
+
+test "Back from a job returns to the search that found it" {
+  play(() => {
+    tab = new_term().ann.open_tab("/")
+    tab.type("Search", "coil")
+    tab.click(relay_job)
+    tab.back()
+    expect tab.value("Search") == "coil" and listed(tab) == ["Year 1", relay_job, coil]
   })
 }
