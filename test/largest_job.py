@@ -13,7 +13,7 @@ import uuid
 from concurrent.futures import ThreadPoolExecutor
 from itertools import combinations, product
 
-STEPS, REQUIREMENTS, ATTEMPTS, CLASS_SIZE = 60, 300, 200, 30
+STEPS, REQUIREMENTS, ATTEMPTS, CLASS_SIZE, SEARCHED_JOBS = 60, 300, 200, 30, 36
 URL, PASSWORD = os.environ["URL"], "a-long-password"
 log_lines = queue.Queue()
 
@@ -116,6 +116,42 @@ def skip_busiest_step(ines, class_id, apprentice):
     assert history["attempts"] == sheet["attempts"]
 
 
+def search_full_jobs(ines, class_id, passer, trier):
+    """Dozens of full jobs whose reasons all differ, with every attempt used and little earned."""
+    job = ines.call("jobs/add", class_id=class_id, details={"title": "Full", "briefing": "é " * 1000})
+    ines.call("drafts/add_steps", id=job, lines="\n".join(f"Step {n} ".ljust(200, "é") for n in range(STEPS)))
+    steps = ines.call("drafts/get", id=job)["steps"]
+    ids = [step["id"] for step in steps]
+    reasons = ["“É” é " * 82 + f"why {n:04}" for n in range(STEPS + REQUIREMENTS)]
+    for step, reason in zip(steps, reasons):
+        words = {"text": step["text"], "reason": None}
+        change = {"was": words, "now": words | {"reason": reason}}
+        ines.call("drafts/reword_step", id=job, step_id=step["id"], change=change)
+    pairs = [(ids[at], ids[at + gap]) for gap in range(1, STEPS) for at in range(STEPS - gap)]
+    for (a, b), reason in zip(pairs, reasons[STEPS:]):
+        ines.call("drafts/add_requirement", id=job, requirement={"earlier": a, "later": b, "reason": reason})
+    for apprentice in passer, trier:
+        apprentice.call("enrollment/join", code=ines.call("classes/detail", id=class_id)["code"])
+
+    def answer(copy):
+        ines.call("publishing/publish", id=copy, seen=ines.call("drafts/get", id=copy))
+        passer.call("practice/submit", id=copy, version=1, answer=ids)
+        for _ in range(ATTEMPTS):
+            trier.call("practice/submit", id=copy, version=1, answer=ids[:-1])
+
+    copies = [ines.call("jobs/copy_to", id=job, class_id=class_id) for _ in range(SEARCHED_JOBS)]
+    with ThreadPoolExecutor(8) as pool:
+        list(pool.map(answer, copies))
+
+    def quotes(apprentice, typed):
+        return [it["quotes"] for it in apprentice.timed("search/jobs", typed=typed)["found"]]
+
+    longest = ('"é" É ' * 17)[:100]
+    assert quotes(passer, longest) == [{"shown": reasons[:3], "more_count": len(reasons) - 3}] * SEARCHED_JOBS
+    assert quotes(trier, longest) == [{"shown": [reasons[STEPS - 1]], "more_count": 0}] * SEARCHED_JOBS
+    assert quotes(passer, longest[:99] + "x") == []
+
+
 def remove_busiest_step(ines, class_id):
     """Frees all of those pairs, and puts a tempting step in its place."""
     job, earlier, middle, later = write_hourglass(ines, class_id)
@@ -164,6 +200,7 @@ def run():
     expected = {"times": failures, "apprentices": CLASS_SIZE}
     assert [it["frequency"] for it in broken] == [expected] * REQUIREMENTS
     skip_busiest_step(ines, ines.call("classes/add", name="Year 2"), apprentices[0])
+    search_full_jobs(ines, ines.call("classes/add", name="Year 1"), apprentices[1], apprentices[2])
 
 
 server = start_server()
