@@ -167,10 +167,43 @@ pub fn assigned_jobs(db: State, user: User, class_id: Str) -> List<(Text, Job)> 
   db.jobs.all_with_key(it => it.class, class_id).to_list().filter(((_, job)) => job.version > 0)
 }
 
-// The same jobs, in all of the user's classes.
+// The ids of those jobs, in all of the user's classes.
 pub fn assigned_job_ids(db: State, user: User) -> List<Text> {
-  keys = db.enrollments.all_with_key(it => it.apprentice, user.id).keys()
-  keys.flat_map(key => assigned_jobs(db, user, key.0).map(row => row.0))
+  claim every id: Text { result.has(id) == is_assigned(db, user, id) }
+  claim result.strictly_sorted((a, b) => a < b)
+
+  var ids = List<Text>()
+  class_ids = enrolled_class_ids(db, user)
+  for at, class_id in class_ids {
+    invariant every id: Text {
+      ids.has(id)
+        == (db.jobs.row(id) is some(job) and job.version > 0 and class_ids[..at].has(job.class_id))
+    }
+
+    ids.append(published_job_ids(db, class_id))
+  }
+
+  ids.sort()
+  ids.dedup()
+  ids
+}
+
+fn enrolled_class_ids(db: State, user: User) -> List<Text> {
+  claim every id: Text {
+    result.has(id) == (db.enrollments.row((id, user.id)) is not none)
+  }
+
+  db.enrollments.all_with_key(it => it.apprentice, user.id).keys().map(key => key.0)
+}
+
+fn published_job_ids(db: State, class_id: Str) -> List<Text> {
+  claim every id: Text {
+    result.has(id)
+      == (db.jobs.row(id) is some(job) and job.class_id == class_id and job.version > 0)
+  }
+
+  ids = db.jobs.all_with_key(it => it.class, class_id).keys()
+  ids.filter(id => db.jobs.get(id) is some(job) and job.version > 0)
 }
 
 // The user's attempts at one version of a job, oldest first.
@@ -214,6 +247,14 @@ pub fn passes(db: State, user: User, job_id: Str, answer: [Text]) -> Bool {
 
 // The reasons that the user's reviews have shown them, at the job's current version.
 pub fn earned_reasons(db: State, user: User, job_id: Str) -> List<Reason> {
+  claim succeeds == is_assigned(db, user, job_id)
+  claim if succeeds { result.strictly_sorted((a, b) => a < b) }
+  claim if succeeds {
+    every reason: Reason {
+      result.has(reason) == facts.has_earned(db, user, job_id, reason)
+    }
+  }
+
   job = assigned_job(db, user, job_id)
   answers = own_attempts(db, user, job_id, job.version).map(it => it.answer)
   earning.reasons(answer_key(db, job_id, job.version), answers)

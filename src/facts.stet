@@ -2,8 +2,9 @@
 // not through access.stet, so that one slip can't change both a claim and the code that it judges.
 import server/backend { User }
 import server/private_rows { Private }
-import ../share/procedure { Procedure, Step }
+import ../share/procedure { Procedure, Reason, Step }
 import ../share/review { Review }
+import ./earning
 import ./roles { Role }
 import ./state { Attempt, AttemptKey, State }
 
@@ -68,6 +69,20 @@ pub spec fn is_own_review(db: State, user: User, key: AttemptKey, reviewed: Revi
     and stored.owner == user.id
     and published(db, key.0, key.2) is some(procedure)
     and reviewed.is_of(procedure, contents(stored).answer)
+}
+
+// Whether one of the user's own answers to a job's current version has earned this reason.
+pub spec fn has_earned(db: State, user: User, job_id: Str, reason: Reason) -> Bool {
+  db.jobs.row(job_id) is some(job)
+    and published(db, job_id, job.version) is some(procedure)
+    and any key: AttemptKey {
+      key.0 == job_id
+        and key.1 == user.id
+        and key.2 == job.version
+        and db.attempts.row(key) is some(stored)
+        and stored.owner == user.id
+        and earning.earns(procedure, contents(stored).answer, reason)
+    }
 }
 
 pub spec fn enrollment_keys(db: State, class_id: Str) -> [(Text, Text)] {

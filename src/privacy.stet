@@ -3,10 +3,13 @@
 // the refusals are. Nothing calls this code.
 import calls { Seen }
 import server/backend { Tx, User }
-import ../share/procedure { Procedure }
+import ../share/procedure { Procedure, Reason }
 import ../share/review { Review }
+import ./earning
 import ./facts { contents, is_assigned }
+import ./matching { Words }
 import ./practice { AttemptSummary, Worksheet }
+import ./search { Phrase }
 import ./state { AttemptKey, State }
 
 // What an apprentice may know of a job: whether it's set for them, and if it is, its heading, which
@@ -113,7 +116,71 @@ pub fn submit_keeps_secrets(
   proof_only(identical(from_a, from_b))
 }
 
+// So no phrase finds, quotes or counts anything that's unearned.
+pub fn search_keeps_secrets(a: State, b: State, user: User, typed: Phrase) -> ProofOnly<Bool>
+    fails nothing {
+  proved require every id: Text { job_looks_alike(a, b, user, id) }
+  claim result
+
+  known_in_a = search.known_jobs(a, user) catch _ { never }
+  known_in_b = search.known_jobs(b, user) catch _ { never }
+  proof known_jobs_agree(a, b, user, known_in_a, known_in_b)
+  from_a = outcome(() => search.jobs(user, a, typed))
+  from_b = outcome(() => search.jobs(user, b, typed))
+  proof_only(identical(from_a, from_b))
+}
+
 // ## Lemmas
+
+proof fn known_jobs_agree(
+  a: State,
+  b: State,
+  user: User,
+  from_a: [(Text, Words)],
+  from_b: [(Text, Words)],
+) {
+  require every id: Text { job_looks_alike(a, b, user, id) }
+  require search.are_all_known(a, user, from_a) and search.are_all_known(b, user, from_b)
+  claim identical(from_a, from_b)
+
+  same_members_sorted(from_a.map(it => it.0), from_b.map(it => it.0), (x, y) => x < y)
+  prove every at in 0..from_a.size { identical(from_a[at], from_b[at]) } by {
+    words_agree(a, b, user, from_a[at].0, from_a[at].1, from_b[at].1)
+  }
+}
+
+proof fn words_agree(a: State, b: State, user: User, id: Str, from_a: Words, from_b: Words) {
+  require job_looks_alike(a, b, user, id) and is_assigned(a, user, id)
+  require search.are_known(a, user, id, from_a) and search.are_known(b, user, id, from_b)
+  claim identical(from_a, from_b)
+
+  if a.jobs.row(id) is some(job)
+      and facts.published(a, id, job.version) is some(in_a)
+      and facts.published(b, id, job.version) is some(in_b) {
+    review.shuffle_hides_the_key(in_a, in_b, user.id)
+    prove every key: AttemptKey {
+      if key.0 == id
+          and key.1 == user.id
+          and key.2 == job.version
+          and a.attempts.row(key) is some(stored) {
+        every reason: Reason {
+          earning.earns(in_a, contents(stored).answer, reason)
+            == earning.earns(in_b, contents(stored).answer, reason)
+        }
+      }
+    } by {
+      if a.attempts.row(key) is some(stored) {
+        earning.earnings_agree(in_a, in_b, contents(stored).answer)
+      }
+    }
+  }
+
+  prove every reason: Reason {
+    facts.has_earned(a, user, id, reason) == facts.has_earned(b, user, id, reason)
+  }
+
+  same_members_sorted(from_a.reasons, from_b.reasons, (x, y) => x < y)
+}
 
 proof fn reviews_agree(
   a: State,
