@@ -69,5 +69,6 @@
 - Your jobs has a Search box, of up to 100 characters, whenever it has a job. An instructor has none, even if she has joined a class.
 - A search looks in each listed job's name and briefing, its current version's steps, and the reasons that any of the apprentice's attempts at that version earned. A closed job's steps are searched too, though its screen doesn't list them.
 - A text matches if it contains what was typed, as one phrase, once both are read as two steps are when they're compared. So accents count, and a box with only spaces or invisible characters is blank.
-- Jobs that match keep their order and their class, and a class with none is hidden. If none is left, the screen says "No jobs match".
+- Jobs that match keep their order and their class, and a class with none is hidden. If none is left, the screen says "No jobs match", and that a reason is searched only once it's earned.
+- While a search's reply is on its way, the jobs stay as they were, without their quotes. If the server can't be reached, the screen says so in place of the jobs, until it can or the box is cleared. Back from a job returns to the search, and a reload clears it.
 - A job's matching reasons are quoted alphabetically, ignoring case, with an accented letter beside its plain one. Reasons that read the same are quoted and counted once. Three are shown at most, with a count of the rest.

@@ -3,7 +3,7 @@
 Apprentice elevator mechanics put a job's shuffled steps in sequence, and every order that respects the instructor's reasons passes.
 
 - **An instructor** enters a job's steps, says which must come before which and why, and adds tempting steps that don't belong. Editing a step also lets her say why it's needed, which is the only way to explain leaving out a job's last steps. She can preview it and see which orders it accepts before she publishes it. Then she sees which requirements her class skips or reverses most often, and each apprentice's attempts.
-- **An apprentice** joins a class with its code, picks steps and drags them into order. A wrong answer shows the reasons that it broke, and a pass shows them all. A step that was left out is explained but never named, so a reason that names it gives it away.
+- **An apprentice** joins a class with its code, picks steps and drags them into order. A wrong answer shows the reasons that it broke, and a pass shows them all. A step that was left out is explained but never named, so a reason that names it gives it away. The Search box on Your jobs looks in their jobs' names, briefings and steps, and quotes the matching reasons that they've earned at each job's current version.
 
 NOTES.md has the rules, and any open questions about the brief.
 
@@ -41,16 +41,17 @@ A new tempting step loses its label or bullet just as a real step that's added a
 - **Removing a step.** If a step is removed with no pair named, every other real step stays, and any two that a chain of requirements kept in order still have one. A pair is found exactly when one step is required directly before the removed one, the other directly after it, and no chain is left between them. That the page shows those pairs, in order, and that she can still remove the step, is only tested.
 - **Reviews.** The review of a failed answer has just the reasons that it broke: those of the requirements that it reversed or skipped, the false steps that it picked, and the steps that it stopped short of. Only a pass gets the whole procedure. Each review that an apprentice is sent is of their own answer, by the version that it answered. Their worksheet lists all of their attempts at the job and no others, and they can open each.
 - **Left-out steps.** An answer that does a step before, or without, one that has to come first gets at least one requirement's reason, however long the chain between them. Two of its steps are named with no reason exactly when they're the wrong way round, no requirement is directly between them, and a chain joins them through left-out steps alone. An answer has no faults exactly when it passes. That a pair is named once, how many faults a failed answer has, and that explanations follow the answer's order, are only tested.
-- **Secrets** (src/privacy.stet). Of a job, an apprentice may know its heading, which steps it has, their own attempts and what those earned: the reasons that each broke, the later step of each requirement that it skipped, its pairs that were out of order, how many steps it left out, and after a pass the whole procedure. The worksheet, a review and the reply to an answer depend on nothing else, and nor do their refusals. So they don't give away an unearned reason, the order, which steps are false or missing, a classmate's attempt, or whether an unpublished job exists.
+- **Secrets** (src/privacy.stet). Of a job, an apprentice may know its heading, which steps it has, their own attempts and what those earned: the reasons that each broke, the later step of each requirement that it skipped, its pairs that were out of order, how many steps it left out, and after a pass the whole procedure. The worksheet, a review, a search and the reply to an answer depend on nothing else, and nor do their refusals. So they don't give away an unearned reason, the order, which steps are false or missing, a classmate's attempt, or whether an unpublished job exists.
   - This takes it that a job's steps have different ids, which say nothing about them. The ids are random, and that's only tested.
   - It doesn't cover what the instructor's own words give away, such as a number that's left on a step or a reason that names one, what can be worked out from the marks of several attempts, or how long a reply takes.
 - **An apprentice's list of jobs** has only published jobs of their own classes, with their own progress. Joining a class takes its code.
+- **Searching.** Every quote is a reason of that job's current version, word for word, that matches what was typed and that one of the apprentice's own reviews at that version has. A job is found exactly when it's published in one of their classes, and its name, its briefing, a step or such a reason matches. A job has three quotes at most. It counts more only if it has three, and if it counts none, every such reason is quoted, or one that reads the same. A search is a query, which the compiler doesn't let change the store. Which texts read the same, the quotes' order, that none is repeated and the size of the count are only tested.
 - **Results.** An instructor gets them for any version that she has published, and nobody else does. Each requirement, false step and real step is listed once, with how many attempts broke it, picked it or left it out, and how many apprentices did. A requirement also has how many attempts skipped it and how many reversed it. The most frequent come first. That counts every attempt at that version by those now in the class, and no others. Each of them is listed once, with their number of attempts and their first pass.
 - **Pasting.** Reading a paste gives one step for each line that isn't blank. The step is never blank, and is the end of that line exactly as typed, without the white space after it. That what's cut from its start is just its label or bullet is only tested.
 - **Tempting steps.** A line that's accepted as a new tempting step is saved with the text that reading it as a paste gives, and with its reason as typed. The other steps don't change. That it's refused just when a real step would be is only tested.
 - **Publishing.** Every change to a draft's steps, tempting steps, requirements or reasons is noticed, and once she has published or corrected, the current version has every word of the draft. A draft is called reworded only if some of its words differ, and it becomes a new version only if its words or its marking have changed. That she's offered the buttons, and isn't refused, is only tested.
 - **Disabling.** Only one mutation disables or enables an account, and it succeeds only for an admin. That it works for an admin is only tested.
-- **Private rows.** Only the functions that src/main.stet lists can look inside a procedure or an attempt. One reads only the user's own rows, and one lists attempts for the job's instructor alone. The three that read an answer key for an apprentice can be reached only from the calls under Secrets.
+- **Private rows.** Only the functions that src/main.stet lists can look inside a procedure or an attempt. One reads only the user's own rows, and one lists attempts for the job's instructor alone. The four that read an answer key for an apprentice can be reached only from the calls under Secrets.
 - **Changes,** for every mutation.
   - Only a class's instructor changes it or its jobs, and their drafts and versions are saved in her name. A job stays in its class, which isn't deleted while it has jobs.
   - A job's version only moves on to the next, and a correction to a published one changes no answer's mark.
@@ -66,18 +67,19 @@ The proofs take Stet's store and sign-in on trust, and stop at an export's resul
 - That no other route leaks an unearned reason, a classmate or their attempt, a draft job, the order, which steps are false or which one was skipped. The tests play a scene twice, with the secret changed, and compare all that an apprentice is sent.
 - Which labels a pasted line loses, and that the steps are then saved as they were read. The tests draw procedures in every style, and compare short lines with a model of the rule.
 - The rest of an answer's explanation, which is compared with a plain model for every choice of a drawn job's steps (share/marking.tests).
+- The Search box: which jobs and quotes the page draws from a reply, even a late or lost one, and that what's typed isn't logged or put back after a reload (src/searching.tests).
 - That no two of a job's steps read the same, and the other edits to a draft.
 - Accounts and roles, that a class's right code is accepted, and that an instructor's lists have only her own classes and jobs.
 - The class screen's figures, an apprentice's history and reviews as the instructor sees them, the counts of safe orders, an unfinished answer being kept, and all that the page draws.
 - Races, each in about 200 runs under `--thorough`. One has an instructor close, publish, remove and delete while her class answers, and compares every reply with a plain model (src/races.tests).
-- Lost replies, crashes, and the largest job with a class of 30 (test/largest_job.py).
+- Lost replies, crashes, the largest job with a class of 30, and a search of 36 such jobs (test/largest_job.py).
 
 ## The code
 - share/ is the heart of it: a procedure, how an answer is marked and explained, what removing a step does, and what an apprentice is shown.
 - src/ is the server. state.stet has the saved data, rules.stet how it may change, and access.stet who may see what. facts.stet and privacy.stet are only for proofs.
 - site/ is the page, which starts in site/src/app.stet.
 
-The page uses Stet's look, sortable lists, data tables, dialogs, menus, tabs and toasts. It leaves out the combobox, since a plain select suits a short numbered list of steps, and extra/zoomable, since the arrows are drawn beside text that wraps to fit. The ranked mistakes are bars and not a table, and Stet has no part for charts here.
+The page uses Stet's look, sortable lists, data tables, dialogs, menus, tabs and toasts. It leaves out the combobox, since a plain select suits a short numbered list of steps and Search narrows the screen itself, and extra/zoomable, since the arrows are drawn beside text that wraps to fit. The ranked mistakes are bars and not a table, and Stet has no part for charts here.
 
 ## Putting it online
 Stet's pages are experimental, and `stet doc KNOWN.pages` lists their known bugs.
