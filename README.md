@@ -33,32 +33,33 @@ A bullet ("-", "*" or "•") is dropped when a space or a tab follows it. Charac
 A new tempting step loses its label or bullet just as a real step that's added alone does. Reasons, edits and steps that are already saved stay as typed.
 
 ## What's proved
-- **Marking.** An answer passes exactly when it has every real step, no false one and no broken ordering. No mutation can save an attempt with any other mark.
+The proofs stop at the server's reply, so what the page sends and draws is only tested. They take Stet's store and sign-in on trust. Apart from answering, they don't rule out a call that ends in a panic.
+
+- **Marking.** An answer passes exactly when it has every real step, no false one and no broken ordering. No attempt can be saved with any other mark.
 - **Every job can be passed,** and no passing answer has a step before one that has to come first, or without it.
-- **Answering.** An answer is accepted exactly when it's from an apprentice in the class, is for the current version of an open job, has one or more of that version's steps and none twice, and is within their 200 attempts. It's saved as it was sent, in their name and under the next number, and no other table or attempt changes. Answering can't panic.
-- **No circles.** Each procedure is checked whenever it's built or read, and that check is proved to rule out a circle of any length.
-- **Adding a requirement.** Its instructor's requirement is accepted exactly when it joins two different real steps, makes no circle, isn't a repeat and is within the 300. The saved draft then has it, and all the steps and requirements that it had. Where the steps move to, and the words of a refusal, are only tested.
-- **Removing a step.** If a step is removed with no pair named, every other real step stays, and any two that a chain of requirements kept in order still have one. A pair is found exactly when one step is required directly before the removed one, the other directly after it, and no chain is left between them. That the page shows those pairs, in order, and that she can still remove the step, is only tested.
-- **Reviews.** The review of a failed answer has just the reasons that it broke: those of the requirements that it reversed or skipped, the false steps that it picked, and the steps that it stopped short of. Only a pass gets the whole procedure. Each review that an apprentice is sent is of their own answer, by the version that it answered. Their worksheet lists all of their attempts at the job and no others, and they can open each.
+- **Answering.** An answer is accepted exactly when it's from an apprentice in the class, is for the current version of an open job, has one or more of that version's steps and none twice, and is within their 200 attempts. It's saved as it was sent, in their name and under the next number, and nothing else changes. Answering can't panic.
+- **No circles.** A job's requirements are checked whenever they're changed or read back, and that check is proved to rule out a circle of any length.
+- **Adding a requirement.** An instructor's new requirement for her own job is accepted exactly when it joins two different real steps, makes no circle, isn't a repeat and is within the 300. The saved draft then has it, and all the steps and requirements that it had. Where the steps move to, and the words of a refusal, are only tested.
+- **Removing a step.** The warning is about a pair exactly when one step is required directly before the removed one, the other directly after it, and nothing else keeps the two in order. If a step is removed with no such warning, every other real step stays, and any two that had to go in order still have to. That she's shown those pairs, in order, and can still remove the step, is only tested.
+- **Reviews.** The review of a failed answer has just the reasons that it broke. Those belong to the requirements that it reversed or skipped, the false steps that it picked, and any step that it left out while having all that's required directly before it. Only a pass gets the whole procedure. Each review that an apprentice is sent is of their own answer, by the version that it answered. A job's screen is sent all of their attempts at it and no others, and they can open each.
 - **Left-out steps.** An answer that does a step before, or without, one that has to come first gets at least one requirement's reason, however long the chain between them. Two of its steps are named with no reason exactly when they're the wrong way round, no requirement is directly between them, and a chain joins them through left-out steps alone. An answer has no faults exactly when it passes. That a pair is named once, how many faults a failed answer has, and that explanations follow the answer's order, are only tested.
-- **Secrets** (src/privacy.stet). Of a job, an apprentice may know its heading, which steps it has, their own attempts and what those earned: the reasons that each broke, the later step of each requirement that it skipped, its pairs that were out of order, how many steps it left out, and after a pass the whole procedure. The worksheet, a review, a search and the reply to an answer depend on nothing else, and nor do their refusals. So they don't give away an unearned reason, the order, which steps are false or missing, a classmate's attempt, or whether an unpublished job exists.
-  - This takes it that a job's steps have different ids, which say nothing about them. The ids are random, and that's only tested.
+- **Secrets** (src/privacy.stet). Opening a job, answering it, reading a review and searching give away nothing unearned, even when they're refused. That covers reasons, the order, which steps are false or missing, a classmate's attempt, and whether an unpublished job exists.
+  - An apprentice may know a job's name, briefing, version and steps, whether it's open, and their own attempts. An attempt earns the reasons that it broke, the steps of its own that were false, out of order or lacked an earlier one, and how many steps it left out. A pass earns the whole procedure.
+  - The proof takes it that nothing in a step's id or text marks it out. That the ids are random and all different, and that a false step's text is sent just as a real one's is, are only tested.
   - It doesn't cover what the instructor's own words give away, such as a number that's left on a step or a reason that names one, what can be worked out from the marks of several attempts, or how long a reply takes.
-- **An apprentice's list of jobs** has only published jobs of their own classes, with their own progress. Joining a class takes its code.
-- **Searching.** Every quote is a reason of that job's current version, word for word, that matches what was typed and that one of the apprentice's own reviews at that version has. A job is found exactly when it's published in one of their classes, and its name, its briefing, a step or such a reason matches. A job has three quotes at most. It counts more only if it has three, and if it counts none, every such reason is quoted, or one that reads the same. A search is a query, which the compiler doesn't let change the store. Which texts read the same, the quotes' order, that none is repeated and the size of the count are only tested.
+- **An apprentice's list of jobs** has only published jobs of their own classes, with their own progress. That none is missing is only tested. Nobody joins a class without its code.
+- **Searching.** A job is found exactly when it's published in one of the apprentice's classes, and what they typed is in its name, its briefing, a step, or a reason that they've earned at its current version. Every quote is such a reason, word for word. A job has three quotes at most, and no matching reason is left out unless it has three and says that there are more. Reasons that read the same count as one. A search can't change what's saved. That case, spaces, invisible characters and typeset marks make no difference is only tested. So are the quotes' order, that none is repeated, and the number of the rest.
 - **Results.** An instructor gets them for any version that she has published, and nobody else does. Each requirement, false step and real step is listed once, with how many attempts broke it, picked it or left it out, and how many apprentices did. A requirement also has how many attempts skipped it and how many reversed it. The most frequent come first. That counts every attempt at that version by those now in the class, and no others. Each of them is listed once, with their number of attempts and their first pass.
-- **Pasting.** Reading a paste gives one step for each line that isn't blank. The step is never blank, and is the end of that line exactly as typed, without the white space after it. That what's cut from its start is just its label or bullet is only tested.
+- **Pasting.** Reading a paste gives one step for each line that isn't blank. The step is the end of that line exactly as typed, without the white space after it. That what's cut from its start is just its label or bullet is only tested. A step is never just white space, but it can look empty, since a line that has only a soft hyphen or a direction mark doesn't count as blank.
 - **Tempting steps.** A line that's accepted as a new tempting step is saved with the text that reading it as a paste gives, and with its reason as typed. The other steps don't change. That it's refused just when a real step would be is only tested.
-- **Publishing.** Every change to a draft's steps, tempting steps, requirements or reasons is noticed, and once she has published or corrected, the current version has every word of the draft. A draft is called reworded only if some of its words differ, and it becomes a new version only if its words or its marking have changed. That she's offered the buttons, and isn't refused, is only tested.
-- **Disabling.** Only one mutation disables or enables an account, and it succeeds only for an admin. That it works for an admin is only tested.
-- **Private rows.** Only the functions that src/main.stet lists can look inside a procedure or an attempt. One reads only the user's own rows, and one lists attempts for the job's instructor alone. The four that read an answer key for an apprentice can be reached only from the calls under Secrets.
-- **Changes,** for every mutation.
+- **Publishing.** Every change to a draft's steps, tempting steps, requirements or reasons is noticed, and once she has published or corrected, the current version has every word of the draft. She's told that she has changed the wording only if some words differ. That an unchanged draft doesn't become a new version, and that a change of wording alone can be published as a correction, are only tested. So is that she's offered the buttons, and isn't refused.
+- **Disabling.** Nobody but an admin can disable or enable an account. That an admin can is only tested.
+- **Private rows.** Only the functions that src/main.stet lists can read a saved procedure or attempt. Those that read an answer key for an apprentice are used only by the four actions under Secrets. The others read a person's own rows, list a job's attempts for its instructor, or check the rules below.
+- **Every change to the saved data** follows these rules.
   - Only a class's instructor changes it or its jobs, and their drafts and versions are saved in her name. A job stays in its class, which isn't deleted while it has jobs.
   - A job's version only moves on to the next, and a correction to a published one changes no answer's mark.
   - Apprentices answer in their own name, and only the current version of their class's open jobs. An attempt never changes, and goes only with its job.
   - A published job always has its current version. An attempt always has the version that it answered, and a number that's no higher than that apprentice's count of attempts at it. A new release also checks these on the rows that it finds, and won't start if one is false.
-
-The proofs take Stet's store and sign-in on trust, and stop at an export's result, before it's turned into JSON and drawn. Apart from answering, they're about calls that don't panic.
 
 ## What's checked at run time
 - Only staff can set someone else's name. That's checked at each change, and isn't proved.
