@@ -1,7 +1,7 @@
 # Notes
 
 ## Open questions
-- **Should a search look in reasons that the apprentice hasn't earned?** "Search my jobs" says that it looks in the reasons of a job's current version, but the brief shows a reason only after it's broken or the job is passed. The brief is kept, so a search looks only in the reasons that they've earned at that version. Otherwise anyone could read a job's answers before trying it, from the quotes, or a letter at a time from whether the job stays. None of the ticket's cases needs an unearned reason. The cost is that a reason which they earned only at an earlier version isn't found until they earn it again.
+None.
 
 ## Rules that must always hold
 
@@ -32,6 +32,7 @@
 - A search depends on no reason that the apprentice hasn't earned at the job's current version. Such a reason isn't quoted or counted, and doesn't make its job match. Real and false steps are searched alike.
 
 ### Searching
+- A search looks only in the reasons earned at the job's current version. One that was earned only at an earlier version isn't found until it's earned again.
 - Every quote is a reason of that job's current version, word for word, and matches what was typed.
 - Searching saves nothing, and changes no attempt, mark or result.
 
