@@ -1,0 +1,76 @@
+// An apprentice's board when a job gets a new version.
+import calls { Seen }
+import test_tabs { BrowserTab, css }
+import server/scenarios { becomes_true }
+import ./drafts { Lesson, NewFalseStep }
+import ./main { play }
+import ./practice { enrolled }
+import ./publishing { publish_draft }
+import ./skipping { open_sample }
+import ./results
+
+with scenarios, test_tabs
+
+// The numbers are those that the editor gives the steps.
+pub fn choose_by_number(tab: BrowserTab, job: Lesson, numbers: [Int]) {
+  steps = job.draft().steps
+  for number in numbers { tab.click("Add {steps[number - 1].text}") }
+}
+
+fn board(tab: BrowserTab) -> List<Text> { tab.texts(css(".answer .step-text")) }
+
+fn is_told(tab: BrowserTab) -> Bool {
+  tab.count(css(".alert"), showing: "Your instructor has changed this job") == 1
+}
+
+fn publish_new_version(job: Lesson, tempting: Str = "Prop the doors open") {
+  words = NewFalseStep { text: tempting, reason: "No." }
+  job.teacher.send(Server.drafts.add_false_step(job.id, words))
+  publish_draft(job)
+}
+
+test "a new version doesn't open with the order that passed the last one" {
+  play(() => {
+    job = open_sample()
+    tab = enrolled(job, "ann").open_tab("/practice/{job.id}")
+    choose_by_number(tab, job, List.filled_by(12, at => at + 1))
+    tab.click("Check my order")
+    expect tab.is_visible("That's a safe order")
+
+    publish_new_version(job)
+    expect becomes_true(15s, () => is_told(tab))
+    for _ in 0..2 {
+      expect board(tab).is_empty() and tab.count(css(".pool .step-text")) == 16
+      expect tab.is_disabled("Check my order") and is_told(tab)
+      tab.reload()
+    }
+
+    tab.click(css("summary b", text: "Attempt 1 at version 1"))
+    expect tab.texts(css("summary .badge")) == ["Passed"]
+    expect tab.texts(css("details .sequence .step-text")) == job.draft().steps.map(it => it.text)
+    overview = job.teacher.send(Server.results.overview(job.id, 2)) else panic("it's published")
+    expect overview.standings.map(it => it.progress.attempt_count) == [0]
+  })
+}
+
+test "an unfinished answer outlasts a correction and a closing, but not a new version" {
+  play(() => {
+    job = open_sample()
+    (steps, tab) = (job.draft().steps, enrolled(job, "bo").open_tab("/practice/{job.id}"))
+    choose_by_number(tab, job, [2, 3])
+    _ = job.teacher.send(job.rewording(steps[1].text, "Tell the staff"))
+    job.teacher.send(Server.publishing.correct(job.id, Seen.of(job.draft())))
+    job.teacher.send(Server.publishing.set_open(job.id, false))
+    expect becomes_true(15s, () => tab.is_visible("Your instructor has closed this job."))
+    job.teacher.send(Server.publishing.set_open(job.id, true))
+    expect becomes_true(15s, () => board(tab) == ["Tell the staff", steps[2].text])
+    expect not is_told(tab)
+
+    publish_new_version(job)
+    expect becomes_true(15s, () => board(tab).is_empty())
+    expect is_told(tab)
+    choose_by_number(tab, job, [1])
+    tab.reload()
+    expect board(tab) == [steps[0].text]
+  })
+}
