@@ -1,10 +1,10 @@
 // An apprentice's board when a job gets a new version.
-import calls { Seen }
+import calls { Edit, Seen }
 import test_tabs { BrowserTab, css }
-import server/scenarios { becomes_true }
-import ./drafts { Lesson, NewFalseStep }
+import server/scenarios { becomes_true, wait }
+import ./drafts { FalseStepWords, Lesson, NewFalseStep }
 import ./main { play }
-import ./practice { enrolled }
+import ./practice { choose, enrolled, go_to_board, open_job, safe_order }
 import ./publishing { publish_draft }
 import ./skipping { open_sample }
 import ./results
@@ -72,5 +72,82 @@ test "an unfinished answer outlasts a correction and a closing, but not a new ve
     choose_by_number(tab, job, [1])
     tab.reload()
     expect board(tab) == [steps[0].text]
+  })
+}
+
+// ## Whatever is on the board, and whatever happens to the job
+
+type Work = nothing | unfinished | failed | passed | begun_after_pass
+type Change = nothing | correction | reopening | new_version | new_version_while_closed
+type Whereabouts = watching | reloading | on_another_screen | offline
+
+data Round { work: Work, changes: [Change; 2], whereabouts: Whereabouts }
+
+// Returns the steps that should then be on the board, which a pass hides.
+fn Work.carry_out(self, tab: BrowserTab) -> List<Text> {
+  go_to_board(tab)
+  if not board(tab).is_empty() { tab.click("Start over") }
+  if self is :passed | :begun_after_pass {
+    choose(tab, safe_order)
+    tab.click("Check my order")
+  }
+
+  if self is :nothing | :passed { return [] }
+  go_to_board(tab)
+  choose(tab, "Enter Stop")
+  if self == :failed { tab.click("Check my order") }
+  ["Enter", "Stop"]
+}
+
+fn Change.make(self, job: Lesson, new_words: Str) {
+  is_closed = self is :reopening | :new_version_while_closed
+  if is_closed { job.teacher.send(Server.publishing.set_open(job.id, false)) }
+  if self is :new_version | :new_version_while_closed { publish_new_version(job, new_words) }
+  if self == :correction {
+    step = job.draft().false_steps[0]
+    was = FalseStepWords { text: step.text, reason: step.reason }
+    change = Edit.of(was, FalseStepWords { ..was, text: new_words })
+    _ = job.teacher.send(Server.drafts.reword_false_step(job.id, step.id, change))
+    job.teacher.send(Server.publishing.correct(job.id, Seen.of(job.draft())))
+  }
+
+  wait(2s)
+  if is_closed { job.teacher.send(Server.publishing.set_open(job.id, true)) }
+}
+
+test "a board has just the steps that were chosen at the current version" (rounds: [Round; 2]) {
+  set_time_limit(5m)
+  play(() => {
+    job = open_job()
+    tab = enrolled(job, "ann").open_tab("/practice/{job.id}")
+    for number, round in rounds {
+      chosen = round.work.carry_out(tab)
+      if round.whereabouts == :on_another_screen { tab.click("Your jobs") }
+      if round.whereabouts == :offline { tab.set_network(:offline) }
+      for at, change in round.changes { change.make(job, "Tempting {number}.{at}") }
+      match round.whereabouts {
+        :watching => {}
+        :reloading => tab.reload()
+        :on_another_screen => tab.click("Pit check")
+        :offline => tab.set_network(:ok)
+      }
+
+      wait(15s)
+      if round.changes.any(it => it is :new_version | :new_version_while_closed) {
+        expect board(tab).is_empty() and tab.is_disabled("Check my order")
+        expect is_told(tab) or round.work == :nothing
+      } else if round.work == :passed {
+        expect tab.is_visible("That's a safe order")
+      } else {
+        go_to_board(tab)
+        expect board(tab) == chosen
+      }
+
+      // This also leaves the next round a screen that hasn't seen the version change.
+      shown = board(tab)
+      tab.reload()
+      if round.work != :passed { go_to_board(tab) }
+      expect board(tab) == shown
+    }
   })
 }

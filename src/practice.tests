@@ -318,7 +318,7 @@ test "another order that was begun after a pass lasts through a reload" with tes
   })
 }
 
-fn go_to_board(tab: BrowserTab) {
+pub fn go_to_board(tab: BrowserTab) {
   if tab.is_visible("Try another order") { tab.click("Try another order") }
 }
 
