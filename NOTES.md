@@ -21,6 +21,7 @@ None.
 - Nobody can change an attempt or its mark. It goes only when its job is deleted.
 - Any change to a draft's words can be published.
 - Once a version is published, only its wording can change. A change to what passes makes a new version, which everyone starts afresh, and earlier attempts keep their marks.
+- An apprentice's board has only steps that they chose at the current version.
 
 ### Removing a step
 - When a step is removed with no pair named, every two remaining steps that had to go in order still have to.
@@ -64,7 +65,9 @@ None.
 - An answer's faults are its missing steps, its false steps, its reversed requirements and its pairs across left-out steps. Skipped requirements and steps' own reasons add none.
 - An answer is explained in the same way in the preview, to its apprentice and to the instructor, however long ago it was saved.
 - Each apprentice has a shuffle of their own, which stays the same. It may happen to be a safe order.
-- An unfinished answer is kept on the apprentice's device until they sign out.
+- An unfinished answer is kept on the apprentice's device until they sign out, through reloads, corrections, and the job's closing and reopening. One that was saved without its version counts as chosen at version 1.
+- A new version empties the board, whether its answer had passed, had failed or was unfinished, and even on a screen that's open. The screen then scrolls to a notice that the job has changed, which says that the board was emptied until they choose a step.
+- If a version is published while an apprentice's screen is open, their next press of Check my order is stopped once, in case they haven't noticed.
 - Results are for one version at a time, and count every attempt, even those after a pass. Mistakes are ranked by how many attempts made them, and then by how many apprentices did, each counted once.
 - A requirement's count takes in the attempts that skipped it and those that reversed it, and shows how many did each. Pairs across left-out steps, and steps' own reasons, add nothing to the results.
 - Your jobs has a Search box, of up to 100 characters, whenever it has a job. An instructor has none, even if she has joined a class.

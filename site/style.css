@@ -105,6 +105,7 @@ h1, .tile { overflow-wrap: anywhere }
 
 /* Putting an answer together */
 .board { display: grid; grid-template-columns: repeat(auto-fit, minmax(min(22rem, 100%), 1fr)); gap: 1.5rem; align-items: start }
+#job-changed { scroll-margin-top: 5rem }
 .flow > .board { margin-top: 2rem }
 .board ul { min-height: 7rem; padding: .6rem; border-radius: calc(var(--radius) + 4px); background: var(--muted) }
 .board .answer { outline: 2px solid var(--signal); background: color-mix(in srgb, var(--signal) 10%, var(--background)) }

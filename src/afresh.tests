@@ -75,13 +75,49 @@ test "an unfinished answer outlasts a correction and a closing, but not a new ve
   })
 }
 
+// Whether all of an element is between the top bar and the foot of a window of this height.
+pub fn is_in_view(tab: BrowserTab, target: Str, height: Int) -> Bool {
+  (bar, box) = (tab.bounding_box(css(".shell > header")), tab.bounding_box(target))
+  box.y >= max(bar.y + bar.height, 0.0) and box.y + box.height <= F64(height)
+}
+
+test "an apprentice who is far down the board on a phone sees why it has emptied" {
+  play(() => {
+    job = open_sample()
+    tab = enrolled(job, "bo").open_tab("/practice/{job.id}")
+    tab.resize(390, 750)
+    choose_by_number(tab, job, [2, 3])
+    tab.focus("Check my order")
+    publish_new_version(job)
+    expect becomes_true(15s, () => is_told(tab))
+    expect tab.texts(css(".alert p")) == [
+      "Your instructor has changed this job.",
+      "Your board has been emptied, so that you start afresh.",
+    ]
+    expect is_in_view(tab, css(".alert"), 750)
+  })
+}
+
+test "an answer that was saved with no version is kept only at a job's first" {
+  play(() => {
+    job = open_job()
+    is_first = each(true, false)
+    if not is_first { publish_new_version(job) }
+    tab = enrolled(job, "ann").open_tab("/practice/{job.id}")
+    choose(tab, "Sweep")
+    [key] = tab.stored_keys(:local).filter(it => it.contains("answer-")) else panic("it's saved")
+    tab.store(:local, key, "\{\"ids\":[\"{job.step("Stop").id}\"]}")
+    tab.reload()
+    expect board(tab) == if is_first { ["Stop"] } else { [] }
+    expect is_told(tab) == not is_first
+  })
+}
+
 // ## Whatever is on the board, and whatever happens to the job
 
 type Work = nothing | unfinished | failed | passed | begun_after_pass
-type Change = nothing | correction | reopening | new_version | new_version_while_closed
+type Change = correction | new_version | reopening | new_version_while_closed
 type Whereabouts = watching | reloading | on_another_screen | offline
-
-data Round { work: Work, changes: [Change; 2], whereabouts: Whereabouts }
 
 // Returns the steps that should then be on the board, which a pass hides.
 fn Work.carry_out(self, tab: BrowserTab) -> List<Text> {
@@ -99,7 +135,8 @@ fn Work.carry_out(self, tab: BrowserTab) -> List<Text> {
   ["Enter", "Stop"]
 }
 
-fn Change.make(self, job: Lesson, new_words: Str) {
+fn Change.make(self, job: Lesson) {
+  new_words = "Tempting {@name}"
   is_closed = self is :reopening | :new_version_while_closed
   if is_closed { job.teacher.send(Server.publishing.set_open(job.id, false)) }
   if self is :new_version | :new_version_while_closed { publish_new_version(job, new_words) }
@@ -115,17 +152,18 @@ fn Change.make(self, job: Lesson, new_words: Str) {
   if is_closed { job.teacher.send(Server.publishing.set_open(job.id, true)) }
 }
 
-test "a board has just the steps that were chosen at the current version" (rounds: [Round; 2]) {
+test "a board has just the steps that were chosen at the current version" {
   set_time_limit(5m)
   play(() => {
     job = open_job()
     tab = enrolled(job, "ann").open_tab("/practice/{job.id}")
-    for number, round in rounds {
-      chosen = round.work.carry_out(tab)
-      if round.whereabouts == :on_another_screen { tab.click("Your jobs") }
-      if round.whereabouts == :offline { tab.set_network(:offline) }
-      for at, change in round.changes { change.make(job, "Tempting {number}.{at}") }
-      match round.whereabouts {
+    (work, whereabouts) = (each(Work.all), each(Whereabouts.all))
+    for change in Change.all {
+      chosen = work.carry_out(tab)
+      if whereabouts == :on_another_screen { tab.click("Your jobs") }
+      if whereabouts == :offline { tab.set_network(:offline) }
+      change.make(job)
+      match whereabouts {
         :watching => {}
         :reloading => tab.reload()
         :on_another_screen => tab.click("Pit check")
@@ -133,20 +171,20 @@ test "a board has just the steps that were chosen at the current version" (round
       }
 
       wait(15s)
-      if round.changes.any(it => it is :new_version | :new_version_while_closed) {
+      if change is :new_version | :new_version_while_closed {
         expect board(tab).is_empty() and tab.is_disabled("Check my order")
-        expect is_told(tab) or round.work == :nothing
-      } else if round.work == :passed {
+        expect is_told(tab) or work == :nothing
+      } else if work == :passed {
         expect tab.is_visible("That's a safe order")
       } else {
         go_to_board(tab)
         expect board(tab) == chosen
       }
 
-      // This also leaves the next round a screen that hasn't seen the version change.
+      // This also leaves the next change a screen that hasn't seen the version change.
       shown = board(tab)
       tab.reload()
-      if round.work != :passed { go_to_board(tab) }
+      if work != :passed { go_to_board(tab) }
       expect board(tab) == shown
     }
   })

@@ -393,7 +393,8 @@ test "an apprentice's screen follows a new version, and the job's closing" with 
       15s,
       () => tab.is_visible("Your instructor has changed this job since your last attempt."),
     )
-    expect order_shown(tab) == "Stop Barricade Enter" and tab.is_visible("Attempt 1 at version 1")
+    expect order_shown(tab) == "" and tab.is_visible("Attempt 1 at version 1")
+    choose(tab, "Stop Barricade Enter")
 
     // The first press is stopped, in case she hasn't noticed.
     tab.click("Check my order")

@@ -9,8 +9,9 @@ import ./board { Board }
 import ./layout { BackLink, Shell }
 import ./verdict { Verdict, WholeReview }
 
-// The ids of the steps that have been chosen so far.
-data UnfinishedAnswer { ids: List<Text> = [] }
+// The ids of the steps that have been chosen so far, and the version that they were chosen at. An
+// answer that was saved with no version is only safe to use while its job is still at the first.
+data UnfinishedAnswer { ids: List<Text> = [], version: Int = 1 }
 
 UnfinishedAnswer is Json
 
@@ -44,10 +45,21 @@ view Workspace(id: Text, sheet: Worksheet) {
   live has_passed = @current.any(attempt => attempt.fault_count == 0)
   live decision = calls.deciding_on(sheet.version)
   var is_trying_again = false
+  live has_board = sheet.is_open and (@is_trying_again or not @has_just_passed)
+  live has_only_old_attempts = sheet.latest is none and not sheet.attempts.is_empty()
 
-  // An unfinished answer lasts through a reload. A new version may have dropped some of its steps.
+  // An unfinished answer lasts through a reload, but everyone starts a new version afresh.
   live saved = storage.slot("answer-{id}", UnfinishedAnswer {})
-  live answer = review.in_order(sheet.choices, @saved.value.ids).map(step => step.id)
+  live chosen = if @saved.value.version == sheet.version { @saved.value.ids } else { [] }
+  live answer = review.in_order(sheet.choices, @chosen).map(step => step.id)
+  live was_emptied = @has_board and @chosen != @saved.value.ids
+
+  // On a phone, the board is often a long way below the notice.
+  task show_notice {
+    run while @was_emptied
+
+    Window.scroll_into_view("job-changed")
+  }
 
   fn submit() {
     await Server.practice.submit(id, @decision.seen, @answer)
@@ -63,8 +75,16 @@ view Workspace(id: Text, sheet: Worksheet) {
 
   if not sheet.is_open {
     <p class="alert">"Your instructor has closed this job."</p>
-  } else if sheet.latest is none and not sheet.attempts.is_empty() {
-    <p class="alert warning">"Your instructor has changed this job since your last attempt."</p>
+  } else if @has_only_old_attempts or @was_emptied {
+    since = if @has_only_old_attempts { " since your last attempt" } else { "" }
+    <div id="job-changed" class="alert warning" role="status">
+      <div>
+        <p>"Your instructor has changed this job{since}."</p>
+        if @was_emptied {
+          <p>"Your board has been emptied, so that you start afresh."</p>
+        }
+      </div>
+    </div>
   }
   if sheet.latest is some(reviewed) and not @is_trying_again {
     reassurance = if @has_passed and not @has_just_passed {
@@ -78,12 +98,13 @@ view Workspace(id: Text, sheet: Worksheet) {
       }
     </Verdict>
   }
-  if sheet.is_open and (@is_trying_again or not @has_just_passed) {
+  if @has_board {
     <Board
+      key={sheet.version}
       choices={sheet.choices}
       answer={@answer}
       last={sheet.latest}
-      on.change={@saved.set(UnfinishedAnswer { ids: value })}
+      on.change={@saved.set(UnfinishedAnswer { ids: value, version: sheet.version })}
     >
       <button class="primary end" disabled={@answer.is_empty()} on.click={await submit()}>
         "Check my order"
