@@ -162,6 +162,17 @@ test "an invisible character neither keeps a label nor stops a paste" {
   })
 }
 
+test "a pasted line that only looks empty is skipped" {
+  play(() => {
+    lines: List<Text> = each(
+      ["4.1 Open the disconnect", "\u{200e}", "4.2 Lock it", "\u{ad} ", "4.3 Test for voltage"],
+      ["1. Open the disconnect", "\u{200e}", "2. Lock it", "\u{200e}", "3. Test for voltage"],
+    )
+    expect steps_from(instructor("ines"), lines)
+      == ["Open the disconnect", "Lock it", "Test for voltage"]
+  })
+}
+
 test "a pasted step keeps a number or a letter that's part of its words" {
   play(() => {
     (ines, gap) = (instructor("ines"), "2.5 mm is the most the gap may be")
@@ -460,6 +471,31 @@ test "a tempting step's length, and whether it's a repeat, are judged without it
     tab.type("Step", "Step 12: {longest}")
     tab.click("Save")
     expect job.draft().false_steps.map(step => step.text) == ["Jumper", longest]
+  })
+}
+
+test "a step that only looks empty is refused as a blank one is, wherever it's entered"
+    with test_tabs {
+  play(() => {
+    job = pit_job(instructor("ines"))
+    (was, tab) = (job.draft(), job.teacher.open_tab("/jobs/{job.id}"))
+    tab.type("New steps", "\u{200e}")
+    tab.click("Add steps")
+    expect tab.texts(css(".field-error")) == ["Enter a step."] and job.draft() == was
+
+    for button in ["Add tempting step", "Edit Stop", "Edit Jumper"] {
+      tab.click(button)
+      if button == "Add tempting step" { tab.type("Why it doesn't belong", "No.") }
+      for text in ["\u{ad}", " "] {
+        tab.type("Step", text)
+        tab.click("Save")
+        expect tab.texts(css("dialog .field-error"))
+          == ["Describe the step in up to 200 characters."]
+        expect job.draft() == was
+      }
+
+      tab.click("Cancel")
+    }
   })
 }
 
