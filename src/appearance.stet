@@ -2,6 +2,15 @@
 // only look like the keyboard's.
 import unicode
 
+// Whether a text has nothing to read. `Str.is_blank` misses most of what can't be seen.
+pub fn looks_blank(text: Str) -> Bool {
+  for c in text.chars {
+    if not c.is_space() and not unicode.is_default_ignorable(c) { return false }
+  }
+
+  true
+}
+
 pub fn visible(text: Str) -> Text {
   var seen = ""
   for c in text.chars {

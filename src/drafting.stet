@@ -3,13 +3,19 @@
 import calls
 import graph
 import ../share/procedure { FalseStep, Procedure, Requirement, Step, position }
-import ./appearance { as_read }
+import ./appearance { as_read, looks_blank }
 
 // An apprentice has to be able to take in the whole list.
 const max_steps = 60
 
 // A whole draft is sent back when it's published, so the largest has to fit in a request.
 const max_requirements = 300
+
+// Every step that's new or edited has something to read. One that was already saved may not.
+pub spec fn stays_readable(was: Procedure, now: Procedure) -> Bool {
+  (every step in now.steps { not looks_blank(step.text) or was.steps.has(step) })
+    and (every step in now.false_steps { not looks_blank(step.text) or was.false_steps.has(step) })
+}
 
 pub fn add_step(draft: Procedure, step: Step) -> Procedure {
   check_has_room(draft)

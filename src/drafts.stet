@@ -20,6 +20,8 @@ pub data NewFalseStep { text: Text, reason: Reason }
 export query get(user: User, db: State, id: Text) -> Procedure { access.draft(db, user, id) }
 
 fn save(edit db: State, user: User, id: Str, take draft: Procedure) {
+  proved require facts.draft(db, id) is some(was) and drafting.stays_readable(was, draft)
+
   db.drafts.put(id, Private(user.id, draft))
 }
 

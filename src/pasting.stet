@@ -1,13 +1,13 @@
 // Reads the steps out of a procedure that an instructor has typed or pasted.
 import unicode
-import ./appearance
+import ./appearance { looks_blank }
 
 // Each line that isn't blank is a step.
 pub fn steps_in(pasted: Str) -> List<Str> {
   // No line is lost, and nothing is changed or lost but the start of one.
-  spec typed = pasted.lines().map(line => unicode.trim(line)).filter(line => not line.is_blank())
+  spec typed = pasted.lines().map(line => unicode.trim(line)).filter(line => not looks_blank(line))
   claim result.size == typed.size
-  claim every at, step in result { not step.is_blank() and typed[at].ends_with(step) }
+  claim every at, step in result { not looks_blank(step) and typed[at].ends_with(step) }
 
   lines = pasted.lines().map(line => unicode.trim(line)).filter(line => not line.is_blank())
 

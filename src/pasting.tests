@@ -107,6 +107,13 @@ table Invisible | char: Str {
   direction     | "\u{200e}"
   soft_hyphen   | "\u{ad}"
   byte_order    | "\u{feff}"
+  isolate       | "\u{2066}"
+  selector      | "\u{fe0f}"
+  filler        | "\u{3164}"
+  tag           | "\u{e0020}"
+  control       | "\u{1f}"
+  no_dots       | "\u{2800}"
+  lost_picture  | "\u{fffc}"
 }
 
 // Puts the character before each of the line's own, up to the start of its words.
@@ -132,6 +139,45 @@ test "a label goes, whatever can't be seen in it or around it" (
 test "what can't be seen doesn't make a label, and is kept in a step" (hidden: Invisible) {
   step = each("2.{hidden.char}5 mm at most", "Lock{hidden.char}out")
   expect steps_in("{step}\n1. {step}") == [step, step]
+}
+
+// ## Any paste, against one that looks the same
+
+// These make labels, near misses, lines that have only a label, and blank lines.
+table Opening | chars: Str {
+  nothing     | ""
+  outline     | "4.1 "
+  sub_outline | " 4.2.1 "
+  dashed      | "4.1 - "
+  number      | "7. "
+  step        | "Step 7 - "
+  letter      | "(a) "
+  tab         | "3\t"
+  bullet      | "• "
+  hyphen      | "- "
+  bare        | "480 "
+}
+
+data PlainLine { opening: Opening, wording: Wording? }
+
+fn plain_paste(lines: [PlainLine]) -> Text {
+  lines.map(line => "{line.opening.chars}{line.wording?.words else ""}\n").join("")
+}
+
+test "what can't be seen makes no difference to a paste's steps, wherever it is" (
+  lines: [PlainLine; 3],
+  hidden: Invisible,
+) {
+  plain = each(plain_paste(lines), "{plain_paste(lines[..1])}4.8 Stop\n4.9 Enter")
+  chars = plain.chars.list().map(c => "{c}")
+  pastes = List.filled_by(
+    chars.size + 1,
+    at => "{chars[..at].join("")}{hidden.char}{chars[at..].join("")}",
+  )
+  for pasted in pastes + [chars.join(hidden.char)] {
+    steps = steps_in(pasted).map(step => Text(step.replace(hidden.char, "").trim()))
+    expect (pasted, steps) == (pasted, steps_in(plain).map(step => Text(step)))
+  }
 }
 
 // ## Every short line, against a model that's written from the rule's words
