@@ -38,6 +38,8 @@ None.
 - Searching saves nothing, and changes no attempt, mark or result.
 
 ### Pasted steps
+- No step can be added or edited so that it has nothing to read.
+- A character that can't be seen doesn't change how many steps a paste gives, or which labels they lose.
 - A procedure that's numbered in any of the ways that README.md lists reaches apprentices without its numbers.
 - Nothing but a line's label or bullet, and the white space around the step, is ever lost from it.
 - A new step's label is treated alike whether the step is real or tempting.
@@ -49,6 +51,8 @@ None.
 - A job stays in the class that it was made in, and a class can't be deleted while it has jobs.
 - A job has up to 60 steps, counting the false ones, and up to 300 requirements. It needs one requirement to be published.
 - No two of a job's steps may read the same. Case, extra spaces, invisible characters and typeset quotes or hyphens don't tell them apart.
+- A text is blank if it has only white space and characters that can't be seen. Those are the ones that Unicode says to ignore, such as a direction mark or a soft hyphen, and also control codes, the braille cell with no dots, and the marks left where an annotation or a picture was. Inside a step they're kept, and count toward its 200 characters.
+- A job that already has a blank step keeps it, even when it's published or copied, until it's reworded or removed. Its reason can't be edited without giving it words.
 - A false step needs a reason. A real step may have one, "Why it's needed", of up to 500 characters, and a blank one removes it. It counts as wording, and a copied job keeps it.
 - The limit of 200 characters and the check for repeats apply to a new step, real or tempting, once its label or bullet has gone.
 - Removing a step removes its requirements, and doesn't join up the steps on either side, since the reason has to be hers.

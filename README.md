@@ -21,7 +21,7 @@ Open http://127.0.0.1:8081, sign in as that admin, make a class and choose "Star
 **An apprentice with a spare account can read your reasons,** since a class's code is enough to join it. Any order and its reverse break every requirement between them, so two attempts on the spare can show every requirement's reason, and its owner can then pass first time. The spare shows in your class's list. You can remove it there, and change the code once everyone has joined.
 
 ## Pasting a procedure
-Each line in New steps becomes a step, without the label that would give the order away. A label is a number ("7", "4.1", "Step 7" or "Step 4.1") or one letter from A to Z, in either case. It's dropped, with its punctuation:
+Each line in New steps becomes a step, without the label that would give the order away. A line with nothing to read is skipped. A label is a number ("7", "4.1", "Step 7" or "Step 4.1") or one letter from A to Z, in either case. It's dropped, with its punctuation:
 - when it's in round brackets, or ends in ".", ")" or ":", and white space follows;
 - when a tab or " - " follows it;
 - when it's like "4.1" with only a space after it, but only if two or more steps are added together and all begin that way. Otherwise it may be a measurement, as in "2.5 mm".
@@ -50,7 +50,8 @@ The proofs stop at the server's reply, so what the page sends and draws is only 
 - **An apprentice's list of jobs** has only published jobs of their own classes, with their own progress. That none is missing is only tested. Nobody joins a class without its code.
 - **Searching.** A job is found exactly when it's published in one of the apprentice's classes, and what they typed is in its name, its briefing, a step, or a reason that they've earned at its current version. Every quote is such a reason, word for word. A job has three quotes at most, and no matching reason is left out unless it has three and says that there are more. Reasons that read the same count as one. A search can't change what's saved. That case, spaces, invisible characters and typeset marks make no difference is only tested. So are the quotes' order, that none is repeated, and the number of the rest.
 - **Results.** An instructor gets them for any version that she has published, and nobody else does. Each requirement, false step and real step is listed once, with how many attempts broke it, picked it or left it out, and how many apprentices did. A requirement also has how many attempts skipped it and how many reversed it. The most frequent come first. That counts every attempt at that version by those now in the class, and no others. Each of them is listed once, with their number of attempts and their first pass.
-- **Pasting.** Reading a paste gives one step for each line that isn't blank. The step is the end of that line exactly as typed, without the white space after it. That what's cut from its start is just its label or bullet is only tested. A step is never just white space, but it can look empty, since a line that has only a soft hyphen or a direction mark doesn't count as blank.
+- **Pasting.** Reading a paste gives one step for each line that has something to read. The step is the end of that line exactly as typed, without the white space after it. That what's cut from its start is just its label or bullet is only tested.
+- **No blank steps.** No edit to a draft adds a step, real or tempting, that has only white space and characters that can't be seen, or changes one to that. Which characters those are is only tested. A copied job, or a draft that goes back to what was published, keeps any such step that was already there.
 - **Tempting steps.** A line that's accepted as a new tempting step is saved with the text that reading it as a paste gives, and with its reason as typed. The other steps don't change. That it's refused just when a real step would be is only tested.
 - **Publishing.** Every change to a draft's steps, tempting steps, requirements or reasons is noticed, and once she has published or corrected, the current version has every word of the draft. She's told that she has changed the wording only if some words differ. That an unchanged draft doesn't become a new version, and that a change of wording alone can be published as a correction, are only tested. So is that she's offered the buttons, and isn't refused.
 - **Disabling.** Nobody but an admin can disable or enable an account. That an admin can is only tested.

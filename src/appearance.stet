@@ -2,10 +2,20 @@
 // only look like the keyboard's.
 import unicode
 
+// Unicode's own list leaves out control codes, the braille cell with no dots, and the marks that are
+// left where an annotation or a picture was.
+fn is_invisible(c: Char) -> Bool {
+  match Int(c) {
+    0..=0x1f | 0x7f..=0x9f => not c.is_space()
+    0x2800 | 0xfff9..=0xfffc => true
+    else => unicode.is_default_ignorable(c)
+  }
+}
+
 // Whether a text has nothing to read. `Str.is_blank` misses most of what can't be seen.
 pub fn looks_blank(text: Str) -> Bool {
   for c in text.chars {
-    if not c.is_space() and not unicode.is_default_ignorable(c) { return false }
+    if not c.is_space() and not is_invisible(c) { return false }
   }
 
   true
@@ -14,7 +24,7 @@ pub fn looks_blank(text: Str) -> Bool {
 pub fn visible(text: Str) -> Text {
   var seen = ""
   for c in text.chars {
-    if not unicode.is_default_ignorable(c) { seen.push_char(c) }
+    if not is_invisible(c) { seen.push_char(c) }
   }
 
   seen
@@ -26,7 +36,7 @@ pub fn after_visible(text: Str, count: Int) -> Str {
 
   var left = count
   for (at, c) in unicode.char_indices(text) {
-    if unicode.is_default_ignorable(c) { continue }
+    if is_invisible(c) { continue }
     if left == 0 { return text[at..] }
     left -= 1
   }

@@ -19,23 +19,23 @@ pub spec fn stays_readable(was: Procedure, now: Procedure) -> Bool {
 
 pub fn add_step(draft: Procedure, step: Step) -> Procedure {
   check_has_room(draft)
-  check_is_distinct(draft, step.id, step.text)
+  check_text(draft, step.id, step.text)
   Procedure { ..draft, steps: draft.steps + [step] }
 }
 
 pub fn add_false_step(draft: Procedure, step: FalseStep) -> Procedure {
   check_has_room(draft)
-  check_is_distinct(draft, step.id, step.text)
+  check_text(draft, step.id, step.text)
   Procedure { ..draft, false_steps: draft.false_steps + [step] }
 }
 
 pub fn reword_step(draft: Procedure, step: Step) -> Procedure {
-  check_is_distinct(draft, step.id, step.text)
+  check_text(draft, step.id, step.text)
   Procedure { ..draft, steps: draft.steps.map(it => if it.id == step.id { step } else { it }) }
 }
 
 pub fn reword_false_step(draft: Procedure, step: FalseStep) -> Procedure {
-  check_is_distinct(draft, step.id, step.text)
+  check_text(draft, step.id, step.text)
   false_steps = draft.false_steps.map(it => if it.id == step.id { step } else { it })
   Procedure { ..draft, false_steps }
 }
@@ -46,8 +46,13 @@ fn check_has_room(draft: Procedure) {
   }
 }
 
-// An apprentice couldn't tell two steps apart if they read the same.
-fn check_is_distinct(draft: Procedure, id: Str, text: Str) {
+// An apprentice has to be able to read a step, and to tell it from the others. StepText can't ask
+// for the first, since a saved job may have a step with nothing to read.
+fn check_text(draft: Procedure, id: Str, text: Str) {
+  if looks_blank(text) {
+    fail calls.invalid("Describe the step in up to 200 characters.", field: "text")
+  }
+
   reading = as_read(text)
   if draft.all_steps().any(other => other.id != id and as_read(other.text) == reading) {
     fail calls.invalid("This job already has the step “{text}”.")

@@ -98,6 +98,25 @@ test "no two steps read the same, though a step can be respelled" {
   expect reword_step(draft, Step { id: "1", text: "STEP 1" }).steps[1].text == "STEP 1"
 }
 
+test "a saved step with nothing to read can be reworded or removed, and stops no other edit" {
+  blank = "\u{200e}"
+  saved = Procedure {
+    steps: [Step { id: "0", text: "Stop" }, Step { id: "1", text: blank }],
+    false_steps: [FalseStep { id: "2", text: blank, reason: "No." }],
+  }
+
+  (edited, texts) = each(
+    (add_step(saved, Step { id: "3", text: "Sweep" }), "Stop _ Sweep _"),
+    (add_requirement(saved, before(1, 0)), "_ Stop _"),
+    (reword_step(saved, Step { id: "0", text: "Halt" }), "Halt _ _"),
+    (reword_step(saved, Step { id: "1", text: "Sweep" }), "Stop Sweep _"),
+    (reword_false_step(saved, FalseStep { id: "2", text: "Jump", reason: "No." }), "Stop _ Jump"),
+    (removal.without(saved, "1"), "Stop _"),
+    (removal.without(saved, "2"), "Stop _"),
+  )
+  expect edited.all_steps().map(step => step.text.replace(blank, "_")).join(" ") == texts
+}
+
 // The ways that keyboards, word processors and web pages write the same words.
 
 table Gap  | chars: Str {

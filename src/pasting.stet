@@ -2,18 +2,18 @@
 import unicode
 import ./appearance { looks_blank }
 
-// Each line that isn't blank is a step.
+// Each line that has something to read is a step.
 pub fn steps_in(pasted: Str) -> List<Str> {
   // No line is lost, and nothing is changed or lost but the start of one.
   spec typed = pasted.lines().map(line => unicode.trim(line)).filter(line => not looks_blank(line))
   claim result.size == typed.size
   claim every at, step in result { not looks_blank(step) and typed[at].ends_with(step) }
 
-  lines = pasted.lines().map(line => unicode.trim(line)).filter(line => not line.is_blank())
+  lines = pasted.lines().map(line => unicode.trim(line)).filter(line => not looks_blank(line))
 
   // A dotted number with only a space after it may be a measurement, unless every line has one.
   is_outline = lines.size > 1
-    and lines.all(line => after_outline_number(skip_space(appearance.visible(line))) is not none)
+    and lines.all(line => after_outline_number(skip_space(as_seen(line))) is not none)
   lines.map(line => step_in(line, is_outline))
 }
 
@@ -25,9 +25,9 @@ pub fn one_step_in(typed: Str) -> Str {
 // Drops a line's label, which would give the order away, or else its bullet. Those are judged by
 // what can be seen of the line.
 fn step_in(line: Str, is_outline: Bool) -> Str {
-  claim line.ends_with(result) and (line.is_blank() or not result.is_blank())
+  claim line.ends_with(result) and (looks_blank(line) or not looks_blank(result))
 
-  seen = appearance.visible(line)
+  seen = as_seen(line)
   start = skip_space(seen)
   rest = if is_outline {
     after_outline_number(start)
@@ -37,7 +37,12 @@ fn step_in(line: Str, is_outline: Bool) -> Str {
 
   words = rest else return line
   step = appearance.after_visible(line, seen.char_count() - words.char_count())
-  if step.is_blank() { line } else { step }
+  if looks_blank(step) { line } else { step }
+}
+
+// White space at a line's end counts for nothing, even if something invisible comes after it.
+fn as_seen(line: Str) -> Text {
+  unicode.split_suffix_where(appearance.visible(line), c => c.is_space()).0
 }
 
 // Each `after_` function gives the rest of a text, or none if the text doesn't begin that way.
