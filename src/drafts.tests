@@ -173,6 +173,21 @@ test "a pasted line that only looks empty is skipped" {
   })
 }
 
+test "a no-break or thin space keeps no label or bullet on, and stays inside a step" {
+  play(() => {
+    (job, s) = (empty_job(instructor("ines")), each("\u{a0}", "\u{202f}", "\u{2009}"))
+    lines: List<Text> = ["1{s}- Open the disconnect", "2 -{s}Lock it", "•{s}Test at 480{s}V"]
+    expect steps_from(job.teacher, lines) == ["Open the disconnect", "Lock it", "Test at 480{s}V"]
+
+    words = NewFalseStep { text: "•{s}Jumper it", reason: "No." }
+    job.teacher.send(Server.drafts.add_false_step(job.id, words))
+    expect job.draft().false_steps.map(step => step.text) == ["Jumper it"]
+
+    gap = "2.5{s}mm is the most the gap may be"
+    expect steps_from(job.teacher, [gap]) == [gap]
+  })
+}
+
 test "a pasted step keeps a number or a letter that's part of its words" {
   play(() => {
     (ines, gap) = (instructor("ines"), "2.5 mm is the most the gap may be")
