@@ -180,6 +180,27 @@ test "what can't be seen makes no difference to a paste's steps, wherever it is"
   }
 }
 
+// This is every space that Unicode has, apart from the keyboard's.
+const typeset_spaces = "\u{a0}\u{1680}\u{2000}\u{2001}\u{2002}\u{2003}\u{2004}\u{2005}\u{2006}\u{2007}\u{2008}\u{2009}\u{200a}\u{202f}\u{205f}\u{3000}"
+
+test "a typeset space makes no difference to a paste's steps, and is kept inside one" (
+  lines: [PlainLine; 3],
+) {
+  plain = each(plain_paste(lines), "{plain_paste(lines[..1])}4.8 Stop\n4.9 Enter")
+  (parts, expected) = (plain.split(' ').list(), steps_in(plain))
+  for c in typeset_spaces.chars {
+    space = "{c}"
+    expect steps_in(parts.join(space)).map(step => Text(step))
+      == expected.map(step => step.replace(" ", space))
+
+    for at in 1..parts.size {
+      pasted = "{parts[..at].join(" ")}{space}{parts[at..].join(" ")}"
+      steps = steps_in(pasted).map(step => step.replace(space, " "))
+      expect (pasted, steps) == (pasted, expected.map(step => Text(step)))
+    }
+  }
+}
+
 // ## Every short line, against a model that's written from the rule's words
 
 fn model_is_number(text: Str) -> Bool {
