@@ -39,7 +39,7 @@ None.
 
 ### Pasted steps
 - No step can be added or edited so that it has nothing to read.
-- A character that can't be seen doesn't change how many steps a paste gives, or which labels they lose.
+- Neither a typeset space for a plain one, nor a character that can't be seen, changes how many steps a paste gives, or which labels they lose.
 - A procedure that's numbered in any of the ways that README.md lists reaches apprentices without its numbers.
 - Nothing but a line's label or bullet, and the white space around the step, is ever lost from it.
 - A new step's label is treated alike whether the step is real or tempting.

@@ -26,7 +26,7 @@ Each line in New steps becomes a step, without the label that would give the ord
 - when a tab or " - " follows it;
 - when it's like "4.1" with only a space after it, but only if two or more steps are added together and all begin that way. Otherwise it may be a measurement, as in "2.5 mm".
 
-A bullet ("-", "*" or "•") is dropped when a space or a tab follows it. Characters that can't be seen, such as a zero-width space, make no difference to what's a label or a bullet, and go with it.
+A bullet ("-", "*" or "•") is dropped when a space or a tab follows it. Wherever these rules have a space, a no-break, thin or other typeset space counts too, and spaces inside a step stay as typed. Characters that can't be seen, such as a zero-width space, make no difference to what's a label or a bullet, and go with it.
 
 **A line loses one label or bullet at most, and is never dropped whole. Anything else is kept as typed,** and apprentices will see it. That includes "ii.", "1a.", "[1]", "1 –" with a long dash, "1 Open" or "Step 1 Open" with only a space, and the "a)" of "1. a) Open". So read the list before you publish.
 
@@ -67,7 +67,7 @@ The proofs stop at the server's reply, so what the page sends and draws is only 
 
 ## What's only tested
 - That no other route leaks an unearned reason, a classmate or their attempt, a draft job, the order, which steps are false or which one was skipped. The tests play a scene twice, with the secret changed, and compare all that an apprentice is sent.
-- Which labels a pasted line loses, and that the steps are then saved as they were read. The tests draw procedures in every style, and compare short lines with a model of the rule.
+- Which labels a pasted line loses, and that the steps are then saved as they were read. The tests draw procedures in every style, compare short lines with a model of the rule, and put typeset spaces and invisible characters at every place in a paste.
 - The rest of an answer's explanation, which is compared with a plain model for every choice of a drawn job's steps (share/marking.tests).
 - The Search box: which jobs and quotes the page draws from a reply, even a late or lost one, and that what's typed isn't logged or put back after a reload (src/searching.tests).
 - That no two of a job's steps read the same, and the other edits to a draft.

@@ -40,9 +40,15 @@ fn step_in(line: Str, is_outline: Bool) -> Str {
   if looks_blank(step) { line } else { step }
 }
 
-// White space at a line's end counts for nothing, even if something invisible comes after it.
+// A line's visible characters, with the keyboard's space for each typeset one. White space at its
+// end counts for nothing, even if something invisible comes after it.
 fn as_seen(line: Str) -> Text {
-  unicode.split_suffix_where(appearance.visible(line), c => c.is_space()).0
+  var seen = ""
+  for c in unicode.split_suffix_where(appearance.visible(line), c => c.is_space()).0.chars {
+    seen.push_char(if unicode.category(c) == :space_separator { ' ' } else { c })
+  }
+
+  seen
 }
 
 // Each `after_` function gives the rest of a text, or none if the text doesn't begin that way.
