@@ -67,6 +67,7 @@ None.
 - A real step's own reason is shown with the count of missing steps, without the step's name. A pass shows each with its step.
 - Explanations of every kind are listed by the place of the step that they mark, and the count of missing steps comes last. At one step, the pairs come first, in the answer's order, and then the skipped requirements. Reasons that the answer doesn't order are sorted by their own text.
 - An answer's faults are its missing steps, its false steps, its reversed requirements and its pairs across left-out steps. Skipped requirements and steps' own reasons add none.
+- After Check my order, the page scrolls to the top of the verdict, whose heading is then wholly in view below the top bar. So does Preview.
 - An answer is explained in the same way in the preview, to its apprentice and to the instructor, however long ago it was saved.
 - Each apprentice has a shuffle of their own, which stays the same. It may happen to be a safe order.
 - An unfinished answer is kept on the apprentice's device until they sign out, through reloads, corrections, and the job's closing and reopening. One that was saved without its version counts as chosen at version 1.

@@ -7,7 +7,7 @@ import ../../src/practice { AttemptSummary, Worksheet }
 import ./attempt_list { AttemptList }
 import ./board { Board }
 import ./layout { BackLink, Shell }
-import ./verdict { Verdict, WholeReview }
+import ./verdict { Verdict, WholeReview, go_to_verdict }
 
 // The ids of the steps that have been chosen so far, and the version that they were chosen at. An
 // answer that was saved with no version is only safe to use while its job is still at the first.
@@ -64,7 +64,7 @@ view Workspace(id: Text, sheet: Worksheet) {
   fn submit() {
     await Server.practice.submit(id, @decision.seen, @answer)
     @is_trying_again = false
-    Window.focus("verdict")
+    go_to_verdict()
   }
 
   // The board is emptied of the order that passed, but not of another that has been begun since.

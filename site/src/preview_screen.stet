@@ -4,7 +4,7 @@ import ../../src/drafts
 import ../../src/jobs
 import ./board { Board }
 import ./job_frame { JobFrame }
-import ./verdict { Verdict }
+import ./verdict { Verdict, go_to_verdict }
 
 view PreviewScreen(id: Text) at "/jobs/{id}/preview" in JobFrame {
   live job = await Server.jobs.heading(id)
@@ -17,7 +17,7 @@ view PreviewScreen(id: Text) at "/jobs/{id}/preview" in JobFrame {
 
   fn check() {
     @checked = @answer
-    Window.focus("verdict")
+    go_to_verdict()
   }
 
   <p class="alert">

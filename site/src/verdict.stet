@@ -8,6 +8,12 @@ import ./sequence { Because, Sequence, WhyNeeded, leading_to }
 // Marks a step that was done without one that's required before it.
 pub const needs_earlier_step = "Needs an earlier step"
 
+// The focus alone would scroll to the middle of a long verdict, and leave its heading out of view.
+pub fn go_to_verdict() {
+  Window.focus("verdict")
+  Window.scroll_to("verdict")
+}
+
 pub view Verdict(reviewed: Review, caption: Str, children: view()) {
   live is_passed = reviewed.is_passed()
 
