@@ -1,0 +1,62 @@
+// What's typed in New steps and hasn't been added.
+import test_tabs { BrowserTab, css }
+import server/scenarios
+import ./account { sign_in_by_form }
+import ./classes { instructor }
+import ./drafts { Lesson, empty_job }
+import ./jobs { Details }
+import ./main { play }
+
+with scenarios, test_tabs
+
+const lines = "Open the disconnect\nLock it\nTest for voltage"
+
+// It's in the same class, and is called "Door check".
+fn another_job(job: Lesson) -> Lesson {
+  details = Details { title: "Door check", briefing: "" }
+  Lesson { ..job, id: job.teacher.send(Server.jobs.add(job.class_id, details)) }
+}
+
+fn sign_out(tab: BrowserTab) {
+  tab.click("Account menu")
+  tab.click("Sign out")
+}
+
+test "new steps stay in their box through a look at Preview or Results, until they're added" {
+  play(() => {
+    job = empty_job(instructor("ines"))
+    tab = job.teacher.open_tab("/jobs/{job.id}")
+    tab.type("New steps", lines)
+    tab.click("Preview")
+    tab.click("Steps")
+    expect tab.value("New steps") == lines and job.draft().steps.is_empty()
+    tab.click("Results")
+    tab.back()
+    expect tab.value("New steps") == lines and job.draft().steps.is_empty()
+
+    tab.click("Add steps")
+    expect tab.value("New steps") == "" and job.draft().steps.size == 3
+    tab.click("Preview")
+    tab.click("Steps")
+    expect tab.value("New steps") == ""
+  })
+}
+
+test "new steps aren't shown in another job, or to the next instructor at the browser" {
+  play(() => {
+    (job, hers) = (empty_job(instructor("ines")), empty_job(instructor("olga")))
+    _ = another_job(job)
+    tab = job.teacher.open_tab("/jobs/{job.id}")
+    tab.type("New steps", "Sweep the pit")
+    tab.click("Year 1")
+    tab.click("Door check")
+    expect tab.value("New steps") == "" and not tab.screen().contains("Sweep the pit")
+
+    sign_out(tab)
+    sign_in_by_form(tab, "olga", "a-password")
+    tab.visit("/jobs/{job.id}")
+    expect not tab.screen().contains("Sweep the pit")
+    tab.visit("/jobs/{hers.id}")
+    expect tab.value("New steps") == "" and not tab.screen().contains("Sweep the pit")
+  })
+}
