@@ -60,3 +60,81 @@ test "new steps aren't shown in another job, or to the next instructor at the br
     expect tab.value("New steps") == "" and not tab.screen().contains("Sweep the pit")
   })
 }
+
+// ## Whatever she has done with the lines, and wherever she goes
+
+type Fate = waiting | refused | cleared | added
+
+type Detour =
+  | preview
+  | results_and_back
+  | reload
+  | reload_elsewhere
+  | people
+  | other_job
+  | closed_tab
+  | sign_out
+
+// Returns the tab that's then at the job's steps.
+fn Detour.make(self, tab: BrowserTab, job: Lesson) -> BrowserTab {
+  match self {
+    :preview => {
+      tab.click("Preview")
+      tab.click("Steps")
+    }
+    :results_and_back => {
+      tab.click("Results")
+      tab.back()
+    }
+    :reload => tab.reload()
+    :reload_elsewhere => {
+      tab.click("Preview")
+      tab.reload()
+      tab.click("Steps")
+    }
+    :people => {
+      tab.click("People")
+      tab.back()
+    }
+    :other_job => {
+      tab.click("Year 1")
+      tab.click("Door check")
+      expect tab.value("New steps") == ""
+      tab.type("New steps", "Oil the rollers")
+      tab.click("Year 1")
+      tab.click("Pit check")
+    }
+    :closed_tab => {
+      tab.close()
+      return job.teacher.open_tab("/jobs/{job.id}")
+    }
+    :sign_out => {
+      sign_out(tab)
+      sign_in_by_form(tab, "ines", "a-password")
+      tab.visit("/jobs/{job.id}")
+    }
+  }
+
+  tab
+}
+
+test "the box has her lines exactly when she hasn't added or cleared them, wherever she has been" {
+  set_time_limit(5m)
+  play(() => {
+    job = empty_job(instructor("ines"))
+    _ = another_job(job)
+    var tab = job.teacher.open_tab("/jobs/{job.id}")
+    fate = each(Fate.all)
+    for detour in Detour.all {
+      typed = if fate == :refused { "{detour.name}\n{detour.name}" } else { "1. {detour.name}\n\n" }
+      tab.type("New steps", typed)
+      if fate is :refused | :added { tab.click("Add steps") }
+      if fate == :cleared { tab.type("New steps", "") }
+      tab = detour.make(tab, job)
+      expect (detour, tab.value("New steps"))
+        == (detour, if fate is :waiting | :refused { typed } else { "" })
+    }
+
+    expect job.draft().steps.size == if fate == :added { Detour.all.size } else { 0 }
+  })
+}
