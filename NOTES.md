@@ -1,7 +1,7 @@
 # Notes
 
 ## Open questions
-None.
+- **Should signing out erase the lines that are waiting in New steps?** The ticket says that they stay until she adds or clears them, and that they're hers alone. So they outlast a sign-out, and the page shows them only to her account. The cost is that they stay in that browser's storage, where someone who shares its profile could read them with the developer tools. `erase_unsent_at_sign_out: true`, in the config in site/src/app.stet, would erase them instead.
 
 ## Rules that must always hold
 
@@ -51,6 +51,7 @@ None.
 - A job stays in the class that it was made in, and a class can't be deleted while it has jobs.
 - A job has up to 60 steps, counting the false ones, and up to 300 requirements. It needs one requirement to be published.
 - No two of a job's steps may read the same. Case, extra spaces, invisible characters and typeset quotes or hyphens don't tell them apart.
+- Lines in New steps stay until she adds, clears or discards them, whichever screen she goes to, and through a reload, a closed tab or a sign-out. They're kept in that browser, for that job and her account, and go if nobody opens them for six months. Another tab on the same job offers to continue with them.
 - A text is blank if it has only white space and characters that can't be seen. Those are the ones that Unicode says to ignore, such as a direction mark or a soft hyphen, and also control codes, the braille cell with no dots, and the marks left where an annotation or a picture was. Inside a step they're kept, and count toward its 200 characters.
 - A job that already has a blank step keeps it, even when it's published or copied, until it's reworded or removed. Its reason can't be edited without giving it words.
 - A false step needs a reason. A real step may have one, "Why it's needed", of up to 500 characters, and a blank one removes it. It counts as wording, and a copied job keeps it.

@@ -72,7 +72,8 @@ The proofs stop at the server's reply, so what the page sends and draws is only 
 - The Search box: which jobs and quotes the page draws from a reply, even a late or lost one, and that what's typed isn't logged or put back after a reload (src/searching.tests).
 - That no two of a job's steps read the same, and the other edits to a draft.
 - Accounts and roles, that a class's right code is accepted, and that an instructor's lists have only her own classes and jobs.
-- The class screen's figures, an apprentice's history and reviews as the instructor sees them, the counts of safe orders, an unfinished answer being kept, and all that the page draws.
+- The class screen's figures, an apprentice's history and reviews as the instructor sees them, the counts of safe orders, and all that the page draws.
+- That an unfinished answer is kept, and that a new version empties it (src/afresh.tests). That New steps keeps its lines, for one job and one instructor (src/new_steps.tests). That a verdict's heading is in view (src/verdicts.tests).
 - Races, each in about 200 runs under `--thorough`. One has an instructor close, publish, remove and delete while her class answers, and compares every reply with a plain model (src/races.tests).
 - Lost replies, crashes, the largest job with a class of 30, and a search of 36 such jobs (test/largest_job.py).
 
@@ -81,7 +82,7 @@ The proofs stop at the server's reply, so what the page sends and draws is only 
 - src/ is the server. state.stet has the saved data, rules.stet how it may change, and access.stet who may see what. facts.stet and privacy.stet are only for proofs.
 - site/ is the page, which starts in site/src/app.stet.
 
-The page uses Stet's look, sortable lists, data tables, dialogs, menus, tabs and toasts. It leaves out the combobox, since a plain select suits a short numbered list of steps and Search narrows the screen itself, and extra/zoomable, since the arrows are drawn beside text that wraps to fit. The ranked mistakes are bars and not a table, and Stet has no part for charts here.
+The page uses Stet's look, sortable lists, data tables, dialogs, menus, tabs, toasts and autosaved drafts. It leaves out the combobox, since a plain select suits a short numbered list of steps and Search narrows the screen itself, and extra/zoomable, since the arrows are drawn beside text that wraps to fit. The ranked mistakes are bars and not a table, and Stet has no part for charts here.
 
 ## Putting it online
 Stet's pages are experimental, and `stet doc KNOWN.pages` lists their known bugs.

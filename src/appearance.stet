@@ -2,8 +2,8 @@
 // only look like the keyboard's.
 import unicode
 
-// Unicode's own list leaves out control codes, the braille cell with no dots, and the marks that are
-// left where an annotation or a picture was.
+// Unicode's own list leaves out control codes, the braille cell with no dots, and the marks that
+// are left where an annotation or a picture was.
 fn is_invisible(c: Char) -> Bool {
   match Int(c) {
     0..=0x1f | 0x7f..=0x9f => not c.is_space()

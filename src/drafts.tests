@@ -494,9 +494,11 @@ test "a step that only looks empty is refused as a blank one is, wherever it's e
   play(() => {
     job = pit_job(instructor("ines"))
     (was, tab) = (job.draft(), job.teacher.open_tab("/jobs/{job.id}"))
-    tab.type("New steps", "\u{200e}")
-    tab.click("Add steps")
-    expect tab.texts(css(".field-error")) == ["Enter a step."] and job.draft() == was
+    for text in ["\u{200e}", " \n"] {
+      tab.type("New steps", text)
+      tab.click("Add steps")
+      expect tab.texts(css(".form-error")) == ["Enter a step."] and job.draft() == was
+    }
 
     for button in ["Add tempting step", "Edit Stop", "Edit Jumper"] {
       tab.click(button)

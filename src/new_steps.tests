@@ -1,6 +1,6 @@
 // What's typed in New steps and hasn't been added.
 import test_tabs { BrowserTab, css }
-import server/scenarios
+import server/scenarios { wait }
 import ./account { sign_in_by_form }
 import ./classes { instructor }
 import ./drafts { Lesson, empty_job }
@@ -58,6 +58,21 @@ test "new steps aren't shown in another job, or to the next instructor at the br
     expect not tab.screen().contains("Sweep the pit")
     tab.visit("/jobs/{hers.id}")
     expect tab.value("New steps") == "" and not tab.screen().contains("Sweep the pit")
+  })
+}
+
+test "lines that were added don't come back, even if she reloads before the reply" {
+  play(() => {
+    job = empty_job(instructor("ines"))
+    tab = job.teacher.open_tab("/jobs/{job.id}")
+    tab.type("New steps", lines)
+    is_saved = each(true, false)
+    tab.set_network(if is_saved { :lost_reply(1) } else { :lost_request(1) })
+    tab.click("Add steps")
+    tab.reload()
+    wait(1m)
+    expect (tab.value("New steps"), job.draft().steps.size)
+      == if is_saved { ("", 3) } else { (lines, 0) }
   })
 }
 
@@ -135,6 +150,7 @@ test "the box has her lines exactly when she hasn't added or cleared them, where
         == (detour, if fate is :waiting | :refused { typed } else { "" })
     }
 
-    expect job.draft().steps.size == if fate == :added { Detour.all.size } else { 0 }
+    expect tab.count(css(".sequence .step-text"))
+      == if fate == :added { Detour.all.size } else { 0 }
   })
 }

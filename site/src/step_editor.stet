@@ -1,5 +1,6 @@
 // A draft's real steps, each with the requirements that lead to it.
 import calls
+import drafts as form_drafts
 import editing { Draft }
 import icons { Icon }
 import widgets/dialog
@@ -128,8 +129,13 @@ view RewordDialog(job_id: Text, step: Step, on.close) {
   </FormDialog>
 }
 
+// Autosave keeps the lines on the device, for this job and this account, until they're added.
 view NewStepsForm(job_id: Text) {
+  var lines = Draft<Text>.blank()
+
   <form
+    edits={edit @lines}
+    key={job_id}
     on.submit={
       await Server.drafts.add_steps(job_id, form)
       form.reset()
@@ -138,9 +144,10 @@ view NewStepsForm(job_id: Text) {
     <TextArea
       label="New steps"
       hint="One on each line. You can paste a whole procedure."
-      name="lines"
+      value={edit @lines}
       required
     />
+    <form_drafts.Autosave name="new steps"/>
     <div><button><Icon name={icons.plus}/> "Add steps"</button></div>
   </form>
 }
