@@ -64,7 +64,8 @@ def logged(pattern):
 def write_job(ines, class_id):
     job = ines.call("jobs/add", class_id=class_id, details={"title": "Overhaul", "briefing": ""})
     texts = [f"Step {n} ".ljust(200, "x") for n in range(STEPS)]
-    ines.timed("drafts/add_steps", id=job, lines="\n".join(f"4.{n} {text}" for n, text in enumerate(texts)))
+    blank_lines = "\n\u200e \u00ad" * 500 + "\n"
+    ines.timed("drafts/add_steps", id=job, lines=blank_lines.join(f"4.{n}\u00a0{text}" for n, text in enumerate(texts)))
     steps = ines.call("drafts/get", id=job)["steps"]
     assert [step["text"] for step in steps] == texts
     for step in steps:
