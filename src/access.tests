@@ -2,15 +2,16 @@ import calls { Edit, Seen }
 import server/access_test { Customer }
 import server/scenarios { TestClient, anonymous }
 import server/two_worlds
-import ./account { joined, signed_in }
-import ./classes { enroll, instructor }
-import ./drafts { FalseStepWords, Lesson, NewFalseStep, pit_job }
+import ./classes
+import ./drafts { FalseStepWords, NewFalseStep }
 import ./enrollment
+import ./helpers/lessons {
+  Lesson, answering, enrolled, open_job, pit_job, publish_draft, safe_order,
+}
+import ./helpers/users { enroll, instructor, invited, joined, signed_in }
 import ./jobs
 import ./main { play }
-import ./people { invited }
-import ./practice { answering, enrolled, open_job, safe_order }
-import ./publishing { publish_draft }
+import ./people
 import ./search { Phrase }
 
 // This fails if a user can see or change what's another's, or use what's only for staff. It finds

@@ -2,11 +2,11 @@
 import calls { Edit, Seen }
 import test_tabs { BrowserTab, css }
 import server/scenarios { becomes_true, wait }
-import ./drafts { FalseStepWords, Lesson, NewFalseStep }
+import ./drafts { FalseStepWords, NewFalseStep }
+import ./helpers/lessons { Lesson, enrolled, open_job, open_sample, publish_draft, safe_order }
 import ./main { play }
-import ./practice { choose, enrolled, go_to_board, open_job, safe_order }
-import ./publishing { publish_draft }
-import ./skipping { open_sample }
+import ./practice { choose, go_to_board }
+import ./publishing
 import ./results
 
 with scenarios, test_tabs

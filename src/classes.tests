@@ -1,17 +1,11 @@
 import test_tabs { css }
 import server/scenarios { TestClient, becomes_true }
-import ./account { joined, signed_in }
 import ./enrollment
+import ./helpers/users { enroll, instructor, invited, joined, signed_in }
 import ./main { play }
-import ./people { invited }
+import ./people
 
 with scenarios
-
-pub fn instructor(name: Str) -> TestClient { invited(name, :instructor).0 }
-
-pub fn enroll(apprentice: TestClient, teacher: TestClient, class_id: Str) {
-  _ = apprentice.send(Server.enrollment.join(teacher.send(Server.classes.detail(class_id)).code))
-}
 
 test "an instructor adds a class, and watches an apprentice join with its code" with test_tabs {
   play(() => {

@@ -1,81 +1,12 @@
 import test_tabs { BrowserTab, css }
 import server/scenarios { TestClient, kill, start }
-import ./classes { instructor }
+import ./helpers/lessons { empty_job, enrolled, pit_job, publish_draft }
+import ./helpers/racing { Pauses, race }
+import ./helpers/users { instructor }
 import ./jobs { Details }
 import ./main { play }
-import ./practice { enrolled }
-import ./publishing { publish_draft }
-import ./races { Pauses, race }
 
 with scenarios
-
-// A job as its instructor has it.
-pub data Lesson { teacher: TestClient, class_id: Text, id: Text }
-
-pub fn empty_job(teacher: TestClient, class_name: Str = "Year 1") -> Lesson {
-  class_id = teacher.send(Server.classes.add(class_name))
-  id = teacher.send(Server.jobs.add(class_id, Details { title: "Pit check", briefing: "" }))
-  Lesson { teacher, class_id, id }
-}
-
-// Stop and Barricade can go in either order. Both come before Enter, and Enter before Sweep.
-pub fn pit_job(teacher: TestClient, class_name: Str = "Year 1") -> Lesson {
-  job = empty_job(teacher, class_name)
-  teacher.send(Server.drafts.add_steps(job.id, "Stop\nBarricade\nEnter\nSweep"))
-  teacher.send(job.requiring("Stop", "Enter", "The car could come down."))
-  teacher.send(job.requiring("Barricade", "Enter", "Someone could walk in."))
-  teacher.send(job.requiring("Enter", "Sweep", "You can't reach from the landing."))
-  jumper = NewFalseStep { text: "Jumper", reason: "It lets the car move." }
-  teacher.send(Server.drafts.add_false_step(job.id, jumper))
-  job
-}
-
-pub fn sample_job() -> Lesson {
-  teacher = instructor("ines")
-  class_id = teacher.send(Server.classes.add("Year 1"))
-  Lesson { teacher, class_id, id: teacher.send(Server.jobs.add_sample(class_id)) }
-}
-
-// The steps are entered in the order of their texts.
-pub fn job_of(texts: [Text], pairs: [(Text, Text)]) -> Lesson {
-  job = empty_job(instructor("ines"))
-  job.teacher.send(Server.drafts.add_steps(job.id, texts.join("\n")))
-  for (earlier, later) in pairs {
-    job.teacher.send(job.requiring(earlier, later, "{earlier}, then {later}."))
-  }
-
-  job
-}
-
-pub fn Lesson.draft(self) -> Procedure { @teacher.send(Server.drafts.get(@id)) }
-
-pub fn Lesson.step(self, text: Str) -> Step {
-  copy (@draft().all_steps().first_where(step => step.text == text) else panic("no such step"))
-}
-
-pub fn Lesson.requiring(
-  self,
-  earlier: Str,
-  later: Str,
-  reason: Str = "Because.",
-) -> calls.ExportCall<()> {
-  requirement = Requirement { earlier: @step(earlier).id, later: @step(later).id, reason }
-  Server.drafts.add_requirement(@id, requirement)
-}
-
-// Changes the text of a step that has no reason of its own.
-pub fn Lesson.rewording(self, text: Str, new_text: StepText) -> calls.ExportCall<StepWords> {
-  step = @step(text)
-  change = Edit.of(StepWords { text: step.text }, StepWords { text: new_text })
-  Server.drafts.reword_step(@id, step.id, change)
-}
-
-// Gives a reason to a real step that has none.
-pub fn Lesson.explaining(self, text: Str, reason: Reason) -> calls.ExportCall<StepWords> {
-  step = @step(text)
-  change = Edit.of(StepWords { text: step.text }, StepWords { text: step.text, reason })
-  Server.drafts.reword_step(@id, step.id, change)
-}
 
 test "pasted steps are all added, or none are" {
   play(() => {

@@ -1,6 +1,7 @@
 import test_tabs { css }
 import server/scenarios
-import ./classes { instructor }
+import ./classes
+import ./helpers/users { instructor }
 import ./main { play }
 
 with scenarios

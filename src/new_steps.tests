@@ -2,8 +2,8 @@
 import test_tabs { BrowserTab, css }
 import server/scenarios { wait }
 import ./account { sign_in_by_form }
-import ./classes { instructor }
-import ./drafts { Lesson, empty_job }
+import ./helpers/lessons { Lesson, empty_job }
+import ./helpers/users { instructor }
 import ./jobs { Details }
 import ./main { play }
 

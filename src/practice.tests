@@ -1,35 +1,18 @@
 import calls { ExportCall }
 import test_tabs { BrowserTab, css }
 import server/scenarios { TestClient, anonymous, becomes_true, wait }
-import ./account { joined, sign_in_by_form }
-import ./classes { enroll, instructor }
-import ./drafts { Lesson, empty_job, pit_job }
+import ./account { sign_in_by_form }
+import ./drafts
+import ./helpers/lessons {
+  Lesson, answering, empty_job, enrolled, open_job, pit_job, publish_draft, safe_order,
+}
+import ./helpers/racing { Pauses, race }
+import ./helpers/users { instructor, joined }
 import ./jobs
 import ./main { play }
-import ./publishing { publish_draft }
-import ./races { Pauses, race }
+import ./publishing
 
 with scenarios
-
-pub fn open_job() -> Lesson {
-  job = pit_job(instructor("ines"))
-  publish_draft(job)
-  job
-}
-
-pub fn enrolled(job: Lesson, name: Str) -> TestClient {
-  apprentice = joined(name)
-  enroll(apprentice, job.teacher, job.class_id)
-  apprentice
-}
-
-// `steps` has the steps' texts, with spaces between them.
-pub fn answering(job: Lesson, steps: Str, version: Int = 1) -> ExportCall<()> {
-  ids = steps.words().list().map(text => job.step(text).id)
-  Server.practice.submit(job.id, Seen.of(version), ids)
-}
-
-pub const safe_order = "Stop Barricade Enter Sweep"
 
 fn attempts(apprentice: TestClient, job: Lesson) -> List<AttemptSummary> {
   apprentice.send(Server.practice.worksheet(job.id)).attempts

@@ -1,9 +1,9 @@
 import test_tabs { css }
 import server/scenarios
+import ./helpers/lessons { answering, enrolled, open_job, publish_draft, safe_order }
 import ./jobs { Details }
 import ./main { play }
-import ./practice { answering, enrolled, open_job, safe_order }
-import ./publishing { publish_draft }
+import ./publishing
 
 with scenarios
 

@@ -1,17 +1,14 @@
 import test_tabs { BrowserTab, css }
 import server/scenarios
 import ../share/procedure { Reason }
-import ./classes { instructor }
-import ./drafts { FalseStepWords, Lesson, empty_job, pit_job }
-import ./main { play }
+import ./drafts { FalseStepWords }
+import ./helpers/lessons { Lesson, empty_job, enrolled, open_job, pit_job, publish_draft }
+import ./helpers/users { instructor }
 import ./jobs
-import ./practice { enrolled, open_job }
+import ./main { play }
+import ./practice
 
 with scenarios
-
-pub fn publish_draft(job: Lesson) {
-  job.teacher.send(Server.publishing.publish(job.id, Seen.of(job.draft())))
-}
 
 fn version_of(job: Lesson) -> Int { job.teacher.send(Server.jobs.heading(job.id)).version }
 

@@ -4,9 +4,10 @@ import test_tabs { BrowserTab, css }
 import server/scenarios
 import ../share/marking
 import ../share/procedure { Procedure, Step }
-import ./drafts { Lesson, job_of, require_by_form, sample_job }
+import ./drafts { require_by_form }
+import ./helpers/lessons { Lesson, job_of, sample_job }
+import ./helpers/racing { Pauses, race }
 import ./main { play }
-import ./races { Pauses, race }
 
 with scenarios, test_tabs
 

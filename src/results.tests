@@ -1,13 +1,14 @@
 import test_tabs { BrowserTab, css }
 import server/scenarios { becomes_true }
-import ./account { signed_in }
-import ./classes { enroll, instructor }
-import ./drafts { Lesson, pit_job }
+import ./classes
+import ./drafts
+import ./helpers/lessons {
+  Lesson, answer_by_number, answering, enrolled, open_job, open_sample, pit_job, publish_draft,
+  safe_order,
+}
+import ./helpers/users { enroll, instructor, invited, signed_in }
 import ./main { play }
-import ./people { invited }
-import ./practice { answering, enrolled, open_job, safe_order }
-import ./publishing { publish_draft }
-import ./skipping { answer_by_number, open_sample }
+import ./people
 
 with scenarios
 

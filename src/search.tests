@@ -1,13 +1,15 @@
 import calls { Seen }
 import server/scenarios { TestClient, anonymous }
-import ./account { joined }
-import ./classes { instructor }
-import ./drafts { Lesson, pit_job }
-import ./main { play }
-import ./practice { answering, enrolled, open_job, safe_order }
-import ./publishing { publish_draft }
-import ./races { Pauses, race }
 import ../share/procedure { Reason }
+import ./classes
+import ./drafts
+import ./helpers/lessons {
+  Lesson, answering, enrolled, open_job, pit_job, publish_draft, safe_order,
+}
+import ./helpers/racing { Pauses, race }
+import ./helpers/users { instructor, joined }
+import ./main { play }
+import ./publishing
 
 with scenarios
 

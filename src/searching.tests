@@ -2,14 +2,16 @@
 import calls { Edit, Seen }
 import test_tabs { BrowserTab, css }
 import server/scenarios { TestClient, becomes_true, server_log, stored_rows, wait }
-import ./account { joined }
-import ./classes { enroll, instructor }
-import ./drafts { Lesson, StepWords, pit_job }
+import ./classes
+import ./drafts { StepWords }
+import ./helpers/lessons {
+  Lesson, answer_by_number, enrolled, open_job, open_sample, pit_job, publish_draft,
+}
+import ./helpers/users { enroll, instructor, joined }
 import ./jobs { Details }
 import ./main { play }
-import ./practice { enrolled, open_job }
-import ./publishing { publish_draft }
-import ./skipping { answer_by_number, open_sample }
+import ./practice
+import ./publishing
 
 with scenarios, test_tabs
 

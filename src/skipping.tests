@@ -2,25 +2,15 @@
 import calls { Seen }
 import test_tabs { BrowserTab, css }
 import server/scenarios { TestClient }
-import ./drafts { Lesson, explain_by_form, job_of, sample_job }
+import ./drafts { explain_by_form }
+import ./helpers/lessons {
+  Lesson, answer_by_number, answering, enrolled, job_of, open_job, open_sample, publish_draft,
+}
 import ./jobs
 import ./main { play }
-import ./practice { answering, choose, enrolled, open_job }
-import ./publishing { publish_draft }
+import ./practice { choose }
 
 with scenarios, test_tabs
-
-pub fn open_sample() -> Lesson {
-  job = sample_job()
-  publish_draft(job)
-  job
-}
-
-// The numbers are those that the editor gives the steps.
-pub fn answer_by_number(apprentice: TestClient, job: Lesson, numbers: [Int]) {
-  steps = job.draft().steps
-  apprentice.send(Server.practice.submit(job.id, Seen.of(1), numbers.map(it => steps[it - 1].id)))
-}
 
 fn explanation(tab: BrowserTab) -> List<Text> { tab.texts(css(".verdict .faults p")) }
 

@@ -2,11 +2,9 @@
 import test_tabs { BrowserTab, css }
 import server/scenarios { wait }
 import ./afresh { choose_by_number, is_in_view }
-import ./drafts { Lesson }
+import ./helpers/lessons { Lesson, enrolled, open_job, open_sample, publish_draft, safe_order }
 import ./main { play }
-import ./practice { choose, enrolled, go_to_board, open_job, safe_order }
-import ./publishing { publish_draft }
-import ./skipping { open_sample }
+import ./practice { choose, go_to_board }
 
 with scenarios, test_tabs
 
