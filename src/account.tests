@@ -2,6 +2,7 @@ import test_tabs { BrowserTab, open_tab }
 import server/scenarios {
   Checkpoint, Reply, TestClient, anonymous, as_user, becomes_true, checkpoint, last_as_reply,
 }
+import ./helpers/tabs { sign_in_by_form }
 import ./helpers/users { invited, joined, mailed_code, post_join, signed_in }
 import ./main { play }
 
@@ -19,12 +20,6 @@ pub fn join_by_form(tab: BrowserTab, name: Str) {
   tab.click("Join")
   tab.type("Code", mailed_code(name, since))
   tab.click("Join")
-}
-
-pub fn sign_in_by_form(tab: BrowserTab, name: Str, password: Str) {
-  tab.type("Email", "{name}@example.com")
-  tab.type("Password", password)
-  tab.click("Sign in")
 }
 
 test "signing in takes the right password, which its owner can change" with scenarios, test_tabs {

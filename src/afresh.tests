@@ -3,21 +3,15 @@ import calls { Edit, Seen }
 import test_tabs { BrowserTab, css }
 import server/scenarios { becomes_true, wait }
 import ./drafts { FalseStepWords, NewFalseStep }
-import ./helpers/lessons { Lesson, enrolled, open_job, open_sample, publish_draft, safe_order }
+import ./helpers/lessons {
+  Lesson, enrolled, open_job, open_sample, publish_draft, safe_order, up_to,
+}
+import ./helpers/tabs { board, choose, choose_by_number, go_to_board, is_in_view }
 import ./main { play }
-import ./practice { choose, go_to_board }
 import ./publishing
 import ./results
 
 with scenarios, test_tabs
-
-// The numbers are those that the editor gives the steps.
-pub fn choose_by_number(tab: BrowserTab, job: Lesson, numbers: [Int]) {
-  steps = job.draft().steps
-  for number in numbers { tab.click("Add {steps[number - 1].text}") }
-}
-
-fn board(tab: BrowserTab) -> List<Text> { tab.texts(css(".answer .step-text")) }
 
 fn is_told(tab: BrowserTab) -> Bool {
   tab.count(css(".alert"), showing: "Your instructor has changed this job") == 1
@@ -33,7 +27,7 @@ test "a new version doesn't open with the order that passed the last one" {
   play(() => {
     job = open_sample()
     tab = enrolled(job, "ann").open_tab("/practice/{job.id}")
-    choose_by_number(tab, job, List.filled_by(12, at => at + 1))
+    choose_by_number(tab, job, up_to(12))
     tab.click("Check my order")
     expect tab.is_visible("That's a safe order")
 
@@ -73,12 +67,6 @@ test "an unfinished answer outlasts a correction and a closing, but not a new ve
     tab.reload()
     expect board(tab) == [steps[0].text]
   })
-}
-
-// Whether all of an element is between the top bar and the foot of a window of this height.
-pub fn is_in_view(tab: BrowserTab, target: Str, height: Int) -> Bool {
-  (bar, box) = (tab.bounding_box(css(".shell > header")), tab.bounding_box(target))
-  box.y >= max(bar.y + bar.height, 0.0) and box.y + box.height <= F64(height)
 }
 
 test "an apprentice who is far down the board on a phone sees why it has emptied" {

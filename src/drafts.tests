@@ -2,6 +2,7 @@ import test_tabs { BrowserTab, css }
 import server/scenarios { TestClient, kill, start }
 import ./helpers/lessons { empty_job, enrolled, pit_job, publish_draft }
 import ./helpers/racing { Pauses, race }
+import ./helpers/tabs { choose, explain_by_form, require_by_form, tempt_by_form }
 import ./helpers/users { instructor }
 import ./jobs { Details }
 import ./main { play }
@@ -254,14 +255,6 @@ test "a draft outlasts a restart, and a copy of the job has all of it" {
 
 // ## Through the page
 
-pub fn require_by_form(tab: BrowserTab, earlier: Str, later: Str, reason: Str) {
-  tab.click("Add requirement")
-  tab.type("This step", earlier)
-  tab.type("must come before", later)
-  tab.type("because", reason)
-  tab.click("Save requirement")
-}
-
 test "an instructor enters steps and requirements, and is told why a circle can't be saved"
     with test_tabs {
   play(() => {
@@ -331,12 +324,6 @@ test "an instructor rewords and removes steps and requirements" with test_tabs {
   })
 }
 
-pub fn explain_by_form(tab: BrowserTab, text: Str, reason: Str) {
-  tab.click("Edit {text}")
-  tab.type("Why it's needed", reason)
-  tab.click("Save")
-}
-
 test "a step's own reason can have 500 characters, shows in the editor, and goes when it's blank"
     with test_tabs {
   play(() => {
@@ -371,13 +358,6 @@ test "a step keeps its own reason when it moves, and can still be removed" with 
     tab.click("Remove")
     expect job.draft().steps.size == 3 and not tab.screen().contains("It's in service.")
   })
-}
-
-fn tempt_by_form(tab: BrowserTab, text: Str, reason: Str = "No.") {
-  tab.click("Add tempting step")
-  tab.type("Step", text)
-  tab.type("Why it doesn't belong", reason)
-  tab.click("Save")
 }
 
 test "a new tempting step loses its label, but its reason and an edit stay as typed"
@@ -483,7 +463,7 @@ test "an instructor previews her draft" with test_tabs {
     job = pit_job(instructor("ines"))
     tab = job.teacher.open_tab("/jobs/{job.id}")
     tab.click("Preview")
-    for text in ["Stop", "Barricade", "Sweep", "Enter"] { tab.click("Add {text}") }
+    choose(tab, "Stop Barricade Sweep Enter")
     tab.click("Check my order")
     expect tab.texts(css(".faults .because")) == ["You can't reach from the landing."]
     tab.click("Take out Sweep")

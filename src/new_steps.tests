@@ -1,8 +1,8 @@
 // What's typed in New steps and hasn't been added.
 import test_tabs { BrowserTab, css }
 import server/scenarios { wait }
-import ./account { sign_in_by_form }
 import ./helpers/lessons { Lesson, empty_job }
+import ./helpers/tabs { sign_in_by_form, sign_out }
 import ./helpers/users { instructor }
 import ./jobs { Details }
 import ./main { play }
@@ -15,11 +15,6 @@ const lines = "Open the disconnect\nLock it\nTest for voltage"
 fn another_job(job: Lesson) -> Lesson {
   details = Details { title: "Door check", briefing: "" }
   Lesson { ..job, id: job.teacher.send(Server.jobs.add(job.class_id, details)) }
-}
-
-fn sign_out(tab: BrowserTab) {
-  tab.click("Account menu")
-  tab.click("Sign out")
 }
 
 test "new steps stay in their box through a look at Preview or Results, until they're added" {

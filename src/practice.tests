@@ -1,12 +1,12 @@
 import calls { ExportCall }
 import test_tabs { BrowserTab, css }
 import server/scenarios { TestClient, anonymous, becomes_true, wait }
-import ./account { sign_in_by_form }
 import ./drafts
 import ./helpers/lessons {
   Lesson, answering, empty_job, enrolled, open_job, pit_job, publish_draft, safe_order,
 }
 import ./helpers/racing { Pauses, race }
+import ./helpers/tabs { board, choose, go_to_board, sign_in_by_form, sign_out }
 import ./helpers/users { instructor, joined }
 import ./jobs
 import ./main { play }
@@ -216,12 +216,6 @@ test "a job is deleted along with its attempts, but not from a screen that shows
 
 // ## Through the page
 
-pub fn choose(tab: BrowserTab, steps: Str) {
-  for text in steps.words() { tab.click("Add {text}") }
-}
-
-fn order_shown(tab: BrowserTab) -> Text { tab.texts(css(".answer .step-text")).join(" ") }
-
 test "an apprentice reads what they broke, mends it, and then gets every reason" with test_tabs {
   play(() => {
     job = open_job()
@@ -279,10 +273,10 @@ test "steps can be dragged in and out, and an unfinished answer lasts through a 
     tab = enrolled(job, "ann").open_tab("/practice/{job.id}")
     choose(tab, "Stop Enter Sweep")
     tab.drag(css(".answer .step-text", text: "Sweep"), css(".answer .step-text", text: "Stop"))
-    expect order_shown(tab) == "Sweep Stop Enter"
+    expect board(tab) == ["Sweep", "Stop", "Enter"]
     tab.drag(css(".answer .step-text", text: "Stop"), css(".pool .step-text", text: "Jumper"))
     tab.reload()
-    expect order_shown(tab) == "Sweep Enter" and tab.texts(css(".answer .floor")) == ["1", "2"]
+    expect board(tab) == ["Sweep", "Enter"] and tab.texts(css(".answer .floor")) == ["1", "2"]
   })
 }
 
@@ -293,16 +287,12 @@ test "another order that was begun after a pass lasts through a reload" with tes
     choose(tab, safe_order)
     tab.click("Check my order")
     tab.click("Try another order")
-    expect order_shown(tab) == ""
+    expect board(tab).is_empty()
     choose(tab, "Barricade Stop")
     tab.reload()
     tab.click("Try another order")
-    expect order_shown(tab) == "Barricade Stop"
+    expect board(tab) == ["Barricade", "Stop"]
   })
-}
-
-pub fn go_to_board(tab: BrowserTab) {
-  if tab.is_visible("Try another order") { tab.click("Try another order") }
 }
 
 test "an unfinished answer is kept, whatever came before it and whatever interrupts it"
@@ -334,7 +324,7 @@ test "an unfinished answer is kept, whatever came before it and whatever interru
     }
 
     go_to_board(tab)
-    expect order_shown(tab) == "Barricade Stop"
+    expect board(tab) == ["Barricade", "Stop"]
   })
 }
 
@@ -343,11 +333,10 @@ test "the next person at a device doesn't get an unfinished answer" with test_ta
     job = open_job()
     (_, tab) = (enrolled(job, "bo"), enrolled(job, "ann").open_tab("/practice/{job.id}"))
     choose(tab, "Stop Enter")
-    tab.click("Account menu")
-    tab.click("Sign out")
+    sign_out(tab)
     sign_in_by_form(tab, "bo", "a-password")
     tab.visit("/practice/{job.id}")
-    expect tab.count(css(".pool .step-text")) == 5 and order_shown(tab) == ""
+    expect tab.count(css(".pool .step-text")) == 5 and board(tab).is_empty()
   })
 }
 
@@ -376,7 +365,7 @@ test "an apprentice's screen follows a new version, and the job's closing" with 
       15s,
       () => tab.is_visible("Your instructor has changed this job since your last attempt."),
     )
-    expect order_shown(tab) == "" and tab.is_visible("Attempt 1 at version 1")
+    expect board(tab).is_empty() and tab.is_visible("Attempt 1 at version 1")
     choose(tab, "Stop Barricade Enter")
 
     // The first press is stopped, in case she hasn't noticed.

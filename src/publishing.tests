@@ -3,6 +3,7 @@ import server/scenarios
 import ../share/procedure { Reason }
 import ./drafts { FalseStepWords }
 import ./helpers/lessons { Lesson, empty_job, enrolled, open_job, pit_job, publish_draft }
+import ./helpers/tabs { slack_in }
 import ./helpers/users { instructor }
 import ./jobs
 import ./main { play }
@@ -157,18 +158,6 @@ test "on a wide screen, Publish to class is at the right end of its bar" with te
     (bar, button) = (tab.bounding_box(css(".publish-bar")), tab.bounding_box("Publish to class"))
     padding = tab.bounding_box(css(".publish-bar > p")).x - bar.x
     expect (bar.x + bar.width - padding - (button.x + button.width)).abs() < 1.0
-  })
-}
-
-// For each row that's a text and then buttons, how much more room there is to the right of its last
-// button than to the left of its text, in whole pixels.
-fn slack_in(tab: BrowserTab, row: Str) -> List<Int> {
-  rows = tab.bounding_boxes(css(row))
-  texts = tab.bounding_boxes(css("{row} > :first-child"))
-  buttons = tab.bounding_boxes(css("{row} > button:last-of-type"))
-  List.filled_by(rows.size, at => {
-    right = rows[at].x + rows[at].width - (buttons[at].x + buttons[at].width)
-    (right - (texts[at].x - rows[at].x)).round().to_int() else panic("a box has a finite size")
   })
 }
 

@@ -4,10 +4,11 @@ import test_tabs { BrowserTab, css }
 import server/scenarios
 import ../share/marking
 import ../share/procedure { Procedure, Step }
-import ./drafts { require_by_form }
 import ./helpers/lessons { Lesson, job_of, sample_job }
 import ./helpers/racing { Pauses, race }
+import ./helpers/tabs { require_by_form }
 import ./main { play }
+import ./drafts
 
 with scenarios, test_tabs
 

@@ -2,24 +2,19 @@
 import calls { Seen }
 import test_tabs { BrowserTab, css }
 import server/scenarios { TestClient }
-import ./drafts { explain_by_form }
 import ./helpers/lessons {
   Lesson, answer_by_number, answering, enrolled, job_of, open_job, open_sample, publish_draft,
+  up_to,
 }
+import ./helpers/tabs { choose, choose_by_number, explain_by_form, marks }
 import ./jobs
 import ./main { play }
-import ./practice { choose }
+import ./practice
+import ./drafts
 
 with scenarios, test_tabs
 
 fn explanation(tab: BrowserTab) -> List<Text> { tab.texts(css(".verdict .faults p")) }
-
-// Each badge in a list of steps, after the number of the step that has it.
-fn marks(tab: BrowserTab, list: Str) -> List<Text> {
-  List.filled_by(tab.count(css("{list} > li")), at => at + 1).flat_map(number => {
-    tab.texts(css("{list} > li:nth-child({number}) .badge")).map(words => "{number}: {words}")
-  })
-}
 
 const more_needed = "The job needs more of the steps that were left in the list."
 const untested = "Lighting and group circuits can still be live. Touch no wire until you've tested."
@@ -75,7 +70,7 @@ test "a pair that's out of order across a gap is named once, to everyone, and fi
     }
 
     preview = job.teacher.open_tab("/jobs/{job.id}/preview")
-    for number in numbers { preview.click("Add {job.draft().steps[number - 1].text}") }
+    choose_by_number(preview, job, numbers)
     preview.click("Check my order")
     expect explanation(preview) == expected
     expect marks(preview, ".answer") == ["5: Too early", "5: Needs an earlier step"]
@@ -184,8 +179,6 @@ const trial = "Run the empty car to every landing"
 const release = "Take down the signs and hand the car back"
 const untried = "An untried repair isn't finished."
 const car_short = "The building is still a car short."
-
-fn up_to(last: Int) -> List<Int> { List.filled_by(last, at => at + 1) }
 
 fn correct(desk: BrowserTab) {
   expect desk.is_visible("You've changed some wording, which your class can't see yet.")

@@ -1,10 +1,11 @@
 // Where the page is scrolled to after Check my order.
 import test_tabs { BrowserTab, css }
 import server/scenarios { wait }
-import ./afresh { choose_by_number, is_in_view }
-import ./helpers/lessons { Lesson, enrolled, open_job, open_sample, publish_draft, safe_order }
+import ./helpers/lessons {
+  Lesson, enrolled, open_job, open_sample, publish_draft, safe_order, up_to,
+}
+import ./helpers/tabs { choose, choose_by_number, go_to_board, is_in_view }
 import ./main { play }
-import ./practice { choose, go_to_board }
 
 with scenarios, test_tabs
 
@@ -23,13 +24,12 @@ test "the verdict on all of the sample's steps is in view, on a phone and on a l
     job = open_sample()
     (tab, (width, height)) = (each(Screen.all).open(job), each((390, 750), (1366, 650)))
     tab.resize(width, height)
-    in_order = List.filled_by(12, at => at + 1)
-    choose_by_number(tab, job, in_order.reversed())
+    choose_by_number(tab, job, up_to(12).reversed())
     tab.click("Check my order")
     expect is_in_view(tab, css("h2", text: "Not safe yet"), height)
 
     tab.click("Start over")
-    choose_by_number(tab, job, in_order)
+    choose_by_number(tab, job, up_to(12))
     tab.click("Check my order")
     expect is_in_view(tab, css("h2", text: "That's a safe order"), height)
   })

@@ -119,3 +119,6 @@ pub fn answer_by_number(apprentice: TestClient, job: Lesson, numbers: [Int]) {
   steps = job.draft().steps
   apprentice.send(Server.practice.submit(job.id, Seen.of(1), numbers.map(it => steps[it - 1].id)))
 }
+
+// The numbers from 1 to `last`.
+pub fn up_to(last: Int) -> List<Int> { List.filled_by(last, at => at + 1) }
