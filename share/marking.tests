@@ -1,7 +1,8 @@
+import ./helpers { DrawnJob, step_count }
 import ./procedure { Step }
 
 // The stop switch and the barricade can go in either order, and both come before the pit.
-fn pit_job() -> Procedure {
+fn three_step_job() -> Procedure {
   Procedure {
     steps: ["stop", "barricade", "pit"].map(id => Step { id, text: "{id}" }),
     false_steps: [FalseStep { id: "jumper", text: "Jumper the lock", reason: "The car can move." }],
@@ -15,16 +16,16 @@ fn pit_job() -> Procedure {
 fn answer(words: Str) -> List<Text> { words.words().list().map(word => Text(word)) }
 
 test "either safe order passes" {
-  expect passes(pit_job(), answer(each("stop barricade pit", "barricade stop pit")))
+  expect passes(three_step_job(), answer(each("stop barricade pit", "barricade stop pit")))
 }
 
 test "a missing step, a false one or a broken ordering each fail an answer" {
   wrong = each("", "stop pit", "stop barricade pit jumper", "stop pit barricade")
-  expect not passes(pit_job(), answer(wrong))
+  expect not passes(three_step_job(), answer(wrong))
 }
 
 test "an answer is shown just the reasons that it broke" {
-  found = faults(pit_job(), answer("stop jumper pit barricade"))
+  found = faults(three_step_job(), answer("stop jumper pit barricade"))
   expect found.reversed.map(it => it.reason) == ["Someone could walk in."]
   expect found.false_steps.map(it => it.reason) == ["The car can move."]
   expect found.missing_count == 0
@@ -32,7 +33,7 @@ test "an answer is shown just the reasons that it broke" {
 
 test "faults are listed in the answer's order" {
   guard = FalseStep { id: "guard", text: "Post a guard", reason: "They can be called away." }
-  job = Procedure { ..pit_job(), false_steps: pit_job().false_steps + [guard] }
+  job = Procedure { ..three_step_job(), false_steps: three_step_job().false_steps + [guard] }
   (first, second) = each(("stop", "barricade"), ("barricade", "stop"))
   (early, late) = each(("jumper", "guard"), ("guard", "jumper"))
   found = faults(job, answer("{early} pit {first} {second} {late}"))
@@ -41,14 +42,14 @@ test "faults are listed in the answer's order" {
 }
 
 test "a step that's done without an earlier one gets that reason, and no more faults" {
-  found = faults(pit_job(), answer("pit"))
+  found = faults(three_step_job(), answer("pit"))
   expect found.skipped.map(it => "{it.later}: {it.reason}")
     == ["pit: Someone could walk in.", "pit: The car could come down."]
   expect found.count() == 2
 }
 
 test "a requirement whose later step is absent isn't broken" {
-  expect faults(pit_job(), answer("stop")) == Faults {
+  expect faults(three_step_job(), answer("stop")) == Faults {
     missing_count: 2,
     missing_reasons: [],
     false_steps: [],
@@ -59,38 +60,6 @@ test "a requirement whose later step is absent isn't broken" {
 }
 
 // ## Any job and any answer, against a plain model
-
-pub const step_count = 6
-
-// `is_required` says which steps of a hidden order are required before which. `ranks` makes the
-// job's ids and reasons sort in another order.
-pub data DrawnJob {
-  is_required: [[Bool; step_count]; step_count],
-  ranks: [u8; step_count],
-  has_reason: [Bool; step_count],
-}
-
-pub fn DrawnJob.procedure(self) -> Procedure {
-  ids = List.filled_by(step_count, at => "{@ranks[at]}-{at}")
-  var requirements = List<Requirement>()
-  for at, later in ids {
-    for before, earlier in ids[..at] {
-      if @is_required[before][at] {
-        requirements.push(Requirement { earlier, later, reason: "{earlier} before {later}" })
-      }
-    }
-  }
-
-  Procedure {
-    steps: List.filled_by(step_count, at => Step {
-      id: ids[at],
-      text: "{ids[at]}",
-      reason: if @has_reason[at] { "{ids[at]} is needed" } else { none },
-    }),
-    false_steps: pit_job().false_steps,
-    requirements,
-  }
-}
 
 // Every chain of one or more requirements that starts at a step, as the steps that follow it.
 fn chains_from(job: Procedure, id: Str) -> List<List<Text>> {

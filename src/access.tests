@@ -6,7 +6,7 @@ import ./classes
 import ./drafts { FalseStepWords, NewFalseStep }
 import ./enrollment
 import ./helpers/lessons {
-  Lesson, answering, enrolled, open_job, pit_job, publish_draft, safe_order,
+  Lesson, answering, enrolled, jumper, open_job, pit_job, publish_draft, safe_order,
 }
 import ./helpers/users { enroll, instructor, invited, joined, signed_in }
 import ./jobs
@@ -145,8 +145,7 @@ test "the shuffled list gives away neither the order nor which steps are false" 
       (one, other) = if is_about_order {
         (job.requiring("Stop", "Barricade"), job.requiring("Barricade", "Stop"))
       } else {
-        leave = NewFalseStep { text: "Leave", reason: "Not yet." }
-        (Server.drafts.add_steps(job.id, "Leave"), Server.drafts.add_false_step(job.id, leave))
+        (Server.drafts.add_steps(job.id, "Leave"), job.tempting("Leave", "Not yet."))
       }
 
       _ = worlds.secretly_either(
@@ -195,9 +194,7 @@ fn try_rewording(outsider: TestClient, job: Lesson) {
     Server.drafts.reword_requirement(job.id, stop, enter, Edit.of("A guess.", "No."))
   )
   guess = FalseStepWords { text: "Jumper", reason: "A guess." }
-  _ = outsider.post_call(
-    Server.drafts.reword_false_step(job.id, job.step("Jumper").id, Edit.of(guess, guess))
-  )
+  _ = outsider.post_call(job.rewording_jumper(guess, was: guess))
 }
 
 // Nor would it guess a secret's words.
@@ -219,9 +216,7 @@ fn set_up_users(name: Str) -> Customer {
   job = pit_job(clerk, "{name}'s class")
   clerk.send(job.requiring("Stop", "Sweep", "{name}'s reason"))
   _ = clerk.send(job.explaining("Enter", "{name}'s need"))
-  was = FalseStepWords { text: "Jumper", reason: "It lets the car move." }
-  change = Edit.of(was, FalseStepWords { ..was, reason: "{name}'s warning" })
-  _ = clerk.send(Server.drafts.reword_false_step(job.id, job.step("Jumper").id, change))
+  _ = clerk.send(job.rewording_jumper(FalseStepWords { ..jumper, reason: "{name}'s warning" }))
   clerk.send(Server.drafts.add_steps(job.id, "Wait"))
   clerk.send(job.requiring("Stop", "Wait"))
   clerk.send(job.requiring("Wait", "Barricade"))

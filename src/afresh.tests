@@ -4,23 +4,17 @@ import test_tabs { BrowserTab, css }
 import server/scenarios { becomes_true, wait }
 import ./drafts { FalseStepWords, NewFalseStep }
 import ./helpers/lessons {
-  Lesson, enrolled, open_job, open_sample, publish_draft, safe_order, up_to,
+  Lesson, enrolled, jumper, open_job, open_sample, publish_new_version, results_of, safe_order,
+  up_to,
 }
 import ./helpers/tabs { board, choose, choose_by_number, go_to_board, is_in_view }
 import ./main { play }
 import ./publishing
-import ./results
 
 with scenarios, test_tabs
 
 fn is_told(tab: BrowserTab) -> Bool {
   tab.count(css(".alert"), showing: "Your instructor has changed this job") == 1
-}
-
-fn publish_new_version(job: Lesson, tempting: Str = "Prop the doors open") {
-  words = NewFalseStep { text: tempting, reason: "No." }
-  job.teacher.send(Server.drafts.add_false_step(job.id, words))
-  publish_draft(job)
 }
 
 test "a new version doesn't open with the order that passed the last one" {
@@ -42,8 +36,7 @@ test "a new version doesn't open with the order that passed the last one" {
     tab.click(css("summary b", text: "Attempt 1 at version 1"))
     expect tab.texts(css("summary .badge")) == ["Passed"]
     expect tab.texts(css("details .sequence .step-text")) == job.draft().steps.map(it => it.text)
-    overview = job.teacher.send(Server.results.overview(job.id, 2)) else panic("it's published")
-    expect overview.standings.map(it => it.progress.attempt_count) == [0]
+    expect results_of(job, version: 2).standings.map(it => it.progress.attempt_count) == [0]
   })
 }
 
@@ -53,7 +46,7 @@ test "an unfinished answer outlasts a correction and a closing, but not a new ve
     (steps, tab) = (job.draft().steps, enrolled(job, "bo").open_tab("/practice/{job.id}"))
     choose_by_number(tab, job, [2, 3])
     _ = job.teacher.send(job.rewording(steps[1].text, "Tell the staff"))
-    job.teacher.send(Server.publishing.correct(job.id, Seen.of(job.draft())))
+    job.teacher.send(job.correcting())
     job.teacher.send(Server.publishing.set_open(job.id, false))
     expect becomes_true(15s, () => tab.is_visible("Your instructor has closed this job."))
     job.teacher.send(Server.publishing.set_open(job.id, true))
@@ -129,11 +122,8 @@ fn Change.make(self, job: Lesson) {
   if is_closed { job.teacher.send(Server.publishing.set_open(job.id, false)) }
   if self is :new_version | :new_version_while_closed { publish_new_version(job, new_words) }
   if self == :correction {
-    step = job.draft().false_steps[0]
-    was = FalseStepWords { text: step.text, reason: step.reason }
-    change = Edit.of(was, FalseStepWords { ..was, text: new_words })
-    _ = job.teacher.send(Server.drafts.reword_false_step(job.id, step.id, change))
-    job.teacher.send(Server.publishing.correct(job.id, Seen.of(job.draft())))
+    _ = job.teacher.send(job.rewording_jumper(FalseStepWords { ..jumper, text: new_words }))
+    job.teacher.send(job.correcting())
   }
 
   wait(2s)

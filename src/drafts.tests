@@ -25,8 +25,7 @@ test "a step's id doesn't show when it was added, or whether it's real" {
     job = empty_job(instructor("ines"))
     for number in 0..20 {
       job.teacher.send(Server.drafts.add_steps(job.id, "First {number}\nSecond {number}"))
-      words = NewFalseStep { text: "Tempting {number}", reason: "No." }
-      job.teacher.send(Server.drafts.add_false_step(job.id, words))
+      job.teacher.send(job.tempting("Tempting {number}"))
     }
 
     sample_id = job.teacher.send(Server.jobs.add_sample(job.class_id))
@@ -111,8 +110,7 @@ test "a no-break or thin space keeps no label or bullet on, and stays inside a s
     lines: List<Text> = ["1{s}- Open the disconnect", "2 -{s}Lock it", "•{s}Test at 480{s}V"]
     expect steps_from(job.teacher, lines) == ["Open the disconnect", "Lock it", "Test at 480{s}V"]
 
-    words = NewFalseStep { text: "•{s}Jumper it", reason: "No." }
-    job.teacher.send(Server.drafts.add_false_step(job.id, words))
+    job.teacher.send(job.tempting("•{s}Jumper it"))
     expect job.draft().false_steps.map(step => step.text) == ["Jumper it"]
 
     gap = "2.5{s}mm is the most the gap may be"
@@ -157,8 +155,7 @@ test "a tempting step is refused if it would look just like a pasted one" {
   play(() => {
     job = empty_job(instructor("ines"))
     job.teacher.send(Server.drafts.add_steps(job.id, "Test for 480\u{a0}V\nLock out.  Tag out."))
-    words = NewFalseStep { text: each("Test for 480 V", "Lock out. Tag out."), reason: "No." }
-    expect job.teacher.send(Server.drafts.add_false_step(job.id, words)) fails e
+    expect job.teacher.send(job.tempting(each("Test for 480 V", "Lock out. Tag out."))) fails e
       and e.message.starts_with("This job already has the step")
   })
 }
@@ -198,8 +195,7 @@ test "a line is saved or refused alike, whether it's added as a real step or a t
     (real, tempting) = (pit_job(ines), pit_job(ines))
     for line in typed.map(it => it.line()) {
       _ = ines.post_call(Server.drafts.add_steps(real.id, line))
-      words = NewFalseStep { text: line, reason: "No." }
-      _ = ines.post_call(Server.drafts.add_false_step(tempting.id, words))
+      _ = ines.post_call(tempting.tempting(line))
       expect tempting.draft().false_steps[1..].map(step => step.text)
         == real.draft().steps[4..].map(step => step.text)
     }

@@ -1,4 +1,4 @@
-import ../share/marking { DrawnJob, step_count }
+import ../share/helpers { DrawnJob, step_count }
 import ../share/review
 
 // The reasons that the page would show with this answer.

@@ -8,7 +8,6 @@ import ./helpers/lessons {
 import ./helpers/racing { Pauses, race }
 import ./helpers/tabs { board, choose, go_to_board, sign_in_by_form, sign_out }
 import ./helpers/users { instructor, joined }
-import ./jobs
 import ./main { play }
 import ./publishing
 
@@ -93,7 +92,7 @@ test "a correction keeps an apprentice's pass, and shows them the new words" {
     ann.send(answering(job, safe_order))
     _ = job.teacher.send(job.rewording("Stop", "Halt"))
     expect ann.send(Server.practice.review_of(job.id, 1, 1)).steps[0].text == "Stop"
-    job.teacher.send(Server.publishing.correct(job.id, Seen.of(job.draft())))
+    job.teacher.send(job.correcting())
     corrected = ann.send(Server.practice.review_of(job.id, 1, 1))
     expect corrected.is_passed() and corrected.steps[0].text == "Halt"
   })
@@ -158,7 +157,7 @@ test "an answer that races a new version is marked by the old one, or refused" (
     job = open_job()
     (ann, answer) = (enrolled(job, "ann"), answering(job, safe_order))
     job.teacher.send(job.requiring("Barricade", "Stop"))
-    publishing_it = Server.publishing.publish(job.id, Seen.of(job.draft()))
+    publishing_it = job.publishing()
     replies = race(pauses, 2, i => if i == 0 {
       ann.post_call(answer)
     } else {
@@ -197,19 +196,15 @@ test "an apprentice has 200 attempts at each version" {
   })
 }
 
-fn deleting(job: Lesson) -> ExportCall<()> {
-  Server.jobs.delete(Seen.of(job.teacher.send(Server.jobs.heading(job.id))))
-}
-
 test "a job is deleted along with its attempts, but not from a screen that shows it as a draft" {
   play(() => {
     job = pit_job(instructor("ines"))
-    late = deleting(job)
+    late = job.deleting()
     publish_draft(job)
     ann = enrolled(job, "ann")
     ann.send(answering(job, safe_order))
     expect job.teacher.send(late) fails e and e.code == "changed_elsewhere"
-    job.teacher.send(deleting(job))
+    job.teacher.send(job.deleting())
     expect attempts(ann, job) fails e and e.kind is :not_found
   })
 }
@@ -359,7 +354,7 @@ test "an apprentice's screen follows a new version, and the job's closing" with 
     tab = enrolled(job, "ann").open_tab("/practice/{job.id}")
     choose(tab, safe_order)
     tab.click("Check my order")
-    job.teacher.send(Server.drafts.remove_step(job.id, Seen.of(job.step("Sweep"))))
+    job.teacher.send(job.removing("Sweep"))
     publish_draft(job)
     expect becomes_true(
       15s,

@@ -2,7 +2,7 @@ import test_tabs { BrowserTab, css }
 import server/scenarios
 import ../share/procedure { Reason }
 import ./drafts { FalseStepWords }
-import ./helpers/lessons { Lesson, empty_job, enrolled, open_job, pit_job, publish_draft }
+import ./helpers/lessons { Lesson, empty_job, enrolled, jumper, open_job, pit_job, publish_draft }
 import ./helpers/tabs { slack_in }
 import ./helpers/users { instructor }
 import ./jobs
@@ -25,7 +25,7 @@ test "a job with no requirement can't be published or opened" {
 test "a draft isn't published twice, or from a screen that's out of date" {
   play(() => {
     job = pit_job(instructor("ines"))
-    late = Server.publishing.publish(job.id, Seen.of(job.draft()))
+    late = job.publishing()
     for _ in 0..2 { publish_draft(job) }
     job.teacher.send(job.requiring("Stop", "Barricade"))
     expect job.teacher.send(late) fails e and e.code == "changed_elsewhere"
@@ -40,10 +40,10 @@ test "a change to what passes can't be slipped in as a correction" {
     match each(0..3) {
       0 => job.teacher.send(job.requiring("Stop", "Barricade"))
       1 => job.teacher.send(Server.drafts.add_steps(job.id, "Leave"))
-      else => job.teacher.send(Server.drafts.remove_step(job.id, Seen.of(job.step("Jumper"))))
+      else => job.teacher.send(job.removing("Jumper"))
     }
 
-    expect job.teacher.send(Server.publishing.correct(job.id, Seen.of(job.draft()))) fails e
+    expect job.teacher.send(job.correcting()) fails e
       and e.message.contains("has to be a new version")
   })
 }
@@ -76,9 +76,12 @@ test "a change to any of a job's words is noticed, however slight, and can be a 
         change: calls.Edit<Reason> = calls.Edit.of(was, "{was}{ending}")
         _ = ines.send(Server.drafts.reword_requirement(job.id, stop, enter, change))
       }
-      :false_step => reword_jumper(job, FalseStepWords { ..jumper, text: "{jumper.text}{ending}" })
+      :false_step => {
+        _ = ines.send(job.rewording_jumper(FalseStepWords { ..jumper, text: "Jumper{ending}" }))
+      }
       :false_step_reason => {
-        reword_jumper(job, FalseStepWords { ..jumper, reason: "{jumper.reason}{ending}" })
+        words = FalseStepWords { ..jumper, reason: "{jumper.reason}{ending}" }
+        _ = ines.send(job.rewording_jumper(words))
       }
     }
 
@@ -86,13 +89,6 @@ test "a change to any of a job's words is noticed, however slight, and can be a 
     publish_draft(job)
     expect version_of(job) == 2
   })
-}
-
-const jumper = FalseStepWords { text: "Jumper", reason: "It lets the car move." }
-
-fn reword_jumper(job: Lesson, words: FalseStepWords) {
-  change = calls.Edit.of(jumper, words)
-  _ = job.teacher.send(Server.drafts.reword_false_step(job.id, job.step("Jumper").id, change))
 }
 
 test "a tempting step's new text reaches the class, as a correction or as a new version"

@@ -8,7 +8,6 @@ import tasks
 import server/scenarios { TestClient }
 import ./classes
 import ./helpers/lessons { Lesson, answering, enrolled, open_job, safe_order }
-import ./jobs
 import ./main { play }
 import ./practice
 import ./publishing
@@ -94,9 +93,9 @@ fn call_for(job: Lesson, ann_id: Str, request: Request) -> ExportCall<()>? {
   match request {
     :teach(:close) => Server.publishing.set_open(job.id, false)
     :teach(:reopen) => Server.publishing.set_open(job.id, true)
-    :teach(:publish) => Server.publishing.publish(job.id, Seen.of(job.draft()))
+    :teach(:publish) => job.publishing()
     :teach(:remove_ann) => Server.classes.remove_apprentice(job.class_id, ann_id)
-    :teach(:delete) => Server.jobs.delete(Seen.of(job.teacher.send(Server.jobs.heading(job.id))))
+    :teach(:delete) => job.deleting()
     :answer(_, answer) => answering(job, steps_of(answer.order), version: answer.version)
     :look(_) => none
   }

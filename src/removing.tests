@@ -1,14 +1,13 @@
 // What an instructor is told before she removes a step.
-import calls { Seen }
 import test_tabs { BrowserTab, css }
 import server/scenarios
+import ../share/helpers { every_order }
 import ../share/marking
 import ../share/procedure { Procedure, Step }
-import ./helpers/lessons { Lesson, job_of, sample_job }
+import ./helpers/lessons { Lesson, diamond, job_of, sample_job }
 import ./helpers/racing { Pauses, race }
 import ./helpers/tabs { require_by_form }
 import ./main { play }
-import ./drafts
 
 with scenarios, test_tabs
 
@@ -66,8 +65,6 @@ test "a step in the middle of the sample has two pairs, and its last step has no
   })
 }
 
-const diamond: List<(Text, Text)> = [("A", "B"), ("A", "C"), ("B", "D"), ("C", "D")]
-
 test "a pair is named only once no other chain joins it, and she may still remove the step" {
   play(() => {
     job = job_of(["A", "B", "C", "D"], diamond)
@@ -96,7 +93,7 @@ test "a step isn't removed if a pair has come to depend on it since she was aske
     job = job_of(["A", "B", "C", "D"], diamond)
     tab = job.teacher.open_tab("/jobs/{job.id}")
     tab.click("Remove B")
-    job.teacher.send(Server.drafts.remove_step(job.id, Seen.of(job.step("C"))))
+    job.teacher.send(job.removing("C"))
     tab.click("Remove")
     expect tab.screen().contains("so it wasn't removed") and job.draft().steps.size == 3
     tab.click("Remove B")
@@ -109,7 +106,7 @@ test "of two harmless removals that are sent at once and would free a pair, one 
 ) {
   play(() => {
     job = job_of(["A", "B", "C", "D"], diamond)
-    both = ["B", "C"].map(text => Server.drafts.remove_step(job.id, Seen.of(job.step(text))))
+    both = ["B", "C"].map(text => job.removing(text))
     replies = race(pauses, 2, i => job.teacher.post_call(both[i]))
     expect replies.count(reply => reply.contains("changed_elsewhere")) == 1
     expect job.draft().requirements.size == 2
@@ -170,11 +167,6 @@ test "on a phone, the question and both of its buttons stay in the window" {
 type StepNumber = Int where 0 <= it <= 4
 
 const step_texts: List<Text> = ["A", "B", "C", "D", "E"]
-
-fn every_order(ids: [Text]) -> List<List<Text>> {
-  if ids.is_empty() { return [[]] }
-  ids.flat_map(first => every_order(ids.filter(id => id != first)).map(rest => rest + [first]))
-}
 
 // The pairs of steps that every passing answer has the same way round, as the editor lists them.
 fn fixed_pairs(draft: Procedure) -> List<(Step, Step)> {

@@ -1,9 +1,9 @@
 import test_tabs { open_tab }
 import server/scenarios { anonymous, checkpoint }
+import ./account
 import ./helpers/tabs { sign_in_by_form }
 import ./helpers/users { joined, mailed_code }
 import ./main { play }
-import ./account
 
 test "a mailed link replaces a forgotten password, and works once" with scenarios, test_tabs {
   play(() => {

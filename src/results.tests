@@ -4,7 +4,7 @@ import ./classes
 import ./drafts
 import ./helpers/lessons {
   Lesson, answer_by_number, answering, enrolled, open_job, open_sample, pit_job, publish_draft,
-  safe_order,
+  results_of, safe_order,
 }
 import ./helpers/users { enroll, instructor, invited, signed_in }
 import ./main { play }
@@ -27,10 +27,6 @@ fn answered_job() -> Lesson {
   enrolled(job, "di").send(answering(job, safe_order))
   _ = enrolled(job, "ed")
   job
-}
-
-fn results_of(job: Lesson, version: Int? = none) -> Results {
-  job.teacher.send(Server.results.overview(job.id, version)) else panic("it's published")
 }
 
 fn broken(found: Results) -> List<Text> {

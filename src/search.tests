@@ -104,7 +104,7 @@ test "a search that races a new version never has that version's reasons" (pause
     ann = enrolled(job, "ann")
     ann.send(answering(job, safe_order))
     job.teacher.send(job.requiring("Stop", "Barricade", "Someone new."))
-    publishing_it = Server.publishing.publish(job.id, Seen.of(job.draft()))
+    publishing_it = job.publishing()
     seen = race(pauses, 4, i => {
       if i == 0 { job.teacher.send(publishing_it) }
       quoted(ann, job, "someone")

@@ -5,7 +5,7 @@ import server/scenarios { TestClient, becomes_true, server_log, stored_rows, wai
 import ./classes
 import ./drafts { StepWords }
 import ./helpers/lessons {
-  Lesson, answer_by_number, enrolled, open_job, open_sample, pit_job, publish_draft,
+  Lesson, answer_by_number, enrolled, open_job, open_sample, pit_job, publish_draft, up_to,
 }
 import ./helpers/users { enroll, instructor, joined }
 import ./jobs { Details }
@@ -39,13 +39,9 @@ fn new_term() -> Term {
 
   ann = enrolled(sample, "ann")
   enroll(ann, ines, class_id)
-  for job in [copy sample, copy pit] { pass(ann, job) }
+  answer_by_number(ann, sample, up_to(12))
+  answer_by_number(ann, pit, up_to(3))
   Term { sample, pit, ann }
-}
-
-fn pass(apprentice: TestClient, job: Lesson, version: Int = 1) {
-  ids = job.draft().steps.map(step => step.id)
-  apprentice.send(Server.practice.submit(job.id, Seen.of(version), ids))
 }
 
 // The classes, jobs, quotes and counts on the screen, from top to bottom.
@@ -149,7 +145,7 @@ test "a search follows a correction, and finds a closed job" {
     _ = job.teacher.send(
       Server.drafts.reword_requirement(job.id, earlier, later, Edit.of(coil, rating))
     )
-    job.teacher.send(Server.publishing.correct(job.id, Seen.of(job.draft())))
+    job.teacher.send(job.correcting())
     job.teacher.send(Server.publishing.set_open(job.id, false))
     expect becomes_true(15s, () => listed(tab) == no_match)
     expect search(tab, "rating") == ["Year 1", relay_job, rating]
@@ -167,7 +163,7 @@ test "a search looks only in the current version" {
     tab = ann.open_tab("/")
     for typed in ["sump", "buffer"] { expect search(tab, typed) == no_match }
 
-    pass(ann, job, version: 2)
+    answer_by_number(ann, job, up_to(3), version: 2)
     expect search(tab, "sump") == ["Year 2", "Inspect the pit", sump]
     expect search(tab, "buffer") == no_match
   })
@@ -186,7 +182,7 @@ test "the box is there only while an apprentice has a job" {
     expect becomes_true(15s, () => tab.count(css("input[type=search]")) == 1)
     expect search(tab, "escalator") == no_match and tab.attribute("Search", "maxlength") == "100"
 
-    job.teacher.send(Server.jobs.delete(Seen.of(job.teacher.send(Server.jobs.heading(job.id)))))
+    job.teacher.send(job.deleting())
     expect becomes_true(15s, () => tab.screen() == without_jobs)
   })
 }

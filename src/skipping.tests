@@ -2,15 +2,15 @@
 import calls { Seen }
 import test_tabs { BrowserTab, css }
 import server/scenarios { TestClient }
+import ./drafts
 import ./helpers/lessons {
-  Lesson, answer_by_number, answering, enrolled, job_of, open_job, open_sample, publish_draft,
-  up_to,
+  Lesson, answer_by_number, answering, diamond, enrolled, job_of, open_job, open_sample,
+  publish_draft, up_to,
 }
 import ./helpers/tabs { choose, choose_by_number, explain_by_form, marks }
 import ./jobs
 import ./main { play }
 import ./practice
-import ./drafts
 
 with scenarios, test_tabs
 
@@ -81,7 +81,7 @@ test "a pair that's out of order across a gap is named once, to everyone, and fi
 
 test "two chains name their pair once, and so does a requirement that's added beside them" {
   play(() => {
-    job = job_of(["A", "B", "C", "D"], [("A", "B"), ("A", "C"), ("B", "D"), ("C", "D")])
+    job = job_of(["A", "B", "C", "D"], diamond)
     publish_draft(job)
     ann = enrolled(job, "ann")
     ann.send(answering(job, "D A"))

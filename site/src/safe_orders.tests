@@ -1,3 +1,4 @@
+import ../../share/helpers { every_order }
 import ../../share/marking
 import ../../share/procedure { Requirement }
 
@@ -12,11 +13,6 @@ fn procedure_of(step_count: Int, pairs: [(Int, Int)]) -> Procedure {
       reason: "Because.",
     }),
   }
-}
-
-fn every_order(ids: [Text]) -> List<List<Text>> {
-  if ids.is_empty() { return [[]] }
-  ids.flat_map(first => every_order(ids.filter(id => id != first)).map(rest => rest + [first]))
 }
 
 test "the count is of the orders that pass, and a random one passes" (

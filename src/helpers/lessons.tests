@@ -4,10 +4,11 @@ import calls { Edit, ExportCall, Seen }
 import server/scenarios { TestClient }
 import ../../share/procedure { Procedure, Reason, Requirement, Step, StepText }
 import ../classes
-import ../drafts { NewFalseStep, StepWords }
+import ../drafts { FalseStepWords, NewFalseStep, StepWords }
 import ../jobs { Details }
 import ../practice
 import ../publishing
+import ../results { Results }
 import ./users { enroll, instructor, joined }
 
 // A job as its instructor has it.
@@ -34,10 +35,12 @@ pub fn pit_job(teacher: TestClient, class_name: Str = "Year 1") -> Lesson {
   teacher.send(job.requiring("Stop", "Enter", "The car could come down."))
   teacher.send(job.requiring("Barricade", "Enter", "Someone could walk in."))
   teacher.send(job.requiring("Enter", "Sweep", "You can't reach from the landing."))
-  jumper = NewFalseStep { text: "Jumper", reason: "It lets the car move." }
-  teacher.send(Server.drafts.add_false_step(job.id, jumper))
+  teacher.send(job.tempting(jumper.text, jumper.reason))
   job
 }
+
+// The pit job's tempting step.
+pub const jumper = FalseStepWords { text: "Jumper", reason: "It lets the car move." }
 
 pub const safe_order = "Stop Barricade Enter Sweep"
 
@@ -70,7 +73,10 @@ pub fn job_of(texts: [Text], pairs: [(Text, Text)]) -> Lesson {
   job
 }
 
-// ## Editing and publishing
+// Two chains lead from A to D.
+pub const diamond: List<(Text, Text)> = [("A", "B"), ("A", "C"), ("B", "D"), ("C", "D")]
+
+// ## Editing
 
 pub fn Lesson.requiring(
   self,
@@ -96,8 +102,44 @@ pub fn Lesson.explaining(self, text: Str, reason: Reason) -> ExportCall<StepWord
   Server.drafts.reword_step(@id, step.id, change)
 }
 
-pub fn publish_draft(job: Lesson) {
-  job.teacher.send(Server.publishing.publish(job.id, Seen.of(job.draft())))
+pub fn Lesson.tempting(self, text: Str, reason: Reason = "No.") -> ExportCall<()> {
+  Server.drafts.add_false_step(@id, NewFalseStep { text, reason })
+}
+
+// `was` has the words that the sender takes it to have.
+pub fn Lesson.rewording_jumper(
+  self,
+  words: FalseStepWords,
+  was: FalseStepWords = jumper,
+) -> ExportCall<FalseStepWords> {
+  Server.drafts.reword_false_step(@id, @step(jumper.text).id, Edit.of(was, words))
+}
+
+// Removes a step, as if she had been told that no pair would lose its order.
+pub fn Lesson.removing(self, text: Str) -> ExportCall<()> {
+  Server.drafts.remove_step(@id, Seen.of(@step(text)))
+}
+
+pub fn Lesson.deleting(self) -> ExportCall<()> {
+  Server.jobs.delete(Seen.of(@teacher.send(Server.jobs.heading(@id))))
+}
+
+// ## Publishing
+
+pub fn Lesson.publishing(self) -> ExportCall<()> {
+  Server.publishing.publish(@id, Seen.of(@draft()))
+}
+
+pub fn Lesson.correcting(self) -> ExportCall<()> {
+  Server.publishing.correct(@id, Seen.of(@draft()))
+}
+
+pub fn publish_draft(job: Lesson) { job.teacher.send(job.publishing()) }
+
+// The new version has one more tempting step.
+pub fn publish_new_version(job: Lesson, tempting: Str = "Prop the doors open") {
+  job.teacher.send(job.tempting(tempting))
+  publish_draft(job)
 }
 
 // ## Answering
@@ -115,10 +157,15 @@ pub fn answering(job: Lesson, steps: Str, version: Int = 1) -> ExportCall<()> {
 }
 
 // The numbers are those that the editor gives the steps.
-pub fn answer_by_number(apprentice: TestClient, job: Lesson, numbers: [Int]) {
+pub fn answer_by_number(apprentice: TestClient, job: Lesson, numbers: [Int], version: Int = 1) {
   steps = job.draft().steps
-  apprentice.send(Server.practice.submit(job.id, Seen.of(1), numbers.map(it => steps[it - 1].id)))
+  ids = numbers.map(number => steps[number - 1].id)
+  apprentice.send(Server.practice.submit(job.id, Seen.of(version), ids))
 }
 
 // The numbers from 1 to `last`.
 pub fn up_to(last: Int) -> List<Int> { List.filled_by(last, at => at + 1) }
+
+pub fn results_of(job: Lesson, version: Int? = none) -> Results {
+  job.teacher.send(Server.results.overview(job.id, version)) else panic("it's published")
+}
