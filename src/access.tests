@@ -3,7 +3,7 @@ import server/access_test { Customer }
 import server/scenarios { TestClient, anonymous }
 import server/two_worlds
 import ./classes
-import ./drafts { FalseStepWords, NewFalseStep }
+import ./drafts { FalseStepWords }
 import ./enrollment
 import ./helpers/lessons {
   Lesson, answering, enrolled, jumper, open_job, pit_job, publish_draft, safe_order,

@@ -1,7 +1,5 @@
 import test_tabs { BrowserTab, open_tab }
-import server/scenarios {
-  Checkpoint, Reply, TestClient, anonymous, as_user, becomes_true, checkpoint, last_as_reply,
-}
+import server/scenarios { anonymous, checkpoint }
 import ./helpers/tabs { sign_in_by_form }
 import ./helpers/users { invited, joined, mailed_code, post_join, signed_in }
 import ./main { play }

@@ -1,5 +1,5 @@
 import test_tabs { css }
-import server/scenarios { TestClient, becomes_true }
+import server/scenarios { becomes_true }
 import ./enrollment
 import ./helpers/users { enroll, instructor, invited, joined, signed_in }
 import ./main { play }

@@ -1,10 +1,10 @@
-import test_tabs { BrowserTab, css }
+import test_tabs { css }
 import server/scenarios { TestClient, kill, start }
 import ./helpers/lessons { empty_job, enrolled, pit_job, publish_draft }
 import ./helpers/racing { Pauses, race }
 import ./helpers/tabs { choose, explain_by_form, require_by_form, tempt_by_form }
 import ./helpers/users { instructor }
-import ./jobs { Details }
+import ./jobs
 import ./main { play }
 
 with scenarios

@@ -1,5 +1,5 @@
-import test_tabs { css, open_tab }
-import server/scenarios { TestClient, anonymous, checkpoint }
+import test_tabs { css }
+import server/scenarios { anonymous, checkpoint }
 import ./helpers/lessons { enrolled, open_job }
 import ./helpers/users { id_of, instructor, invited, mailed_code, signed_in }
 import ./main { play }

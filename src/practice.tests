@@ -1,12 +1,12 @@
-import calls { ExportCall }
-import test_tabs { BrowserTab, css }
-import server/scenarios { TestClient, anonymous, becomes_true, wait }
+import calls
+import test_tabs { css }
+import server/scenarios { TestClient, anonymous, wait }
 import ./drafts
 import ./helpers/lessons {
   Lesson, answering, empty_job, enrolled, open_job, pit_job, publish_draft, safe_order,
 }
 import ./helpers/racing { Pauses, race }
-import ./helpers/tabs { board, choose, go_to_board, sign_in_by_form, sign_out }
+import ./helpers/tabs { choose }
 import ./helpers/users { instructor, joined }
 import ./main { play }
 import ./publishing
@@ -261,80 +261,6 @@ test "an apprentice reads what they broke, mends it, and then gets every reason"
   })
 }
 
-test "steps can be dragged in and out, and an unfinished answer lasts through a reload"
-    with test_tabs {
-  play(() => {
-    job = open_job()
-    tab = enrolled(job, "ann").open_tab("/practice/{job.id}")
-    choose(tab, "Stop Enter Sweep")
-    tab.drag(css(".answer .step-text", text: "Sweep"), css(".answer .step-text", text: "Stop"))
-    expect board(tab) == ["Sweep", "Stop", "Enter"]
-    tab.drag(css(".answer .step-text", text: "Stop"), css(".pool .step-text", text: "Jumper"))
-    tab.reload()
-    expect board(tab) == ["Sweep", "Enter"] and tab.texts(css(".answer .floor")) == ["1", "2"]
-  })
-}
-
-test "another order that was begun after a pass lasts through a reload" with test_tabs {
-  play(() => {
-    job = open_job()
-    tab = enrolled(job, "ann").open_tab("/practice/{job.id}")
-    choose(tab, safe_order)
-    tab.click("Check my order")
-    tab.click("Try another order")
-    expect board(tab).is_empty()
-    choose(tab, "Barricade Stop")
-    tab.reload()
-    tab.click("Try another order")
-    expect board(tab) == ["Barricade", "Stop"]
-  })
-}
-
-test "an unfinished answer is kept, whatever came before it and whatever interrupts it"
-    with test_tabs {
-  set_time_limit(5m)
-  play(() => {
-    job = open_job()
-    ann = enrolled(job, "ann")
-    earlier: List<Str> = each([], ["Sweep"], [safe_order], [safe_order, "Sweep"])
-    for steps in earlier { ann.send(answering(job, steps)) }
-    tab = ann.open_tab("/practice/{job.id}")
-    go_to_board(tab)
-    choose(tab, "Barricade Stop")
-    match each(0..3) {
-      0 => {
-        tab.click("Your jobs")
-        tab.click("Pit check")
-      }
-      1 => {
-        job.teacher.send(Server.publishing.set_open(job.id, false))
-        tab.reload()
-        job.teacher.send(Server.publishing.set_open(job.id, true))
-        tab.reload()
-      }
-      else => {
-        ann.send(answering(job, safe_order))  // from another device
-        tab.reload()
-      }
-    }
-
-    go_to_board(tab)
-    expect board(tab) == ["Barricade", "Stop"]
-  })
-}
-
-test "the next person at a device doesn't get an unfinished answer" with test_tabs {
-  play(() => {
-    job = open_job()
-    (_, tab) = (enrolled(job, "bo"), enrolled(job, "ann").open_tab("/practice/{job.id}"))
-    choose(tab, "Stop Enter")
-    sign_out(tab)
-    sign_in_by_form(tab, "bo", "a-password")
-    tab.visit("/practice/{job.id}")
-    expect tab.count(css(".pool .step-text")) == 5 and board(tab).is_empty()
-  })
-}
-
 test "an answer is one attempt, whatever the network does" with test_tabs {
   play(() => {
     job = open_job()
@@ -345,32 +271,5 @@ test "an answer is one attempt, whatever the network does" with test_tabs {
     tab.click("Check my order")
     wait(45s)
     expect attempts(ann, job).size == 1 and tab.is_visible("3 steps are missing")
-  })
-}
-
-test "an apprentice's screen follows a new version, and the job's closing" with test_tabs {
-  play(() => {
-    job = open_job()
-    tab = enrolled(job, "ann").open_tab("/practice/{job.id}")
-    choose(tab, safe_order)
-    tab.click("Check my order")
-    job.teacher.send(job.removing("Sweep"))
-    publish_draft(job)
-    expect becomes_true(
-      15s,
-      () => tab.is_visible("Your instructor has changed this job since your last attempt."),
-    )
-    expect board(tab).is_empty() and tab.is_visible("Attempt 1 at version 1")
-    choose(tab, "Stop Barricade Enter")
-
-    // The first press is stopped, in case she hasn't noticed.
-    tab.click("Check my order")
-    expect tab.count(css("summary")) == 1
-    tab.click("Check my order")
-    expect tab.count(css("summary")) == 2 and tab.is_visible("Try another order")
-
-    job.teacher.send(Server.publishing.set_open(job.id, false))
-    expect becomes_true(15s, () => tab.is_visible("Your instructor has closed this job."))
-    expect not tab.is_visible("Check my order") and not tab.is_visible("Try another order")
   })
 }

@@ -1,4 +1,4 @@
-import test_tabs { BrowserTab, css }
+import test_tabs { css }
 import server/scenarios
 import ../share/procedure { Reason }
 import ./drafts { FalseStepWords }
@@ -174,19 +174,6 @@ test "every row of a job ends with its buttons, whatever there is to publish" wi
       tab.resize(width, 1000)
       expect (width, slack_in(tab, ".editable").max(), slack_in(tab, ".publish-bar"))
         == (width, 0, [0])
-    }
-  })
-}
-
-// A step is longest just before the board has room for two columns.
-test "every step on the board ends with its button" with test_tabs {
-  play(() => {
-    job = pit_job(instructor("ines"))
-    tab = job.teacher.open_tab("/jobs/{job.id}/preview")
-    tab.click("Add Stop")
-    for width in [390, 740, 770, 800, 1920] {
-      tab.resize(width, 1000)
-      expect (width, slack_in(tab, ".step-card")) == (width, [0, 0, 0, 0, 0])
     }
   })
 }

@@ -1,8 +1,8 @@
 // An instructor and her class act on one job at the same time. Whatever order the server takes
 // their calls in, the replies and what's saved have to be what a plain model gives, one call at a
 // time.
-import calls { ExportCall, Seen }
-import concurrency_check { Call, Timing }
+import calls { ExportCall }
+import concurrency_check { Timing }
 import sim
 import tasks
 import server/scenarios { TestClient }

@@ -1,4 +1,4 @@
-import calls { Seen }
+import calls
 import server/scenarios { TestClient, anonymous }
 import ../share/procedure { Reason }
 import ./classes

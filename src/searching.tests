@@ -1,5 +1,5 @@
 // The Search box on Your jobs.
-import calls { Edit, Seen }
+import calls { Edit }
 import test_tabs { BrowserTab, css }
 import server/scenarios { TestClient, becomes_true, server_log, stored_rows, wait }
 import ./classes

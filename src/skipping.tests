@@ -1,5 +1,5 @@
 // What an answer is told when it leaves steps out.
-import calls { Seen }
+import calls
 import test_tabs { BrowserTab, css }
 import server/scenarios { TestClient }
 import ./drafts
@@ -7,7 +7,7 @@ import ./helpers/lessons {
   Lesson, answer_by_number, answering, diamond, enrolled, job_of, open_job, open_sample,
   publish_draft, up_to,
 }
-import ./helpers/tabs { choose, choose_by_number, explain_by_form, marks }
+import ./helpers/tabs { choose_by_number, explain_by_form, marks }
 import ./jobs
 import ./main { play }
 import ./practice
@@ -156,20 +156,6 @@ test "reasons at one step read the same whichever was entered first, and a repea
     ann = enrolled(job, "ann")
     ann.send(answering(job, "D"))
     expect explanation(ann.open_tab("/practice/{job.id}"))[1..4] == ["One.", "One.", "Two."]
-  })
-}
-
-test "a step stays marked on the board until a new one is put before it, whichever that is" {
-  play(() => {
-    job = open_job()
-    tab = enrolled(job, "ann").open_tab("/practice/{job.id}")
-    choose(tab, "Stop Enter")
-    tab.click("Check my order")
-    choose(tab, each("Barricade", "Jumper"))
-    expect marks(tab, ".answer") == ["2: Needs an earlier step"]
-    tab.click("Take out Enter")
-    tab.click("Add Enter")
-    expect marks(tab, ".answer").is_empty()
   })
 }
 

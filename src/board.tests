@@ -1,20 +1,156 @@
-// An apprentice's board when a job gets a new version.
-import calls { Edit, Seen }
+// The board, where an apprentice puts an answer together.
+import calls
 import test_tabs { BrowserTab, css }
 import server/scenarios { becomes_true, wait }
-import ./drafts { FalseStepWords, NewFalseStep }
+import ./drafts { FalseStepWords }
 import ./helpers/lessons {
-  Lesson, enrolled, jumper, open_job, open_sample, publish_new_version, results_of, safe_order,
-  up_to,
+  Lesson, answering, enrolled, jumper, open_job, open_sample, pit_job, publish_draft,
+  publish_new_version, results_of, safe_order, up_to,
 }
-import ./helpers/tabs { board, choose, choose_by_number, go_to_board, is_in_view }
+import ./helpers/tabs {
+  board, choose, choose_by_number, go_to_board, is_in_view, marks, sign_in_by_form, sign_out,
+  slack_in,
+}
+import ./helpers/users { instructor }
 import ./main { play }
 import ./publishing
 
 with scenarios, test_tabs
 
+// ## Choosing steps
+
+test "steps can be dragged in and out, and an unfinished answer lasts through a reload" {
+  play(() => {
+    job = open_job()
+    tab = enrolled(job, "ann").open_tab("/practice/{job.id}")
+    choose(tab, "Stop Enter Sweep")
+    tab.drag(css(".answer .step-text", text: "Sweep"), css(".answer .step-text", text: "Stop"))
+    expect board(tab) == ["Sweep", "Stop", "Enter"]
+    tab.drag(css(".answer .step-text", text: "Stop"), css(".pool .step-text", text: "Jumper"))
+    tab.reload()
+    expect board(tab) == ["Sweep", "Enter"] and tab.texts(css(".answer .floor")) == ["1", "2"]
+  })
+}
+
+test "a step stays marked on the board until a new one is put before it, whichever that is" {
+  play(() => {
+    job = open_job()
+    tab = enrolled(job, "ann").open_tab("/practice/{job.id}")
+    choose(tab, "Stop Enter")
+    tab.click("Check my order")
+    choose(tab, each("Barricade", "Jumper"))
+    expect marks(tab, ".answer") == ["2: Needs an earlier step"]
+    tab.click("Take out Enter")
+    tab.click("Add Enter")
+    expect marks(tab, ".answer").is_empty()
+  })
+}
+
+// A step is longest just before the board has room for two columns.
+test "every step on the board ends with its button" {
+  play(() => {
+    job = pit_job(instructor("ines"))
+    tab = job.teacher.open_tab("/jobs/{job.id}/preview")
+    tab.click("Add Stop")
+    for width in [390, 740, 770, 800, 1920] {
+      tab.resize(width, 1000)
+      expect (width, slack_in(tab, ".step-card")) == (width, [0, 0, 0, 0, 0])
+    }
+  })
+}
+
+// ## Keeping an unfinished answer
+
+test "another order that was begun after a pass lasts through a reload" {
+  play(() => {
+    job = open_job()
+    tab = enrolled(job, "ann").open_tab("/practice/{job.id}")
+    choose(tab, safe_order)
+    tab.click("Check my order")
+    tab.click("Try another order")
+    expect board(tab).is_empty()
+    choose(tab, "Barricade Stop")
+    tab.reload()
+    tab.click("Try another order")
+    expect board(tab) == ["Barricade", "Stop"]
+  })
+}
+
+test "an unfinished answer is kept, whatever came before it and whatever interrupts it" {
+  set_time_limit(5m)
+  play(() => {
+    job = open_job()
+    ann = enrolled(job, "ann")
+    earlier: List<Str> = each([], ["Sweep"], [safe_order], [safe_order, "Sweep"])
+    for steps in earlier { ann.send(answering(job, steps)) }
+    tab = ann.open_tab("/practice/{job.id}")
+    go_to_board(tab)
+    choose(tab, "Barricade Stop")
+    match each(0..3) {
+      0 => {
+        tab.click("Your jobs")
+        tab.click("Pit check")
+      }
+      1 => {
+        job.teacher.send(Server.publishing.set_open(job.id, false))
+        tab.reload()
+        job.teacher.send(Server.publishing.set_open(job.id, true))
+        tab.reload()
+      }
+      else => {
+        ann.send(answering(job, safe_order))  // from another device
+        tab.reload()
+      }
+    }
+
+    go_to_board(tab)
+    expect board(tab) == ["Barricade", "Stop"]
+  })
+}
+
+test "the next person at a device doesn't get an unfinished answer" {
+  play(() => {
+    job = open_job()
+    (_, tab) = (enrolled(job, "bo"), enrolled(job, "ann").open_tab("/practice/{job.id}"))
+    choose(tab, "Stop Enter")
+    sign_out(tab)
+    sign_in_by_form(tab, "bo", "a-password")
+    tab.visit("/practice/{job.id}")
+    expect tab.count(css(".pool .step-text")) == 5 and board(tab).is_empty()
+  })
+}
+
+// ## A new version
+
 fn is_told(tab: BrowserTab) -> Bool {
   tab.count(css(".alert"), showing: "Your instructor has changed this job") == 1
+}
+
+test "an apprentice's screen follows a new version, and the job's closing" {
+  play(() => {
+    job = open_job()
+    tab = enrolled(job, "ann").open_tab("/practice/{job.id}")
+    choose(tab, safe_order)
+    tab.click("Check my order")
+    job.teacher.send(job.removing("Sweep"))
+    publish_draft(job)
+    expect becomes_true(
+      15s,
+      () => tab.is_visible("Your instructor has changed this job since your last attempt."),
+    )
+    expect board(tab).is_empty() and tab.is_visible("Attempt 1 at version 1")
+    choose(tab, "Stop Barricade Enter")
+
+    // The first press is stopped, in case she hasn't noticed.
+    tab.click("Check my order")
+    expect tab.count(css("summary")) == 1
+    tab.click("Check my order")
+    expect tab.count(css("summary")) == 2 and tab.is_visible("Try another order")
+
+    job.teacher.send(Server.publishing.set_open(job.id, false))
+    expect becomes_true(15s, () => tab.is_visible("Your instructor has closed this job."))
+    expect not tab.is_visible("Check my order") and not tab.is_visible("Try another order")
+  })
 }
 
 test "a new version doesn't open with the order that passed the last one" {
