@@ -1,5 +1,4 @@
 // The board, where an apprentice puts an answer together.
-import calls
 import test_tabs { BrowserTab, css }
 import server/scenarios { becomes_true, wait }
 import ./drafts { FalseStepWords }

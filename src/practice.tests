@@ -1,4 +1,3 @@
-import calls
 import test_tabs { css }
 import server/scenarios { TestClient, anonymous, wait }
 import ./drafts

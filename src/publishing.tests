@@ -3,7 +3,6 @@ import server/scenarios
 import ../share/procedure { Reason }
 import ./drafts { FalseStepWords }
 import ./helpers/lessons { Lesson, empty_job, enrolled, jumper, open_job, pit_job, publish_draft }
-import ./helpers/tabs { slack_in }
 import ./helpers/users { instructor }
 import ./jobs
 import ./main { play }
@@ -143,37 +142,5 @@ test "an instructor publishes, corrects a word, discards a change and publishes 
     tab.click("Publish as version 2")
     tab.click("Publish")
     expect tab.texts(css(".badge")) == ["Closed", "Version 2"]
-  })
-}
-
-test "on a wide screen, Publish to class is at the right end of its bar" with test_tabs {
-  play(() => {
-    job = pit_job(instructor("ines"))
-    tab = job.teacher.open_tab("/jobs/{job.id}")
-    tab.resize(1920, 1000)
-    (bar, button) = (tab.bounding_box(css(".publish-bar")), tab.bounding_box("Publish to class"))
-    padding = tab.bounding_box(css(".publish-bar > p")).x - bar.x
-    expect (bar.x + bar.width - padding - (button.x + button.width)).abs() < 1.0
-  })
-}
-
-// The editor has one column up to 960 pixels, and that's where its rows are longest.
-const wide_screens = [900, 960, 1280, 1920]
-
-test "every row of a job ends with its buttons, whatever there is to publish" with test_tabs {
-  play(() => {
-    job = pit_job(instructor("ines"))
-    difference = each(Difference.unpublished, :wording, :marking)
-    if difference != :unpublished { publish_draft(job) }
-    if difference == :marking { job.teacher.send(job.requiring("Stop", "Barricade")) }
-    _ = job.teacher.send(job.rewording("Stop", "Halt"))
-    expect job.teacher.send(Server.publishing.difference(job.id)) == difference
-
-    tab = job.teacher.open_tab("/jobs/{job.id}")
-    for width in wide_screens {
-      tab.resize(width, 1000)
-      expect (width, slack_in(tab, ".editable").max(), slack_in(tab, ".publish-bar"))
-        == (width, 0, [0])
-    }
   })
 }

@@ -1,4 +1,3 @@
-import calls
 import server/scenarios { TestClient, anonymous }
 import ../share/procedure { Reason }
 import ./classes

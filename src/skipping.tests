@@ -1,5 +1,4 @@
 // What an answer is told when it leaves steps out.
-import calls
 import test_tabs { BrowserTab, css }
 import server/scenarios { TestClient }
 import ./drafts

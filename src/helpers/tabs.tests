@@ -31,13 +31,6 @@ pub fn explain_by_form(tab: BrowserTab, text: Str, reason: Str) {
   tab.click("Save")
 }
 
-pub fn tempt_by_form(tab: BrowserTab, text: Str, reason: Str = "No.") {
-  tab.click("Add tempting step")
-  tab.type("Step", text)
-  tab.type("Why it doesn't belong", reason)
-  tab.click("Save")
-}
-
 // ## The board
 
 pub fn go_to_board(tab: BrowserTab) {
