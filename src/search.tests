@@ -1,3 +1,4 @@
+// The call that searches an apprentice's jobs. search_box.tests goes through the page.
 import server/scenarios { TestClient, anonymous }
 import ../share/procedure { Reason }
 import ./classes

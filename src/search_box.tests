@@ -1,4 +1,4 @@
-// The Search box on Your jobs.
+// The Search box on Your jobs. search.tests has the call that it makes.
 import calls { Edit }
 import test_tabs { BrowserTab, css }
 import server/scenarios { TestClient, becomes_true, server_log, stored_rows, wait }
@@ -56,6 +56,8 @@ fn search(tab: BrowserTab, typed: Str) -> List<Text> {
 
 const no_match: List<Text> = ["No jobs match"]
 const everything: List<Text> = ["Year 1", relay_job, "Year 2", "Inspect the pit"]
+
+// ## What a search lists
 
 test "a search leaves the job that matches, with its reason, until the box is cleared" {
   play(() => {
@@ -169,7 +171,28 @@ test "a search looks only in the current version" {
   })
 }
 
-// ## Beyond the ticket's cases
+test "jobs keep their order and their own quotes, and a class with no jobs is back for a blank box" {
+  play(() => {
+    Term { sample, ann, .. } = new_term()
+    ines = copy sample.teacher
+    details = Details { title: "A second relay", briefing: "" }
+    id = ines.send(Server.jobs.add_sample(sample.class_id))
+    _ = ines.send(
+      Server.jobs.describe(id, Edit.of(ines.send(Server.jobs.heading(id)).details, details))
+    )
+    publish_draft(Lesson { teacher: copy ines, class_id: sample.class_id, id })
+    enroll(ann, ines, ines.send(Server.classes.add("Year 3")))
+
+    tab = ann.open_tab("/")
+    before = listed(tab)
+    expect before == ["Year 1", relay_job, "A second relay", "Year 2", "Inspect the pit", "Year 3"]
+    expect search(tab, "relay") == ["Year 1", relay_job, coil, "A second relay"]
+    expect search(tab, "second") == ["Year 1", "A second relay"]
+    for typed in ["  ", "\u{a0}\u{200b}"] { expect search(tab, typed) == before }
+  })
+}
+
+// ## Who has the box
 
 test "the box is there only while an apprentice has a job" {
   play(() => {
@@ -196,26 +219,7 @@ test "an instructor has no box, even if she has joined a class" {
   })
 }
 
-test "jobs keep their order and their own quotes, and a class with no jobs is back for a blank box" {
-  play(() => {
-    Term { sample, ann, .. } = new_term()
-    ines = copy sample.teacher
-    details = Details { title: "A second relay", briefing: "" }
-    id = ines.send(Server.jobs.add_sample(sample.class_id))
-    _ = ines.send(
-      Server.jobs.describe(id, Edit.of(ines.send(Server.jobs.heading(id)).details, details))
-    )
-    publish_draft(Lesson { teacher: copy ines, class_id: sample.class_id, id })
-    enroll(ann, ines, ines.send(Server.classes.add("Year 3")))
-
-    tab = ann.open_tab("/")
-    before = listed(tab)
-    expect before == ["Year 1", relay_job, "A second relay", "Year 2", "Inspect the pit", "Year 3"]
-    expect search(tab, "relay") == ["Year 1", relay_job, coil, "A second relay"]
-    expect search(tab, "second") == ["Year 1", "A second relay"]
-    for typed in ["  ", "\u{a0}\u{200b}"] { expect search(tab, typed) == before }
-  })
-}
+// ## A slow or lost network
 
 test "a quote is never left under a phrase that it doesn't match, however late the reply" {
   play(() => {
@@ -249,6 +253,8 @@ test "a search that can't reach the server says so, and the box can still be cle
     )
   })
 }
+
+// ## What's kept of a search
 
 test "searching saves nothing, on the server, in its log or on the device" {
   play(() => {
