@@ -70,6 +70,16 @@ test "an apprentice can't tell who else has joined, or that a job is being draft
   })
 }
 
+// The next two tests let two_worlds submit answers of its own, which it makes by swapping one step
+// in the scene's first. Some of those do break the secret reason: "Barricade" in this test, and
+// "Stop Barricade" in the next. The tests hold because it never reads what those answers earned:
+// - `submit` replies with no mark, which is what sending them checks.
+// - It doesn't open those attempts, or search for the secret's words.
+// - A worksheet explains only the latest attempt, and by the time that it reads one, it has sent a
+//   harmless answer.
+//
+// The last two are just how two_worlds happens to work. So if either test fails while it's trying
+// `submit`, first see whether the answer had earned the reason. privacy.stet proves the rule.
 test "an apprentice can't tell what a reason says until they break it" with scenarios {
   set_time_limit(5m)
   two_worlds.run(play, worlds => {
@@ -110,6 +120,8 @@ test "an apprentice can't tell that a step has a reason until they break it" wit
 }
 
 // The last phrase is in the earned reasons too, so a count of the rest would give the secret away.
+// A search looks in what every attempt has earned, and not just the latest. So unlike the two tests
+// above, this one can't let two_worlds submit answers.
 test "a search can't tell that there's a reason until the apprentice breaks it" with scenarios {
   set_time_limit(5m)
   is_a_steps_own = each(true, false)
@@ -131,7 +143,7 @@ test "a search can't tell that there's a reason until the apprentice breaks it" 
       try_searching(ann, ["secret", "e"])
     },
     except: ["POST /_calls/practice/submit"],
-  )  // Another answer could break it.
+  )
 }
 
 test "the shuffled list gives away neither the order nor which steps are false" with scenarios {
