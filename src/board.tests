@@ -175,6 +175,60 @@ test "a new version doesn't open with the order that passed the last one" {
   })
 }
 
+test "someone who starts at a later version is never told that the job has changed" {
+  play(() => {
+    job = open_sample()
+    publish_new_version(job)
+    tab = enrolled(job, "ann").open_tab("/practice/{job.id}")
+    expect not is_told(tab)
+    choose_by_number(tab, job, up_to(12))
+    tab.click("Check my order")
+    tab.click("Try another order")
+    expect tab.is_disabled("Check my order") and board(tab).is_empty() and not is_told(tab)
+
+    choose_by_number(tab, job, [3])
+    tab.reload()
+    tab.click("Try another order")
+    expect board(tab) == [job.draft().steps[2].text] and not is_told(tab)
+  })
+}
+
+test "the notice of a new version shortens once a step is chosen, and goes with an attempt" {
+  play(() => {
+    job = open_sample()
+    tab = enrolled(job, "ann").open_tab("/practice/{job.id}")
+    choose_by_number(tab, job, [1])
+    tab.click("Check my order")
+    publish_new_version(job)
+    tab.reload()
+    changed = "Your instructor has changed this job since your last attempt."
+    expect tab.texts(css(".alert p"))
+      == [changed, "Your board has been emptied, so that you start afresh."]
+
+    choose_by_number(tab, job, [2])
+    expect tab.texts(css(".alert p")) == [changed]
+
+    // The screen was loaded at this version, so the first press isn't stopped.
+    tab.click("Check my order")
+    expect not is_told(tab)
+    expect tab.texts(css("summary b")) == ["Attempt 1", "Attempt 1 at version 1"]
+  })
+}
+
+test "a first press isn't stopped if it was the new version that brought the board" {
+  play(() => {
+    job = open_job()
+    ann = enrolled(job, "ann")
+    ann.send(answering(job, safe_order))
+    tab = ann.open_tab("/practice/{job.id}")
+    publish_new_version(job)
+    expect becomes_true(15s, () => is_told(tab))
+    choose(tab, "Stop")
+    tab.click("Check my order")
+    expect tab.texts(css("summary b")) == ["Attempt 1", "Attempt 1 at version 1"]
+  })
+}
+
 test "an unfinished answer outlasts a correction and a closing, but not a new version" {
   play(() => {
     job = open_sample()

@@ -1,6 +1,6 @@
 // The calls that edit a draft. editor.tests goes through the page.
 import server/scenarios { kill, start }
-import ./helpers/lessons { empty_job, pit_job }
+import ./helpers/lessons { empty_job, pit_job, sample_job }
 import ./helpers/racing { Pauses, race }
 import ./helpers/users { instructor }
 import ./jobs
@@ -56,6 +56,32 @@ test "a screen that's out of date can't use a removed step, or remove a reworded
     _ = ines.send(job.rewording("Stop", "Stop the car"))
     expect ines.send(Server.drafts.remove_step(job.id, Seen.of(stop))) fails e
       and e.code == "changed_elsewhere"
+  })
+}
+
+test "an edit to a step or a requirement that has been removed is refused" {
+  play(() => {
+    job = sample_job()
+    (ines, was) = (job.teacher, job.draft())
+    (step, tempting) = (was.steps[11], was.false_steps[0])
+    pair = (was.steps[1].id, was.steps[3].id)
+    requirement = was.requirements.first_where(it => it.pair() == pair) else panic("2 is before 4")
+    words = FalseStepWords { text: tempting.text, reason: tempting.reason }
+    step_edit = job.rewording(step.text, "Leave")
+    tempting_edit = Server.drafts.reword_false_step(
+      job.id,
+      tempting.id,
+      Edit.of(words, FalseStepWords { ..words, reason: "No." }),
+    )
+    reason_edit =
+      Server.drafts.reword_requirement(job.id, pair.0, pair.1, Edit.of(requirement.reason, "So."))
+
+    for text in [step.text, tempting.text] { ines.send(job.removing(text)) }
+    ines.send(Server.drafts.remove_requirement(job.id, Seen.of(requirement)))
+    refusal = "That has been removed from the job."
+    expect ines.send(step_edit) fails e and e.message == refusal
+    expect ines.send(tempting_edit) fails e and e.message == refusal
+    expect ines.send(reason_edit) fails e and e.message == refusal
   })
 }
 

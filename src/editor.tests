@@ -2,8 +2,7 @@
 // before a removal have files of their own.
 import test_tabs { css }
 import server/scenarios
-import ./drafts
-import ./helpers/lessons { empty_job, pit_job, publish_draft }
+import ./helpers/lessons { empty_job, pit_job, publish_draft, sample_job }
 import ./helpers/tabs { explain_by_form, require_by_form, slack_in }
 import ./helpers/users { instructor }
 import ./main { play }
@@ -136,6 +135,20 @@ test "the editor counts the orders that pass, and points out a step that can go 
     tab.click("Add steps")
     expect tab.texts(css(".order-count")) == ["10 orders"]
     expect tab.has_text(css("aside .alert"), "1 step, such as “Whistle”")
+  })
+}
+
+test "loose steps give too many orders to count, and Add requirement suggests neither of them" {
+  play(() => {
+    job = sample_job()
+    tab = job.teacher.open_tab("/jobs/{job.id}")
+    tab.type("New steps", "Sweep\nOil")
+    tab.click("Add steps")
+    expect tab.texts(css(".order-count")) == ["Over 1,000 orders"]
+    expect tab.texts(css("aside .alert"))
+      == ["No requirement mentions 2 steps, such as “Sweep”, which can go anywhere."]
+    tab.click("Add requirement")
+    expect tab.value("This step") == "" and tab.value("must come before") == ""
   })
 }
 

@@ -3,7 +3,9 @@
 import test_tabs { BrowserTab, css }
 import server/scenarios { TestClient, wait }
 import ./drafts
-import ./helpers/lessons { Lesson, empty_job, enrolled, pit_job, publish_draft }
+import ./helpers/lessons {
+  Lesson, empty_job, enrolled, open_sample, pit_job, publish_draft, sample_job,
+}
 import ./helpers/tabs { sign_in_by_form, sign_out }
 import ./helpers/users { instructor }
 import ./jobs { Details }
@@ -116,6 +118,26 @@ test "a pasted step keeps a number or a letter that's part of its words" {
   })
 }
 
+// README.md warns of these.
+test "a measurement can be taken for a label, and a heading keeps an outline's numbers on" {
+  play(() => {
+    ines = instructor("ines")
+    expect steps_from(ines, ["24 - 48 V supply: test it"]) == ["48 V supply: test it"]
+    expect steps_from(ines, ["2.5 mm gap: set it", "1.5 V cell: replace it"])
+      == ["mm gap: set it", "V cell: replace it"]
+    headed: List<Text> = ["Lockout", "4.1 Open", "4.2 Lock"]
+    expect steps_from(ines, headed) == headed
+  })
+}
+
+test "an invisible character doesn't tell a new step from one that the job has" {
+  play(() => {
+    (job, line) = (open_sample(), "Open the main\u{2800}line disconnect")
+    expect job.teacher.send(Server.drafts.add_steps(job.id, line)) fails e
+      and e.message == "This job already has the step “{line}”."
+  })
+}
+
 test "a step's length, and whether it's a repeat, are judged without its label" {
   play(() => {
     job = empty_job(instructor("ines"))
@@ -186,6 +208,20 @@ test "new steps stay in their box through a look at Preview or Results, until th
     tab.click("Preview")
     tab.click("Steps")
     expect tab.value("New steps") == ""
+  })
+}
+
+test "lines that she discards are gone for good, and add no step" with test_tabs {
+  play(() => {
+    job = sample_job()
+    tab = job.teacher.open_tab("/jobs/{job.id}")
+    tab.type("New steps", "Sweep the pit")
+    tab.click("Preview")
+    tab.click("Steps")
+    tab.click("Discard")
+    expect tab.value("New steps") == ""
+    tab.reload()
+    expect tab.value("New steps") == "" and job.draft().steps.size == 12
   })
 }
 

@@ -4,7 +4,7 @@ import ./classes
 import ./drafts
 import ./helpers/lessons {
   Lesson, answer_by_number, answering, enrolled, open_job, open_sample, pit_job, publish_draft,
-  results_of, safe_order,
+  results_of, safe_order, up_to,
 }
 import ./helpers/users { enroll, instructor, invited, signed_in }
 import ./main { play }
@@ -151,6 +151,26 @@ test "the results screen has the class's figures, mistakes and standings" with t
     expect tab.texts(css("summary .badge")) == ["1 fault", "3 faults"]
     tab.click(css("summary b", text: "Attempt 1"))
     expect tab.texts(css(".sequence .step-text")) == ["Enter", "Stop"]
+  })
+}
+
+test "an apprentice and her instructor list her attempts alike, across versions" with test_tabs {
+  play(() => {
+    job = open_sample()
+    ann = enrolled(job, "ann")
+    answer_by_number(ann, job, up_to(12).reversed())
+    answer_by_number(ann, job, up_to(12))
+    job.teacher.send(Server.drafts.add_steps(job.id, "Sign the log"))
+    publish_draft(job)
+    answer_by_number(ann, job, up_to(12), version: 2)
+
+    desk = job.teacher.open_tab("/jobs/{job.id}/results")
+    desk.click("ann")
+    for tab in [ann.open_tab("/practice/{job.id}"), desk] {
+      expect tab.texts(css("summary b"))
+        == ["Attempt 1", "Attempt 2 at version 1", "Attempt 1 at version 1"]
+      expect tab.texts(css("summary .badge")) == ["1 fault", "Passed", "11 faults"]
+    }
   })
 }
 

@@ -100,6 +100,14 @@ test "a repeated reason is quoted once, and a curly apostrophe finds a plain one
   })
 }
 
+test "an invisible character lists every job when it's alone, and is ignored in a word" {
+  play(() => {
+    tab = new_term().ann.open_tab("/")
+    expect search(tab, "main\u{2800}line") == ["Year 1", relay_job]
+    expect search(tab, "\u{2800}") == everything
+  })
+}
+
 test "words in another order, a pattern and a word that no job has all find nothing" {
   play(() => {
     tab = new_term().ann.open_tab("/")
