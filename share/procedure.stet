@@ -6,6 +6,9 @@ import json { Json }
 pub type StepText = Text
   where not it.is_blank() and it.char_count() <= 200, "Describe the step in up to 200 characters."
 
+// The same message, for the server's own refusals. A `where` can't name a constant.
+pub const step_text_message = "Describe the step in up to 200 characters."
+
 pub type Reason = Text
   where not it.is_blank() and it.char_count() <= 500, "Give a reason, in up to 500 characters."
 

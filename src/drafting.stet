@@ -2,7 +2,7 @@
 // that she can act on.
 import calls
 import graph
-import ../share/procedure { FalseStep, Procedure, Requirement, Step, position }
+import ../share/procedure { FalseStep, Procedure, Requirement, Step, position, step_text_message }
 import ./appearance { as_read, looks_blank }
 
 // An apprentice has to be able to take in the whole list.
@@ -49,15 +49,14 @@ fn check_has_room(draft: Procedure) {
 // An apprentice has to be able to read a step, and to tell it from the others. StepText can't ask
 // for the first, since a saved job may have a step with nothing to read.
 fn check_text(draft: Procedure, id: Str, text: Str) {
-  if looks_blank(text) {
-    fail calls.invalid("Describe the step in up to 200 characters.", field: "text")
-  }
-
+  if looks_blank(text) { fail blank_or_too_long() }
   reading = as_read(text)
   if draft.all_steps().any(other => other.id != id and as_read(other.text) == reading) {
     fail calls.invalid("This job already has the step “{text}”.")
   }
 }
+
+pub fn blank_or_too_long() -> calls.CallError { calls.invalid(step_text_message, field: "text") }
 
 // ## Requirements
 

@@ -104,8 +104,7 @@ export mutation add_false_step(
   }
 
   draft = access.draft(db, user, id)
-  text = StepText.of(pasting.one_step_in(words.text))
-    else fail calls.invalid("Describe the step in up to 200 characters.", field: "text")
+  text = StepText.of(pasting.one_step_in(words.text)) else fail drafting.blank_or_too_long()
   step = FalseStep { id: codes.new_step_id(edit tx), text, reason: words.reason }
   save(edit db, user, id, drafting.add_false_step(draft, step))
 }

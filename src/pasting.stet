@@ -1,6 +1,6 @@
 // Reads the steps out of a procedure that an instructor has typed or pasted.
 import unicode
-import ./appearance { looks_blank }
+import ./appearance { after_visible, looks_blank, plain_line }
 
 // Each line that has something to read is a step.
 pub fn steps_in(pasted: Str) -> List<Str> {
@@ -13,13 +13,21 @@ pub fn steps_in(pasted: Str) -> List<Str> {
 
   // A dotted number with only a space after it may be a measurement, unless every line has one.
   is_outline = lines.size > 1
-    and lines.all(line => after_outline_number(skip_space(as_seen(line))) is not none)
+    and lines.all(line => after_outline_number(skip_space(plain_line(line))) is not none)
   lines.map(line => step_in(line, is_outline))
 }
 
-// Reads a text that's meant as a single step. One that has several lines is kept together.
+// Reads a text that's meant as a single step, such as a tempting one.
 pub fn one_step_in(typed: Str) -> Str {
-  if steps_in(typed) is [only] { only } else { step_in(unicode.trim(typed), false) }
+  match steps_in(typed) {
+    [only] => only
+
+    // There's nothing to read, which is for the caller to refuse.
+    [] => unicode.trim(typed)
+
+    // Several lines are kept together, and only the first loses its label.
+    [_, _, ..] => step_in(unicode.trim(typed), is_outline: false)
+  }
 }
 
 // Drops a line's label, which would give the order away, or else its bullet. Those are judged by
@@ -27,8 +35,8 @@ pub fn one_step_in(typed: Str) -> Str {
 fn step_in(line: Str, is_outline: Bool) -> Str {
   claim line.ends_with(result) and (looks_blank(line) or not looks_blank(result))
 
-  seen = as_seen(line)
-  start = skip_space(seen)
+  plain = plain_line(line)
+  start = skip_space(plain)
   rest = if is_outline {
     after_outline_number(start)
   } else {
@@ -36,19 +44,8 @@ fn step_in(line: Str, is_outline: Bool) -> Str {
   }
 
   words = rest else return line
-  step = appearance.after_visible(line, seen.char_count() - words.char_count())
+  step = after_visible(line, plain.char_count() - words.char_count())
   if looks_blank(step) { line } else { step }
-}
-
-// A line's visible characters, with the keyboard's space for each typeset one. White space at its
-// end counts for nothing, even if something invisible comes after it.
-fn as_seen(line: Str) -> Text {
-  var seen = ""
-  for c in unicode.split_suffix_where(appearance.visible(line), c => c.is_space()).0.chars {
-    seen.push_char(if unicode.category(c) == :space_separator { ' ' } else { c })
-  }
-
-  seen
 }
 
 // Each `after_` function gives the rest of a text, or none if the text doesn't begin that way.

@@ -20,6 +20,11 @@ test "a single step that has several lines loses only its first label" {
   expect one_step_in(" 1. Stop\n2. Enter\n") == "Stop\n2. Enter"
 }
 
+test "a single step drops the empty lines around it, and is only trimmed if that's all it has" {
+  expect one_step_in("\u{200e}\n1. Stop\n\u{200e}") == "Stop"
+  expect one_step_in(" \u{200e}\n") == "\u{200e}"
+}
+
 // ## Procedures that are built from their steps, so that the right answer is known
 
 type LetterIndex = Int where 0 <= it < 26

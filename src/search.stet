@@ -3,7 +3,7 @@
 import server/backend { User }
 import ../share/procedure { Reason }
 import ./access
-import ./appearance
+import ./appearance { looks_blank }
 import ./earning
 import ./facts
 import ./matching { Quotes, Words }
@@ -13,11 +13,11 @@ pub type Phrase = Text where it.char_count() <= 100, "Search for up to 100 chara
 
 pub data Match { job_id: Text, quotes: Quotes }
 
-// A phrase is blank if there's nothing in it that can be seen.
+// A phrase is blank if it has nothing to read.
 pub type Findings = blank | found(List<Match>)
 
 export query jobs(user: User, db: State, typed: Phrase) -> Findings {
-  claim succeeds and (result is :blank) == appearance.as_read(typed).is_empty()
+  claim succeeds and (result is :blank) == looks_blank(typed)
   claim if succeeds and result is :found(listed) {
     identical(listed, find_all(known_jobs(db, user), typed))
   }
@@ -36,7 +36,7 @@ export query jobs(user: User, db: State, typed: Phrase) -> Findings {
     }
   }
 
-  if appearance.as_read(typed).is_empty() { return :blank }
+  if looks_blank(typed) { return :blank }
   :found(find_all(known_jobs(db, user), typed))
 }
 
