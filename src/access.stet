@@ -143,9 +143,16 @@ pub fn class_to_join(db: State, user: User, code: Str) -> (Text, Class) {
   (id, class)
 }
 
+fn joined_class_ids(db: State, user: User) -> List<Text> {
+  claim every id: Text {
+    result.has(id) == (db.enrollments.row((id, user.id)) is not none)
+  }
+
+  db.enrollments.all_with_key(it => it.apprentice, user.id).keys().map(key => key.0)
+}
+
 pub fn joined_classes(db: State, user: User) -> List<(Text, Class)> {
-  keys = db.enrollments.all_with_key(it => it.apprentice, user.id).keys()
-  db.classes.get_all(keys.map(key => key.0))
+  db.classes.get_all(joined_class_ids(db, user))
 }
 
 // A published job in one of the user's classes. Anyone else is told that there's no such job.
@@ -158,9 +165,15 @@ pub fn assigned_job(db: State, user: User, id: Str) -> Job {
   fail calls.not_found(no_such_job)
 }
 
+// All such jobs in one class. Your jobs and Search both get theirs from here.
 pub fn assigned_jobs(db: State, user: User, class_id: Str) -> List<(Text, Job)> {
   claim every (id, job) in result {
     is_assigned(db, user, id) and identical(db.jobs.row(id), some(job))
+  }
+
+  claim every id: Text {
+    result.any(it => it.0 == id)
+      == (is_assigned(db, user, id) and db.jobs.row(id)?.class_id == class_id)
   }
 
   if not db.enrollments.has((class_id, user.id)) { return [] }
@@ -173,37 +186,19 @@ pub fn assigned_job_ids(db: State, user: User) -> List<Text> {
   claim result.strictly_sorted((a, b) => a < b)
 
   var ids = List<Text>()
-  class_ids = enrolled_class_ids(db, user)
+  class_ids = joined_class_ids(db, user)
   for at, class_id in class_ids {
     invariant every id: Text {
       ids.has(id)
         == (db.jobs.row(id) is some(job) and job.version > 0 and class_ids[..at].has(job.class_id))
     }
 
-    ids.append(published_job_ids(db, class_id))
+    ids.append(assigned_jobs(db, user, class_id).map(it => it.0))
   }
 
   ids.sort()
   ids.dedup()
   ids
-}
-
-fn enrolled_class_ids(db: State, user: User) -> List<Text> {
-  claim every id: Text {
-    result.has(id) == (db.enrollments.row((id, user.id)) is not none)
-  }
-
-  db.enrollments.all_with_key(it => it.apprentice, user.id).keys().map(key => key.0)
-}
-
-fn published_job_ids(db: State, class_id: Str) -> List<Text> {
-  claim every id: Text {
-    result.has(id)
-      == (db.jobs.row(id) is some(job) and job.class_id == class_id and job.version > 0)
-  }
-
-  ids = db.jobs.all_with_key(it => it.class, class_id).keys()
-  ids.filter(id => db.jobs.get(id) is some(job) and job.version > 0)
 }
 
 // The user's attempts at one version of a job, oldest first.
