@@ -161,33 +161,36 @@ fn find_own_reasons(procedure: Procedure, answer: [Text]) -> List<Reason> {
 // would be a hint.
 
 fn list_picked(picked: [FalseStep], answer: [Text]) -> List<FalseStep> {
-  picked.sorted_by(step => place_of_picked(answer, step))
+  picked.sorted_by(step => picked_sort_key(answer, step))
 }
 
 fn list_reversed(reversed: [Requirement], answer: [Text]) -> List<Requirement> {
-  reversed.sorted_by(requirement => place_of_reversed(answer, requirement))
+  reversed.sorted_by(requirement => reversed_sort_key(answer, requirement))
 }
 
 fn list_skipped(skipped: [Skipped], answer: [Text]) -> List<Skipped> {
-  skipped.sorted_by(it => place_of_skipped(answer, it))
+  skipped.sorted_by(it => skipped_sort_key(answer, it))
 }
 
-// A place ends with the whole fault. So two can't tie, which would leave them as they were.
+// A sort key ends with the whole fault. So two can't tie, which would leave them as they were.
 
-fn place_of_picked(answer: [Text], step: FalseStep) -> (Int, (Text, Text, Text)) {
-  (place(answer, step.id), (step.id, step.text, step.reason))
+fn picked_sort_key(answer: [Text], step: FalseStep) -> (Int, (Text, Text, Text)) {
+  (position_in_answer(answer, step.id), (step.id, step.text, step.reason))
 }
 
-fn place_of_reversed(answer: [Text], reversed: Requirement) -> ((Int, Int), (Text, Text, Text)) {
+fn reversed_sort_key(answer: [Text], reversed: Requirement) -> ((Int, Int), (Text, Text, Text)) {
   Requirement { earlier, later, reason } = reversed
-  ((place(answer, later), place(answer, earlier)), (earlier, later, reason))
+  (
+    (position_in_answer(answer, later), position_in_answer(answer, earlier)),
+    (earlier, later, reason),
+  )
 }
 
-fn place_of_skipped(answer: [Text], skipped: Skipped) -> (Int, (Text, Text)) {
-  (place(answer, skipped.later), (skipped.later, skipped.reason))
+fn skipped_sort_key(answer: [Text], skipped: Skipped) -> (Int, (Text, Text)) {
+  (position_in_answer(answer, skipped.later), (skipped.later, skipped.reason))
 }
 
-fn place(answer: [Text], id: Str) -> Int { answer.find(id) else answer.size }
+fn position_in_answer(answer: [Text], id: Str) -> Int { answer.find(id) else answer.size }
 
 pub proof fn picked_are_listed_alike(a: [FalseStep], b: [FalseStep], answer: [Text]) {
   require is_permutation(a, b)
@@ -196,7 +199,7 @@ pub proof fn picked_are_listed_alike(a: [FalseStep], b: [FalseStep], answer: [Te
   permutation_sorted(
     list_picked(a, answer),
     list_picked(b, answer),
-    (x, y) => place_of_picked(answer, x) < place_of_picked(answer, y),
+    (x, y) => picked_sort_key(answer, x) < picked_sort_key(answer, y),
   )
 }
 
@@ -207,7 +210,7 @@ pub proof fn reversed_are_listed_alike(a: [Requirement], b: [Requirement], answe
   permutation_sorted(
     list_reversed(a, answer),
     list_reversed(b, answer),
-    (x, y) => place_of_reversed(answer, x) < place_of_reversed(answer, y),
+    (x, y) => reversed_sort_key(answer, x) < reversed_sort_key(answer, y),
   )
 }
 
@@ -218,7 +221,7 @@ pub proof fn skipped_are_listed_alike(a: [Skipped], b: [Skipped], answer: [Text]
   permutation_sorted(
     list_skipped(a, answer),
     list_skipped(b, answer),
-    (x, y) => place_of_skipped(answer, x) < place_of_skipped(answer, y),
+    (x, y) => skipped_sort_key(answer, x) < skipped_sort_key(answer, y),
   )
 }
 

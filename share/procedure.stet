@@ -101,7 +101,7 @@ pub spec fn Procedure.has_chain(self, from: Str, to: Str) -> Bool {
 }
 
 // The ids of this step, and of all those that have to come before it.
-pub fn Procedure.leading_to(self, id: Str) -> Set<Text> {
+pub fn Procedure.with_all_before(self, id: Str) -> Set<Text> {
   claim every step in @steps {
     result.has(step.id) == (step.id == id or @has_chain(step.id, id))
   }

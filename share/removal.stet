@@ -11,7 +11,7 @@ pub fn without(draft: Procedure, id: Str) -> Procedure {
 }
 
 // The ids of each step directly before this one and each directly after it, where nothing else
-// keeps the two in order. They're listed by the earlier step's place, and then by the later one's.
+// keeps the two in order. They're listed by the earlier step's position, and then the later one's.
 pub fn pairs_losing_order(draft: Procedure, id: Str) -> List<(Text, Text)> {
   claim every a in draft.steps {
     every b in draft.steps {
@@ -25,7 +25,7 @@ pub fn pairs_losing_order(draft: Procedure, id: Str) -> List<(Text, Text)> {
   rest = without(draft, id)
   earlier = draft.steps.filter(step => is_required(draft, step.id, id))
   later = draft.steps.filter(step => is_required(draft, id, step.id))
-  still_before = later.map(step => rest.leading_to(step.id))
+  still_before = later.map(step => rest.with_all_before(step.id))
 
   var pairs = List<(Text, Text)>()
   for done, first in earlier {

@@ -72,7 +72,8 @@ pub fn add_requirement(draft: Procedure, requirement: Requirement) -> Procedure 
   // The exceptions only find the words for a refusal.
   claim never panics except [chain_in_words, as_graph, graph.Graph.shortest_path]
 
-  (earlier, later) = (place(draft, requirement.earlier), place(draft, requirement.later))
+  (earlier, later) =
+    (position_in_draft(draft, requirement.earlier), position_in_draft(draft, requirement.later))
   if earlier == later { fail calls.invalid("Choose two different steps.") }
   if draft.requirements.any(other => other.pair() == requirement.pair()) {
     fail calls.invalid("That requirement is already there. You can edit its reason.")
@@ -82,19 +83,19 @@ pub fn add_requirement(draft: Procedure, requirement: Requirement) -> Procedure 
     fail calls.invalid("A job can have up to {max_requirements} requirements.")
   }
 
-  goes_first = draft.leading_to(requirement.earlier)
+  goes_first = draft.with_all_before(requirement.earlier)
   if goes_first.has(requirement.later) {
     chain = chain_in_words(draft, later, earlier)
     fail calls.invalid("That would be circular, since these already have to go in order: {chain}.")
   }
 
-  steps = draft.steps.sorted_by(step => new_place(draft, goes_first, later, step.id))
+  steps = draft.steps.sorted_by(step => sort_key(draft, goes_first, later, step.id))
   prove steps.all_distinct(step => step.id) by {
     permutation_distinct(steps, draft.steps, step => step.id)
   }
 
   prove every it in draft.requirements + [requirement] {
-    new_place(draft, goes_first, later, it.earlier) < new_place(draft, goes_first, later, it.later)
+    sort_key(draft, goes_first, later, it.earlier) < sort_key(draft, goes_first, later, it.later)
   }
 
   prove every it in draft.requirements + [requirement] {
@@ -116,7 +117,7 @@ pub spec fn may_add(draft: Procedure, new: Requirement) -> Bool {
 }
 
 // Steps are sorted by whether they stay behind the later step, and then by where they were.
-fn new_place(draft: Procedure, goes_first: Set<Text>, later: Int, id: Str) -> (Bool, Int) {
+fn sort_key(draft: Procedure, goes_first: Set<Text>, later: Int, id: Str) -> (Bool, Int) {
   at = position(draft.steps, id) else draft.steps.size
   (at >= later and not goes_first.has(id), at)
 }
@@ -136,12 +137,14 @@ pub fn remove_requirement(draft: Procedure, pair: (Text, Text)) -> Procedure {
   Procedure { ..draft, requirements: draft.requirements.filter(it => it.pair() != pair) }
 }
 
-fn place(draft: Procedure, id: Str) -> Int {
+fn position_in_draft(draft: Procedure, id: Str) -> Int {
   position(draft.steps, id) else fail calls.invalid("One of those steps is no longer in the job.")
 }
 
 // A node is a step's position, and its edges lead to the steps that have to come after it.
 fn as_graph(draft: Procedure) -> graph.Graph {
-  edges = draft.requirements.map(it => (place(draft, it.earlier), place(draft, it.later)))
+  edges = draft.requirements.map(
+    it => (position_in_draft(draft, it.earlier), position_in_draft(draft, it.later))
+  )
   graph.Graph.from_edges(draft.steps.size, edges) else panic("each position is a step's")
 }

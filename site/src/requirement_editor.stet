@@ -10,7 +10,7 @@ import ./sequence { Because }
 
 const reason_hint = "An apprentice reads this after doing the later step before or without the earlier one, or after passing."
 
-pub view NewRequirementDialog(job_id: Text, steps: List<Step>, later: Text, on.close) {
+pub view NewRequirementDialog(job_id: Text, steps: List<Step>, later: Text?, on.close) {
   <FormDialog title="Add a requirement" on.close={on.close()}>
     // allow(unchecked-edit): It only suggests a step, and replaces nothing.
     <form
@@ -20,7 +20,7 @@ pub view NewRequirementDialog(job_id: Text, steps: List<Step>, later: Text, on.c
       }
     >
       <StepSelect label="This step" steps={steps} name="earlier" value=""/>
-      <StepSelect label="must come before" steps={steps} name="later" value={later}/>
+      <StepSelect label="must come before" steps={steps} name="later" value={later else ""}/>
       <TextArea label="because" hint={reason_hint} name="reason" required/>
       <FormButtons accept="Save requirement" on.cancel={on.close()}/>
     </form>

@@ -29,8 +29,12 @@ pub view Sequence(steps: List<Step>, pairs: List<(Text, Text)>, label: Str, row:
   </div>
 }
 
-// The requirements to list under a step, in the order of the steps that they start from.
-pub fn leading_to(step: Step, steps: [Step], requirements: [Requirement]) -> List<Requirement> {
+// The requirements that end at a step, in the order of the steps that they start from.
+pub fn direct_requirements(
+  step: Step,
+  steps: [Step],
+  requirements: [Requirement],
+) -> List<Requirement> {
   requirements.filter(it => it.later == step.id).sorted_by(it => position(steps, it.earlier) else 0)
 }
 

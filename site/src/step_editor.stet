@@ -9,19 +9,23 @@ import ../../share/removal
 import ../../src/drafts { StepWords }
 import ./layout { Field, FormButtons, FormDialog, IconButton, TextArea }
 import ./requirement_editor { NewRequirementDialog, RequirementRow }
-import ./sequence { Sequence, WhyNeeded, leading_to }
+import ./sequence { Sequence, WhyNeeded, direct_requirements }
 
 // The question before a step is removed names up to this many of the pairs that lose their order.
 const most_named = 10
 
+// A requirement that she's adding. If she began at a step, its id is suggested as the later one.
+data NewRequirement { later: Text? }
+
 pub view StepEditor(job_id: Text, draft: Procedure) {
-  // This is the id of the step that a requirement is being added to, or "" to leave that open.
-  var adding_to: Text? = none
+  var adding: NewRequirement? = none
+
+  fn begin_requirement(later: Text?) { @adding = NewRequirement { later } }
 
   <section class="card stack">
     <header class="row">
       <h2>"Steps"</h2>
-      <button class="end" disabled={draft.steps.size < 2} on.click={@adding_to = ""}>
+      <button class="end" disabled={draft.steps.size < 2} on.click={begin_requirement(none)}>
         <Icon name={icons.arrow_down_up}/>
         "Add requirement"
       </button>
@@ -31,8 +35,8 @@ pub view StepEditor(job_id: Text, draft: Procedure) {
     </p>
     <Sequence steps={draft.steps} pairs={draft.pairs()} label="Steps">
       view row(step) {
-        <StepRow job_id={job_id} draft={draft} step={step} on.require={@adding_to = step.id}/>
-        for requirement in leading_to(step, draft.steps, draft.requirements)
+        <StepRow job_id={job_id} draft={draft} step={step} on.require={begin_requirement(step.id)}/>
+        for requirement in direct_requirements(step, draft.steps, draft.requirements)
             key requirement.earlier {
           <RequirementRow job_id={job_id} draft={draft} requirement={requirement}/>
         }
@@ -40,12 +44,12 @@ pub view StepEditor(job_id: Text, draft: Procedure) {
     </Sequence>
     <NewStepsForm job_id={job_id}/>
   </section>
-  if @adding_to is some(later) {
+  if @adding is some(new) {
     <NewRequirementDialog
       job_id={job_id}
       steps={draft.steps}
-      later={later}
-      on.close={@adding_to = none}
+      later={new.later}
+      on.close={@adding = none}
     />
   }
 }

@@ -3,7 +3,7 @@ import icons { Icon }
 import ../../share/marking { Faults }
 import ../../share/procedure { FalseStep, Procedure, Step }
 import ../../share/review { Review }
-import ./sequence { Because, Sequence, WhyNeeded, leading_to }
+import ./sequence { Because, Sequence, WhyNeeded, direct_requirements }
 
 // Marks a step that was done without one that's required before it.
 pub const needs_earlier_step = "Needs an earlier step"
@@ -123,7 +123,8 @@ view Reasons(steps: List<Step>, procedure: Procedure) {
       view row(step) {
         <p class="step-text">{step.text}</p>
         for real in procedure.steps if real.id == step.id { <WhyNeeded step={real}/> }
-        for requirement in leading_to(step, steps, procedure.requirements) key requirement.earlier {
+        for requirement in direct_requirements(step, steps, procedure.requirements)
+            key requirement.earlier {
           <Because steps={steps} requirement={requirement}/>
         }
       }
