@@ -40,10 +40,6 @@ pub fn reverses(answer: [Text], requirement: Requirement) -> Bool {
   puts_first(answer, requirement.later, requirement.earlier)
 }
 
-pub spec fn is_reversed(answer: [Text], requirement: Requirement) -> Bool {
-  is_first(answer, requirement.later, requirement.earlier)
-}
-
 // Whether the answer has both of these steps, in this order.
 pub fn puts_first(answer: [Text], first: Text, second: Text) -> Bool {
   claim result == is_first(answer, first, second)
@@ -51,28 +47,10 @@ pub fn puts_first(answer: [Text], first: Text, second: Text) -> Bool {
   answer.find(first) is some(i) and answer.find_last(second) is some(j) and i < j
 }
 
-pub spec fn is_first(answer: [Text], first: Str, second: Str) -> Bool {
-  any j in 0..answer.size {
-    any i in 0..j { answer[i] == first and answer[j] == second }
-  }
-}
-
 pub fn skips(answer: [Text], requirement: Requirement) -> Bool {
   claim result == is_skipped(answer, requirement)
 
   answer.has(requirement.later) and not answer.has(requirement.earlier)
-}
-
-pub spec fn is_skipped(answer: [Text], requirement: Requirement) -> Bool {
-  (any id in answer { id == requirement.later })
-    and every id in answer { id != requirement.earlier }
-}
-
-// What an answer earns of the requirements that it skipped: each one's later step and reason.
-pub spec fn skipped_reasons(procedure: Procedure, answer: [Text]) -> [Skipped] {
-  procedure.requirements
-    .filter(it => is_skipped(answer, it))
-    .map(it => Skipped { later: it.later, reason: it.reason })
 }
 
 // Only an answer that has got as far as a step breaks its reason, so a short one can't collect
@@ -82,19 +60,6 @@ pub fn stops_short_of(procedure: Procedure, answer: [Text], step: Step) -> Bool 
 
   not answer.has(step.id)
     and procedure.requirements.all(it => it.later != step.id or answer.has(it.earlier))
-}
-
-pub spec fn breaks_own_reason(procedure: Procedure, answer: [Text], step: Step) -> Bool {
-  (every id in answer { id != step.id }) and every it in procedure.requirements {
-    if it.later == step.id { answer.has(it.earlier) }
-  }
-}
-
-// What an answer earns of the steps that it left out: their reasons, with nothing to say whose.
-pub spec fn own_reasons(procedure: Procedure, answer: [Text]) -> [Reason] {
-  procedure.steps
-    .filter(step => breaks_own_reason(procedure, answer, step))
-    .filter_map(step => step.reason)
 }
 
 pub fn faults(procedure: Procedure, answer: [Text]) -> Faults {
@@ -192,6 +157,63 @@ fn skipped_sort_key(answer: [Text], skipped: Skipped) -> (Int, (Text, Text)) {
 
 fn position_in_answer(answer: [Text], id: Str) -> Int { answer.find(id) else answer.size }
 
+pub fn passes(procedure: Procedure, answer: [Text]) -> Bool {
+  spec has_every_real_step = every step in procedure.steps { answer.has(step.id) }
+  spec has_no_false_step = every step in procedure.false_steps { not answer.has(step.id) }
+  spec has_no_broken_ordering = every it in procedure.requirements { not is_reversed(answer, it) }
+  claim result == (has_every_real_step and has_no_false_step and has_no_broken_ordering)
+
+  procedure.steps.all(step => answer.has(step.id))
+    and not procedure.false_steps.any(step => answer.has(step.id))
+    and not procedure.requirements.any(it => reverses(answer, it))
+}
+
+// Whether two procedures differ only in their wording, or in the order that they list things in.
+pub fn mark_alike(a: Procedure, b: Procedure) -> Bool { is_within(a, b) and is_within(b, a) }
+
+fn is_within(part: Procedure, whole: Procedure) -> Bool {
+  part.steps.all(step => whole.steps.any(it => it.id == step.id))
+    and part.false_steps.all(step => whole.false_steps.any(it => it.id == step.id))
+    and part.requirements.all(needed => whole.requirements.any(it => it.pair() == needed.pair()))
+}
+
+// ## For proofs
+
+pub spec fn is_reversed(answer: [Text], requirement: Requirement) -> Bool {
+  is_first(answer, requirement.later, requirement.earlier)
+}
+
+pub spec fn is_first(answer: [Text], first: Str, second: Str) -> Bool {
+  any j in 0..answer.size {
+    any i in 0..j { answer[i] == first and answer[j] == second }
+  }
+}
+
+pub spec fn is_skipped(answer: [Text], requirement: Requirement) -> Bool {
+  (any id in answer { id == requirement.later })
+    and every id in answer { id != requirement.earlier }
+}
+
+// What an answer earns of the requirements that it skipped: each one's later step and reason.
+pub spec fn skipped_reasons(procedure: Procedure, answer: [Text]) -> [Skipped] {
+  procedure.requirements
+    .filter(it => is_skipped(answer, it))
+    .map(it => Skipped { later: it.later, reason: it.reason })
+}
+
+pub spec fn breaks_own_reason(procedure: Procedure, answer: [Text], step: Step) -> Bool {
+  (every id in answer { id != step.id }) and every it in procedure.requirements {
+    if it.later == step.id { answer.has(it.earlier) }
+  }
+}
+
+// What an answer earns of the steps that it left out: their reasons, with nothing to say whose.
+pub spec fn own_reasons(procedure: Procedure, answer: [Text]) -> [Reason] {
+  procedure.steps
+    .filter(step => breaks_own_reason(procedure, answer, step))
+    .filter_map(step => step.reason)
+}
+
 pub proof fn picked_are_listed_alike(a: [FalseStep], b: [FalseStep], answer: [Text]) {
   require is_permutation(a, b)
   claim identical(list_picked(a, answer), list_picked(b, answer))
@@ -232,17 +254,6 @@ pub proof fn reasons_are_listed_alike(a: [Reason], b: [Reason]) {
   permutation_sorted(a.sorted(), b.sorted(), (x, y) => x < y)
 }
 
-pub fn passes(procedure: Procedure, answer: [Text]) -> Bool {
-  spec has_every_real_step = every step in procedure.steps { answer.has(step.id) }
-  spec has_no_false_step = every step in procedure.false_steps { not answer.has(step.id) }
-  spec has_no_broken_ordering = every it in procedure.requirements { not is_reversed(answer, it) }
-  claim result == (has_every_real_step and has_no_false_step and has_no_broken_ordering)
-
-  procedure.steps.all(step => answer.has(step.id))
-    and not procedure.false_steps.any(step => answer.has(step.id))
-    and not procedure.requirements.any(it => reverses(answer, it))
-}
-
 // Nobody is ever set a job that can't be passed.
 pub proof fn can_always_be_passed(procedure: Procedure) {
   claim passes(procedure, procedure.steps.map(step => step.id))
@@ -281,15 +292,6 @@ proof fn chains_are_followed(procedure: Procedure, answer: [Text], first: Str, a
       and (it.later == answer[at] or procedure.has_chain(it.later, answer[at]))
   ) else never
   if link.later != answer[at] { chains_are_followed(procedure, answer, link.later, at) }
-}
-
-// Whether two procedures differ only in their wording, or in the order that they list things in.
-pub fn mark_alike(a: Procedure, b: Procedure) -> Bool { is_within(a, b) and is_within(b, a) }
-
-fn is_within(part: Procedure, whole: Procedure) -> Bool {
-  part.steps.all(step => whole.steps.any(it => it.id == step.id))
-    and part.false_steps.all(step => whole.false_steps.any(it => it.id == step.id))
-    and part.requirements.all(needed => whole.requirements.any(it => it.pair() == needed.pair()))
 }
 
 // Correcting a version's wording never changes anyone's mark.

@@ -84,22 +84,6 @@ pub fn Procedure.describe(self, pair: (Text, Text)) -> Text {
   "“{@text_of(pair.0)}” before “{@text_of(pair.1)}”"
 }
 
-// A chain is some of a procedure's requirements, each of which starts where the last one ended.
-spec fn is_chain(procedure: Procedure, chain: [Requirement]) -> Bool {
-  chain.size > 0
-    and (every link in chain { procedure.requirements.has(link) })
-    and (every i in 1..chain.size { chain[i - 1].later == chain[i].earlier })
-}
-
-// Whether some chain of requirements leads from one step to another.
-pub spec fn Procedure.has_chain(self, from: Str, to: Str) -> Bool {
-  decreases @steps.size - (position(@steps, from) else @steps.size)
-
-  any it in @requirements {
-    it.earlier == from and (it.later == to or @has_chain(it.later, to))
-  }
-}
-
 // The ids of this step, and of all those that have to come before it.
 pub fn Procedure.with_all_before(self, id: Str) -> Set<Text> {
   claim every step in @steps {
@@ -119,6 +103,24 @@ pub fn Procedure.with_all_before(self, id: Str) -> Set<Text> {
   }
 
   found
+}
+
+// ## For proofs
+
+// A chain is some of a procedure's requirements, each of which starts where the last one ended.
+spec fn is_chain(procedure: Procedure, chain: [Requirement]) -> Bool {
+  chain.size > 0
+    and (every link in chain { procedure.requirements.has(link) })
+    and (every i in 1..chain.size { chain[i - 1].later == chain[i].earlier })
+}
+
+// Whether some chain of requirements leads from one step to another.
+pub spec fn Procedure.has_chain(self, from: Str, to: Str) -> Bool {
+  decreases @steps.size - (position(@steps, from) else @steps.size)
+
+  any it in @requirements {
+    it.earlier == from and (it.later == to or @has_chain(it.later, to))
+  }
 }
 
 // No chain of any length leads back to the step that it began with.

@@ -16,17 +16,6 @@ pub fn Review.faults(self) -> Faults? {
   if @outcome is :failed(found) { found } else { none }
 }
 
-// This is all that a review holds.
-pub spec fn Review.is_of(self, procedure: Procedure, answer: [Text]) -> Bool {
-  Review { steps, outcome } = self  // A new field won't compile until it's accounted for here.
-  identical(steps, in_order(procedure.all_steps(), answer)) and match outcome {
-    :passed(shown) => marking.passes(procedure, answer) and identical(shown, procedure)
-    :failed(shown) => not marking.passes(procedure, answer)
-      and marking.faults(procedure, answer) returns _
-      and identical(shown, marking.faults(procedure, answer))
-  }
-}
-
 pub fn review(procedure: Procedure, answer: [Text]) -> Review {
   claim result.is_of(procedure, answer)
   claim every step in result.steps { step.reason is none }
@@ -58,6 +47,19 @@ pub fn shuffled(procedure: Procedure, seed: Str) -> List<Step> {
 // With the id after it, two steps can't tie, which would leave them in the procedure's order.
 fn place_in_shuffle(step: Step, seed: Str) -> (List<u8>, Text) {
   (sha256.sha256("{seed}/{step.id}").list(), step.id)
+}
+
+// ## For proofs
+
+// This is all that a review holds.
+pub spec fn Review.is_of(self, procedure: Procedure, answer: [Text]) -> Bool {
+  Review { steps, outcome } = self  // A new field won't compile until it's accounted for here.
+  identical(steps, in_order(procedure.all_steps(), answer)) and match outcome {
+    :passed(shown) => marking.passes(procedure, answer) and identical(shown, procedure)
+    :failed(shown) => not marking.passes(procedure, answer)
+      and marking.faults(procedure, answer) returns _
+      and identical(shown, marking.faults(procedure, answer))
+  }
 }
 
 // Whether two procedures have the same steps, whatever their order and whichever of them are false.
