@@ -5,9 +5,7 @@ import server/two_worlds
 import ./classes
 import ./drafts { FalseStepWords }
 import ./enrollment
-import ./helpers/lessons {
-  Lesson, answering, enrolled, jumper, open_job, pit_job, publish_draft, safe_order,
-}
+import ./helpers/lessons { Lesson, answering, enrolled, jumper, open_job, pit_job, publish_draft, safe_order }
 import ./helpers/users { enroll, instructor, invited, joined, signed_in }
 import ./jobs
 import ./main { play }
@@ -214,12 +212,12 @@ fn try_searching(outsider: TestClient, phrases: [Phrase]) {
   for typed in phrases { _ = outsider.send(Server.search.jobs(typed)) }
 }
 
-// List what a lower role may use after `except`, so that a route that's added later is refused too.
+// This names what an instructor may use, so that a route that's added later has to refuse her too.
 const only_for_admins =
   "/_calls/people/* except /_calls/people/list /_calls/people/invite /_calls/people/withdraw"
 
-// This is called for each of two users, on one server. If the test can't make an export work, it
-// prints a line to add here, and a release waits for that.
+// This is called for each of two users, on one server. It sends the calls that the test can't make
+// up by itself.
 fn set_up_users(name: Str) -> Customer {
   (user, signed_out, admin) = (joined(name), joined("old-{name}"), signed_in("admin"))
   expect signed_out.post("/_calls/sign_out", "").status() == 204

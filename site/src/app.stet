@@ -13,7 +13,7 @@ import ./reset_screens
 import ./results_screen
 import ./welcome { Welcome }
 
-// The page's settings, which an ordinary app leaves as they are.
+// The defaults let the lines that wait in New steps outlast a sign-out, as NOTES.md requires.
 const config = site.Config {}
 
 // This takes a screen's place if there's no such address, or if a query that the screen awaits is
