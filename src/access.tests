@@ -5,7 +5,9 @@ import server/two_worlds
 import ./classes
 import ./drafts { FalseStepWords }
 import ./enrollment
-import ./helpers/lessons { Lesson, answering, enrolled, jumper, open_job, pit_job, publish_draft, safe_order }
+import ./helpers/lessons {
+  Lesson, answering, enrolled, jumper, open_job, pit_job, publish_draft, safe_order,
+}
 import ./helpers/users { enroll, instructor, invited, joined, signed_in }
 import ./jobs
 import ./main { play }

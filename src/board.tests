@@ -2,8 +2,14 @@
 import test_tabs { BrowserTab, css }
 import server/scenarios { becomes_true, wait }
 import ./drafts { FalseStepWords }
-import ./helpers/lessons { Lesson, answering, enrolled, jumper, open_job, open_sample, pit_job, publish_draft, publish_new_version, results_of, safe_order, up_to }
-import ./helpers/tabs { board, choose, choose_by_number, go_to_board, is_in_view, marks, sign_in_by_form, sign_out, slack_in }
+import ./helpers/lessons {
+  Lesson, answering, enrolled, jumper, open_job, open_sample, pit_job, publish_draft,
+  publish_new_version, results_of, safe_order, up_to,
+}
+import ./helpers/tabs {
+  board, choose, choose_by_number, go_to_board, is_in_view, marks, sign_in_by_form, sign_out,
+  slack_in,
+}
 import ./helpers/users { instructor }
 import ./main { play }
 import ./publishing

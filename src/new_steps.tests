@@ -3,7 +3,9 @@
 import test_tabs { BrowserTab, css }
 import server/scenarios { TestClient, wait }
 import ./drafts
-import ./helpers/lessons { Lesson, empty_job, enrolled, open_sample, pit_job, publish_draft, sample_job }
+import ./helpers/lessons {
+  Lesson, empty_job, enrolled, open_sample, pit_job, publish_draft, sample_job,
+}
 import ./helpers/tabs { sign_in_by_form, sign_out }
 import ./helpers/users { instructor }
 import ./jobs { Details }

@@ -1,7 +1,9 @@
 import test_tabs { css }
 import server/scenarios { TestClient, anonymous, wait }
 import ./drafts
-import ./helpers/lessons { Lesson, answering, empty_job, enrolled, open_job, pit_job, publish_draft, safe_order }
+import ./helpers/lessons {
+  Lesson, answering, empty_job, enrolled, open_job, pit_job, publish_draft, safe_order,
+}
 import ./helpers/racing { Pauses, race }
 import ./helpers/tabs { choose }
 import ./helpers/users { instructor, joined }

@@ -2,7 +2,10 @@ import test_tabs { BrowserTab, css }
 import server/scenarios { becomes_true }
 import ./classes
 import ./drafts
-import ./helpers/lessons { Lesson, answer_by_number, answering, enrolled, open_job, open_sample, pit_job, publish_draft, results_of, safe_order, up_to }
+import ./helpers/lessons {
+  Lesson, answer_by_number, answering, enrolled, open_job, open_sample, pit_job, publish_draft,
+  results_of, safe_order, up_to,
+}
 import ./helpers/users { enroll, instructor, invited, signed_in }
 import ./main { play }
 import ./people

@@ -3,7 +3,9 @@ import server/scenarios { TestClient, anonymous }
 import ../share/procedure { Reason }
 import ./classes
 import ./drafts
-import ./helpers/lessons { Lesson, answering, enrolled, open_job, pit_job, publish_draft, safe_order }
+import ./helpers/lessons {
+  Lesson, answering, enrolled, open_job, pit_job, publish_draft, safe_order,
+}
 import ./helpers/racing { Pauses, race }
 import ./helpers/users { instructor, joined }
 import ./main { play }

@@ -4,7 +4,9 @@ import test_tabs { BrowserTab, css }
 import server/scenarios { TestClient, becomes_true, server_log, stored_rows, wait }
 import ./classes
 import ./drafts { StepWords }
-import ./helpers/lessons { Lesson, answer_by_number, enrolled, open_job, open_sample, pit_job, publish_draft, up_to }
+import ./helpers/lessons {
+  Lesson, answer_by_number, enrolled, open_job, open_sample, pit_job, publish_draft, up_to,
+}
 import ./helpers/users { enroll, instructor, joined }
 import ./jobs { Details }
 import ./main { play }

@@ -2,7 +2,10 @@
 import test_tabs { BrowserTab, css }
 import server/scenarios { TestClient }
 import ./drafts
-import ./helpers/lessons { Lesson, answer_by_number, answering, diamond, enrolled, job_of, open_job, open_sample, publish_draft, up_to }
+import ./helpers/lessons {
+  Lesson, answer_by_number, answering, diamond, enrolled, job_of, open_job, open_sample,
+  publish_draft, up_to,
+}
 import ./helpers/tabs { choose_by_number, explain_by_form, marks }
 import ./jobs
 import ./main { play }

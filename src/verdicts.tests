@@ -1,7 +1,9 @@
 // Where the page is scrolled to after Check my order.
 import test_tabs { BrowserTab, css }
 import server/scenarios { wait }
-import ./helpers/lessons { Lesson, enrolled, open_job, open_sample, publish_draft, safe_order, up_to }
+import ./helpers/lessons {
+  Lesson, enrolled, open_job, open_sample, publish_draft, safe_order, up_to,
+}
 import ./helpers/tabs { choose, choose_by_number, go_to_board, is_in_view }
 import ./main { play }
 

@@ -17,6 +17,7 @@ pub view SearchableJobs(joined: List<JoinedClass>, may_search: Bool) {
       </label>
     </div>
   }
+
   // `is_blank` only spares a call. The server has the full test for a blank phrase.
   if @has_box and not @typed.is_blank() {
     <SearchResults joined={joined} typed={@typed}/>
